@@ -1,0 +1,24 @@
+// The tables.
+import server/db
+import server/idempotency_sql
+
+pub type Migrations {}
+
+// At startup the server runs any of these that it hasn't run before. To change a table, add a step
+// at the end, and never edit one that has run.
+pub Migrations is db.Schema {
+  steps = [
+    db.app_id("d77fd70f963a8376"),
+    idempotency_sql.create_table,
+    db.step(
+      "create_portion",
+      """
+        create table portion (
+          starts_on date primary key,
+          pre_primary int not null check (pre_primary > 0),
+          lower_primary int not null check (lower_primary > 0),
+          upper_primary int not null check (upper_primary > 0))
+        """,
+    ),
+  ]
+}

@@ -1,0 +1,27 @@
+// The district sets the portions. Each setting holds from its day until the next one's.
+import error
+import time { Date }
+import server/db { Tx }
+import server/http
+import server/verbs { Verbs }
+import ./access { District }
+import ./clock
+import ./rules/rice { Portions }
+
+pub fn add_routes(edit router: http.Router<Text>) {
+  router.change("PUT /portions/:day", set_portions)
+}
+
+fn set_portions(district: District, edit tx: Tx, day: Date, new: Portions) {
+  if day < clock.today() {
+    fail error.conflict("Portions can't change for a day that's over.", code: "day_closed")
+  }
+
+  tx.execute("""
+    insert into {access.portions_to_change(district)}
+      (starts_on, pre_primary, lower_primary, upper_primary)
+    values ({day}, {new.pre_primary}, {new.lower_primary}, {new.upper_primary})
+    on conflict (starts_on) do update set pre_primary = excluded.pre_primary,
+      lower_primary = excluded.lower_primary, upper_primary = excluded.upper_primary
+    """)
+}

@@ -1,0 +1,36 @@
+// Steps for the tests that run the real server beside an empty database. The clock starts on Monday
+// 2027-03-01, at 14:30 in Kerala.
+import json
+import keys { FakeKeys }
+import server/db { Schema }
+import server/scenarios { Reply, TestClient, as_user }
+import server/test_db
+import ./database
+import ./main
+
+const admin_token: Str = "the admin's token for tests"
+
+// The test database accepts any client, so its password is empty.
+pub fn test_keys() -> FakeKeys {
+  FakeKeys.with_keys([("DATABASE_URL", "".bytes), ("ADMIN_TOKEN", admin_token.bytes)])
+}
+
+pub fn with_server(scene: fn()) { test_db.run(main.main, database.Migrations.steps, scene) }
+
+pub fn with_token(name: Str, token: Str) -> TestClient {
+  as_user(name).with_header("authorization", "Bearer {token}")
+}
+
+pub fn district() -> TestClient { with_token("district", admin_token) }
+
+pub fn is_refused(reply: Reply, code: Str) -> Bool {
+  reply.status() == 409 and reply.text_at("code") == code
+}
+
+pub fn by_age(pre_primary: Int, lower_primary: Int, upper_primary: Int) -> Text {
+  json.object()
+    .put("pre_primary", pre_primary)
+    .put("lower_primary", lower_primary)
+    .put("upper_primary", upper_primary)
+    .finish()
+}
