@@ -5,6 +5,7 @@ import keys
 import sql
 import server/auth
 import server/http { Staff }
+import server/owned
 import server/tables
 
 // ## Callers
@@ -29,7 +30,20 @@ pub fn sign_in(request: http.SignInRequest, admin_token: keys.Key) -> auth.SignI
 
 pub type Table<T> = sql.Writable<T, sql.Everyone>
 
+// Reads a list's `after` and `limit` from the query string.
+pub type Paging = owned.Wanted<200>
+
 pub type PortionRows {}
 PortionRows is tables.Shared { name = "portion" }
 
+pub fn portions() -> sql.Rows<PortionRows> { PortionRows.rows().read_only() }
 pub fn portions_to_change(_: District) -> Table<PortionRows> { PortionRows.rows() }
+
+pub type SchoolRows {}
+
+SchoolRows is tables.Shared {
+  name = "school"
+  fixed = ["joined_on"]
+}
+
+pub fn schools_to_change(_: District) -> Table<SchoolRows> { SchoolRows.rows() }

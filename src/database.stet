@@ -20,5 +20,19 @@ pub Migrations is db.Schema {
           upper_primary int not null check (upper_primary > 0))
         """,
     ),
+    db.step(
+      "create_school",
+      """
+        create table school (
+          id bigserial primary key,
+          name text not null,
+          latitude float8 not null,
+          longitude float8 not null,
+          pre_primary int not null,
+          lower_primary int not null,
+          upper_primary int not null,
+          joined_on date not null)
+        """,
+    ),
   ]
 }

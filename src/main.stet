@@ -11,9 +11,11 @@ import server/http
 import ./access { Role }
 import ./database
 import ./portions
+import ./schools
 
 fn add_routes(edit router: http.Router<Text>) {
   portions.add_routes(edit router)
+  schools.add_routes(edit router)
   router.health("/healthz", () => true)
 }
 

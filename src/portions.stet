@@ -25,3 +25,7 @@ fn set_portions(district: District, edit tx: Tx, day: Date, new: Portions) {
       lower_primary = excluded.lower_primary, upper_primary = excluded.upper_primary
     """)
 }
+
+pub fn are_set_by(edit tx: Tx, day: Date) -> Bool {
+  tx.one<Int>("select 1 from {access.portions()} where starts_on <= {day} limit 1") is not none
+}

@@ -1,8 +1,8 @@
-import keys
+import keys { KeyChecks }
 import server/scenarios { anonymous, move_clock }
 import ./scenes { by_age, district, is_refused, with_server }
 
-with scenarios, Keys, keys.KeyChecks = scenes.test_keys()
+with scenarios, Keys, KeyChecks = scenes.test_keys()
 
 test "the district sets portions, and none can be nothing" {
   with_server(() => {

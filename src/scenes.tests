@@ -34,3 +34,18 @@ pub fn by_age(pre_primary: Int, lower_primary: Int, upper_primary: Int) -> Text 
     .put("upper_primary", upper_primary)
     .finish()
 }
+
+// Every test school feeds 100 children in lower primary, so at these portions a lunch takes 10 kg.
+pub fn with_portions(scene: fn()) {
+  with_server(() => {
+    expect district().put("/portions/2027-03-01", by_age(50, 100, 150)).status() == 204
+    scene()
+  })
+}
+
+// A degree of latitude is about 111 km.
+pub fn school_details(name: Str, km_north: Int = 0, children: Int = 100) -> Text {
+  place = json.object().put("latitude", 10.0 + F64(km_north) / 111.2).put("longitude", 76.3)
+  roll = json.object().put("pre_primary", 0).put("lower_primary", children).put("upper_primary", 0)
+  json.object().put("name", name).object("place", place).object("roll", roll).finish()
+}

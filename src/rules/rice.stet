@@ -10,3 +10,13 @@ pub data Portions is Json, Row {
   lower_primary: Portion,
   upper_primary: Portion,
 }
+
+// Far more than any school has in one age group.
+pub type Headcount = Int where 0 <= it <= 10_000
+
+// A school's roll, or the meals that it served on one day.
+pub data Children is Json, Row {
+  pre_primary: Headcount,
+  lower_primary: Headcount,
+  upper_primary: Headcount,
+}

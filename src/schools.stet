@@ -1,0 +1,56 @@
+// The district keeps the list of schools, with where each is and how many children it feeds.
+import error
+import json { Json }
+import sql { Row }
+import time { Date }
+import server/db { Page, Tx }
+import server/http { Created }
+import server/row
+import server/verbs { Verbs }
+import ./access { District, Paging }
+import ./clock
+import ./portions
+import ./rules/place { Place }
+import ./rules/rice { Children }
+
+pub fn add_routes(edit router: http.Router<Text>) {
+  router.change("POST /schools", add_school)
+  router.change("PUT /schools/:school", change_school)
+  router.query("GET /schools", list_schools)
+}
+
+type Name = Text where 1 <= it.char_count() <= 200
+
+data Details is Json { name: Name, place: Place, roll: Children }
+data Added is Json, Row { id: Int }
+data School is Json, Row { id: Int, name: Text, place: Place, roll: Children, joined_on: Date }
+
+// A school's records begin on the day that it joins, so every one of its days has portions.
+fn add_school(district: District, edit tx: Tx, new: Details) -> Created<Added> {
+  today = clock.today()
+  if not portions.are_set_by(edit tx, today) {
+    fail error.conflict("Set today's portions before adding a school.", code: "no_portions")
+  }
+
+  Created(row.required(tx.execute_one<Added>("""
+    insert into {access.schools_to_change(district)}
+      (name, latitude, longitude, pre_primary, lower_primary, upper_primary, joined_on)
+    values ({new.name}, {new.place.latitude}, {new.place.longitude},
+      {new.roll.pre_primary}, {new.roll.lower_primary}, {new.roll.upper_primary}, {today})
+    returning id
+    """)))
+}
+
+fn change_school(district: District, edit tx: Tx, school: Int, new: Details) {
+  tx.must_change("""
+    update {access.schools_to_change(district)}
+    set name = {new.name}, latitude = {new.place.latitude}, longitude = {new.place.longitude},
+      pre_primary = {new.roll.pre_primary}, lower_primary = {new.roll.lower_primary},
+      upper_primary = {new.roll.upper_primary}
+    where id = {school}
+    """)
+}
+
+fn list_schools(district: District, edit tx: Tx, paging: Paging) -> Page<School> {
+  tx.page<School>(access.schools_to_change(district), "id", paging.page())
+}
