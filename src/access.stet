@@ -1,29 +1,77 @@
 // Who is calling, and which rows they may reach. A statement takes each table from one of these
 // functions, so a handler can't forget whose rows it's about.
 
+import error
+import json { Json }
 import keys
-import sql
+import sql { Row }
 import server/auth
-import server/http { Staff }
+import server/db { Tx }
+import server/http { SignedIn, Staff }
 import server/owned
 import server/tables
+import server/verbs
 
 // ## Callers
 
 // In order of rank, since the library knows a role by its number.
 pub type Role = teacher | cook | district
+pub Role is Json
+pub Role is Row
 
 // Someone from the district's office.
 pub type District = Staff<Text>
 
-const admin_id: Str = "1"
+// Whoever has ADMIN_TOKEN. They have no account, so nobody can lock them out.
+const admin_id: Str = "admin"
 
+data TokenOwner is Row { id: Int, role: Role }
+
+// The admin's token is a setting. Every other is stored, as its hash.
 pub fn sign_in(request: http.SignInRequest, admin_token: keys.Key) -> auth.SignIn<Text> {
   proof = auth.verify_key("ADMIN_TOKEN", request.bearer(), admin_token) catch e {
     return auth.key_unavailable(e)
   }
 
-  auth.by_proof_lookup(proof, _ => :found(copy admin_id, Int(Role.district)))
+  if proof is not none {
+    return auth.by_proof_lookup(proof, _ => :found(copy admin_id, Int(Role.district)))
+  }
+
+  auth.by_hash(request.bearer(), hash => {
+    owner = AccountRows.whole().find_by_token<TokenOwner>("token_hash", hash) else return :unknown
+    :found("{owner.id}", Int(owner.role))
+  })
+}
+
+// Leave to reach one school's rows. Only this module can give it.
+pub type Pass { pub readonly id: Int }
+
+// The district, or one of the people of the school in the path.
+pub check Reader { pub school: Pass }
+
+data InSchool { school: Int }
+
+pub Reader is verbs.Caller<Text> {
+  checks = ["district or own school"]
+  fn admit(take by: SignedIn<Text>, given: InSchool, edit tx: Tx) -> Reader {
+    if by.role == Int(Role.district) { return Reader { school: any_school(edit tx, given.school) } }
+    Reader { school: own_school(by, edit tx, given.school) }
+  }
+}
+
+pub fn open_school(_: District, edit tx: Tx, school: Int) -> Pass { any_school(edit tx, school) }
+
+fn any_school(edit tx: Tx, school: Int) -> Pass {
+  Pass { id: error.found(tx.one<Int>("select id from {SchoolRows.rows()} where id = {school}")) }
+}
+
+// Another school gets 404, as if it didn't exist.
+fn own_school(by: SignedIn<Text>, edit tx: Tx, school: Int) -> Pass {
+  account = by.id.to_int() else panic("only the admin has no account, and they have no school")
+  _ = error.found(
+    tx.one<Int>("select id from {AccountRows.rows()} where id = {account} and school_id = {school}")
+  )
+  Pass { id: school }
 }
 
 // ## Tables
@@ -32,6 +80,15 @@ pub type Table<T> = sql.Writable<T, sql.Everyone>
 
 // Reads a list's `after` and `limit` from the query string.
 pub type Paging = owned.Wanted<200>
+
+pub type AccountRows {}
+
+AccountRows is tables.Shared {
+  name = "account"
+  fixed = ["role", "school_id"]
+}
+
+pub fn accounts(_: District) -> Table<AccountRows> { AccountRows.rows() }
 
 pub type PortionRows {}
 PortionRows is tables.Shared { name = "portion" }
@@ -46,4 +103,5 @@ SchoolRows is tables.Shared {
   fixed = ["joined_on"]
 }
 
+pub fn school(pass: Pass) -> Table<SchoolRows> { SchoolRows.rows().where("id = {pass.id}") }
 pub fn schools_to_change(_: District) -> Table<SchoolRows> { SchoolRows.rows() }

@@ -34,5 +34,17 @@ pub Migrations is db.Schema {
           joined_on date not null)
         """,
     ),
+    db.step(
+      "create_account",
+      """
+        create table account (
+          id bigserial primary key,
+          name text not null,
+          role text not null,
+          school_id bigint references school,
+          token_hash bytea unique,
+          check ((role = 'district') = (school_id is null)))
+        """,
+    ),
   ]
 }

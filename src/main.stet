@@ -9,6 +9,7 @@ import server/config
 import server/db { Db }
 import server/http
 import ./access { Role }
+import ./accounts
 import ./database
 import ./portions
 import ./schools
@@ -16,6 +17,7 @@ import ./schools
 fn add_routes(edit router: http.Router<Text>) {
   portions.add_routes(edit router)
   schools.add_routes(edit router)
+  accounts.add_routes(edit router)
   router.health("/healthz", () => true)
 }
 

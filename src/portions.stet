@@ -1,15 +1,24 @@
 // The district sets the portions. Each setting holds from its day until the next one's.
 import error
+import json { Json }
+import sql { Row }
 import time { Date }
-import server/db { Tx }
-import server/http
+import server/db { Page, Tx }
+import server/http { SignedIn }
 import server/verbs { Verbs }
-import ./access { District }
+import ./access { District, Paging }
 import ./clock
 import ./rules/rice { Portions }
 
 pub fn add_routes(edit router: http.Router<Text>) {
   router.change("PUT /portions/:day", set_portions)
+  router.query("GET /portions", list_portions)
+}
+
+data Setting is Json, Row { starts_on: Date, grams: Portions }
+
+fn list_portions(_: SignedIn<Text>, edit tx: Tx, paging: Paging) -> Page<Setting> {
+  tx.page<Setting>(access.portions(), "starts_on desc", paging.page())
 }
 
 fn set_portions(district: District, edit tx: Tx, day: Date, new: Portions) {

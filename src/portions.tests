@@ -9,6 +9,7 @@ test "the district sets portions, and none can be nothing" {
     expect district().put("/portions/2027-03-01", by_age(50, 100, 150)).status() == 204
     expect district().put("/portions/2027-03-01", by_age(50, 0, 150)).status() == 400
     expect anonymous().put("/portions/2027-03-01", by_age(50, 100, 150)).status() == 401
+    expect district().get("/portions").json_at("items.0.grams") == by_age(50, 100, 150)
   })
 }
 

@@ -49,3 +49,21 @@ pub fn school_details(name: Str, km_north: Int = 0, children: Int = 100) -> Text
   roll = json.object().put("pre_primary", 0).put("lower_primary", children).put("upper_primary", 0)
   json.object().put("name", name).object("place", place).object("roll", roll).finish()
 }
+
+pub fn add_account(name: Str, role: Str, school: Int) -> TestClient {
+  body = json.object().put("name", name).put("role", role).put("school_id", school).finish()
+  id = district().post("/accounts", body).int_at("id")
+  with_token(name, district().post("/accounts/{id}/token", "").text_at("token"))
+}
+
+pub data School { id: Int, path: Text, cook: TestClient, teacher: TestClient }
+
+pub fn add_school(name: Str, km_north: Int = 0) -> School {
+  id = district().post("/schools", school_details(name, km_north)).int_at("id")
+  School {
+    id,
+    path: "/schools/{id}",
+    cook: add_account("{name}-cook", "cook", id),
+    teacher: add_account("{name}-teacher", "teacher", id),
+  }
+}

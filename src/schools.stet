@@ -7,7 +7,7 @@ import server/db { Page, Tx }
 import server/http { Created }
 import server/row
 import server/verbs { Verbs }
-import ./access { District, Paging }
+import ./access { District, Paging, Reader }
 import ./clock
 import ./portions
 import ./rules/place { Place }
@@ -17,6 +17,7 @@ pub fn add_routes(edit router: http.Router<Text>) {
   router.change("POST /schools", add_school)
   router.change("PUT /schools/:school", change_school)
   router.query("GET /schools", list_schools)
+  router.query("GET /schools/:school", show_school)
 }
 
 type Name = Text where 1 <= it.char_count() <= 200
@@ -53,4 +54,8 @@ fn change_school(district: District, edit tx: Tx, school: Int, new: Details) {
 
 fn list_schools(district: District, edit tx: Tx, paging: Paging) -> Page<School> {
   tx.page<School>(access.schools_to_change(district), "id", paging.page())
+}
+
+fn show_school(reader: Reader, edit tx: Tx) -> School {
+  row.required(tx.one<School>("select * from {access.school(reader.school)}"))
 }
