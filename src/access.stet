@@ -105,3 +105,9 @@ SchoolRows is tables.Shared {
 
 pub fn school(pass: Pass) -> Table<SchoolRows> { SchoolRows.rows().where("id = {pass.id}") }
 pub fn schools_to_change(_: District) -> Table<SchoolRows> { SchoolRows.rows() }
+
+pub type MarkRows {}
+MarkRows is tables.Shared { name = "calendar_mark" }
+
+pub fn marks() -> sql.Rows<MarkRows> { MarkRows.rows().read_only() }
+pub fn marks_to_change(_: District) -> Table<MarkRows> { MarkRows.rows() }

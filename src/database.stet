@@ -46,5 +46,16 @@ pub Migrations is db.Schema {
           check ((role = 'district') = (school_id is null)))
         """,
     ),
+    db.step(
+      "create_calendar_mark",
+      """
+        create table calendar_mark (
+          school_id bigint references school,
+          day date not null,
+          has_lunch boolean not null,
+          unique (school_id, day));
+        create unique index district_mark on calendar_mark (day) where school_id is null
+        """,
+    ),
   ]
 }

@@ -10,6 +10,7 @@ import server/db { Db }
 import server/http
 import ./access { Role }
 import ./accounts
+import ./calendars
 import ./database
 import ./portions
 import ./schools
@@ -18,6 +19,7 @@ fn add_routes(edit router: http.Router<Text>) {
   portions.add_routes(edit router)
   schools.add_routes(edit router)
   accounts.add_routes(edit router)
+  calendars.add_routes(edit router)
   router.health("/healthz", () => true)
 }
 

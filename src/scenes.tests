@@ -7,6 +7,7 @@ import server/scenarios { Reply, TestClient, as_user }
 import server/test_db
 import ./database
 import ./main
+import ./rules/examples
 
 const admin_token: Str = "the admin's token for tests"
 
@@ -66,4 +67,13 @@ pub fn add_school(name: Str, km_north: Int = 0) -> School {
     cook: add_account("{name}-cook", "cook", id),
     teacher: add_account("{name}-teacher", "teacher", id),
   }
+}
+
+// Day 1 is the first of March, and day 32 the first of April.
+pub fn march(day: Int) -> Text { "{examples.march(day)}" }
+
+pub fn set_mark(from: Int, through: Int, mark: Str, school: Int? = none) -> Reply {
+  var body = json.object().put("from", march(from)).put("through", march(through)).put("mark", mark)
+  if school is some(id) { body = body.put("school_id", id) }
+  district().put("/calendar", body.finish())
 }
