@@ -49,6 +49,9 @@ pub type Pass { pub readonly id: Int }
 // The district, or one of the people of the school in the path.
 pub check Reader { pub school: Pass }
 
+// A cook of the school in the path.
+pub check Cook { pub school: Pass }
+
 data InSchool { school: Int }
 
 pub Reader is verbs.Caller<Text> {
@@ -56,6 +59,14 @@ pub Reader is verbs.Caller<Text> {
   fn admit(take by: SignedIn<Text>, given: InSchool, edit tx: Tx) -> Reader {
     if by.role == Int(Role.district) { return Reader { school: any_school(edit tx, given.school) } }
     Reader { school: own_school(by, edit tx, given.school) }
+  }
+}
+
+pub Cook is verbs.Caller<Text> {
+  checks = ["cook", "own school"]
+  fn admit(take by: SignedIn<Text>, given: InSchool, edit tx: Tx) -> Cook {
+    if by.role != Int(Role.cook) { fail error.forbidden() }
+    Cook { school: own_school(by, edit tx, given.school) }
   }
 }
 
@@ -111,3 +122,14 @@ MarkRows is tables.Shared { name = "calendar_mark" }
 
 pub fn marks() -> sql.Rows<MarkRows> { MarkRows.rows().read_only() }
 pub fn marks_to_change(_: District) -> Table<MarkRows> { MarkRows.rows() }
+
+pub type ReceiptRows {}
+
+ReceiptRows is tables.Shared {
+  name = "receipt"
+  fixed = ["school_id", "grams"]
+}
+
+pub fn receipts(pass: Pass) -> Table<ReceiptRows> {
+  ReceiptRows.rows().restrict_to("school_id = {pass.id}")
+}

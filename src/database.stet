@@ -57,5 +57,18 @@ pub Migrations is db.Schema {
         create unique index district_mark on calendar_mark (day) where school_id is null
         """,
     ),
+    db.step(
+      "create_receipt",
+      """
+        alter table school add stock_grams bigint not null default 0 check (stock_grams >= 0);
+        create table receipt (
+          id bigserial primary key,
+          school_id bigint not null references school,
+          day date not null,
+          sacks int not null check (sacks >= 0),
+          grams bigint not null check (grams >= 0));
+        create index receipt_by_school on receipt (school_id, id)
+        """,
+    ),
   ]
 }

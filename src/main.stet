@@ -13,6 +13,7 @@ import ./accounts
 import ./calendars
 import ./database
 import ./portions
+import ./receipts
 import ./schools
 
 fn add_routes(edit router: http.Router<Text>) {
@@ -20,6 +21,7 @@ fn add_routes(edit router: http.Router<Text>) {
   schools.add_routes(edit router)
   accounts.add_routes(edit router)
   calendars.add_routes(edit router)
+  receipts.add_routes(edit router)
   router.health("/healthz", () => true)
 }
 

@@ -77,3 +77,11 @@ pub fn set_mark(from: Int, through: Int, mark: Str, school: Int? = none) -> Repl
   if school is some(id) { body = body.put("school_id", id) }
   district().put("/calendar", body.finish())
 }
+
+pub fn School.receive(self, day: Int, grams: Int) -> Reply {
+  body =
+    json.object().put("day", march(day)).put("sacks", grams.ceil_div(50_000)).put("grams", grams)
+  @cook.post("{@path}/receipts", body.finish())
+}
+
+pub fn School.stock(self) -> Int { @cook.get(@path).int_at("stock_grams") }

@@ -7,7 +7,7 @@ import server/db { Page, Tx }
 import server/http { Created }
 import server/row
 import server/verbs { Verbs }
-import ./access { District, Paging, Reader }
+import ./access { District, Paging, Pass, Reader }
 import ./clock
 import ./portions
 import ./rules/place { Place }
@@ -24,7 +24,15 @@ type Name = Text where 1 <= it.char_count() <= 200
 
 data Details is Json { name: Name, place: Place, roll: Children }
 data Added is Json, Row { id: Int }
-data School is Json, Row { id: Int, name: Text, place: Place, roll: Children, joined_on: Date }
+
+data School is Json, Row {
+  id: Int,
+  name: Text,
+  place: Place,
+  roll: Children,
+  joined_on: Date,
+  stock_grams: Int,
+}
 
 // A school's records begin on the day that it joins, so every one of its days has portions.
 fn add_school(district: District, edit tx: Tx, new: Details) -> Created<Added> {
@@ -58,4 +66,12 @@ fn list_schools(district: District, edit tx: Tx, paging: Paging) -> Page<School>
 
 fn show_school(reader: Reader, edit tx: Tx) -> School {
   row.required(tx.one<School>("select * from {access.school(reader.school)}"))
+}
+
+// Records are of what has happened, since the school joined.
+pub fn check_recordable(edit tx: Tx, school: Pass, day: Date) {
+  joined_on = row.required(tx.one<Date>("select joined_on from {access.school(school)}"))
+  if not (joined_on <= day <= clock.today()) {
+    fail error.conflict("That day is in the future, or before the school joined.", code: "bad_day")
+  }
 }

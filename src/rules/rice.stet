@@ -2,6 +2,11 @@
 import json { Json }
 import sql { Row }
 
+pub type Grams = Int where 0 <= it
+
+// One weighing that a person enters, which is at most 100 tonnes.
+pub type Weight = Int where 0 <= it <= 100_000_000
+
 pub type Portion = Int where 1 <= it <= 1_000
 
 // The grams in one child's lunch.
