@@ -52,6 +52,9 @@ pub check Reader { pub school: Pass }
 // A cook of the school in the path.
 pub check Cook { pub school: Pass }
 
+// A teacher of the school in the path.
+pub check Teacher { pub school: Pass }
+
 data InSchool { school: Int }
 
 pub Reader is verbs.Caller<Text> {
@@ -67,6 +70,14 @@ pub Cook is verbs.Caller<Text> {
   fn admit(take by: SignedIn<Text>, given: InSchool, edit tx: Tx) -> Cook {
     if by.role != Int(Role.cook) { fail error.forbidden() }
     Cook { school: own_school(by, edit tx, given.school) }
+  }
+}
+
+pub Teacher is verbs.Caller<Text> {
+  checks = ["teacher", "own school"]
+  fn admit(take by: SignedIn<Text>, given: InSchool, edit tx: Tx) -> Teacher {
+    if by.role != Int(Role.teacher) { fail error.forbidden() }
+    Teacher { school: own_school(by, edit tx, given.school) }
   }
 }
 
@@ -133,3 +144,13 @@ ReceiptRows is tables.Shared {
 pub fn receipts(pass: Pass) -> Table<ReceiptRows> {
   ReceiptRows.rows().restrict_to("school_id = {pass.id}")
 }
+
+pub type DayRows {}
+
+DayRows is tables.Shared {
+  name = "school_day"
+  fixed = ["school_id", "day"]
+}
+
+pub fn days(pass: Pass) -> Table<DayRows> { DayRows.rows().restrict_to("school_id = {pass.id}") }
+pub fn all_days(_: District) -> sql.Rows<DayRows> { DayRows.rows().read_only() }

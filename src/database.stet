@@ -70,5 +70,22 @@ pub Migrations is db.Schema {
         create index receipt_by_school on receipt (school_id, id)
         """,
     ),
+    db.step(
+      "create_school_day",
+      """
+        create table school_day (
+          school_id bigint not null references school,
+          day date not null,
+          pre_primary int,
+          lower_primary int,
+          upper_primary int,
+          allowance_grams bigint not null default 0,
+          used_grams bigint check (used_grams >= 0),
+          primary key (school_id, day));
+        create index day_for_review on school_day (day, school_id)
+          where used_grams > allowance_grams;
+        create index day_with_meals on school_day (day) where pre_primary is not null
+        """,
+    ),
   ]
 }

@@ -12,6 +12,7 @@ import ./access { Role }
 import ./accounts
 import ./calendars
 import ./database
+import ./days
 import ./portions
 import ./receipts
 import ./schools
@@ -22,6 +23,7 @@ fn add_routes(edit router: http.Router<Text>) {
   accounts.add_routes(edit router)
   calendars.add_routes(edit router)
   receipts.add_routes(edit router)
+  days.add_routes(edit router)
   router.health("/healthz", () => true)
 }
 

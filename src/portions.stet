@@ -1,29 +1,25 @@
 // The district sets the portions. Each setting holds from its day until the next one's.
 import error
-import json { Json }
-import sql { Row }
 import time { Date }
 import server/db { Page, Tx }
 import server/http { SignedIn }
 import server/verbs { Verbs }
 import ./access { District, Paging }
 import ./clock
-import ./rules/rice { Portions }
+import ./rules/rice { Portions, Setting, Settings }
 
 pub fn add_routes(edit router: http.Router<Text>) {
   router.change("PUT /portions/:day", set_portions)
   router.query("GET /portions", list_portions)
 }
 
-data Setting is Json, Row { starts_on: Date, grams: Portions }
-
 fn list_portions(_: SignedIn<Text>, edit tx: Tx, paging: Paging) -> Page<Setting> {
   tx.page<Setting>(access.portions(), "starts_on desc", paging.page())
 }
 
 fn set_portions(district: District, edit tx: Tx, day: Date, new: Portions) {
-  if day < clock.today() {
-    fail error.conflict("Portions can't change for a day that's over.", code: "day_closed")
+  if day < clock.today() or has_meals(district, edit tx, day) {
+    fail error.conflict("That day is over, or its meals have been entered.", code: "day_closed")
   }
 
   tx.execute("""
@@ -33,6 +29,16 @@ fn set_portions(district: District, edit tx: Tx, day: Date, new: Portions) {
     on conflict (starts_on) do update set pre_primary = excluded.pre_primary,
       lower_primary = excluded.lower_primary, upper_primary = excluded.upper_primary
     """)
+}
+
+fn has_meals(district: District, edit tx: Tx, day: Date) -> Bool {
+  days = access.all_days(district)
+  tx.one<Int>("select 1 from {days} where day = {day} and pre_primary is not null limit 1")
+    is not none
+}
+
+pub fn load(edit tx: Tx) -> Settings {
+  Settings { all: tx.all<Setting>("select * from {access.portions()}") }
 }
 
 pub fn are_set_by(edit tx: Tx, day: Date) -> Bool {

@@ -85,3 +85,11 @@ pub fn School.receive(self, day: Int, grams: Int) -> Reply {
 }
 
 pub fn School.stock(self) -> Int { @cook.get(@path).int_at("stock_grams") }
+
+pub fn School.cook_rice(self, day: Int, grams: Int) -> Reply {
+  @cook.put("{@path}/days/{march(day)}/use", json.object().put("grams", grams).finish())
+}
+
+pub fn School.serve(self, day: Int, meals: Str) -> Reply {
+  @teacher.put("{@path}/days/{march(day)}/meals", meals)
+}

@@ -14,3 +14,11 @@ pub fn Books.receive(edit self, grams: Int) {
 
   @stock_grams = Grams.of(@stock_grams + grams) else fail NotInStock {}
 }
+
+// Rice was cooked. A negative weight corrects an entry that was too high.
+pub fn Books.use_up(edit self, grams: Int) {
+  claim fails == (grams > old @stock_grams)
+  claim if succeeds { @stock_grams == old @stock_grams - grams }
+
+  @stock_grams = Grams.of(@stock_grams - grams) else fail NotInStock {}
+}

@@ -1,6 +1,7 @@
 // Amounts of rice, which are whole grams, and the age groups that they're worked out from.
 import json { Json }
 import sql { Row }
+import time { Date }
 
 pub type Grams = Int where 0 <= it
 
@@ -24,4 +25,35 @@ pub data Children is Json, Row {
   pre_primary: Headcount,
   lower_primary: Headcount,
   upper_primary: Headcount,
+}
+
+pub fn allowance(children: Children, portions: Portions) -> Grams {
+  // Each child gets the whole portion for their age.
+  claim result
+    == children.pre_primary * portions.pre_primary
+      + children.lower_primary * portions.lower_primary
+      + children.upper_primary * portions.upper_primary
+  claim never panics
+
+  children.pre_primary * portions.pre_primary
+    + children.lower_primary * portions.lower_primary
+    + children.upper_primary * portions.upper_primary
+}
+
+pub fn above_allowance(used: Grams, allowed: Grams) -> Grams {
+  claim (result > 0) == (used > allowed)
+  claim if result > 0 { allowed + result == used }
+
+  max(used - allowed, 0)
+}
+
+pub data Setting is Json, Row { starts_on: Date, grams: Portions }
+
+// Every setting of the portions, in any order. Each holds until the next one starts.
+pub data Settings { all: List<Setting> }
+
+pub fn Settings.on(self, day: Date) -> Portions {
+  latest = @all.filter(setting => setting.starts_on <= day).max_by(setting => setting.starts_on)
+    else panic("a school can only join once there are portions")
+  latest.grams
 }

@@ -1,0 +1,73 @@
+import keys { KeyChecks }
+import server/scenarios { Reply, move_clock }
+import ./scenes { School, add_school, by_age, district, is_refused, march, with_portions }
+
+with scenarios, Keys, KeyChecks = scenes.test_keys()
+
+fn first_week(school: School) -> Reply {
+  school.cook.get("{school.path}/days?from={march(1)}&through={march(7)}")
+}
+
+test "each day's allowance is its meals at that day's portions" {
+  with_portions(() => {
+    aluva = add_school("Aluva")
+    expect district().put("/portions/{march(2)}", by_age(60, 110, 160)).status() == 204
+    move_clock(24h)
+    for day in [2, 1] { expect aluva.serve(day, by_age(10, 20, 30)).status() == 204 }
+
+    week = first_week(aluva)
+    expect week.int_at("days.0.allowance_grams") == 7_000
+    expect week.int_at("days.1.allowance_grams") == 7_600
+    expect week.int_at("allowance_grams") == 14_600
+    expect week.json_at("days.0.meals") == by_age(10, 20, 30)
+    expect week.json_at("days.0.used_grams") == "null"
+    expect is_refused(district().put("/portions/{march(2)}", by_age(1, 1, 1)), "day_closed")
+  })
+}
+
+test "use above the allowance is up for review until an entry is corrected" {
+  with_portions(() => {
+    aluva = add_school("Aluva")
+    _ = aluva.receive(1, 50_000)
+    expect aluva.cook_rice(1, 10_001).status() == 204
+    expect district().get("/review").int_at("items.0.above_allowance_grams") == 10_001
+    expect district().get("/review").json_at("items.0.meals") == "null"
+
+    _ = aluva.serve(1, by_age(0, 100, 0))
+    expect district().get("/review").int_at("items.0.above_allowance_grams") == 1
+
+    // Using less on another day doesn't hide it.
+    move_clock(24h)
+    _ = aluva.serve(2, by_age(0, 100, 0))
+    _ = aluva.cook_rice(2, 9_000)
+    expect first_week(aluva).int_at("above_allowance_grams") == 1
+    expect first_week(aluva).int_at("used_grams") == 19_001
+
+    _ = aluva.cook_rice(1, 10_000)
+    expect district().get("/review").int_at("items.size") == 0
+    expect aluva.stock() == 31_000
+  })
+}
+
+test "the stock can't go below nothing" {
+  with_portions(() => {
+    aluva = add_school("Aluva")
+    receipt = aluva.receive(1, 10_000).int_at("id")
+    expect is_refused(aluva.cook_rice(1, 10_001), "not_in_stock")
+    expect aluva.cook_rice(1, 10_000).status() == 204
+    expect is_refused(aluva.cook.delete("{aluva.path}/receipts/{receipt}"), "not_in_stock")
+    expect aluva.cook.get("{aluva.path}/receipts").int_at("items.size") == 1
+  })
+}
+
+test "cooks and teachers each make their own entry, for a day that has come" {
+  with_portions(() => {
+    aluva = add_school("Aluva")
+    swapped = School { ..aluva, cook: aluva.teacher, teacher: aluva.cook }
+    expect swapped.cook_rice(1, 0).status() == 403
+    expect swapped.serve(1, by_age(0, 1, 0)).status() == 403
+    expect is_refused(aluva.cook_rice(2, 0), "bad_day")
+    expect is_refused(aluva.serve(2, by_age(0, 1, 0)), "bad_day")
+    expect aluva.cook.get("/review").status() == 403
+  })
+}
