@@ -126,7 +126,7 @@ SchoolRows is tables.Shared {
 }
 
 pub fn school(pass: Pass) -> Table<SchoolRows> { SchoolRows.rows().where("id = {pass.id}") }
-pub fn schools_to_change(_: District) -> Table<SchoolRows> { SchoolRows.rows() }
+pub fn all_schools(_: District) -> Table<SchoolRows> { SchoolRows.rows() }
 
 pub type MarkRows {}
 MarkRows is tables.Shared { name = "calendar_mark" }
@@ -154,3 +154,10 @@ DayRows is tables.Shared {
 
 pub fn days(pass: Pass) -> Table<DayRows> { DayRows.rows().restrict_to("school_id = {pass.id}") }
 pub fn all_days(_: District) -> sql.Rows<DayRows> { DayRows.rows().read_only() }
+
+pub data PlanningRows { schools: sql.Rows<SchoolRows>, days: sql.Rows<DayRows> }
+
+// Every school's rows, with no caller. package.stet lets only kitchens.stet call this.
+pub fn for_planning() -> PlanningRows {
+  PlanningRows { schools: SchoolRows.rows().read_only(), days: DayRows.rows().read_only() }
+}

@@ -87,5 +87,9 @@ pub Migrations is db.Schema {
         create index day_with_meals on school_day (day) where pre_primary is not null
         """,
     ),
+    db.step(
+      "index_waiting_days",
+      "create index day_waiting_for_use on school_day (school_id) where used_grams is null",
+    ),
   ]
 }

@@ -6,7 +6,9 @@ import time { Date }
 import server/db { Page, Tx }
 import server/http
 import server/verbs { Verbs }
-import ./access { Cook, District, Paging, Reader, Teacher }
+import ./access { Cook, District, Paging, Pass, Reader, Teacher }
+import ./calendars
+import ./kitchens
 import ./periods { Period }
 import ./portions
 import ./rules/rice { Children, Grams, Weight }
@@ -45,12 +47,29 @@ fn enter_use(cook: Cook, edit tx: Tx, day: Date, used: Use) {
     "select coalesce(used_grams, 0) from {access.days(school)} where day = {day}"
   ) else 0
 
+  add_skipped_days(edit tx, school, day)
   stock.change(edit tx, school, books => books.use_up(used.grams - earlier))
   tx.execute("""
     insert into {access.days(school)} (school_id, day, used_grams)
     values ({school.id}, {day}, {used.grams})
     on conflict (school_id, day) do update set used_grams = excluded.used_grams
     """)
+}
+
+data BlankDay is Row { school_id: Int, day: Date }
+
+// Gives a row to each lunch day that an entry for `day` passes over. So a lunch whose rice isn't in
+// the books either has a row with no use, or comes after the last use, and finding those doesn't
+// take the school's whole history.
+fn add_skipped_days(edit tx: Tx, school: Pass, day: Date) {
+  plan = kitchens.load_plan(edit tx, school)
+  calendar = calendars.load(edit tx, [school.id], Period { from: plan.open_from, through: day })
+  skipped = calendar.lunch_days(school.id, plan.open_from, day)
+    .filter(each => each < day and not plan.waiting.has(each))
+  _ = tx.insert_all(
+    access.days(school),
+    skipped.map(each => BlankDay { school_id: school.id, day: each }),
+  )
 }
 
 data StoredDay is Row {

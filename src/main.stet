@@ -13,6 +13,7 @@ import ./accounts
 import ./calendars
 import ./database
 import ./days
+import ./outlook
 import ./portions
 import ./receipts
 import ./schools
@@ -24,6 +25,7 @@ fn add_routes(edit router: http.Router<Text>) {
   calendars.add_routes(edit router)
   receipts.add_routes(edit router)
   days.add_routes(edit router)
+  outlook.add_routes(edit router)
   router.health("/healthz", () => true)
 }
 

@@ -93,3 +93,5 @@ pub fn School.cook_rice(self, day: Int, grams: Int) -> Reply {
 pub fn School.serve(self, day: Int, meals: Str) -> Reply {
   @teacher.put("{@path}/days/{march(day)}/meals", meals)
 }
+
+pub fn School.outlook(self) -> Reply { @cook.get("{@path}/outlook") }

@@ -42,7 +42,7 @@ fn add_school(district: District, edit tx: Tx, new: Details) -> Created<Added> {
   }
 
   Created(row.required(tx.execute_one<Added>("""
-    insert into {access.schools_to_change(district)}
+    insert into {access.all_schools(district)}
       (name, latitude, longitude, pre_primary, lower_primary, upper_primary, joined_on)
     values ({new.name}, {new.place.latitude}, {new.place.longitude},
       {new.roll.pre_primary}, {new.roll.lower_primary}, {new.roll.upper_primary}, {today})
@@ -52,7 +52,7 @@ fn add_school(district: District, edit tx: Tx, new: Details) -> Created<Added> {
 
 fn change_school(district: District, edit tx: Tx, school: Int, new: Details) {
   tx.must_change("""
-    update {access.schools_to_change(district)}
+    update {access.all_schools(district)}
     set name = {new.name}, latitude = {new.place.latitude}, longitude = {new.place.longitude},
       pre_primary = {new.roll.pre_primary}, lower_primary = {new.roll.lower_primary},
       upper_primary = {new.roll.upper_primary}
@@ -61,7 +61,7 @@ fn change_school(district: District, edit tx: Tx, school: Int, new: Details) {
 }
 
 fn list_schools(district: District, edit tx: Tx, paging: Paging) -> Page<School> {
-  tx.page<School>(access.schools_to_change(district), "id", paging.page())
+  tx.page<School>(access.all_schools(district), "id", paging.page())
 }
 
 fn show_school(reader: Reader, edit tx: Tx) -> School {

@@ -1,0 +1,87 @@
+// Loads what the rules need to know about some schools. It reads any school's rows, so a route has
+// to show its caller only what they may see.
+import sql { Row }
+import time { Date }
+import server/db { Tx }
+import ./access
+import ./calendars
+import ./clock
+import ./periods { Period }
+import ./portions
+import ./rules/books { Books }
+import ./rules/calendar { days_after, year_in_days }
+import ./rules/kitchen { Kitchen }
+import ./rules/plan { Plan }
+import ./rules/rice { Children, Grams }
+
+data SchoolRow is Row { id: Int, roll: Children, books: Books, open_from: Date }
+data LatestMeals is Row { school_id: Int, meals: Children }
+data WaitingDay is Row { school_id: Int, day: Date, allowance_grams: Grams }
+
+// The kitchens are in order of their schools' ids.
+pub fn load(edit tx: Tx, ids: [Int]) -> List<Kitchen> {
+  today = clock.today()
+  schools = load_schools(edit tx, ids)
+  plans = load_plans(edit tx, schools)
+  from = schools.map(school => school.open_from).min() else return []
+  through = days_after(today, year_in_days)
+  lunch_calendar = calendars.load(edit tx, ids, Period { from, through })
+  settings = portions.load(edit tx)
+
+  List.filled_by(schools.size, at => Kitchen {
+    school: schools[at].id,
+    today,
+    books: schools[at].books,
+    lunches: plans[at].lunches(lunch_calendar, settings, through),
+  })
+}
+
+pub fn load_one(edit tx: Tx, school: access.Pass) -> Kitchen {
+  var loaded = load(edit tx, [school.id])
+  loaded.pop() else panic("a pass is for a school that exists")
+}
+
+pub fn load_plan(edit tx: Tx, school: access.Pass) -> Plan {
+  var loaded = load_plans(edit tx, load_schools(edit tx, [school.id]))
+  loaded.pop() else panic("a pass is for a school that exists")
+}
+
+fn load_schools(edit tx: Tx, ids: [Int]) -> List<SchoolRow> {
+  rows = access.for_planning()
+  tx.all<SchoolRow>("""
+    select school.*, coalesce((
+      select day + 1 from {rows.days}
+      where school_id = school.id and used_grams is not null order by day desc limit 1
+    ), joined_on) as open_from
+    from {rows.schools} where id = any({ids}) order by id
+    """)
+}
+
+fn load_plans(edit tx: Tx, schools: [SchoolRow]) -> List<Plan> {
+  rows = access.for_planning()
+  ids = schools.map(school => school.id)
+  latest = tx.all<LatestMeals>("""
+    select latest.* from unnest({ids}::bigint[]) as wanted (id), lateral (
+      select * from {rows.days}
+      where school_id = wanted.id
+        and pre_primary is not null and lower_primary is not null and upper_primary is not null
+      order by day desc limit 1
+    ) as latest
+    """)
+  waiting = tx.all<WaitingDay>(
+    "select * from {rows.days} where school_id = any({ids}) and used_grams is null"
+  )
+
+  meals_by_school = Map.of(latest, row => (row.school_id, row.meals))
+  waiting_by_school = waiting.group_by(row => row.school_id)
+  schools.map(school => Plan {
+    school: school.id,
+    roll: school.roll,
+    latest_meals: meals_by_school.get(school.id),
+    open_from: school.open_from,
+    waiting: Map.of(
+      waiting_by_school.get(school.id) else [],
+      row => (row.day, row.allowance_grams),
+    ),
+  })
+}

@@ -1,0 +1,50 @@
+// How far each school's rice will go.
+import json { Json }
+import sql { Row }
+import time { Date }
+import server/db { Page, Tx }
+import server/http
+import server/verbs { Verbs }
+import ./access { District, Paging, Reader }
+import ./kitchens
+import ./rules/kitchen { Kitchen }
+import ./rules/plan { Lunch }
+
+pub fn add_routes(edit router: http.Router<Text>) {
+  router.query("GET /schools/:school/outlook", show_outlook)
+  router.query("GET /outlook", list_outlooks)
+}
+
+data Outlook {
+  school_id: Int,
+  stock_grams: Int,
+  unrecorded_days: List<Date>,
+  next_lunch: Lunch?,
+  last_covered_day: Date?,
+  first_short_day: Date?,
+}
+
+Outlook is Json { writes_null = true }
+
+fn outlook_of(kitchen: Kitchen) -> Outlook {
+  Outlook {
+    school_id: kitchen.school,
+    stock_grams: kitchen.books.stock_grams,
+    unrecorded_days: kitchen.unrecorded_days(),
+    next_lunch: kitchen.lunches.first_where(lunch => lunch.day >= kitchen.today),
+    last_covered_day: kitchen.last_covered_day(),
+    first_short_day: kitchen.first_short_day(),
+  }
+}
+
+fn show_outlook(reader: Reader, edit tx: Tx) -> Outlook {
+  outlook_of(kitchens.load_one(edit tx, reader.school))
+}
+
+data SchoolId is Row { id: Int }
+
+fn list_outlooks(district: District, edit tx: Tx, paging: Paging) -> Page<Outlook> {
+  page = tx.page<SchoolId>(access.all_schools(district), "id", paging.page())
+  loaded = kitchens.load(edit tx, page.items.map(school => school.id))
+  Page { items: loaded.map(each => outlook_of(each)), next: page.next }
+}

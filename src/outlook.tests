@@ -1,0 +1,65 @@
+import json
+import keys { KeyChecks }
+import server/scenarios { move_clock }
+import ./scenes { School, add_school, by_age, district, march, set_mark, with_portions }
+
+with scenarios, Keys, KeyChecks = scenes.test_keys()
+
+fn is_covered_through(school: School, day: Int) -> Bool {
+  school.outlook().text_at("last_covered_day") == march(day)
+}
+
+test "the last covered day follows the calendar and the portions, to the gram" {
+  with_portions(() => {
+    aluva = add_school("Aluva")
+    expect aluva.outlook().json_at("last_covered_day") == "null"
+
+    _ = aluva.receive(1, 59_999)
+    expect is_covered_through(aluva, 5)
+    expect aluva.outlook().text_at("first_short_day") == march(8)
+
+    _ = aluva.receive(1, 1)
+    expect is_covered_through(aluva, 8)
+
+    _ = set_mark(2, 3, "closed")
+    expect is_covered_through(aluva, 10)
+
+    _ = district().put("/portions/{march(8)}", by_age(50, 200, 150))
+    expect is_covered_through(aluva, 8)
+    expect district().get("/outlook").json_at("items.0") == aluva.outlook().body
+  })
+}
+
+test "a lunch that the cook hasn't entered still counts against the stock" {
+  with_portions(() => {
+    aluva = add_school("Aluva")
+    _ = aluva.receive(1, 100_000)
+    move_clock(24h * 7)
+    _ = aluva.cook_rice(3, 10_000)
+    expect aluva.outlook().json_at("unrecorded_days")
+      == json.encode([1, 2, 4, 5].map(day => march(day)))
+    expect is_covered_through(aluva, 12)
+
+    // The school served 200 on a Saturday that isn't on the calendar, and none on the first day.
+    _ = aluva.serve(6, by_age(0, 200, 0))
+    _ = aluva.serve(8, by_age(0, 100, 0))
+    _ = aluva.cook_rice(8, 10_000)
+    expect is_covered_through(aluva, 10)
+    _ = aluva.cook_rice(1, 0)
+    expect is_covered_through(aluva, 11)
+  })
+}
+
+test "heavy use and absences leave the planned lunch alone, and extra children raise it" {
+  with_portions(() => {
+    aluva = add_school("Aluva")
+    _ = aluva.receive(1, 50_000)
+    _ = aluva.serve(1, by_age(0, 60, 0))
+    _ = aluva.cook_rice(1, 45_000)
+    expect aluva.outlook().int_at("next_lunch.grams") == 10_000
+    expect aluva.outlook().text_at("first_short_day") == march(2)
+
+    _ = aluva.serve(1, by_age(4, 60, 0))
+    expect aluva.outlook().int_at("next_lunch.grams") == 10_200
+  })
+}
