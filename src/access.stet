@@ -155,9 +155,30 @@ DayRows is tables.Shared {
 pub fn days(pass: Pass) -> Table<DayRows> { DayRows.rows().restrict_to("school_id = {pass.id}") }
 pub fn all_days(_: District) -> sql.Rows<DayRows> { DayRows.rows().read_only() }
 
-pub data PlanningRows { schools: sql.Rows<SchoolRows>, days: sql.Rows<DayRows> }
+pub type DeliveryRows {}
+
+DeliveryRows is tables.Shared {
+  name = "delivery"
+  fixed = ["school_id", "planned_grams"]
+}
+
+pub fn deliveries(pass: Pass) -> Table<DeliveryRows> {
+  DeliveryRows.rows().restrict_to("school_id = {pass.id}")
+}
+
+pub data PlanningRows {
+  schools: sql.Rows<SchoolRows>,
+  days: sql.Rows<DayRows>,
+  deliveries: sql.Rows<DeliveryRows>,
+  receipts: sql.Rows<ReceiptRows>,
+}
 
 // Every school's rows, with no caller. package.stet lets only kitchens.stet call this.
 pub fn for_planning() -> PlanningRows {
-  PlanningRows { schools: SchoolRows.rows().read_only(), days: DayRows.rows().read_only() }
+  PlanningRows {
+    schools: SchoolRows.rows().read_only(),
+    days: DayRows.rows().read_only(),
+    deliveries: DeliveryRows.rows().read_only(),
+    receipts: ReceiptRows.rows().read_only(),
+  }
 }

@@ -91,5 +91,21 @@ pub Migrations is db.Schema {
       "index_waiting_days",
       "create index day_waiting_for_use on school_day (school_id) where used_grams is null",
     ),
+    db.step(
+      "create_delivery",
+      """
+        alter table school add owed_grams bigint not null default 0;
+        create table delivery (
+          id bigserial primary key,
+          school_id bigint not null references school,
+          due_on date not null,
+          planned_grams bigint not null check (planned_grams >= 0),
+          unique (school_id, id));
+        alter table receipt
+          add delivery_id bigint,
+          add foreign key (school_id, delivery_id) references delivery (school_id, id);
+        create index receipt_by_delivery on receipt (delivery_id)
+        """,
+    ),
   ]
 }

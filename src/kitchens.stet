@@ -13,10 +13,12 @@ import ./rules/calendar { days_after, year_in_days }
 import ./rules/kitchen { Kitchen }
 import ./rules/plan { Plan }
 import ./rules/rice { Children, Grams }
+import ./rules/supply { Scheduled }
 
 data SchoolRow is Row { id: Int, roll: Children, books: Books, open_from: Date }
 data LatestMeals is Row { school_id: Int, meals: Children }
 data WaitingDay is Row { school_id: Int, day: Date, allowance_grams: Grams }
+data WaitingDelivery is Row { school_id: Int, delivery: Scheduled }
 
 // The kitchens are in order of their schools' ids.
 pub fn load(edit tx: Tx, ids: [Int]) -> List<Kitchen> {
@@ -27,12 +29,14 @@ pub fn load(edit tx: Tx, ids: [Int]) -> List<Kitchen> {
   through = days_after(today, year_in_days)
   lunch_calendar = calendars.load(edit tx, ids, Period { from, through })
   settings = portions.load(edit tx)
+  waiting = load_deliveries(edit tx, ids)
 
   List.filled_by(schools.size, at => Kitchen {
     school: schools[at].id,
     today,
     books: schools[at].books,
     lunches: plans[at].lunches(lunch_calendar, settings, through),
+    deliveries: supply.adjust(waiting.get(schools[at].id) else [], schools[at].books.owed_grams),
   })
 }
 
@@ -84,4 +88,21 @@ fn load_plans(edit tx: Tx, schools: [SchoolRow]) -> List<Plan> {
       row => (row.day, row.allowance_grams),
     ),
   })
+}
+
+fn load_deliveries(edit tx: Tx, ids: [Int]) -> Map<Int, List<Scheduled>> {
+  rows = access.for_planning()
+  waiting = tx.all<WaitingDelivery>("""
+    select * from {rows.deliveries}
+    where school_id = any({ids})
+      and not exists (select 1 from {rows.receipts} where receipt.delivery_id = delivery.id)
+    order by due_on, id
+    """)
+
+  var by_school = Map<Int, List<Scheduled>>()
+  for row in waiting {
+    by_school.get_or_insert(row.school_id, []).push(row.delivery)
+  }
+
+  by_school
 }

@@ -13,6 +13,7 @@ import ./accounts
 import ./calendars
 import ./database
 import ./days
+import ./deliveries
 import ./outlook
 import ./portions
 import ./receipts
@@ -26,6 +27,7 @@ fn add_routes(edit router: http.Router<Text>) {
   receipts.add_routes(edit router)
   days.add_routes(edit router)
   outlook.add_routes(edit router)
+  deliveries.add_routes(edit router)
   router.health("/healthz", () => true)
 }
 

@@ -9,6 +9,7 @@ import ./access { District, Paging, Reader }
 import ./kitchens
 import ./rules/kitchen { Kitchen }
 import ./rules/plan { Lunch }
+import ./rules/supply { Expected }
 
 pub fn add_routes(edit router: http.Router<Text>) {
   router.query("GET /schools/:school/outlook", show_outlook)
@@ -18,10 +19,12 @@ pub fn add_routes(edit router: http.Router<Text>) {
 data Outlook {
   school_id: Int,
   stock_grams: Int,
+  owed_grams: Int,
   unrecorded_days: List<Date>,
   next_lunch: Lunch?,
   last_covered_day: Date?,
   first_short_day: Date?,
+  next_delivery: Expected?,
 }
 
 Outlook is Json { writes_null = true }
@@ -30,10 +33,12 @@ fn outlook_of(kitchen: Kitchen) -> Outlook {
   Outlook {
     school_id: kitchen.school,
     stock_grams: kitchen.books.stock_grams,
+    owed_grams: kitchen.books.owed_grams,
     unrecorded_days: kitchen.unrecorded_days(),
     next_lunch: kitchen.lunches.first_where(lunch => lunch.day >= kitchen.today),
     last_covered_day: kitchen.last_covered_day(),
     first_short_day: kitchen.first_short_day(),
+    next_delivery: kitchen.next_delivery(),
   }
 }
 

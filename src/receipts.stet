@@ -7,7 +7,8 @@ import server/db { Page, Tx }
 import server/http { Created }
 import server/row
 import server/verbs { Verbs }
-import ./access { Cook, Paging, Reader }
+import ./access { Cook, Paging, Pass, Reader }
+import ./deliveries
 import ./rules/rice { Weight }
 import ./schools
 import ./stock
@@ -20,16 +21,20 @@ pub fn add_routes(edit router: http.Router<Text>) {
 
 type Sacks = Int where 0 <= it <= 10_000
 
-// Sacks vary, so the weight of all of them is what counts.
-data NewReceipt is Json { day: Date, sacks: Sacks, grams: Weight }
-data Receipt is Json, Row { id: Int, day: Date, sacks: Int, grams: Int }
+// Sacks vary, so the weight of all of them is what counts. `delivery_id` has to be sent, since a
+// delivery isn't settled without it. It's null for other rice, such as an opening stock.
+data NewReceipt is Json { day: Date, sacks: Sacks, grams: Weight, delivery_id: Int?? }
+
+data Receipt is Row { id: Int, day: Date, sacks: Int, grams: Int, delivery_id: Int? }
+Receipt is Json { writes_null = true }
 
 fn add_receipt(cook: Cook, edit tx: Tx, new: NewReceipt) -> Created<Receipt> {
+  delivery = error.check_field("delivery_id", new.delivery_id, "is needed, and may be null")
   schools.check_recordable(edit tx, cook.school, new.day)
-  stock.change(edit tx, cook.school, books => books.receive(new.grams))
+  enter_in_books(edit tx, cook.school, new.grams, delivery, sign: 1)
   Created(row.required(tx.execute_one<Receipt>("""
-    insert into {access.receipts(cook.school)} (school_id, day, sacks, grams)
-    values ({cook.school.id}, {new.day}, {new.sacks}, {new.grams}) returning *
+    insert into {access.receipts(cook.school)} (school_id, day, sacks, grams, delivery_id)
+    values ({cook.school.id}, {new.day}, {new.sacks}, {new.grams}, {delivery}) returning *
     """)))
 }
 
@@ -39,7 +44,16 @@ fn delete_receipt(cook: Cook, edit tx: Tx, receipt: Int) {
       "delete from {access.receipts(cook.school)} where id = {receipt} returning *"
     )
   )
-  stock.change(edit tx, cook.school, books => books.receive(-deleted.grams))
+  enter_in_books(edit tx, cook.school, deleted.grams, deleted.delivery_id, sign: -1)
+}
+
+// Call this while the receipt isn't in its table, so that it can tell whether the delivery has any
+// other. A sign of -1 takes the receipt back.
+fn enter_in_books(edit tx: Tx, school: Pass, grams: Int, delivery_id: Int?, sign: Int) {
+  id = delivery_id else return stock.change(edit tx, school, books => books.receive(sign * grams))
+  delivery = deliveries.find(edit tx, school, id)
+  planned = if delivery.received_grams is none { delivery.planned_grams } else { 0 }
+  stock.change(edit tx, school, books => books.receive_delivery(sign * grams, sign * planned))
 }
 
 fn list_receipts(reader: Reader, edit tx: Tx, paging: Paging) -> Page<Receipt> {

@@ -78,10 +78,10 @@ pub fn set_mark(from: Int, through: Int, mark: Str, school: Int? = none) -> Repl
   district().put("/calendar", body.finish())
 }
 
-pub fn School.receive(self, day: Int, grams: Int) -> Reply {
+pub fn School.receive(self, day: Int, grams: Int, delivery: Int? = none) -> Reply {
   body =
     json.object().put("day", march(day)).put("sacks", grams.ceil_div(50_000)).put("grams", grams)
-  @cook.post("{@path}/receipts", body.finish())
+  @cook.post("{@path}/receipts", body.put("delivery_id", delivery).finish())
 }
 
 pub fn School.stock(self) -> Int { @cook.get(@path).int_at("stock_grams") }
@@ -95,3 +95,19 @@ pub fn School.serve(self, day: Int, meals: Str) -> Reply {
 }
 
 pub fn School.outlook(self) -> Reply { @cook.get("{@path}/outlook") }
+
+pub fn School.schedule(self, due_on: Int, grams: Int) -> Int {
+  body = json.object().put("due_on", march(due_on)).put("grams", grams)
+  district().post("{@path}/deliveries", body.finish()).int_at("id")
+}
+
+pub fn School.move_delivery(self, delivery: Int, due_on: Int) -> Reply {
+  body = json.object().put("due_on", march(due_on))
+  district().patch("{@path}/deliveries/{delivery}", body.finish())
+}
+
+// The weights of the deliveries that haven't arrived, in the order that they were scheduled.
+pub fn School.to_send(self) -> List<Int> {
+  listed = json.parse(@cook.get("{@path}/deliveries").body)
+  listed.at("items").items().filter_map(item => item.at("grams_to_send").opt_int()).reversed()
+}

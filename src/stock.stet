@@ -12,5 +12,8 @@ pub fn change(edit tx: Tx, school: Pass, event: fn(edit Books) fails NotInStock)
     fail error.conflict("That's more rice than the school's records show.", code: "not_in_stock")
   }
 
-  tx.must_change("update {access.school(school)} set stock_grams = {current.stock_grams}")
+  tx.must_change("""
+    update {access.school(school)}
+    set stock_grams = {current.stock_grams}, owed_grams = {current.owed_grams}
+    """)
 }

@@ -2,6 +2,7 @@
 import time { Date }
 import ./books { Books }
 import ./plan { Lunch }
+import ./supply { Expected }
 
 pub data Kitchen {
   school: Int,
@@ -10,6 +11,9 @@ pub data Kitchen {
 
   // In order, up to a year from today.
   lunches: List<Lunch>,
+
+  // Those that haven't arrived, in order of their dates.
+  deliveries: List<Expected>,
 }
 
 pub fn Kitchen.covered_lunches(self) -> Size {
@@ -38,3 +42,6 @@ pub fn Kitchen.first_short_day(self) -> Date? { @lunches.get(@covered_lunches())
 pub fn Kitchen.unrecorded_days(self) -> List<Date> {
   @lunches.map(lunch => lunch.day).filter(day => day < @today)
 }
+
+// A delivery that goes entirely to repay a debt brings nothing, so it doesn't count.
+pub fn Kitchen.next_delivery(self) -> Expected? { @deliveries.first_where(each => each.grams > 0) }

@@ -1,0 +1,124 @@
+// The district schedules deliveries, and moves those that will be late.
+import error
+import json { Json }
+import sql { Row }
+import time { Date }
+import server/db { Page, Tx }
+import server/http { Created }
+import server/row
+import server/verbs { Verbs }
+import ./access { District, Paging, Pass, Reader }
+import ./calendars
+import ./clock
+import ./kitchens
+import ./periods { Period }
+import ./portions
+import ./rules/calendar { days_after, year_in_days }
+import ./rules/kitchen { Kitchen }
+import ./rules/rice { Grams, Weight }
+
+pub fn add_routes(edit router: http.Router<Text>) {
+  router.change("POST /schools/:school/deliveries", schedule)
+  router.change("PATCH /schools/:school/deliveries/:delivery", move)
+  router.change("DELETE /schools/:school/deliveries/:delivery", cancel)
+  router.query("GET /schools/:school/deliveries", list_deliveries)
+}
+
+// A usual delivery gives the last day that it's to feed. A top-up gives its weight.
+data NewDelivery is Json { due_on: Date, covers_through: Date? = none, grams: Weight? = none }
+data Added is Json, Row { id: Int, planned_grams: Int }
+
+fn schedule(district: District, edit tx: Tx, school: Int, new: NewDelivery) -> Created<Added> {
+  pass = access.open_school(district, edit tx, school)
+  check_due_on(new.due_on)
+  planned = match (new.covers_through, new.grams) {
+    (some(through), none) => grams_to_cover(edit tx, pass, new.due_on, through)
+    (none, some(grams)) => grams
+    else => fail error.bad_request("Give either covers_through or grams.")
+  }
+
+  Created(row.required(tx.execute_one<Added>("""
+    insert into {access.deliveries(pass)} (school_id, due_on, planned_grams)
+    values ({school}, {new.due_on}, {planned}) returning *
+    """)))
+}
+
+// A lorry may come after lunch, so its rice is for the days after.
+fn grams_to_cover(edit tx: Tx, school: Pass, due_on: Date, through: Date) -> Grams {
+  period = Period { from: days_after(due_on, 1), through }
+  period.check()
+  plan = kitchens.load_plan(edit tx, school)
+  settings = portions.load(edit tx)
+  days = calendars.load(edit tx, [school.id], period).lunch_days(school.id, period.from, through)
+  days.sum(day => plan.planned_grams(settings, day))
+}
+
+// A kitchen's lunches are only listed for a year, so a later delivery would hide some of its need.
+fn check_due_on(day: Date) {
+  if not (0 <= time.days_between(clock.today(), day) <= year_in_days) {
+    fail error.conflict("A delivery is due between today and a year from now.", code: "bad_day")
+  }
+}
+
+data NewDate is Json { due_on: Date }
+
+fn move(district: District, edit tx: Tx, school: Int, delivery: Int, new: NewDate) {
+  pass = access.open_school(district, edit tx, school)
+  check_waiting(edit tx, pass, delivery)
+  check_due_on(new.due_on)
+  tx.must_change("update {access.deliveries(pass)} set due_on = {new.due_on} where id = {delivery}")
+}
+
+fn cancel(district: District, edit tx: Tx, school: Int, delivery: Int) {
+  pass = access.open_school(district, edit tx, school)
+  check_waiting(edit tx, pass, delivery)
+  tx.must_change("delete from {access.deliveries(pass)} where id = {delivery}")
+}
+
+fn check_waiting(edit tx: Tx, school: Pass, delivery: Int) {
+  if find(edit tx, school, delivery).received_grams is not none {
+    fail error.conflict("That delivery has arrived.", code: "arrived")
+  }
+}
+
+// A delivery has arrived once it has a receipt.
+pub data Stored is Row { id: Int, due_on: Date, planned_grams: Grams, received_grams: Int? }
+
+fn stored(school: Pass) -> sql.Rows<Stored> {
+  """
+    select id, due_on, planned_grams,
+      (select sum(grams)::bigint from {access.receipts(school)} where delivery_id = delivery.id)
+        as received_grams
+    from {access.deliveries(school)}
+    """
+}
+
+pub fn find(edit tx: Tx, school: Pass, delivery: Int) -> Stored {
+  error.found(tx.find<Stored>(stored(school), delivery))
+}
+
+data Delivery {
+  id: Int,
+  due_on: Date,
+  planned_grams: Int,
+  grams_to_send: Int?,
+  received_grams: Int?,
+}
+
+Delivery is Json { writes_null = true }
+
+fn Stored.view(self, kitchen: Kitchen) -> Delivery {
+  Delivery {
+    id: @id,
+    due_on: @due_on,
+    planned_grams: @planned_grams,
+    grams_to_send: kitchen.deliveries.first_where(each => each.id == @id)?.grams,
+    received_grams: @received_grams,
+  }
+}
+
+fn list_deliveries(reader: Reader, edit tx: Tx, paging: Paging) -> Page<Delivery> {
+  page = tx.page<Stored>(stored(reader.school), "id desc", paging.page())
+  loaded = kitchens.load_one(edit tx, reader.school)
+  Page { items: page.items.map(each => each.view(loaded)), next: page.next }
+}
