@@ -25,6 +25,8 @@ data Outlook {
   last_covered_day: Date?,
   first_short_day: Date?,
   next_delivery: Expected?,
+  gap_grams: Int,
+  spare_grams: Int,
 }
 
 Outlook is Json { writes_null = true }
@@ -39,6 +41,8 @@ fn outlook_of(kitchen: Kitchen) -> Outlook {
     last_covered_day: kitchen.last_covered_day(),
     first_short_day: kitchen.first_short_day(),
     next_delivery: kitchen.next_delivery(),
+    gap_grams: kitchen.gap(),
+    spare_grams: kitchen.spare(),
   }
 }
 

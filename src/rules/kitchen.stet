@@ -1,7 +1,9 @@
 // Where a school's kitchen stands today, and how far its rice will go.
 import time { Date }
 import ./books { Books }
+import ./calendar { days_after }
 import ./plan { Lunch }
+import ./rice { Grams }
 import ./supply { Expected }
 
 pub data Kitchen {
@@ -45,3 +47,38 @@ pub fn Kitchen.unrecorded_days(self) -> List<Date> {
 
 // A delivery that goes entirely to repay a debt brings nothing, so it doesn't count.
 pub fn Kitchen.next_delivery(self) -> Expected? { @deliveries.first_where(each => each.grams > 0) }
+
+// A lorry may come after lunch, so a kitchen needs its own rice on a delivery's day too.
+fn Kitchen.need_through(self, day: Date) -> Int {
+  @lunches.filter(lunch => lunch.day <= day).sum(lunch => lunch.grams)
+}
+
+// After giving this much, the kitchen still has every lunch until a delivery that brings it rice.
+pub spec fn Kitchen.lasts_without(self, given: Int) -> Bool {
+  any delivery in @deliveries {
+    delivery.grams > 0
+      and delivery.due_on >= @today
+      and @lunches.filter(lunch => lunch.day <= delivery.due_on).sum(lunch => lunch.grams)
+        <= @books.stock_grams - given
+  }
+}
+
+// What the kitchen could give in all. That's nothing if nobody knows when its next rice will come.
+pub fn Kitchen.spare(self) -> Grams {
+  claim if result > 0 { @lasts_without(result) }
+
+  next = @next_delivery() else return 0
+  if next.due_on < @today { return 0 }
+  max(@books.stock_grams - @need_through(next.due_on), 0)
+}
+
+// An overdue delivery is expected within this many days, which reaches across a weekend.
+const days_of_grace = 3
+
+// What the kitchen lacks to reach its next delivery. With no delivery, there's no day to reach and
+// nothing to repay from.
+pub fn Kitchen.gap(self) -> Grams {
+  next = @next_delivery() else return 0
+  expected_on = if next.due_on < @today { days_after(@today, days_of_grace) } else { next.due_on }
+  max(@need_through(expected_on) - @books.stock_grams, 0)
+}

@@ -1,0 +1,84 @@
+import ./books { Books }
+import ./examples { march }
+import ./plan { Lunch }
+import ./supply { Expected }
+
+// Today is the 10th, and every day's lunch takes 10 kg.
+fn party(km_north: Int, stock: Grams, due_on: Int?) -> Party {
+  var deliveries = List<Expected>()
+  if due_on is some(day) {
+    deliveries.push(Expected { id: 1, due_on: march(day), grams: 500_000 })
+  }
+
+  Party {
+    place: Place { latitude: 10.0 + F64(km_north) / 111.2, longitude: 76.3 },
+    kitchen: Kitchen {
+      school: 0,
+      today: march(10),
+      books: Books { stock_grams: stock, owed_grams: 0 },
+      lunches: march(10).through(march(40)).map(day => Lunch { day, grams: 10_000 }),
+      deliveries,
+    },
+  }
+}
+
+fn moves(parties: [Party]) -> List<(Int, Int, Int)> {
+  propose(parties, 10.0).map(each => (each.giver, each.receiver, each.grams))
+}
+
+test "the nearest schools bridge the gap, through the day of the delivery" {
+  parties = [party(0, 5_500, 12), party(9, 90_000, 10), party(2, 30_999, 11), party(5, 10_000, 10)]
+  expect moves(parties) == [(2, 0, 10_000), (1, 0, 15_000)]
+}
+
+test "a school isn't asked if it's far, has just declined, or has no sure delivery" {
+  declined = Party { ..party(1, 900_000, 10), has_declined_today: true }
+  for giver in [party(11, 900_000, 10), declined, party(1, 900_000, none), party(1, 900_000, 9)] {
+    expect moves([party(0, 0, 10), giver]).is_empty()
+  }
+}
+
+test "the school that runs out first is served first, and a tie goes to the first listed" {
+  expect moves([party(0, 10_000, 11), party(3, 0, 10), party(1, 20_000, 10)]) == [(2, 1, 10_000)]
+  expect moves([party(0, 0, 10), party(0, 0, 10), party(0, 20_000, 10)]) == [(2, 0, 10_000)]
+}
+
+test "an overdue delivery is bridged for three more days, and a missing one isn't" {
+  expect moves([party(0, 0, 9), party(1, 900_000, 10)]) == [(1, 0, 40_000)]
+  expect moves([party(0, 0, none), party(1, 900_000, 10)]).is_empty()
+}
+
+test "open proposals count on both sides" {
+  receiver = Party { ..party(0, 0, 14), offered_grams: 45_000 }
+  expect moves([receiver, party(1, 900_000, 10)]) == [(1, 0, 5_000)]
+  expect moves([receiver, Party { ..party(1, 50_000, 10), asked_grams: 38_000 }]) == [(1, 0, 2_000)]
+}
+
+type Km = Int where 0 <= it <= 25
+type Stock = Int where 0 <= it <= 200_000
+type DueOn = Int where 10 <= it <= 20
+
+test "a gap is bridged, unless every nearby school has given all it can" (
+  schools: List<(Km, Stock, DueOn)>,
+) {
+  proposals = propose(schools.map(((km, stock, due_on)) => party(km, stock, due_on)), 10.5)
+  before = schools.map(((_, stock, due_on)) => stock - (due_on - 9) * 10_000)
+  var after = copy before
+  for each in proposals {
+    expect each.grams > 0 and (schools[each.giver].0 - schools[each.receiver].0).abs() <= 10
+    after[each.giver] -= each.grams
+    after[each.receiver] += each.grams
+  }
+
+  for at, surplus in after {
+    if before[at] >= 0 {
+      expect 0 <= surplus <= before[at]
+    } else {
+      expect before[at] <= surplus < 1_000
+    }
+
+    for other, left in after {
+      if surplus < 0 and (schools[at].0 - schools[other].0).abs() <= 10 { expect left < 1_000 }
+    }
+  }
+}
