@@ -134,6 +134,10 @@ MarkRows is tables.Shared { name = "calendar_mark" }
 pub fn marks() -> sql.Rows<MarkRows> { MarkRows.rows().read_only() }
 pub fn marks_to_change(_: District) -> Table<MarkRows> { MarkRows.rows() }
 
+pub data NamedSchool is Row { id: Int, name: Text }
+
+pub fn school_names() -> sql.Rows<NamedSchool> { "select id, name from {SchoolRows.rows()}" }
+
 pub type ReceiptRows {}
 
 ReceiptRows is tables.Shared {
@@ -166,11 +170,25 @@ pub fn deliveries(pass: Pass) -> Table<DeliveryRows> {
   DeliveryRows.rows().restrict_to("school_id = {pass.id}")
 }
 
+pub type TransferRows {}
+
+TransferRows is tables.Shared {
+  name = "transfer"
+  fixed = ["giver_id", "receiver_id", "grams"]
+}
+
+pub fn transfers(pass: Pass) -> Table<TransferRows> {
+  TransferRows.rows().where_any(["giver_id = {pass.id}", "receiver_id = {pass.id}"])
+}
+
+pub fn all_transfers(_: District) -> Table<TransferRows> { TransferRows.rows() }
+
 pub data PlanningRows {
   schools: sql.Rows<SchoolRows>,
   days: sql.Rows<DayRows>,
   deliveries: sql.Rows<DeliveryRows>,
   receipts: sql.Rows<ReceiptRows>,
+  transfers: sql.Rows<TransferRows>,
 }
 
 // Every school's rows, with no caller. package.stet lets only kitchens.stet call this.
@@ -180,5 +198,6 @@ pub fn for_planning() -> PlanningRows {
     days: DayRows.rows().read_only(),
     deliveries: DeliveryRows.rows().read_only(),
     receipts: ReceiptRows.rows().read_only(),
+    transfers: TransferRows.rows().read_only(),
   }
 }

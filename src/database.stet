@@ -107,5 +107,21 @@ pub Migrations is db.Schema {
         create index receipt_by_delivery on receipt (delivery_id)
         """,
     ),
+    db.step(
+      "create_transfer",
+      """
+        create table transfer (
+          id bigserial primary key,
+          giver_id bigint not null references school,
+          receiver_id bigint not null references school,
+          grams bigint not null check (grams > 0),
+          state text not null default 'proposed',
+          changed_on date not null,
+          check (giver_id <> receiver_id));
+        create index transfer_by_giver on transfer (giver_id, id);
+        create index transfer_by_receiver on transfer (receiver_id, id);
+        create index transfer_by_state on transfer (state, changed_on)
+        """,
+    ),
   ]
 }

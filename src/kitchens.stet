@@ -11,6 +11,8 @@ import ./portions
 import ./rules/books { Books }
 import ./rules/calendar { days_after, year_in_days }
 import ./rules/kitchen { Kitchen }
+import ./rules/matching { Party }
+import ./rules/place { Place }
 import ./rules/plan { Plan }
 import ./rules/rice { Children, Grams }
 import ./rules/supply { Scheduled }
@@ -38,6 +40,29 @@ pub fn load(edit tx: Tx, ids: [Int]) -> List<Kitchen> {
     lunches: plans[at].lunches(lunch_calendar, settings, through),
     deliveries: supply.adjust(waiting.get(schools[at].id) else [], schools[at].books.owed_grams),
   })
+}
+
+data PartyRow is Row { place: Place, asked_grams: Grams, offered_grams: Grams }
+
+// These are in the same order as `load` gives.
+pub fn load_parties(edit tx: Tx, ids: [Int]) -> List<Party> {
+  rows = access.for_planning()
+  open = rows.transfers.where("state = 'proposed'")
+  found = tx.all<PartyRow>("""
+    select latitude, longitude,
+      (select coalesce(sum(grams), 0)::bigint from {open} where giver_id = school.id) as asked_grams,
+      (select coalesce(sum(grams), 0)::bigint from {open} where receiver_id = school.id)
+        as offered_grams
+    from {rows.schools} where id = any({ids}) order by id
+    """)
+
+  var parties = List<Party>()
+  for at, kitchen in take load(edit tx, ids) {
+    PartyRow { place, asked_grams, offered_grams } = found[at]
+    parties.push(Party { kitchen, place, asked_grams, offered_grams })
+  }
+
+  parties
 }
 
 pub fn load_one(edit tx: Tx, school: access.Pass) -> Kitchen {

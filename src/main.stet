@@ -16,8 +16,10 @@ import ./days
 import ./deliveries
 import ./outlook
 import ./portions
+import ./proposals
 import ./receipts
 import ./schools
+import ./transfers
 
 fn add_routes(edit router: http.Router<Text>) {
   portions.add_routes(edit router)
@@ -28,6 +30,8 @@ fn add_routes(edit router: http.Router<Text>) {
   days.add_routes(edit router)
   outlook.add_routes(edit router)
   deliveries.add_routes(edit router)
+  proposals.add_routes(edit router)
+  transfers.add_routes(edit router)
   router.health("/healthz", () => true)
 }
 

@@ -111,3 +111,22 @@ pub fn School.to_send(self) -> List<Int> {
   listed = json.parse(@cook.get("{@path}/deliveries").body)
   listed.at("items").items().filter_map(item => item.at("grams_to_send").opt_int()).reversed()
 }
+
+// Aluva has 20 kg and needs 50 until its delivery on Friday. Kalady, 4 km away, has 100 kg and
+// needs 60 until the Monday after. Each has two deliveries of 200 kg to come, and these are the
+// first.
+pub data Pair { aluva: School, kalady: School, to_aluva: Int, to_kalady: Int }
+
+pub fn add_pair() -> Pair {
+  (aluva, kalady) = (add_school("Aluva"), add_school("Kalady", km_north: 4))
+  _ = aluva.receive(1, 20_000)
+  _ = kalady.receive(1, 100_000)
+  (to_aluva, to_kalady) = (aluva.schedule(5, 200_000), kalady.schedule(8, 200_000))
+  for school in [aluva, kalady] { _ = school.schedule(31, 200_000) }
+  Pair { aluva, kalady, to_aluva, to_kalady }
+}
+
+pub fn ask_for_proposals() -> Reply { district().post("/proposals", "") }
+
+// The newest comes first.
+pub fn School.transfers(self) -> Reply { @cook.get("{@path}/transfers") }

@@ -1,0 +1,88 @@
+// The district asks the service to propose transfers for every school that has a gap.
+import json { Json }
+import sql { Row }
+import time { Date }
+import server/db { Tx }
+import server/http
+import server/verbs { Verbs }
+import ./access { District }
+import ./clock
+import ./kitchens
+import ./rules/matching { Party, Proposal }
+import ./rules/transfer { Transfer }
+
+pub fn add_routes(edit router: http.Router<Text>) {
+  // This looks at the whole district. A repeat needs no key, since open proposals are counted.
+  router.with(http.Options { cpu: 5s }, group => {
+    group.change("POST /proposals", propose, key: :ignored)
+  })
+}
+
+type Km = Int where 1 <= it <= 200
+data Nearby is http.Query { within_km: Km = 10 }
+
+data Gap { school_id: Int, grams: Int }
+
+data Outcome is Json {
+  proposed: Int,
+  withdrawn: Int,
+  unbridged: List<Gap>,
+  without_delivery: List<Int>,
+}
+
+data NewTransfer is Row { giver_id: Int, receiver_id: Int, grams: Int, changed_on: Date }
+
+fn propose(district: District, edit tx: Tx, nearby: Nearby) -> Outcome {
+  today = clock.today()
+  transfers = access.all_transfers(district)
+  stale =
+    find_stale(edit tx, tx.all<Transfer>("select * from {transfers} where state = 'proposed'"))
+  tx.execute(
+    "update {transfers} set state = 'withdrawn', changed_on = {today} where id = any({stale})"
+  )
+
+  parties =
+    kitchens.load_parties(edit tx, tx.all<Int>("select id from {access.all_schools(district)}"))
+  proposals = matching.propose(parties, F64(nearby.within_km))
+  _ = tx.insert_all(transfers, proposals.map(each => NewTransfer {
+    giver_id: parties[each.giver].kitchen.school,
+    receiver_id: parties[each.receiver].kitchen.school,
+    grams: each.grams,
+    changed_on: today,
+  }))
+
+  Outcome {
+    proposed: proposals.size,
+    withdrawn: stale.size,
+    unbridged: unbridged(parties, proposals),
+    without_delivery: parties.filter_map(party => {
+      if party.kitchen.next_delivery() is none { party.kitchen.school } else { none }
+    }),
+  }
+}
+
+fn unbridged(parties: [Party], proposals: [Proposal]) -> List<Gap> {
+  var gaps = parties.map(party => Gap {
+    school_id: party.kitchen.school,
+    grams: party.kitchen.gap() - party.offered_grams,
+  })
+
+  for each in proposals { gaps[each.receiver].grams -= each.grams }
+  gaps.filter(gap => gap.grams > 0)
+}
+
+// Returns the ids of those that are proposed, and that no longer stand.
+pub fn find_stale(edit tx: Tx, transfers: [Transfer]) -> List<Int> {
+  open = transfers.filter(each => each.state == :proposed)
+  schools = open.map(each => each.giver_id) + open.map(each => each.receiver_id)
+  parties = kitchens.load_parties(edit tx, schools)
+  position = Map.of_pairs(List.filled_by(parties.size, at => (parties[at].kitchen.school, at)))
+  open
+    .filter(each => {
+      not matching.still_stands(
+        parties[position[each.giver_id]],
+        parties[position[each.receiver_id]],
+      )
+    })
+    .map(each => each.id)
+}

@@ -1,0 +1,69 @@
+import keys { KeyChecks }
+import tasks
+import server/scenarios { move_clock }
+import ./scenes { Pair, add_pair, add_school, ask_for_proposals, district, with_portions }
+
+with scenarios, Keys, KeyChecks = scenes.test_keys()
+
+test "a gap gets one proposal, which only its two schools and the district see" {
+  with_portions(() => {
+    Pair { aluva, kalady, .. } = add_pair()
+    other = add_school("Other")
+    expect aluva.outlook().int_at("gap_grams") == 30_000
+    expect kalady.outlook().int_at("spare_grams") == 40_000
+    expect aluva.cook.post("/proposals", "").status() == 403
+
+    too_near = district().post("/proposals?within_km=3", "")
+    expect too_near.json_at("unbridged") == `[{"school_id":1,"grams":30000}]`
+    expect too_near.json_at("without_delivery") == "[{other.id}]"
+
+    expect ask_for_proposals().json_at("unbridged") == "[]"
+    expect ask_for_proposals().int_at("proposed") == 0
+
+    listed = kalady.transfers()
+    expect listed.int_at("items.size") == 1 and listed.int_at("items.0.grams") == 30_000
+    expect listed.text_at("items.0.giver.name") == "Kalady"
+    expect listed.text_at("items.0.receiver.name") == "Aluva"
+    expect listed.text_at("items.0.state") == "proposed"
+    expect aluva.transfers().body == listed.body
+      and district().get("/transfers").body == listed.body
+    expect other.transfers().int_at("items.size") == 0
+    expect district().get("/transfers?state=withdrawn").int_at("items.size") == 0
+  })
+}
+
+test "when the giver's own delivery slips, it's asked for no more than it can now spare" {
+  with_portions(() => {
+    Pair { kalady, to_kalady, .. } = add_pair()
+    _ = ask_for_proposals()
+    _ = kalady.move_delivery(to_kalady, 10)
+    expect kalady.transfers().text_at("items.0.state") == "on_hold"
+
+    expect ask_for_proposals().int_at("unbridged.0.grams") == 10_000
+    expect kalady.transfers().int_at("items.0.grams") == 20_000
+    expect kalady.transfers().text_at("items.1.state") == "withdrawn"
+  })
+}
+
+test "a proposal is put on hold once the receiver's rice comes, or the giver's is overdue" {
+  with_portions(() => {
+    Pair { aluva, kalady, to_aluva, .. } = add_pair()
+    _ = ask_for_proposals()
+    receipt = aluva.receive(1, 300_000, to_aluva).int_at("id")
+    expect kalady.transfers().text_at("items.0.state") == "on_hold"
+
+    _ = aluva.cook.delete("{aluva.path}/receipts/{receipt}")
+    move_clock(24h * 7)
+    expect kalady.transfers().text_at("items.0.state") == "proposed"
+    move_clock(24h)
+    expect kalady.transfers().text_at("items.0.state") == "on_hold"
+  })
+}
+
+test "asking three times at once proposes once" {
+  with_portions(() => {
+    _ = add_pair()
+    expect tasks.map_index(3, _ => ask_for_proposals().int_at("proposed")).sum() == 1
+    expect district().get("/transfers").int_at("items.size") == 1
+  })
+}
