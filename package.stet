@@ -8,4 +8,5 @@ limits src/main.stet
   // One file says which rows a statement can reach. Plain SQL can reach any.
   only src/access may use server/tables
   only src/kitchens may use src/access.for_planning
+  only src/handovers may use src/access.parties_to
   nobody may use db.unchecked

@@ -11,6 +11,7 @@ import server/http { SignedIn, Staff }
 import server/owned
 import server/tables
 import server/verbs
+import ./rules/transfer { Transfer }
 
 // ## Callers
 
@@ -179,6 +180,20 @@ TransferRows is tables.Shared {
 
 pub fn transfers(pass: Pass) -> Table<TransferRows> {
   TransferRows.rows().where_any(["giver_id = {pass.id}", "receiver_id = {pass.id}"])
+}
+
+pub fn transfers_from(pass: Pass) -> Table<TransferRows> {
+  TransferRows.rows().where("giver_id = {pass.id}")
+}
+
+pub fn transfers_to(pass: Pass) -> Table<TransferRows> {
+  TransferRows.rows().where("receiver_id = {pass.id}")
+}
+
+// A step of a transfer changes both schools' books. package.stet lets only handovers.stet call
+// this.
+pub fn parties_to(transfer: Transfer) -> (Pass, Pass) {
+  (Pass { id: transfer.giver_id }, Pass { id: transfer.receiver_id })
 }
 
 pub fn all_transfers(_: District) -> Table<TransferRows> { TransferRows.rows() }

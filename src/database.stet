@@ -123,5 +123,9 @@ pub Migrations is db.Schema {
         create index transfer_by_state on transfer (state, changed_on)
         """,
     ),
+    db.step(
+      "add_incoming_grams",
+      "alter table school add incoming_grams bigint not null default 0 check (incoming_grams >= 0)",
+    ),
   ]
 }

@@ -42,24 +42,31 @@ pub fn load(edit tx: Tx, ids: [Int]) -> List<Kitchen> {
   })
 }
 
-data PartyRow is Row { place: Place, asked_grams: Grams, offered_grams: Grams }
+data PartyRow is Row {
+  place: Place,
+  asked_grams: Grams,
+  offered_grams: Grams,
+  has_declined_today: Bool,
+}
 
 // These are in the same order as `load` gives.
 pub fn load_parties(edit tx: Tx, ids: [Int]) -> List<Party> {
   rows = access.for_planning()
   open = rows.transfers.where("state = 'proposed'")
+  declined = rows.transfers.where("state = 'declined' and changed_on = {clock.today()}")
   found = tx.all<PartyRow>("""
     select latitude, longitude,
       (select coalesce(sum(grams), 0)::bigint from {open} where giver_id = school.id) as asked_grams,
       (select coalesce(sum(grams), 0)::bigint from {open} where receiver_id = school.id)
-        as offered_grams
+        as offered_grams,
+      exists (select 1 from {declined} where giver_id = school.id) as has_declined_today
     from {rows.schools} where id = any({ids}) order by id
     """)
 
   var parties = List<Party>()
   for at, kitchen in take load(edit tx, ids) {
-    PartyRow { place, asked_grams, offered_grams } = found[at]
-    parties.push(Party { kitchen, place, asked_grams, offered_grams })
+    PartyRow { place, asked_grams, offered_grams, has_declined_today } = found[at]
+    parties.push(Party { kitchen, place, asked_grams, offered_grams, has_declined_today })
   }
 
   parties

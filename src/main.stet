@@ -14,6 +14,7 @@ import ./calendars
 import ./database
 import ./days
 import ./deliveries
+import ./handovers
 import ./outlook
 import ./portions
 import ./proposals
@@ -32,6 +33,7 @@ fn add_routes(edit router: http.Router<Text>) {
   deliveries.add_routes(edit router)
   proposals.add_routes(edit router)
   transfers.add_routes(edit router)
+  handovers.add_routes(edit router)
   router.health("/healthz", () => true)
 }
 

@@ -19,6 +19,7 @@ pub fn add_routes(edit router: http.Router<Text>) {
 data Outlook {
   school_id: Int,
   stock_grams: Int,
+  incoming_grams: Int,
   owed_grams: Int,
   unrecorded_days: List<Date>,
   next_lunch: Lunch?,
@@ -35,6 +36,7 @@ fn outlook_of(kitchen: Kitchen) -> Outlook {
   Outlook {
     school_id: kitchen.school,
     stock_grams: kitchen.books.stock_grams,
+    incoming_grams: kitchen.books.incoming_grams,
     owed_grams: kitchen.books.owed_grams,
     unrecorded_days: kitchen.unrecorded_days(),
     next_lunch: kitchen.lunches.first_where(lunch => lunch.day >= kitchen.today),

@@ -130,3 +130,13 @@ pub fn ask_for_proposals() -> Reply { district().post("/proposals", "") }
 
 // The newest comes first.
 pub fn School.transfers(self) -> Reply { @cook.get("{@path}/transfers") }
+
+pub fn School.take_step(self, transfer: Int, step: Str) -> Reply {
+  @cook.post("{@path}/transfers/{transfer}/{step}", "")
+}
+
+// Returns the id of the newest transfer.
+pub fn propose_one() -> Int {
+  expect ask_for_proposals().int_at("proposed") == 1
+  district().get("/transfers").int_at("items.0.id")
+}

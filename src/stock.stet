@@ -1,4 +1,4 @@
-// Saves changes to a school's books. The caller saves the record of the event in the same
+// Loads and saves a school's books. The caller saves the record of the event in the same
 // transaction.
 import error
 import server/db { Tx }
@@ -7,13 +7,22 @@ import ./access { Pass }
 import ./rules/books { Books, NotInStock }
 
 pub fn change(edit tx: Tx, school: Pass, event: fn(edit Books) fails NotInStock) {
-  var current = row.required(tx.one<Books>("select * from {access.school(school)}"))
+  var current = load(edit tx, school)
   event(edit current) catch _ {
     fail error.conflict("That's more rice than the school's records show.", code: "not_in_stock")
   }
 
+  save(edit tx, school, current)
+}
+
+pub fn load(edit tx: Tx, school: Pass) -> Books {
+  row.required(tx.one<Books>("select * from {access.school(school)}"))
+}
+
+pub fn save(edit tx: Tx, school: Pass, books: Books) {
   tx.must_change("""
     update {access.school(school)}
-    set stock_grams = {current.stock_grams}, owed_grams = {current.owed_grams}
+    set stock_grams = {books.stock_grams}, incoming_grams = {books.incoming_grams},
+      owed_grams = {books.owed_grams}
     """)
 }

@@ -2,9 +2,16 @@
 import sql { Row }
 import ./rice { Grams }
 
-// `owed_grams` is what the school's next deliveries have to make up. It's negative if it has had
-// more than its share.
-pub data Books is Row { stock_grams: Grams, owed_grams: Int }
+pub data Books is Row {
+  stock_grams: Grams,
+
+  // Rice that other schools have sent, and that hasn't arrived.
+  incoming_grams: Grams,
+
+  // What the school's next deliveries have to make up. It's negative if the school has borrowed, or
+  // been sent too much.
+  owed_grams: Int,
+}
 
 // The event would take more rice than the school has.
 pub data NotInStock {}
@@ -33,7 +40,7 @@ pub fn Books.receive_delivery(edit self, grams: Int, planned_grams: Int) {
   @owed_grams += planned_grams - grams
 }
 
-// Rice was cooked. A negative weight corrects an entry that was too high.
+// Rice left the store. A negative weight corrects an entry that was too high.
 pub fn Books.use_up(edit self, grams: Int) {
   claim fails == (grams > old @stock_grams)
   claim if succeeds { @stock_grams == old @stock_grams - grams }

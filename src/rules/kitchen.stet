@@ -75,10 +75,10 @@ pub fn Kitchen.spare(self) -> Grams {
 // An overdue delivery is expected within this many days, which reaches across a weekend.
 const days_of_grace = 3
 
-// What the kitchen lacks to reach its next delivery. With no delivery, there's no day to reach and
-// nothing to repay from.
+// What the kitchen lacks to reach its next delivery, after any rice that's on its way from another
+// school. With no delivery, there's no day to reach and nothing to repay from.
 pub fn Kitchen.gap(self) -> Grams {
   next = @next_delivery() else return 0
   expected_on = if next.due_on < @today { days_after(@today, days_of_grace) } else { next.due_on }
-  max(@need_through(expected_on) - @books.stock_grams, 0)
+  max(@need_through(expected_on) - @books.stock_grams - @books.incoming_grams, 0)
 }

@@ -15,7 +15,7 @@ fn party(km_north: Int, stock: Grams, due_on: Int?) -> Party {
     kitchen: Kitchen {
       school: 0,
       today: march(10),
-      books: Books { stock_grams: stock, owed_grams: 0 },
+      books: Books { stock_grams: stock, incoming_grams: 0, owed_grams: 0 },
       lunches: march(10).through(march(40)).map(day => Lunch { day, grams: 10_000 }),
       deliveries,
     },

@@ -1,0 +1,129 @@
+import keys { KeyChecks }
+import tasks
+import server/scenarios { move_clock }
+import ./scenes {
+  Pair, add_pair, add_school, ask_for_proposals, district, is_refused, march, propose_one,
+  with_portions,
+}
+
+with scenarios, Keys, KeyChecks = scenes.test_keys()
+
+test "a transfer bridges the gap, and the next deliveries make it up once" {
+  with_portions(() => {
+    Pair { aluva, kalady, to_aluva, to_kalady } = add_pair()
+    id = propose_one()
+    expect kalady.to_send() == [200_000, 200_000]
+
+    expect kalady.take_step(id, "send").status() == 204
+    expect kalady.stock() == 70_000 and aluva.outlook().int_at("incoming_grams") == 30_000
+    expect ask_for_proposals().int_at("proposed") == 0
+
+    expect aluva.take_step(id, "receive").status() == 204
+    expect aluva.stock() == 50_000 and aluva.outlook().text_at("last_covered_day") == march(5)
+    expect kalady.to_send() == [230_000, 200_000] and aluva.to_send() == [170_000, 200_000]
+
+    expect is_refused(kalady.take_step(id, "send"), "out_of_turn")
+    expect is_refused(aluva.take_step(id, "receive"), "out_of_turn")
+    expect is_refused(district().post("/transfers/{id}/recall", ""), "out_of_turn")
+
+    _ = kalady.receive(1, 230_000, to_kalady)
+    _ = aluva.receive(1, 170_000, to_aluva)
+    expect kalady.to_send() == [200_000] and aluva.to_send() == [200_000]
+  })
+}
+
+test "a giver is still owed if its delivery is canceled, or was loaded before the transfer" {
+  with_portions(() => {
+    Pair { kalady, to_kalady, .. } = add_pair()
+    _ = kalady.take_step(propose_one(), "send")
+    _ = district().delete("{kalady.path}/deliveries/{to_kalady}")
+    expect kalady.to_send() == [230_000]
+
+    _ = kalady.receive(1, 50_000, kalady.schedule(1, 50_000))
+    expect kalady.to_send() == [230_000]
+  })
+}
+
+test "rice that the giver has come to need can't be sent" {
+  with_portions(() => {
+    Pair { kalady, .. } = add_pair()
+    id = propose_one()
+    _ = kalady.cook_rice(1, 20_001)
+    expect is_refused(kalady.take_step(id, "send"), "on_hold")
+    _ = kalady.cook_rice(1, 20_000)
+    expect kalady.take_step(id, "send").status() == 204
+    expect kalady.outlook().text_at("last_covered_day") == march(8)
+  })
+}
+
+test "each step is for its own party" {
+  with_portions(() => {
+    Pair { aluva, kalady, .. } = add_pair()
+    (other, id) = (add_school("Other"), propose_one())
+    expect is_refused(aluva.take_step(id, "receive"), "out_of_turn")
+    for school in [aluva, other] {
+      for step in ["send", "decline"] { expect school.take_step(id, step).status() == 404 }
+    }
+
+    _ = kalady.take_step(id, "send")
+    for school in [kalady, other] { expect school.take_step(id, "receive").status() == 404 }
+    expect kalady.cook.post("/transfers/{id}/recall", "").status() == 403
+  })
+}
+
+test "a school that declines isn't asked again until tomorrow" {
+  with_portions(() => {
+    Pair { kalady, .. } = add_pair()
+    expect kalady.take_step(propose_one(), "decline").status() == 204
+    expect ask_for_proposals().int_at("unbridged.0.grams") == 30_000
+
+    move_clock(24h)
+    expect district().post("/transfers/{propose_one()}/decline", "").status() == 204
+    expect kalady.transfers().text_at("items.0.state") == "declined"
+  })
+}
+
+test "of two steps at once only one counts, and the books follow it" {
+  with_portions(() => {
+    Pair { aluva, kalady, .. } = add_pair()
+    id = propose_one()
+    expect tasks.map_index(2, _ => kalady.take_step(id, "send").status()).sorted() == [204, 409]
+
+    ends = tasks.map_index(2, at => {
+      if at == 0 {
+        aluva.take_step(id, "receive")
+      } else {
+        district().post("/transfers/{id}/recall", "")
+      }
+    })
+
+    expect ends.map(reply => reply.status()).sorted() == [204, 409]
+    moved = if ends[0].status() == 204 { 30_000 } else { 0 }
+    expect aluva.stock() == 20_000 + moved and kalady.stock() == 100_000 - moved
+    expect aluva.to_send()[0] == 200_000 - moved and kalady.to_send()[0] == 200_000 + moved
+  })
+}
+
+test "a recall puts everything back" {
+  with_portions(() => {
+    Pair { aluva, kalady, .. } = add_pair()
+    (before, id) = (district().get("/outlook").body, propose_one())
+    _ = kalady.take_step(id, "send")
+    expect district().post("/transfers/{id}/recall", "").status() == 204
+    expect district().get("/outlook").body == before
+    expect is_refused(aluva.take_step(id, "receive"), "out_of_turn")
+  })
+}
+
+test "a transfer is made once, whatever fails on the way" {
+  set_time_limit(5m)
+  with_portions(() => {
+    Pair { aluva, kalady, .. } = add_pair()
+    id = propose_one()
+    _ = simulate(() => kalady.take_step(id, "send"))
+    _ = kalady.take_step(id, "send")
+    expect aluva.take_step(id, "receive").status() == 204
+    expect aluva.stock() == 50_000 and kalady.stock() == 70_000
+    expect kalady.to_send() == [230_000, 200_000] and aluva.to_send() == [170_000, 200_000]
+  })
+}
