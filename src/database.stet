@@ -1,5 +1,6 @@
 // The tables.
 import server/db
+import server/db_rules
 import server/idempotency_sql
 
 pub type Migrations {}
@@ -126,6 +127,55 @@ pub Migrations is db.Schema {
     db.step(
       "add_incoming_grams",
       "alter table school add incoming_grams bigint not null default 0 check (incoming_grams >= 0)",
+    ),
+
+    // A school's running totals are worked out again from its records at each commit. Each transfer
+    // counts once for its giver and once against its receiver, so none can change the district's
+    // total, or be made up twice.
+    db_rules.always(
+      "stock_adds_up",
+      "school",
+      """
+        stock_grams
+          = (select coalesce(sum(grams), 0) from receipt where school_id = school.id)
+          - (select coalesce(sum(used_grams), 0) from school_day where school_id = school.id)
+          - (select coalesce(sum(grams), 0) from transfer
+             where giver_id = school.id and state in ('sent', 'received'))
+          + (select coalesce(sum(grams), 0) from transfer
+             where receiver_id = school.id and state = 'received')
+        """,
+    ),
+    db_rules.always(
+      "incoming_adds_up",
+      "school",
+      """
+        incoming_grams = (select coalesce(sum(grams), 0) from transfer
+          where receiver_id = school.id and state = 'sent')
+        """,
+    ),
+    db_rules.always(
+      "owed_adds_up",
+      "school",
+      """
+        owed_grams
+          = (select coalesce(sum(grams), 0) from transfer
+             where giver_id = school.id and state in ('sent', 'received'))
+          - (select coalesce(sum(grams), 0) from transfer
+             where receiver_id = school.id and state in ('sent', 'received'))
+          + (select coalesce(sum(planned_grams), 0) from delivery
+             where school_id = school.id and exists (select 1 from receipt
+               where receipt.school_id = school.id and receipt.delivery_id = delivery.id))
+          - (select coalesce(sum(grams), 0) from receipt
+             where school_id = school.id and delivery_id is not null)
+        """,
+    ),
+    db_rules.on_update(
+      "transfer_moves_forward",
+      "transfer",
+      """
+        (old.state = 'proposed' and new.state in ('sent', 'declined', 'withdrawn'))
+          or (old.state = 'sent' and new.state in ('received', 'recalled'))
+        """,
     ),
   ]
 }

@@ -127,3 +127,17 @@ test "a transfer is made once, whatever fails on the way" {
     expect kalady.to_send() == [230_000, 200_000] and aluva.to_send() == [170_000, 200_000]
   })
 }
+
+test "the district's totals are the same at every step" {
+  with_portions(() => {
+    Pair { aluva, kalady, .. } = add_pair()
+    at_rest = `{"total_grams":120000,"in_transit_grams":0,"owed_grams":0}`
+    id = propose_one()
+    expect district().get("/totals").body == at_rest
+    _ = kalady.take_step(id, "send")
+    expect district().get("/totals").body
+      == `{"total_grams":120000,"in_transit_grams":30000,"owed_grams":0}`
+    _ = aluva.take_step(id, "receive")
+    expect district().get("/totals").body == at_rest
+  })
+}

@@ -4,6 +4,7 @@ import sql { Row }
 import time { Date }
 import server/db { Page, Tx }
 import server/http
+import server/row
 import server/verbs { Verbs }
 import ./access { District, Paging, Reader }
 import ./kitchens
@@ -14,6 +15,7 @@ import ./rules/supply { Expected }
 pub fn add_routes(edit router: http.Router<Text>) {
   router.query("GET /schools/:school/outlook", show_outlook)
   router.query("GET /outlook", list_outlooks)
+  router.query("GET /totals", show_totals)
 }
 
 data Outlook {
@@ -58,4 +60,16 @@ fn list_outlooks(district: District, edit tx: Tx, paging: Paging) -> Page<Outloo
   page = tx.page<SchoolId>(access.all_schools(district), "id", paging.page())
   loaded = kitchens.load(edit tx, page.items.map(school => school.id))
   Page { items: loaded.map(each => outlook_of(each)), next: page.next }
+}
+
+// `total_grams` is the rice in the kitchens, and on the way between them.
+data Totals is Json, Row { total_grams: Int, in_transit_grams: Int, owed_grams: Int }
+
+fn show_totals(district: District, edit tx: Tx) -> Totals {
+  row.required(tx.one<Totals>("""
+    select coalesce(sum(stock_grams + incoming_grams), 0)::bigint as total_grams,
+      coalesce(sum(incoming_grams), 0)::bigint as in_transit_grams,
+      coalesce(sum(owed_grams), 0)::bigint as owed_grams
+    from {access.all_schools(district)}
+    """))
 }

@@ -1,5 +1,5 @@
 // Loads and saves a school's books. The caller saves the record of the event in the same
-// transaction.
+// transaction, and the database refuses a commit where the two disagree.
 import error
 import server/db { Tx }
 import server/row
