@@ -1,0 +1,115 @@
+#!/usr/bin/env python3
+"""Runs the built server for a district of 2,000 schools, half of which will run short.
+
+They're all near each other, the deliveries are as far off as is allowed, and many cooks act at once.
+"""
+import collections
+import datetime
+import json
+import os
+import subprocess
+import time
+import urllib.error
+import urllib.request
+from concurrent.futures import ThreadPoolExecutor
+
+SCHOOLS = 2000
+ADMIN = "the-admin-token-for-this-script"
+KERALA = datetime.timezone(datetime.timedelta(minutes=330))
+
+
+def day(ahead):
+    return str(datetime.datetime.now(KERALA).date() + datetime.timedelta(days=ahead))
+
+
+def call(method, path, body=None, token=ADMIN):
+    request = urllib.request.Request(
+        os.environ["URL"] + path,
+        method=method,
+        data=None if body is None else json.dumps(body).encode(),
+        headers={"authorization": f"Bearer {token}", "content-type": "application/json"},
+    )
+    try:
+        with urllib.request.urlopen(request, timeout=60) as reply:
+            return json.loads(reply.read() or "null")
+    except urllib.error.HTTPError as error:
+        raise AssertionError(f"{method} {path}: {error.code} {error.read()}") from None
+
+
+def timed(method, path):
+    start = time.monotonic()
+    reply = call(method, path)
+    print(f"{method} {path}: {time.monotonic() - start:.2f} s")
+    return reply
+
+
+def every_item(path):
+    items, after = [], ""
+    while after is not None:
+        page = call("GET", f"{path}?after={after}")
+        items += page["items"]
+        after = page.get("next")
+    return items
+
+
+def by_age(*counts):
+    return dict(zip(["pre_primary", "lower_primary", "upper_primary"], counts))
+
+
+def add_school(n):
+    place = {"latitude": 10 + n % 45 / 1000, "longitude": 76.3 + n // 45 / 1000}
+    details = {"name": f"School {n}", "place": place, "roll": by_age(20, 100 + n % 50, 80)}
+    school = call("POST", "/schools", details)["id"]
+    account = call("POST", "/accounts", {"name": "Cook", "role": "cook", "school_id": school})["id"]
+    cook = call("POST", f"/accounts/{account}/token")["token"]
+    delivery = {"due_on": day(365), "covers_through": day(365 + 366)}
+    call("POST", f"/schools/{school}/deliveries", delivery)
+    receipt = {"day": day(0), "sacks": 100, "grams": 10_000_003 if n % 2 else 5_000_007}
+    call("POST", f"/schools/{school}/receipts", {**receipt, "delivery_id": None}, cook)
+    return school, cook
+
+
+def exercise(pool):
+    call("PUT", f"/portions/{day(0)}", by_age(50, 100, 150))
+    cooks = dict(pool.map(add_school, range(SCHOOLS)))
+    totals = call("GET", "/totals")
+    spare = {each["school_id"]: each["spare_grams"] for each in every_item("/outlook")}
+
+    outcome = timed("POST", "/proposals")
+    assert outcome["proposed"] >= SCHOOLS // 2 and outcome["unbridged"] == [], outcome
+    assert timed("POST", "/proposals")["proposed"] == 0
+    timed("GET", "/outlook")
+    timed("GET", "/transfers")
+
+    transfers = every_item("/transfers")
+    asked = collections.Counter()
+    for transfer in transfers:
+        asked[transfer["giver"]["id"]] += transfer["grams"]
+    assert all(grams <= spare[school] for school, grams in asked.items())
+
+    def hand_over(transfer):
+        for party, step in [("giver", "send"), ("receiver", "receive")]:
+            school = transfer[party]["id"]
+            call("POST", f"/schools/{school}/transfers/{transfer['id']}/{step}", token=cooks[school])
+
+    list(pool.map(hand_over, transfers[:300]))
+    assert call("GET", "/totals") == totals
+
+
+def wait_until_up():
+    for _ in range(300):
+        try:
+            return urllib.request.urlopen(os.environ["URL"] + "/healthz", timeout=5).close()
+        except OSError:
+            time.sleep(0.1)
+    raise AssertionError("the server didn't start")
+
+
+server = subprocess.Popen([os.environ["PROGRAM"]], env={**os.environ, "ADMIN_TOKEN": ADMIN})
+try:
+    wait_until_up()
+    with ThreadPoolExecutor(4) as pool:
+        exercise(pool)
+finally:
+    server.terminate()
+    server.wait()
