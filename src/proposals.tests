@@ -1,7 +1,7 @@
 import keys { KeyChecks }
 import tasks
 import server/scenarios { move_clock }
-import ./scenes { Pair, add_pair, add_school, ask_for_proposals, district, with_portions }
+import ./scenes { Pair, add_pair, add_school, ask_for_proposals, by_age, district, with_portions }
 
 with scenarios, Keys, KeyChecks = scenes.test_keys()
 
@@ -65,5 +65,18 @@ test "asking three times at once proposes once" {
     _ = add_pair()
     expect tasks.map_index(3, _ => ask_for_proposals().int_at("proposed")).sum() == 1
     expect district().get("/transfers").int_at("items.size") == 1
+  })
+}
+
+test "a gap that comes from use above the allowance is bridged at full portions" {
+  with_portions(() => {
+    Pair { aluva, .. } = add_pair()
+    _ = aluva.serve(1, by_age(0, 100, 0))
+    _ = aluva.cook_rice(1, 20_000)
+    expect district().get("/review").int_at("items.0.above_allowance_grams") == 10_000
+    expect aluva.to_send() == [200_000, 200_000]
+
+    _ = ask_for_proposals()
+    expect aluva.transfers().int_at("items.0.grams") == 40_000
   })
 }

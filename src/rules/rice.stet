@@ -53,6 +53,13 @@ pub data Setting is Json, Row { starts_on: Date, grams: Portions }
 pub data Settings { all: List<Setting> }
 
 pub fn Settings.on(self, day: Date) -> Portions {
+  // These portions have started by that day, and none that start later have.
+  claim any setting in @all {
+    setting.grams == result and setting.starts_on <= day and every other in @all {
+      other.starts_on <= setting.starts_on or other.starts_on > day
+    }
+  }
+
   latest = @all.filter(setting => setting.starts_on <= day).max_by(setting => setting.starts_on)
     else panic("a school can only join once there are portions")
   latest.grams
