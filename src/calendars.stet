@@ -32,7 +32,8 @@ fn mark_days(district: District, edit tx: Tx, new: Marking) {
   marks = access.marks_to_change(district)
   tx.execute("""
     delete from {marks}
-    where school_id is not distinct from {new.school_id} and day between {new.from} and {new.through}
+    where school_id is not distinct from {new.school_id}
+      and day between {new.from} and {new.through}
     """)
   if new.mark == :usual { return }
 

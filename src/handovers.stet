@@ -6,6 +6,7 @@ import server/verbs { Verbs }
 import ./access { Cook, District, Table, TransferRows }
 import ./clock
 import ./proposals
+import ./receipts
 import ./rules/books { NotInStock }
 import ./rules/transfer { Exchange, OutOfTurn, Step, Transfer }
 import ./stock
@@ -47,6 +48,7 @@ fn take_step(edit tx: Tx, transfers: Table<TransferRows>, id: Int, step: Step) {
   }
 
   (giver, receiver) = access.parties_to(found)
+  for school in [giver, receiver] { receipts.close_empty_deliveries(edit tx, school) }
   var exchange = Exchange {
     transfer: found,
     giver: stock.load(edit tx, giver),

@@ -141,3 +141,28 @@ test "the district's totals are the same at every step" {
     expect district().get("/totals").body == at_rest
   })
 }
+
+test "rice that a school is owed doesn't go on an empty delivery whose day has passed" {
+  with_portions(() => {
+    Pair { aluva, kalady, to_kalady, .. } = add_pair()
+
+    // Kalady is sent 10 kg too much, which leaves nothing to bring in two small deliveries.
+    _ = kalady.receive(1, 210_000, to_kalady)
+    _ = kalady.schedule(1, 5_000)
+    _ = kalady.schedule(2, 5_000)
+    next = kalady.schedule(9, 100_000)
+    expect kalady.to_send() == [200_000, 0, 0, 100_000]
+
+    move_clock(48h)
+    expect kalady.take_step(propose_one(), "send").status() == 204
+    expect kalady.to_send() == [200_000, 130_000]
+
+    // The same goes for a delivery that weighs in short.
+    _ = aluva.schedule(3, 30_000)
+    late = aluva.schedule(4, 50_000)
+    move_clock(24h)
+    _ = aluva.receive(4, 49_000, late)
+    expect aluva.to_send() == [201_000, 200_000]
+    expect kalady.outlook().int_at("next_delivery.id") == next
+  })
+}

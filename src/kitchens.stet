@@ -56,7 +56,8 @@ pub fn load_parties(edit tx: Tx, ids: [Int]) -> List<Party> {
   declined = rows.transfers.where("state = 'declined' and changed_on = {clock.today()}")
   found = tx.all<PartyRow>("""
     select latitude, longitude,
-      (select coalesce(sum(grams), 0)::bigint from {open} where giver_id = school.id) as asked_grams,
+      (select coalesce(sum(grams), 0)::bigint from {open} where giver_id = school.id)
+        as asked_grams,
       (select coalesce(sum(grams), 0)::bigint from {open} where receiver_id = school.id)
         as offered_grams,
       exists (select 1 from {declined} where giver_id = school.id) as has_declined_today

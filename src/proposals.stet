@@ -35,14 +35,14 @@ data NewTransfer is Row { giver_id: Int, receiver_id: Int, grams: Int, changed_o
 fn propose(district: District, edit tx: Tx, nearby: Nearby) -> Outcome {
   today = clock.today()
   transfers = access.all_transfers(district)
-  stale =
-    find_stale(edit tx, tx.all<Transfer>("select * from {transfers} where state = 'proposed'"))
+  open = tx.all<Transfer>("select * from {transfers} where state = 'proposed'")
+  stale = find_stale(edit tx, open)
   tx.execute(
     "update {transfers} set state = 'withdrawn', changed_on = {today} where id = any({stale})"
   )
 
-  parties =
-    kitchens.load_parties(edit tx, tx.all<Int>("select id from {access.all_schools(district)}"))
+  schools = tx.all<Int>("select id from {access.all_schools(district)}")
+  parties = kitchens.load_parties(edit tx, schools)
   proposals = matching.propose(parties, F64(nearby.within_km))
   _ = tx.insert_all(transfers, proposals.map(each => NewTransfer {
     giver_id: parties[each.giver].kitchen.school,

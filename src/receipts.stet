@@ -8,7 +8,9 @@ import server/http { Created }
 import server/row
 import server/verbs { Verbs }
 import ./access { Cook, Paging, Pass, Reader }
+import ./clock
 import ./deliveries
+import ./kitchens
 import ./rules/rice { Weight }
 import ./schools
 import ./stock
@@ -31,14 +33,32 @@ Receipt is Json { writes_null = true }
 fn add_receipt(cook: Cook, edit tx: Tx, new: NewReceipt) -> Created<Receipt> {
   delivery = error.check_field("delivery_id", new.delivery_id, "is needed, and may be null")
   schools.check_recordable(edit tx, cook.school, new.day)
-  enter_in_books(edit tx, cook.school, new.grams, delivery, sign: 1)
-  Created(row.required(tx.execute_one<Receipt>("""
-    insert into {access.receipts(cook.school)} (school_id, day, sacks, grams, delivery_id)
-    values ({cook.school.id}, {new.day}, {new.sacks}, {new.grams}, {delivery}) returning *
-    """)))
+  close_empty_deliveries(edit tx, cook.school)
+  Created(record(edit tx, cook.school, new.day, new.sacks, new.grams, delivery))
+}
+
+fn record(edit tx: Tx, school: Pass, day: Date, sacks: Int, grams: Int, delivery: Int?) -> Receipt {
+  enter_in_books(edit tx, school, grams, delivery, sign: 1)
+  row.required(tx.execute_one<Receipt>("""
+    insert into {access.receipts(school)} (school_id, day, sacks, grams, delivery_id)
+    values ({school.id}, {day}, {sacks}, {grams}, {delivery}) returning *
+    """))
+}
+
+// No lorry comes for a delivery that goes entirely to repay a debt, so once its day has passed, it
+// gets a receipt for nothing. Call this before changing what the school is owed, or that could be
+// put on a delivery that nobody is going to send.
+pub fn close_empty_deliveries(edit tx: Tx, school: Pass) {
+  today = clock.today()
+  for delivery in kitchens.load_one(edit tx, school).deliveries {
+    if delivery.grams == 0 and delivery.due_on < today {
+      _ = record(edit tx, school, delivery.due_on, sacks: 0, grams: 0, delivery: delivery.id)
+    }
+  }
 }
 
 fn delete_receipt(cook: Cook, edit tx: Tx, receipt: Int) {
+  close_empty_deliveries(edit tx, cook.school)
   deleted = error.found(
     tx.execute_one<Receipt>(
       "delete from {access.receipts(cook.school)} where id = {receipt} returning *"
