@@ -13,3 +13,27 @@
 4. Use above the allowance is shown for review, and never cuts the children's planned portions.
 5. A school's stock is what its records add up to, and is never below nothing.
 6. Only a school's own cooks and teachers write its records, and no other school's people read them.
+
+## Other rules
+**Days**
+- A day ends at midnight in India. Monday to Friday have lunch, unless they're marked. A school's own mark comes before the district's.
+- Portions and the calendar can't change for a day that's over, nor portions once any school has entered that day's meals. If a past day had no lunch, its cook enters 0 grams.
+- Today's portions have to be set before a school is added. Its records can be for any day from then to today, even one that isn't on the calendar.
+- An entry of meals or of use is the day's total, and replaces the last. Spoiled or lost rice is entered as use.
+- Review goes day by day, so using less on one day doesn't hide another. Use with no meals entered is all above the allowance.
+- A lunch whose use hasn't been entered counts against the stock at its planned weight, or at its allowance if that's more, however long ago it was.
+- The outlook goes 366 days ahead. `last_covered_day` is null if the stock covers no lunch that's still to be entered.
+
+**Deliveries**
+- A lorry may come after lunch, so a school needs its own rice on a delivery's day, and a delivery is sized for the days after.
+- A delivery's planned weight is fixed when it's scheduled. If portions or rolls change, the district schedules it afresh, or adds a top-up.
+- A delivery has arrived once it has a receipt, and may have several. Rice that belongs to no delivery changes no later one.
+- A debt that's more than one delivery runs on into the next. A delivery that's left empty isn't a school's next one, and after its day it's closed with a receipt for nothing.
+- A school whose delivery is overdue gives nothing, and is bridged through three days from today. One with no delivery neither gives nor borrows, and is listed in `without_delivery`.
+
+**Transfers**
+- Proposals are made when the district asks. The school that runs out first has its whole gap served first, from the nearest schools, and ties go to the school that joined first.
+- Proposals are in whole kilograms. A gap is rounded up, and spare rice down.
+- A proposal is on hold while its giver can't spare all that it has been asked for, or its receiver has no gap. It can't be sent, and the next round of proposals withdraws it. So a cook marks it as sent before the rice leaves.
+- Both schools' deliveries are adjusted when the rice is sent. A transfer is sent and received whole.
+- A school that declines isn't asked for anything new that day.

@@ -1,3 +1,79 @@
 # Rice for School Lunches
 
-An HTTP service on Postgres that compares school kitchens' rice use with the meals that they served, and arranges rice from nearby schools when a delivery will come too late.
+An HTTP service on Postgres that compares school kitchens' rice use with the meals that they served. It works out each school's last covered day, proposes transfers from nearby schools when a delivery will come too late, and adjusts the next deliveries so that the givers are made whole. NOTES.md has the open questions and the finer rules.
+
+## Running it
+
+    stet build
+    export ADMIN_TOKEN=$(openssl rand -hex 16)
+    DATABASE_URL=postgres://… tmp/main
+
+It needs Postgres 14 or later, makes its own tables, and listens on 127.0.0.1:8080, unless HOST or PORT is set. For a development database, run `kit/bin/with-database tmp/main` in place of the last line.
+
+This walks through one transfer on a new database. It needs curl, jq and GNU date.
+
+```sh
+call() { curl -s -X "$2" "127.0.0.1:8080$3" -H "Authorization: Bearer $1" ${4:+--json "$4"}; }
+district() { call "$ADMIN_TOKEN" "$@"; }
+day() { TZ=Asia/Kolkata date -d "+$1 days" +%F; }
+
+district PUT /portions/$(day 0) '{"pre_primary":50,"lower_primary":100,"upper_primary":150}'
+for n in 1 2; do
+  district POST /schools '{"name":"School '$n'","place":{"latitude":10.0'$n',"longitude":76.3},
+    "roll":{"pre_primary":0,"lower_primary":100,"upper_primary":0}}'
+  district POST /accounts '{"name":"Cook '$n'","role":"cook","school_id":'$n'}'
+  district POST /schools/$n/deliveries '{"due_on":"'$(day 6)'","covers_through":"'$(day 34)'"}'
+done
+cook1=$(district POST /accounts/1/token | jq -r .token)
+cook2=$(district POST /accounts/2/token | jq -r .token)
+
+# Each school needs 50 kg until its delivery. The first has 150 kg, and the second has none.
+call $cook1 POST /schools/1/receipts '{"day":"'$(day 0)'","sacks":3,"grams":150000,"delivery_id":null}'
+district POST /proposals
+call $cook1 POST /schools/1/transfers/1/send
+call $cook2 POST /schools/2/transfers/1/receive
+district GET /outlook | jq -c '.items[].next_delivery.grams'    # 250000 and 150000
+```
+
+## Routes
+Weights are whole grams, and days are written as 2027-03-01. The age groups are `pre_primary`, `lower_primary` and `upper_primary`. A list has `items`, and a `next` to pass as `?after=` if there are more. Send an `Idempotency-Key` header with a POST that you may retry. A 409 has a `code` that says why.
+
+| Who | Route | What it does |
+|-|-|-|
+| District | `POST /accounts`, `GET /accounts` | `{name, role, school_id}`. A role is `cook`, `teacher` or `district`, which has no school |
+| | `POST` or `DELETE /accounts/:id/token` | Replaces or revokes a token |
+| | `PUT /portions/:day` | Grams for each age group, from that day on |
+| | `PUT /calendar` | `{from, through, mark}`, with a `school_id` for one school. A mark is `open`, `closed` or `usual` |
+| | `POST /schools`, `PUT /schools/:id`, `GET /schools` | `{name, place, roll}` |
+| | `POST /schools/:id/deliveries` | `{due_on, covers_through}`, sized by the children fed, or `{due_on, grams}` |
+| | `PATCH` or `DELETE /schools/:id/deliveries/:id` | Moves it to `{due_on}`, or cancels it |
+| | `POST /proposals?within_km=10` | Proposes transfers, and lists the gaps that it couldn't bridge |
+| | `POST /transfers/:id/decline` or `/recall` | Declines for a giver, or undoes a transfer that was sent and not received |
+| | `GET /review` | The days with use above the allowance |
+| | `GET /outlook`, `/transfers?state=`, `/totals` | The whole district's |
+| Cook | `POST /schools/:id/receipts` | `{day, sacks, grams, delivery_id}`. The id is null for an opening stock |
+| | `DELETE /schools/:id/receipts/:id` | Takes back a mistake |
+| | `PUT /schools/:id/days/:day/use` | `{grams}` |
+| | `POST /schools/:id/transfers/:id/send`, `/decline` or `/receive` | The giver sends or declines, and the receiver receives |
+| Teacher | `PUT /schools/:id/days/:day/meals` | Meals for each age group |
+| A school's people, and the district | `GET /schools/:id/outlook` | Its stock, last covered day, next delivery, gap and spare rice |
+| | `GET /schools/:id/days?from=&through=` | Meals, allowance and use, by day and in all |
+| | `GET /schools/:id/deliveries` | Each one's planned weight, and its `grams_to_send` after transfers |
+| | `GET /schools/:id`, and its `/receipts`, `/transfers` and `/calendar?from=&through=` | |
+| Anyone signed in | `GET /portions` | |
+
+A transfer goes from `proposed` to `sent` to `received`, or ends as `declined`, `withdrawn` or `recalled`. A proposal that no longer stands is shown as `on_hold`.
+
+## What's sure
+**Proved,** of the rules in src/rules, for whatever records they're given:
+- All that a school is asked for, in new and open proposals together, leaves it every planned lunch through the day of a delivery that brings it rice. So does a proposal that's found to still stand.
+- No lunch on the calendar that's still to be entered is left out of that plan, and each has a whole portion for every child on the roll. Entering use never changes what a school is owed.
+- No step of a transfer changes the two schools' total rice, or the total that they're owed. The giver is owed exactly the weight that left its stock, once, and a transfer that has ended can't move again.
+- A school that's owed rice has all of it added to its next delivery, and none to a later one. One that owes repays just that much, as far as its deliveries go.
+- The stock feeds the lunches that are counted as covered in full, and not one more.
+
+**Checked by the database at every commit:** each school's stock, its rice in transit and what it's owed equal what its records add up to, no stock is negative, and a transfer only moves forward.
+
+**Only tested:** loading and saving those records, and that the routes ask the rules; which days have lunch; the size of a gap, the distances, and that a gap is bridged when nearby rice allows; the review list; who may do what; and races, retries and crashes. A plain model is compared with the server on generated requests.
+
+For 2,000 schools with three years of records, a round of proposals took 0.7 s. While cooks were writing it took about 4 s, and held up one of their writes for 3 s.
