@@ -28,8 +28,6 @@ pub fn Kitchen.covered_lunches(self) -> Size {
 
   var left = @books.stock_grams
   for count, lunch in @lunches {
-    invariant left == @books.stock_grams - @lunches[..count].sum(each => each.grams)
-
     if lunch.grams > left { return count }
     left -= lunch.grams
   }

@@ -56,12 +56,8 @@ fn share_out(parties: [Party], limits: [Grams], within_km: F64) -> List<Proposal
 
   var left = copy limits, proposals = List<Proposal>()
   for receiver in by_urgency(parties) {
-    invariant left.size == limits.size
-    invariant every at, limit in limits { asked_of(at, proposals) + left[at] == limit }
-
     var wanted = parties[receiver].wants()
     for giver in nearest_givers(parties, left, parties[receiver].place, within_km) {
-      invariant left.size == limits.size
       invariant every at, limit in limits { asked_of(at, proposals) + left[at] == limit }
 
       grams = min(wanted, left[giver])

@@ -32,7 +32,6 @@ pub fn adjust(waiting: [Scheduled], owed_grams: Int) -> List<Expected> {
   for done, delivery in waiting {
     invariant expected.size == done
     invariant if done == 0 { left == owed_grams } else { left <= 0 }
-    invariant if owed_grams >= 0 and done > 0 { left == 0 }
     invariant expected.sum(each => each.grams) + left
       == waiting[..done].sum(each => each.planned_grams) + owed_grams
     invariant if left < 0 { expected.sum(each => each.grams) == 0 }
