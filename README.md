@@ -67,7 +67,7 @@ A transfer goes from `proposed` to `sent` to `received`, or ends as `declined`, 
 ## What's sure
 **Proved,** of the rules in src/rules, for whatever records they're given:
 - All that a school is asked for, in new and open proposals together, leaves it every planned lunch through the day of a delivery that brings it rice. So does a proposal that's found to still stand.
-- No lunch on the calendar that's still to be entered is left out of that plan, and each has a whole portion for every child on the roll. Entering use never changes what a school is owed.
+- No lunch on the calendar, up to a year ahead, that's still to be entered is left out of that plan, and each has a whole portion for every child on the roll. Entering use never changes what a school is owed.
 - No step of a transfer changes the two schools' total rice, or the total that they're owed. The giver is owed exactly the weight that left its stock, once, and a transfer that has ended can't move again.
 - A school that's owed rice has all of it added to its next delivery, and none to a later one. One that owes repays just that much, as far as its deliveries go.
 - The stock feeds the lunches that are counted as covered in full, and not one more.

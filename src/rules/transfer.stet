@@ -55,6 +55,11 @@ pub fn Exchange.advance(edit self, step: Step) {
   claim if succeeds { next_state(old @transfer.state, step) == @transfer.state }
   claim @transfer.grams == old @transfer.grams
 
+  // A step that's in turn is only refused if the rice to send isn't there.
+  claim if next_state(old @transfer.state, step) is not none {
+    fails == (step == :send and @transfer.grams > old @giver.stock_grams)
+  }
+
   state = next_state(@transfer.state, step) else fail OutOfTurn {}
   grams = @transfer.grams
   match step {
