@@ -1,24 +1,18 @@
-import json
 import keys { KeyChecks }
-import server/scenarios { Reply }
+import server/scenarios
 import ./scenes { School, add_school, district, is_refused, march, set_mark, with_portions }
 
 with scenarios, Keys, KeyChecks = scenes.test_keys()
-
-fn cover(school: School, due_on: Int, through: Int) -> Reply {
-  body = json.object().put("due_on", march(due_on)).put("covers_through", march(through))
-  district().post("{school.path}/deliveries", body.finish())
-}
 
 test "a delivery is sized by the children and the calendar, whatever has been used" {
   with_portions(() => {
     aluva = add_school("Aluva")
     _ = set_mark(10, 10, "closed")
-    expect cover(aluva, 5, 12).int_at("planned_grams") == 40_000
+    expect aluva.cover(5, 12).int_at("planned_grams") == 40_000
 
     _ = aluva.receive(1, 90_000)
     _ = aluva.cook_rice(1, 90_000)
-    _ = cover(aluva, 15, 19)
+    _ = aluva.cover(15, 19)
     expect aluva.to_send() == [40_000, 40_000]
   })
 }
@@ -59,9 +53,8 @@ test "a delivery can be moved or canceled until it arrives" {
 test "a delivery needs a day in the coming year, one size and its own school's receipt" {
   with_portions(() => {
     (aluva, kalady) = (add_school("Aluva"), add_school("Kalady"))
-    expect is_refused(cover(aluva, 0, 5), "bad_day")
-      and is_refused(cover(aluva, 368, 370), "bad_day")
-    expect cover(aluva, 5, 5).status() == 400
+    expect is_refused(aluva.cover(0, 5), "bad_day") and is_refused(aluva.cover(368, 370), "bad_day")
+    expect aluva.cover(5, 5).status() == 400
     expect district().post("{aluva.path}/deliveries", `{"due_on":"2027-03-02"}`).status() == 400
 
     id = aluva.schedule(2, 10_000)

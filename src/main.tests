@@ -4,7 +4,8 @@ import keys { KeyChecks }
 import server/access_test { Customer }
 import server/scenarios { move_clock }
 import ./scenes {
-  School, add_school, ask_for_proposals, by_age, district, march, set_mark, with_portions,
+  School, add_account, add_school, ask_for_proposals, by_age, district, march, set_mark,
+  with_portions,
 }
 
 with scenarios, Keys, KeyChecks = scenes.test_keys()
@@ -179,7 +180,7 @@ fn set_up_schools(name: Str) -> Customer {
   _ = giver.receive(1, 1_000)
   _ = giver.serve(1, by_age(0, 90, 0))
   _ = giver.cook_rice(1, 10_000 + km_north)
-  _ = giver.schedule(8, 200_000)
+  _ = giver.cover(8, through: 31)
   late = receiver.schedule(2, 200_000)
   for due_on in [2, 3, 4] {
     _ = receiver.move_delivery(late, due_on)
@@ -194,7 +195,7 @@ fn set_up_schools(name: Str) -> Customer {
 
   Customer {
     people: [giver.cook, giver.teacher, receiver.cook],
-    staff: [district()],
+    staff: [district(), add_account("{name} officer", "district", none)],
     staff_only: [
       "/accounts/*",
       "/calendar",

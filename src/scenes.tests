@@ -51,7 +51,7 @@ pub fn school_details(name: Str, km_north: Int = 0, children: Int = 100) -> Text
   json.object().put("name", name).object("place", place).object("roll", roll).finish()
 }
 
-pub fn add_account(name: Str, role: Str, school: Int) -> TestClient {
+pub fn add_account(name: Str, role: Str, school: Int?) -> TestClient {
   body = json.object().put("name", name).put("role", role).put("school_id", school).finish()
   id = district().post("/accounts", body).int_at("id")
   with_token(name, district().post("/accounts/{id}/token", "").text_at("token"))
@@ -99,6 +99,11 @@ pub fn School.outlook(self) -> Reply { @cook.get("{@path}/outlook") }
 pub fn School.schedule(self, due_on: Int, grams: Int) -> Int {
   body = json.object().put("due_on", march(due_on)).put("grams", grams)
   district().post("{@path}/deliveries", body.finish()).int_at("id")
+}
+
+pub fn School.cover(self, due_on: Int, through: Int) -> Reply {
+  body = json.object().put("due_on", march(due_on)).put("covers_through", march(through))
+  district().post("{@path}/deliveries", body.finish())
 }
 
 pub fn School.move_delivery(self, delivery: Int, due_on: Int) -> Reply {
