@@ -1,6 +1,7 @@
 import keys { KeyChecks }
+import sim
 import tasks
-import server/scenarios { move_clock }
+import server/scenarios { Reply, move_clock }
 import ./scenes {
   Pair, add_pair, add_school, ask_for_proposals, district, is_refused, march, propose_one,
   with_portions,
@@ -115,17 +116,50 @@ test "a recall puts everything back" {
   })
 }
 
-test "a transfer is made once, whatever fails on the way" {
-  set_time_limit(5m)
+// `under_faults` runs the send that it's given inside `simulate`.
+fn check_sent_once(under_faults: fn(fn() -> Reply) -> Reply) {
   with_portions(() => {
     Pair { aluva, kalady, .. } = add_pair()
     id = propose_one()
-    _ = simulate(() => kalady.take_step(id, "send"))
-    _ = kalady.take_step(id, "send")
+    first = under_faults(() => kalady.take_step(id, "send"))
+
+    // The send was saved whole or not at all, and it was saved if the cook was told so.
+    was_sent = kalady.transfers().text_at("items.0.state") == "sent"
+    if first.end is :status(204) { expect was_sent }
+    moved = if was_sent { 30_000 } else { 0 }
+    expect kalady.stock() == 100_000 - moved and aluva.outlook().int_at("incoming_grams") == moved
+
+    expect kalady.take_step(id, "send").status() == if was_sent { 409 } else { 204 }
     expect aluva.take_step(id, "receive").status() == 204
     expect aluva.stock() == 50_000 and kalady.stock() == 70_000
     expect kalady.to_send() == [230_000, 200_000] and aluva.to_send() == [170_000, 200_000]
   })
+}
+
+// A simulation of all of these at once only tries a sample, so each kind gets its own.
+const faults_of_a_send: List<sim.FaultKind> = [
+  :lost_request,
+  :lost_reply,
+  :slow,
+  :outage,
+  :crash,
+  :power_loss,
+  :cancel,
+  :task_panic,
+  :clock_jump,
+  :silence,
+  :cut_short,
+]
+
+test "a transfer is made once, whatever fails on the way" {
+  set_time_limit(10m)
+  kind = each(faults_of_a_send)
+  check_sent_once(send => simulate(only: [kind], send))
+}
+
+test "a transfer is made once under any other kind of fault, and when room runs short" {
+  set_time_limit(5m)
+  check_sent_once(send => simulate(except: faults_of_a_send, send))
 }
 
 test "the district's totals are the same at every step" {
