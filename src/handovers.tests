@@ -1,7 +1,7 @@
 import keys { KeyChecks }
 import sim
 import tasks
-import server/scenarios { Reply, move_clock }
+import server/scenarios { Reply, move_clock, wait }
 import ./scenes {
   Pair, add_pair, add_school, ask_for_proposals, district, is_refused, march, propose_one,
   with_portions,
@@ -122,6 +122,7 @@ fn check_sent_once(under_faults: fn(fn() -> Reply) -> Reply) {
     Pair { aluva, kalady, .. } = add_pair()
     id = propose_one()
     first = under_faults(() => kalady.take_step(id, "send"))
+    wait(1m)  // A write runs to its end even if its caller has been cut off.
 
     // The send was saved whole or not at all, and it was saved if the cook was told so.
     was_sent = kalady.transfers().text_at("items.0.state") == "sent"
