@@ -5,6 +5,7 @@
 2. **Should a delivery that weighs in short or over be evened out?** It is: the difference goes on the school's next delivery. So a giving school is made whole by rice that arrived, and not on paper. This trusts the cook's weight.
 3. **How near is nearby?** 10 km in a straight line, unless the district asks for another distance. Roads and ferries aren't known.
 4. **How many children should be planned for?** In each age group, the school's roll or its latest meal total, whichever is more. Absences never lower the plan.
+5. **May a school learn how many transfers the district has had?** It can, since transfers are numbered across the district. Receipts and deliveries are numbered for each school, so their ids say nothing of the others.
 
 ## Rules that must always hold
 1. A school is never asked to give rice that it needs before its own next delivery.

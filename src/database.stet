@@ -177,5 +177,6 @@ pub Migrations is db.Schema {
           or (old.state = 'sent' and new.state in ('received', 'recalled'))
         """,
     ),
+    db.step("add_ids_used", "alter table school add ids_used bigint not null default 0"),
   ]
 }

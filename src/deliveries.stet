@@ -16,6 +16,7 @@ import ./portions
 import ./rules/calendar { days_after, year_in_days }
 import ./rules/kitchen { Kitchen }
 import ./rules/rice { Grams, Weight }
+import ./schools
 
 pub fn add_routes(edit router: http.Router<Text>) {
   router.change("POST /schools/:school/deliveries", schedule)
@@ -37,9 +38,10 @@ fn schedule(district: District, edit tx: Tx, school: Int, new: NewDelivery) -> C
     else => fail error.bad_request("Give either covers_through or grams.")
   }
 
+  id = schools.new_id(edit tx, pass)
   Created(row.required(tx.execute_one<Added>("""
-    insert into {access.deliveries(pass)} (school_id, due_on, planned_grams)
-    values ({school}, {new.due_on}, {planned}) returning *
+    insert into {access.deliveries(pass)} (id, school_id, due_on, planned_grams)
+    values ({id}, {school}, {new.due_on}, {planned}) returning *
     """)))
 }
 

@@ -39,9 +39,10 @@ fn add_receipt(cook: Cook, edit tx: Tx, new: NewReceipt) -> Created<Receipt> {
 
 fn record(edit tx: Tx, school: Pass, day: Date, sacks: Int, grams: Int, delivery: Int?) -> Receipt {
   enter_in_books(edit tx, school, grams, delivery, sign: 1)
+  id = schools.new_id(edit tx, school)
   row.required(tx.execute_one<Receipt>("""
-    insert into {access.receipts(school)} (school_id, day, sacks, grams, delivery_id)
-    values ({school.id}, {day}, {sacks}, {grams}, {delivery}) returning *
+    insert into {access.receipts(school)} (id, school_id, day, sacks, grams, delivery_id)
+    values ({id}, {school.id}, {day}, {sacks}, {grams}, {delivery}) returning *
     """))
 }
 

@@ -75,3 +75,16 @@ pub fn check_recordable(edit tx: Tx, school: Pass, day: Date) {
     fail error.conflict("That day is in the future, or before the school joined.", code: "bad_day")
   }
 }
+
+const ids_per_school = 1_000_000_000
+
+// Returns an id for one of the school's receipts or deliveries. Each school has a range of its own,
+// since the gaps in a shared sequence would count the other schools' records.
+pub fn new_id(edit tx: Tx, school: Pass) -> Int {
+  used = row.required(
+    tx.execute_one<Int>(
+      "update {access.school(school)} set ids_used = ids_used + 1 returning ids_used"
+    )
+  )
+  school.id * ids_per_school + used
+}
