@@ -1,0 +1,239 @@
+// Takes the server and the plain model through the same actions, and compares them after each one.
+import json { Json }
+import keys { KeyChecks }
+import random { Rng }
+import server/scenarios { Reply, move_clock }
+import ./model { ByAge, Model, Receipt, Records }
+import ./scenes { School, add_school, district, is_refused, march, set_mark, with_portions }
+
+with scenarios, Keys, KeyChecks = scenes.test_keys()
+
+// ## Actions
+
+type Who = Int where 0 <= it <= 3
+type Days = Int where 0 <= it <= 12
+type Rice = Int where 0 <= it <= 150_000
+type Count = Int where 0 <= it <= 130
+type Counts = (Count, Count, Count)
+type Mark = open | closed | usual
+
+// Counts back from the newest of some records, and goes around if there aren't that many.
+type Pick = Int where 0 <= it <= 5
+
+// An entry is for that many days ago, and the district's changes are for that many days ahead.
+type Action =
+  | cook(Who, Days, Rice)
+  | serve(Who, Days, Counts)
+  | set_portions(Days, Counts)
+  | set_roll(Who, Counts)
+  | mark(Who?, Days, Days, Mark)
+  | find_rice(Who, Rice)
+  | take_back(Who, Pick)
+  | pass(Days)
+
+fn draw_action(edit rng: Rng) -> Action {
+  (who, pick) = (rng.below(4), rng.below(6))
+  (few_days, days) = (max(rng.between(-2, 3), 0), rng.below(13))
+  counts = (rng.below(30), rng.below(131), rng.below(30))
+  match rng.below(20) {
+    0..=4 => :cook(who, few_days, rng.below(25_000))
+    5..=8 => :serve(who, few_days, counts)
+    9 => :set_portions(few_days, counts)
+    10 => :set_roll(who, counts)
+    11..=13 => :mark(if pick < 2 { none } else { who }, few_days, days / 4, Mark.all[rng.below(3)])
+    14..=15 => :find_rice(who, rng.below(60_000))
+    16 => :take_back(who, pick)
+    else => :pass(1 + pick / 4)
+  }
+}
+
+fn picked(size: Int, pick: Pick) -> Int? {
+  if size == 0 { none } else { size - 1 - pick % size }
+}
+
+fn by_age(counts: Counts, more: Int = 0) -> ByAge {
+  ByAge {
+    pre_primary: counts.0 + more,
+    lower_primary: counts.1 + more,
+    upper_primary: counts.2 + more,
+  }
+}
+
+// `met` names the rarer things that have happened.
+data Walk { model: Model, schools: List<School> = [], met: Set<Text> = Set() }
+
+// Expects the refusal, if there is one, and otherwise success. Returns whether it succeeded.
+fn Walk.is_accepted(edit self, reply: Reply, refusal: Str?) -> Bool {
+  if refusal is some(code) {
+    expect is_refused(reply, code)
+    @met.add("refused: {code}")
+    return false
+  }
+
+  expect 200 <= reply.status() < 300
+  true
+}
+
+fn unless(is_allowed: Bool, refusal: Str) -> Str? {
+  if is_allowed { none } else { refusal }
+}
+
+fn Walk.act(edit self, action: Action) {
+  today = @model.today
+  match action {
+    :cook(who, days, grams) => @cook(who, max(today - days, 1), grams)
+    :serve(who, days, counts) => {
+      day = max(today - days, 1)
+      expect @schools[who].serve(day, json.encode(by_age(counts))).status() == 204
+      @model.schools[who].meals[day] = by_age(counts)
+      if not @model.has_lunch(who, day) { @met.add("meals off the calendar") }
+    }
+    :set_portions(days, counts) => {
+      (day, portions) = (today + days, by_age(counts, more: 40))
+      is_open = not @model.schools.any(records => records.meals.has(day))
+      reply = district().put("/portions/{march(day)}", json.encode(portions))
+      if @is_accepted(reply, unless(is_open, "day_closed")) { @model.portions[day] = portions }
+    }
+    :set_roll(who, counts) => {
+      place = district().get(@schools[who].path).json_at("place")
+      body = "\{\"name\":\"School\",\"place\":{place},\"roll\":{json.encode(by_age(counts))}}"
+      expect district().put(@schools[who].path, body).status() == 204
+      @model.schools[who].roll = by_age(counts)
+    }
+    :mark(who, days, more, mark) => @mark(who, today + days, today + days + more, mark)
+    :find_rice(who, grams) => @receive(who, grams)
+    :take_back(who, pick) => @take_back(who, pick)
+    :pass(days) => {
+      move_clock(24h * days)
+      @model.today += days
+    }
+  }
+}
+
+fn Walk.cook(edit self, who: Who, day: Int, grams: Int) {
+  fits = grams <= @model.stock(who) + (@model.schools[who].used.get(day) else 0)
+  if not @is_accepted(@schools[who].cook_rice(day, grams), unless(fits, "not_in_stock")) { return }
+  @model.schools[who].used[day] = grams
+  if day > 1 and @model.lunch(who, day - 1) is not none { @met.add("a skipped lunch") }
+}
+
+fn Walk.mark(edit self, who: Who?, from: Int, through: Int, mark: Mark) {
+  expect set_mark(from, through, mark.name, who.map(at => @schools[at].id)).status() == 204
+  edit marks = if who is some(at) { @model.schools[at].marks } else { @model.marks }
+  for day in from..=through {
+    if mark == :usual { _ = marks.swap_remove(day) } else { marks[day] = mark == :open }
+  }
+}
+
+fn Walk.receive(edit self, who: Who, grams: Int) {
+  id = @schools[who].receive(@model.today, grams).int_at("id")
+  @model.schools[who].receipts.push(Receipt { id, grams })
+}
+
+fn Walk.take_back(edit self, who: Who, pick: Pick) {
+  at = picked(@model.schools[who].receipts.size, pick) else return
+  receipt = @model.schools[who].receipts[at]
+  reply = @schools[who].cook.delete("{@schools[who].path}/receipts/{receipt.id}")
+  if @is_accepted(reply, unless(receipt.grams <= @model.stock(who), "not_in_stock")) {
+    _ = @model.schools[who].receipts.remove(at)
+  }
+}
+
+// ## Comparing
+
+fn items<T: Json + Owned>(reply: Reply) -> List<T> { json.decode<List<T>>(reply.json_at("items")) }
+
+data Lunch { day: Text, grams: Int }
+
+data Outlook is Json {
+  school_id: Int,
+  stock_grams: Int,
+  unrecorded_days: List<Text>,
+  next_lunch: Lunch?,
+  last_covered_day: Text?,
+  first_short_day: Text?,
+}
+
+fn Walk.outlook(self, who: Who) -> Outlook {
+  var unrecorded_days = List<Text>(), next_lunch: Lunch? = none
+  for day in 1..=@model.today + 366 {
+    grams = @model.lunch(who, day) else continue
+    if day >= @model.today {
+      next_lunch = Lunch { day: march(day), grams }
+      break
+    }
+
+    unrecorded_days.push(march(day))
+  }
+
+  (covered, short) = @model.cover(who)
+  Outlook {
+    school_id: @schools[who].id,
+    stock_grams: @model.stock(who),
+    unrecorded_days,
+    next_lunch,
+    last_covered_day: covered.map(day => march(day)),
+    first_short_day: short.map(day => march(day)),
+  }
+}
+
+data Reviewed is Json { day: Text, school_id: Int, above_allowance_grams: Int }
+
+fn Walk.compare(self) {
+  outlooks = items<Outlook>(district().get("/outlook"))
+  for who in 0..@schools.size { expect outlooks[who] == @outlook(who) }
+
+  expect items<Reviewed>(district().get("/review"))
+    == @model.review().map(((day, who, grams)) => Reviewed {
+      day: march(day),
+      school_id: @schools[who].id,
+      above_allowance_grams: grams,
+    })
+}
+
+// ## Walks
+
+// Returns what it met.
+fn walk(actions: [Action]) -> Set<Text> {
+  portions = ByAge { pre_primary: 50, lower_primary: 100, upper_primary: 150 }
+  var run = Walk { model: Model { portions: Map.of_pairs([(1, portions)]) } }
+  with_portions(() => {
+    for who, (km_north, grams) in [(0, 5_500), (2, 60_000), (5, 70_700), (11, 140_000)] {
+      run.schools.push(add_school("School {who}", km_north))
+      run.model.schools.push(Records { km_north, roll: by_age((0, 100, 0)) })
+      run.receive(who, grams)
+    }
+
+    for action in actions {
+      run.act(action)
+      run.compare()
+    }
+  })
+
+  run.met
+}
+
+type Actions = List<Action> where it.size <= 12
+
+test "the service agrees with a plain model on short walks" (actions: Actions) {
+  set_time_limit(10m)
+  _ = walk(actions)
+}
+
+// Short walks seldom get this far, so the long ones have to.
+const rare_things: List<Str> = [
+  "refused: day_closed",
+  "refused: not_in_stock",
+  "a skipped lunch",
+  "meals off the calendar",
+]
+
+test "the service agrees with a plain model on long walks" {
+  set_time_limit(10m)
+  var rng = random.new(each(0..3)), met = Set<Text>()
+  for _ in 0..3 {
+    met.add_all(walk(List.filled_by(100, _ => draw_action(edit rng))))
+  }
+
+  expect rare_things.filter(thing => not met.has(thing)) == []
+}
