@@ -29,7 +29,7 @@
 - A lorry may come after lunch, so a school needs its own rice on a delivery's day, and a delivery is sized for the days after.
 - A delivery's planned weight is fixed when it's scheduled. If portions or rolls change, the district schedules it afresh, or adds a top-up.
 - A delivery has arrived once it has a receipt, and may have several. Rice that belongs to no delivery changes no later one.
-- A debt that's more than one delivery runs on into the next. A delivery that's left empty isn't a school's next one, and after its day it's closed with a receipt for nothing.
+- A debt that's more than one delivery runs on into the next. A delivery that's left empty isn't a school's next one, and after its day it's closed with a receipt for nothing. From then on it can't be moved or canceled, and that receipt can't be taken back.
 - A school whose delivery is overdue gives nothing, and is bridged through three days from today. One with no delivery neither gives nor borrows, and is listed in `without_delivery`.
 
 **Transfers**

@@ -178,5 +178,6 @@ pub Migrations is db.Schema {
         """,
     ),
     db.step("add_ids_used", "alter table school add ids_used bigint not null default 0"),
+    db.step("add_is_closing", "alter table receipt add is_closing boolean not null default false"),
   ]
 }

@@ -13,6 +13,7 @@ import ./clock
 import ./kitchens
 import ./periods { Period }
 import ./portions
+import ./receipts
 import ./rules/calendar { days_after, year_in_days }
 import ./rules/kitchen { Kitchen }
 import ./rules/rice { Grams, Weight }
@@ -66,18 +67,20 @@ data NewDate is Json { due_on: Date }
 
 fn move(district: District, edit tx: Tx, school: Int, delivery: Int, new: NewDate) {
   pass = access.open_school(district, edit tx, school)
-  check_waiting(edit tx, pass, delivery)
+  prepare_to_change(edit tx, pass, delivery)
   check_due_on(new.due_on)
   tx.must_change("update {access.deliveries(pass)} set due_on = {new.due_on} where id = {delivery}")
 }
 
 fn cancel(district: District, edit tx: Tx, school: Int, delivery: Int) {
   pass = access.open_school(district, edit tx, school)
-  check_waiting(edit tx, pass, delivery)
+  prepare_to_change(edit tx, pass, delivery)
   tx.must_change("delete from {access.deliveries(pass)} where id = {delivery}")
 }
 
-fn check_waiting(edit tx: Tx, school: Pass, delivery: Int) {
+// A make-up that leaves this delivery goes on the next, which mustn't be one that nobody will send.
+fn prepare_to_change(edit tx: Tx, school: Pass, delivery: Int) {
+  receipts.close_empty_deliveries(edit tx, school)
   if find(edit tx, school, delivery).received_grams is not none {
     fail error.conflict("That delivery has arrived.", code: "arrived")
   }

@@ -201,3 +201,41 @@ test "rice that a school is owed doesn't go on an empty delivery whose day has p
     expect kalady.outlook().int_at("next_delivery.id") == next
   })
 }
+
+test "a make-up doesn't fall back on an empty delivery when the one before is moved or canceled" {
+  with_portions(() => {
+    Pair { kalady, .. } = add_pair()
+    (late, empty) = (kalady.schedule(1, 50_000), kalady.schedule(2, 0))
+    _ = kalady.take_step(propose_one(), "send")
+    expect kalady.to_send() == [200_000, 200_000, 80_000, 0]
+
+    move_clock(48h)
+    if each(true, false) {
+      expect kalady.move_delivery(late, 4).status() == 204
+      expect kalady.to_send() == [200_000, 200_000, 80_000]
+    } else {
+      expect district().delete("{kalady.path}/deliveries/{late}").status() == 204
+      expect kalady.to_send() == [230_000, 200_000]
+    }
+
+    expect is_refused(kalady.move_delivery(empty, 5), "arrived")
+  })
+}
+
+test "the receipt that closed an empty delivery can't be taken back to put a make-up on it" {
+  with_portions(() => {
+    Pair { kalady, .. } = add_pair()
+    _ = kalady.schedule(1, 0)
+    move_clock(24h)
+    _ = kalady.take_step(propose_one(), "send")
+
+    closing = kalady.cook.get("{kalady.path}/receipts").int_at("items.0.id")
+    reply = kalady.cook.delete("{kalady.path}/receipts/{closing}")
+    expect kalady.to_send() == [230_000, 200_000]
+    expect is_refused(reply, "closed")
+
+    // A cook's own receipt for nothing may still be a mistake.
+    mistake = kalady.receive(2, 0, kalady.schedule(9, 1_000)).int_at("id")
+    expect kalady.cook.delete("{kalady.path}/receipts/{mistake}").status() == 204
+  })
+}

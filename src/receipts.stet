@@ -47,24 +47,31 @@ fn record(edit tx: Tx, school: Pass, day: Date, sacks: Int, grams: Int, delivery
 }
 
 // No lorry comes for a delivery that goes entirely to repay a debt, so once its day has passed, it
-// gets a receipt for nothing. Call this before changing what the school is owed, or that could be
-// put on a delivery that nobody is going to send.
+// gets a receipt for nothing. Call this before changing what the school is owed or the order of its
+// deliveries, or rice could be put on one that nobody is going to send.
 pub fn close_empty_deliveries(edit tx: Tx, school: Pass) {
   today = clock.today()
   for delivery in kitchens.load_one(edit tx, school).deliveries {
     if delivery.grams == 0 and delivery.due_on < today {
-      _ = record(edit tx, school, delivery.due_on, sacks: 0, grams: 0, delivery: delivery.id)
+      id = record(edit tx, school, delivery.due_on, sacks: 0, grams: 0, delivery: delivery.id).id
+      tx.must_change("update {access.receipts(school)} set is_closing = true where id = {id}")
     }
   }
 }
 
+data Deleted is Row { grams: Int, delivery_id: Int?, is_closing: Bool }
+
 fn delete_receipt(cook: Cook, edit tx: Tx, receipt: Int) {
   close_empty_deliveries(edit tx, cook.school)
   deleted = error.found(
-    tx.execute_one<Receipt>(
+    tx.execute_one<Deleted>(
       "delete from {access.receipts(cook.school)} where id = {receipt} returning *"
     )
   )
+  if deleted.is_closing {
+    fail error.conflict("That receipt closed a delivery that had nothing to bring.", code: "closed")
+  }
+
   enter_in_books(edit tx, cook.school, deleted.grams, deleted.delivery_id, sign: -1)
 }
 
