@@ -7,7 +7,8 @@ pub data ByAge is Json { pre_primary: Int, lower_primary: Int, upper_primary: In
 
 fn ByAge.groups(self) -> List<Int> { [@pre_primary, @lower_primary, @upper_primary] }
 
-pub data Receipt { id: Int, grams: Int }
+pub data Receipt { id: Int, grams: Int, delivery: Int? }
+pub data Delivery { id: Int, due_on: Int, planned: Int, is_closed: Bool = false }
 
 pub data Records {
   km_north: Int,
@@ -16,6 +17,7 @@ pub data Records {
   meals: Map<Int, ByAge> = Map(),
   used: Map<Int, Int> = Map(),
   receipts: List<Receipt> = [],
+  deliveries: List<Delivery> = [],
 }
 
 pub data Model {
@@ -94,4 +96,74 @@ pub fn Model.review(self) -> List<(Int, Int, Int)> {
   }
 
   listed.sorted().reversed()
+}
+
+// ## Deliveries
+
+pub fn Model.grams_to_cover(self, school: Int, due_on: Int, through: Int) -> Int {
+  var grams = 0
+  for day in due_on + 1..=through {
+    if @has_lunch(school, day) { grams += @planned(school, day) }
+  }
+
+  grams
+}
+
+// What came of a delivery, or none if it's still to come.
+pub fn Records.received(self, delivery: Delivery) -> Int? {
+  receipts = @receipts.filter(receipt => receipt.delivery == some(delivery.id))
+  if receipts.is_empty() and not delivery.is_closed { return none }
+  receipts.sum(receipt => receipt.grams)
+}
+
+pub fn Model.owed(self, school: Int) -> Int {
+  records = @schools[school]
+  records.deliveries.sum(each => each.planned - (records.received(each) else each.planned))
+}
+
+pub data Load { id: Int, due_on: Int, grams: Int }
+
+// By the time each delivery has come, the school should have had all that it's due by then.
+pub fn Model.loads(self, school: Int) -> List<Load> {
+  records = @schools[school]
+  waiting = records.deliveries.filter(each => records.received(each) is none)
+  var loads = List<Load>(), due = @owed(school)
+  for each in waiting.sorted_by(each => each.due_on) {
+    due += each.planned
+    grams = max(due, 0) - loads.sum(load => load.grams)
+    loads.push(Load { id: each.id, due_on: each.due_on, grams })
+  }
+
+  loads
+}
+
+// The model closes these at once. The service waits until it would make a difference.
+pub fn Model.close_empty_deliveries(edit self) {
+  for school in 0..@schools.size {
+    empty = @loads(school).filter(load => load.grams == 0 and load.due_on < @today)
+    for edit delivery in @schools[school].deliveries {
+      if empty.any(load => load.id == delivery.id) { delivery.is_closed = true }
+    }
+  }
+}
+
+pub fn Model.next_load(self, school: Int) -> Load? {
+  @loads(school).first_where(load => load.grams > 0)
+}
+
+pub fn Model.need(self, school: Int, through: Int) -> Int {
+  var grams = 0
+  for day in 1..=through { grams += @lunch(school, day) else 0 }
+  grams
+}
+
+pub fn Model.spare(self, school: Int) -> Int {
+  next = @next_load(school) else return 0
+  if next.due_on < @today { 0 } else { max(@stock(school) - @need(school, next.due_on), 0) }
+}
+
+pub fn Model.gap(self, school: Int) -> Int {
+  next = @next_load(school) else return 0
+  through = if next.due_on < @today { @today + 3 } else { next.due_on }
+  max(@need(school, through) - @stock(school), 0)
 }

@@ -3,7 +3,7 @@ import json { Json }
 import keys { KeyChecks }
 import random { Rng }
 import server/scenarios { Reply, move_clock }
-import ./model { ByAge, Model, Receipt, Records }
+import ./model { ByAge, Delivery, Model, Receipt, Records }
 import ./scenes { School, add_school, district, is_refused, march, set_mark, with_portions }
 
 with scenarios, Keys, KeyChecks = scenes.test_keys()
@@ -13,6 +13,7 @@ with scenarios, Keys, KeyChecks = scenes.test_keys()
 type Who = Int where 0 <= it <= 3
 type Days = Int where 0 <= it <= 12
 type Rice = Int where 0 <= it <= 150_000
+type Error = Int where -40_000 <= it <= 40_000
 type Count = Int where 0 <= it <= 130
 type Counts = (Count, Count, Count)
 type Mark = open | closed | usual
@@ -29,20 +30,30 @@ type Action =
   | mark(Who?, Days, Days, Mark)
   | find_rice(Who, Rice)
   | take_back(Who, Pick)
+  | top_up(Who, Days, Rice)
+  | cover(Who, Days, Days)
+  | move(Who, Pick, Days)
+  | cancel(Who, Pick)
+  | deliver(Who, Pick, Error)
   | pass(Days)
 
 fn draw_action(edit rng: Rng) -> Action {
   (who, pick) = (rng.below(4), rng.below(6))
   (few_days, days) = (max(rng.between(-2, 3), 0), rng.below(13))
   counts = (rng.below(30), rng.below(131), rng.below(30))
-  match rng.below(20) {
+  match rng.below(36) {
     0..=4 => :cook(who, few_days, rng.below(25_000))
     5..=8 => :serve(who, few_days, counts)
     9 => :set_portions(few_days, counts)
     10 => :set_roll(who, counts)
     11..=13 => :mark(if pick < 2 { none } else { who }, few_days, days / 4, Mark.all[rng.below(3)])
-    14..=15 => :find_rice(who, rng.below(60_000))
-    16 => :take_back(who, pick)
+    14 => :find_rice(who, rng.below(60_000))
+    15..=16 => :take_back(who, pick / 2)
+    17..=19 => :top_up(who, few_days, max(rng.between(-15_000, 30_000), 0))
+    20..=22 => :cover(who, days, rng.below(8))
+    23..=25 => :move(who, pick, days)
+    26 => :cancel(who, pick)
+    27..=30 => :deliver(who, pick, if rng.chance(0.4) { 0 } else { rng.between(-20_000, 40_000) })
     else => :pass(1 + pick / 4)
   }
 }
@@ -103,11 +114,23 @@ fn Walk.act(edit self, action: Action) {
     :mark(who, days, more, mark) => @mark(who, today + days, today + days + more, mark)
     :find_rice(who, grams) => @receive(who, grams)
     :take_back(who, pick) => @take_back(who, pick)
+    :top_up(who, days, grams) => @top_up(who, today + days, grams)
+    :cover(who, days, more) => {
+      (due_on, through) = (today + days, today + days + more + 1)
+      id = @schools[who].cover(due_on, through).int_at("id")
+      planned = @model.grams_to_cover(who, due_on, through)
+      @model.schools[who].deliveries.push(Delivery { id, due_on, planned })
+    }
+    :move(who, pick, days) => @reschedule(who, pick, today + days)
+    :cancel(who, pick) => @reschedule(who, pick, none)
+    :deliver(who, pick, error) => @deliver(who, pick, error)
     :pass(days) => {
       move_clock(24h * days)
       @model.today += days
     }
   }
+
+  @model.close_empty_deliveries()
 }
 
 fn Walk.cook(edit self, who: Who, day: Int, grams: Int) {
@@ -125,9 +148,9 @@ fn Walk.mark(edit self, who: Who?, from: Int, through: Int, mark: Mark) {
   }
 }
 
-fn Walk.receive(edit self, who: Who, grams: Int) {
-  id = @schools[who].receive(@model.today, grams).int_at("id")
-  @model.schools[who].receipts.push(Receipt { id, grams })
+fn Walk.receive(edit self, who: Who, grams: Int, delivery: Int? = none) {
+  id = @schools[who].receive(@model.today, grams, delivery).int_at("id")
+  @model.schools[who].receipts.push(Receipt { id, grams, delivery })
 }
 
 fn Walk.take_back(edit self, who: Who, pick: Pick) {
@@ -136,7 +159,40 @@ fn Walk.take_back(edit self, who: Who, pick: Pick) {
   reply = @schools[who].cook.delete("{@schools[who].path}/receipts/{receipt.id}")
   if @is_accepted(reply, unless(receipt.grams <= @model.stock(who), "not_in_stock")) {
     _ = @model.schools[who].receipts.remove(at)
+    if receipt.delivery is not none { @met.add("a delivery taken back") }
   }
+}
+
+fn Walk.top_up(edit self, who: Who, due_on: Int, planned: Int) {
+  id = @schools[who].schedule(due_on, planned)
+  @model.schools[who].deliveries.push(Delivery { id, due_on, planned })
+}
+
+// With no day, this cancels the delivery.
+fn Walk.reschedule(edit self, who: Who, pick: Pick, due_on: Int?) {
+  at = picked(@model.schools[who].deliveries.size, pick) else return
+  delivery = @model.schools[who].deliveries[at]
+  reply = match due_on {
+    some(day) => @schools[who].move_delivery(delivery.id, day)
+    none => district().delete("{@schools[who].path}/deliveries/{delivery.id}")
+  }
+
+  is_waiting = @model.schools[who].received(delivery) is none
+  if not @is_accepted(reply, unless(is_waiting, "arrived")) { return }
+  match due_on {
+    some(day) => @model.schools[who].deliveries[at].due_on = day
+    none => _ = @model.schools[who].deliveries.remove(at)
+  }
+}
+
+// The lorry brings what the district was told to send, give or take the error. If that delivery has
+// arrived already, this is a second lorry.
+fn Walk.deliver(edit self, who: Who, pick: Pick, error: Int) {
+  at = picked(@model.schools[who].deliveries.size, pick) else return
+  id = @model.schools[who].deliveries[at].id
+  load = @model.loads(who).first_where(each => each.id == id)?.grams
+  @receive(who, max((load else 0) + error, 0), id)
+  if load is none { @met.add("a second lorry") } else if error < 0 { @met.add("a short lorry") }
 }
 
 // ## Comparing
@@ -144,14 +200,19 @@ fn Walk.take_back(edit self, who: Who, pick: Pick) {
 fn items<T: Json + Owned>(reply: Reply) -> List<T> { json.decode<List<T>>(reply.json_at("items")) }
 
 data Lunch { day: Text, grams: Int }
+data Expected { id: Int, due_on: Text, grams: Int }
 
 data Outlook is Json {
   school_id: Int,
   stock_grams: Int,
+  owed_grams: Int,
   unrecorded_days: List<Text>,
   next_lunch: Lunch?,
   last_covered_day: Text?,
   first_short_day: Text?,
+  next_delivery: Expected?,
+  gap_grams: Int,
+  spare_grams: Int,
 }
 
 fn Walk.outlook(self, who: Who) -> Outlook {
@@ -170,18 +231,59 @@ fn Walk.outlook(self, who: Who) -> Outlook {
   Outlook {
     school_id: @schools[who].id,
     stock_grams: @model.stock(who),
+    owed_grams: @model.owed(who),
     unrecorded_days,
     next_lunch,
     last_covered_day: covered.map(day => march(day)),
     first_short_day: short.map(day => march(day)),
+    next_delivery: @model.next_load(who)
+      .map(load => Expected { id: load.id, due_on: march(load.due_on), grams: load.grams }),
+    gap_grams: @model.gap(who),
+    spare_grams: @model.spare(who),
   }
+}
+
+data Listed is Json {
+  id: Int,
+  due_on: Text,
+  planned_grams: Int,
+  grams_to_send: Int?,
+  received_grams: Int?,
+}
+
+fn Walk.deliveries(self, who: Who) -> List<Listed> {
+  (records, loads) = (@model.schools[who], @model.loads(who))
+  records.deliveries.reversed().map(each => Listed {
+    id: each.id,
+    due_on: march(each.due_on),
+    planned_grams: each.planned,
+    grams_to_send: loads.first_where(load => load.id == each.id)?.grams,
+    received_grams: records.received(each),
+  })
+}
+
+fn Walk.compare_school(edit self, who: Who, take outlook: Outlook) {
+  school = @schools[who]
+  var deliveries = items<Listed>(school.cook.get("{school.path}/deliveries")), shown = outlook
+
+  // The service hasn't closed these yet, and the model has.
+  for edit each in deliveries {
+    if each.grams_to_send == 0 and each.due_on < march(@model.today) {
+      each = Listed { ..each, grams_to_send: none, received_grams: 0 }
+      shown.owed_grams += each.planned_grams
+      if each.planned_grams > 0 { @met.add("a debt that outran a delivery") }
+    }
+  }
+
+  expect deliveries == @deliveries(who)
+  expect shown == @outlook(who)
 }
 
 data Reviewed is Json { day: Text, school_id: Int, above_allowance_grams: Int }
 
-fn Walk.compare(self) {
+fn Walk.compare(edit self) {
   outlooks = items<Outlook>(district().get("/outlook"))
-  for who in 0..@schools.size { expect outlooks[who] == @outlook(who) }
+  for who in 0..@schools.size { @compare_school(who, outlooks[who]) }
 
   expect items<Reviewed>(district().get("/review"))
     == @model.review().map(((day, who, grams)) => Reviewed {
@@ -193,15 +295,19 @@ fn Walk.compare(self) {
 
 // ## Walks
 
+// Where each school is, the rice that it has, and the day of its first delivery.
+const starts = [(0, 5_500, 9), (2, 60_000, 3), (5, 70_700, 4), (11, 140_000, 8)]
+
 // Returns what it met.
 fn walk(actions: [Action]) -> Set<Text> {
   portions = ByAge { pre_primary: 50, lower_primary: 100, upper_primary: 150 }
   var run = Walk { model: Model { portions: Map.of_pairs([(1, portions)]) } }
   with_portions(() => {
-    for who, (km_north, grams) in [(0, 5_500), (2, 60_000), (5, 70_700), (11, 140_000)] {
+    for who, (km_north, grams, due_on) in starts {
       run.schools.push(add_school("School {who}", km_north))
       run.model.schools.push(Records { km_north, roll: by_age((0, 100, 0)) })
       run.receive(who, grams)
+      run.top_up(who, due_on, 60_000)
     }
 
     for action in actions {
@@ -222,17 +328,22 @@ test "the service agrees with a plain model on short walks" (actions: Actions) {
 
 // Short walks seldom get this far, so the long ones have to.
 const rare_things: List<Str> = [
+  "refused: arrived",
   "refused: day_closed",
   "refused: not_in_stock",
   "a skipped lunch",
   "meals off the calendar",
+  "a short lorry",
+  "a second lorry",
+  "a delivery taken back",
+  "a debt that outran a delivery",
 ]
 
 test "the service agrees with a plain model on long walks" {
   set_time_limit(10m)
-  var rng = random.new(each(0..3)), met = Set<Text>()
-  for _ in 0..3 {
-    met.add_all(walk(List.filled_by(100, _ => draw_action(edit rng))))
+  var rng = random.new(each(0..2)), met = Set<Text>()
+  for _ in 0..7 {
+    met.add_all(walk(List.filled_by(120, _ => draw_action(edit rng))))
   }
 
   expect rare_things.filter(thing => not met.has(thing)) == []
