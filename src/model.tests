@@ -20,11 +20,25 @@ pub data Records {
   deliveries: List<Delivery> = [],
 }
 
+pub type State = proposed | sent | received | declined | withdrawn | recalled
+pub data Transfer { giver: Int, receiver: Int, grams: Int, state: State, changed_on: Int }
+
 pub data Model {
   today: Int = 1,
   portions: Map<Int, ByAge>,
   marks: Map<Int, Bool> = Map(),
   schools: List<Records> = [],
+  transfers: List<Transfer> = [],
+}
+
+pub fn Model.grams_from(self, school: Int, states: [State]) -> Int {
+  @transfers.filter(each => each.giver == school and states.has(each.state)).sum(each => each.grams)
+}
+
+pub fn Model.grams_to(self, school: Int, states: [State]) -> Int {
+  @transfers
+    .filter(each => each.receiver == school and states.has(each.state))
+    .sum(each => each.grams)
 }
 
 // ## Lunches
@@ -70,7 +84,10 @@ pub fn Model.lunch(self, school: Int, day: Int) -> Int? {
 }
 
 pub fn Model.stock(self, school: Int) -> Int {
-  @schools[school].receipts.sum(receipt => receipt.grams) - @schools[school].used.values().sum()
+  @schools[school].receipts.sum(receipt => receipt.grams)
+    - @schools[school].used.values().sum()
+    - @grams_from(school, [:sent, :received])
+    + @grams_to(school, [:received])
 }
 
 // Returns the last covered day and the first short one.
@@ -116,9 +133,15 @@ pub fn Records.received(self, delivery: Delivery) -> Int? {
   receipts.sum(receipt => receipt.grams)
 }
 
+// What it has given, less what it has borrowed.
+pub fn Model.lent(self, school: Int) -> Int {
+  @grams_from(school, [:sent, :received]) - @grams_to(school, [:sent, :received])
+}
+
 pub fn Model.owed(self, school: Int) -> Int {
   records = @schools[school]
   records.deliveries.sum(each => each.planned - (records.received(each) else each.planned))
+    + @lent(school)
 }
 
 pub data Load { id: Int, due_on: Int, grams: Int }
@@ -165,5 +188,49 @@ pub fn Model.spare(self, school: Int) -> Int {
 pub fn Model.gap(self, school: Int) -> Int {
   next = @next_load(school) else return 0
   through = if next.due_on < @today { @today + 3 } else { next.due_on }
-  max(@need(school, through) - @stock(school), 0)
+  max(@need(school, through) - @stock(school) - @grams_to(school, [:sent]), 0)
+}
+
+// ## Proposals
+
+pub fn Model.is_on_hold(self, transfer: Transfer) -> Bool {
+  transfer.state == :proposed
+    and (@grams_from(transfer.giver, [:proposed]) > @spare(transfer.giver)
+      or @gap(transfer.receiver) == 0)
+}
+
+pub fn Model.unbridged(self, school: Int) -> Int {
+  max(@gap(school) - @grams_to(school, [:proposed]), 0)
+}
+
+fn Model.km(self, a: Int, b: Int) -> Int { (@schools[a].km_north - @schools[b].km_north).abs() }
+
+fn Model.has_declined_today(self, school: Int) -> Bool {
+  @transfers.any(
+    each => each.giver == school and each.state == :declined and each.changed_on == @today
+  )
+}
+
+// Returns how many it withdrew.
+pub fn Model.propose(edit self, within_km: Int) -> Int {
+  held = List.filled_by(@transfers.size, at => at).filter(at => @is_on_hold(@transfers[at]))
+  for at in held {
+    @transfers[at].state = :withdrawn
+    @transfers[at].changed_on = @today
+  }
+
+  everyone = List.filled_by(@schools.size, at => at)
+  short = everyone.filter(school => @unbridged(school) > 0)
+  for receiver in short.sorted_by(school => @cover(school).1 else panic("it runs short")) {
+    for giver in everyone.sorted_by(school => @km(school, receiver)) {
+      if @km(giver, receiver) > within_km or @has_declined_today(giver) { continue }
+      free_kg = (@spare(giver) - @grams_from(giver, [:proposed])) / 1_000
+      grams = min(free_kg, (@unbridged(receiver) + 999) / 1_000) * 1_000
+      if grams > 0 {
+        @transfers.push(Transfer { giver, receiver, grams, state: :proposed, changed_on: @today })
+      }
+    }
+  }
+
+  held.size
 }

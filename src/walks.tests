@@ -16,6 +16,8 @@ type Rice = Int where 0 <= it <= 150_000
 type Error = Int where -40_000 <= it <= 40_000
 type Count = Int where 0 <= it <= 130
 type Counts = (Count, Count, Count)
+type Km = Int where 1 <= it <= 12
+type Step = send | receive | decline | recall
 type Mark = open | closed | usual
 
 // Counts back from the newest of some records, and goes around if there aren't that many.
@@ -35,25 +37,32 @@ type Action =
   | move(Who, Pick, Days)
   | cancel(Who, Pick)
   | deliver(Who, Pick, Error)
+  | propose(Km)
+  | answer(Pick, Step)
   | pass(Days)
 
+// The fourth school finds the most rice and the first none, so that some can give and some run
+// short.
 fn draw_action(edit rng: Rng) -> Action {
   (who, pick) = (rng.below(4), rng.below(6))
   (few_days, days) = (max(rng.between(-2, 3), 0), rng.below(13))
   counts = (rng.below(30), rng.below(131), rng.below(30))
-  match rng.below(36) {
+  match rng.below(56) {
     0..=4 => :cook(who, few_days, rng.below(25_000))
     5..=8 => :serve(who, few_days, counts)
-    9 => :set_portions(few_days, counts)
-    10 => :set_roll(who, counts)
-    11..=13 => :mark(if pick < 2 { none } else { who }, few_days, days / 4, Mark.all[rng.below(3)])
-    14 => :find_rice(who, rng.below(60_000))
-    15..=16 => :take_back(who, pick / 2)
-    17..=19 => :top_up(who, few_days, max(rng.between(-15_000, 30_000), 0))
-    20..=22 => :cover(who, days, rng.below(8))
-    23..=25 => :move(who, pick, days)
-    26 => :cancel(who, pick)
-    27..=30 => :deliver(who, pick, if rng.chance(0.4) { 0 } else { rng.between(-20_000, 40_000) })
+    9..=10 => :set_portions(few_days, counts)
+    11 => :set_roll(who, counts)
+    12..=14 => :mark(if pick < 2 { none } else { who }, few_days, days / 4, Mark.all[rng.below(3)])
+    15..=17 => :find_rice(who, rng.below(50_000) * who)
+    18..=19 => :take_back(who, pick / 2)
+    20..=22 => :top_up(who, few_days, max(rng.between(-15_000, 30_000), 0))
+    23..=25 => :cover(who, days, rng.below(8))
+    26..=28 => :move(who, pick, days)
+    29 => :cancel(who, pick)
+    30..=33 => :deliver(who, pick, if rng.chance(0.4) { 0 } else { rng.between(-20_000, 40_000) })
+    34..=39 => :propose(if pick < 4 { 10 } else { max(days, 1) })
+    40..=44 => :answer(pick, :send)
+    45..=50 => :answer(pick, Step.all[rng.between(1, 3)])
     else => :pass(1 + pick / 4)
   }
 }
@@ -124,6 +133,8 @@ fn Walk.act(edit self, action: Action) {
     :move(who, pick, days) => @reschedule(who, pick, today + days)
     :cancel(who, pick) => @reschedule(who, pick, none)
     :deliver(who, pick, error) => @deliver(who, pick, error)
+    :propose(within_km) => @propose(within_km)
+    :answer(pick, step) => @answer(pick, step)
     :pass(days) => {
       move_clock(24h * days)
       @model.today += days
@@ -195,6 +206,60 @@ fn Walk.deliver(edit self, who: Who, pick: Pick, error: Int) {
   if load is none { @met.add("a second lorry") } else if error < 0 { @met.add("a short lorry") }
 }
 
+data Gap { school_id: Int, grams: Int }
+
+data Outcome is Json {
+  proposed: Int,
+  withdrawn: Int,
+  unbridged: List<Gap> = [],
+  without_delivery: List<Int> = [],
+}
+
+fn Walk.propose(edit self, within_km: Km) {
+  earlier = @model.transfers.size
+  withdrawn = @model.propose(within_km)
+  var outcome = Outcome { proposed: @model.transfers.size - earlier, withdrawn }
+  for who, school in @schools {
+    grams = @model.unbridged(who)
+    if grams > 0 { outcome.unbridged.push(Gap { school_id: school.id, grams }) }
+    if @model.next_load(who) is none { outcome.without_delivery.push(school.id) }
+  }
+
+  expect json.decode<Outcome>(district().post("/proposals?within_km={within_km}", "").body)
+    == outcome
+  if withdrawn > 0 { @met.add("a withdrawal") }
+}
+
+table state_after(step: Step) -> model.State {
+  :send    => :sent
+  :receive => :received
+  :decline => :declined
+  :recall  => :recalled
+}
+
+fn Walk.answer(edit self, pick: Pick, step: Step) {
+  // Most picks are among the transfers that are waiting for this step, since few of them are.
+  turn: model.State = if step is :send | :decline { :proposed } else { :sent }
+  among = List
+    .filled_by(@model.transfers.size, at => at)
+    .filter(at => pick == 5 or @model.transfers[at].state == turn)
+  at = among[picked(among.size, pick) else return]
+  (id, transfer) = (at + 1, @model.transfers[at])
+  reply = match step {
+    :send | :decline => @schools[transfer.giver].take_step(id, step.name)
+    :receive => @schools[transfer.receiver].take_step(id, "receive")
+    :recall => district().post("/transfers/{id}/recall", "")
+  }
+
+  is_held = step == :send and @model.is_on_hold(transfer)
+  refusal = unless(transfer.state == turn, "out_of_turn") else unless(not is_held, "on_hold")
+  if not @is_accepted(reply, refusal) { return }
+  @model.transfers[at].state = state_after(step)
+  @model.transfers[at].changed_on = @model.today
+  @met.add(step.name)
+  if step == :recall and @model.owed(transfer.giver) < 0 { @met.add("a recall that left a debt") }
+}
+
 // ## Comparing
 
 fn items<T: Json + Owned>(reply: Reply) -> List<T> { json.decode<List<T>>(reply.json_at("items")) }
@@ -205,6 +270,7 @@ data Expected { id: Int, due_on: Text, grams: Int }
 data Outlook is Json {
   school_id: Int,
   stock_grams: Int,
+  incoming_grams: Int,
   owed_grams: Int,
   unrecorded_days: List<Text>,
   next_lunch: Lunch?,
@@ -231,6 +297,7 @@ fn Walk.outlook(self, who: Who) -> Outlook {
   Outlook {
     school_id: @schools[who].id,
     stock_grams: @model.stock(who),
+    incoming_grams: @model.grams_to(who, [:sent]),
     owed_grams: @model.owed(who),
     unrecorded_days,
     next_lunch,
@@ -281,7 +348,52 @@ fn Walk.compare_school(edit self, who: Who, take outlook: Outlook) {
 
 data Reviewed is Json { day: Text, school_id: Int, above_allowance_grams: Int }
 
+data Party { id: Int }
+data Offer is Json { giver: Party, receiver: Party, grams: Int, state: Text, changed_on: Text }
+
+fn Walk.compare_transfers(self) {
+  listed = items<Offer>(district().get("/transfers?limit=200"))
+  expect listed == @model.transfers.reversed().map(each => Offer {
+    giver: Party { id: @schools[each.giver].id },
+    receiver: Party { id: @schools[each.receiver].id },
+    grams: each.grams,
+    state: if @model.is_on_hold(each) { "on_hold" } else { each.state.name },
+    changed_on: march(each.changed_on),
+  })
+
+  // Whatever the model would have proposed, nobody is being asked for rice that they need.
+  for who, school in @schools {
+    asked = listed
+      .filter(each => each.giver.id == school.id and each.state == "proposed")
+      .sum(each => each.grams)
+    if asked == 0 { continue }
+    expect @model.next_load(who) is some(next)
+      and next.due_on >= @model.today
+      and @model.stock(who) - asked >= @model.need(who, next.due_on)
+  }
+
+  // And the district has just what came in and wasn't used.
+  expect district().get("/totals").int_at("total_grams") == @model.schools.sum(
+    each => each.receipts.sum(receipt => receipt.grams) - each.used.values().sum()
+  )
+}
+
+// Sends every school just what the server says to, with a last delivery that's more than any debt.
+// Each should then have had its planned rice, and what it lent exactly once.
+fn Walk.settle(edit self, who: Who) {
+  school = @schools[who]
+  @top_up(who, @model.today + 20, 10_000_000)
+  for each in items<Listed>(school.cook.get("{school.path}/deliveries")) {
+    if each.grams_to_send is some(grams) and grams > 0 { @receive(who, grams, each.id) }
+  }
+
+  records = @model.schools[who]
+  delivered = records.receipts.filter(each => each.delivery is not none).sum(each => each.grams)
+  expect delivered == records.deliveries.sum(each => each.planned) + @model.lent(who)
+}
+
 fn Walk.compare(edit self) {
+  @compare_transfers()
   outlooks = items<Outlook>(district().get("/outlook"))
   for who in 0..@schools.size { @compare_school(who, outlooks[who]) }
 
@@ -310,10 +422,15 @@ fn walk(actions: [Action]) -> Set<Text> {
       run.top_up(who, due_on, 60_000)
     }
 
+    // These take all that their givers can spare, and leave the fourth school out of reach.
+    run.propose(10)
+    expect run.model.transfers.size == 2
     for action in actions {
       run.act(action)
       run.compare()
     }
+
+    for who in 0..starts.size { run.settle(who) }
   })
 
   run.met
@@ -331,19 +448,27 @@ const rare_things: List<Str> = [
   "refused: arrived",
   "refused: day_closed",
   "refused: not_in_stock",
+  "refused: on_hold",
+  "refused: out_of_turn",
   "a skipped lunch",
   "meals off the calendar",
   "a short lorry",
   "a second lorry",
   "a delivery taken back",
   "a debt that outran a delivery",
+  "a withdrawal",
+  "a recall that left a debt",
+  "send",
+  "receive",
+  "decline",
+  "recall",
 ]
 
 test "the service agrees with a plain model on long walks" {
   set_time_limit(10m)
   var rng = random.new(each(0..2)), met = Set<Text>()
-  for _ in 0..7 {
-    met.add_all(walk(List.filled_by(120, _ => draw_action(edit rng))))
+  for _ in 0..20 {
+    met.add_all(walk(List.filled_by(55, _ => draw_action(edit rng))))
   }
 
   expect rare_things.filter(thing => not met.has(thing)) == []
