@@ -473,3 +473,21 @@ test "the service agrees with a plain model on long walks" {
 
   expect rare_things.filter(thing => not met.has(thing)) == []
 }
+
+// The second school is owed 30 kg when these begin. Its one delivery brings 60 kg on the 3rd.
+const befall_a_make_up: List<Action> = [
+  :deliver(1, 0, 0),
+  :deliver(1, 0, -20_000),
+  :take_back(1, 0),
+  :top_up(1, 0, 0),
+  :move(1, 1, 6),
+  :cancel(1, 1),
+  :answer(0, :recall),
+  :pass(3),
+]
+
+test "a giver is made whole once, after any three things that can befall its make-up" {
+  set_time_limit(10m)
+  things = befall_a_make_up
+  expect walk([:answer(1, :send), each(things), each(things), each(things)]).has("send")
+}
