@@ -46,14 +46,12 @@ fn schedule(district: District, edit tx: Tx, school: Int, new: NewDelivery) -> C
     """)))
 }
 
-// A lorry may come after lunch, so its rice is for the days after.
 fn grams_to_cover(edit tx: Tx, school: Pass, due_on: Date, through: Date) -> Grams {
   period = Period { from: days_after(due_on, 1), through }
   period.check()
   plan = kitchens.load_plan(edit tx, school)
-  settings = portions.load(edit tx)
-  days = calendars.load(edit tx, [school.id], period).lunch_days(school.id, period.from, through)
-  days.sum(day => plan.planned_grams(settings, day))
+  lunch_calendar = calendars.load(edit tx, [school.id], period)
+  plan.delivery_grams(lunch_calendar, portions.load(edit tx), due_on, through)
 }
 
 // A kitchen's lunches are only listed for a year, so a later delivery would hide some of its need.

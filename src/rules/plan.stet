@@ -3,7 +3,7 @@
 import json { Json }
 import time { Date }
 import ./calendar { Calendar }
-import ./rice { Children, Grams, Settings }
+import ./rice { Children, Grams, Portions, Settings }
 
 pub data Lunch is Json { day: Date, grams: Grams }
 
@@ -20,7 +20,7 @@ pub data Plan {
 }
 
 // Absences never lower the plan, but more children than the roll raise it.
-pub fn Plan.children(self) -> Children {
+fn Plan.children(self) -> Children {
   meals = @latest_meals else return @roll
   Children {
     pre_primary: max(@roll.pre_primary, meals.pre_primary),
@@ -29,11 +29,55 @@ pub fn Plan.children(self) -> Children {
   }
 }
 
-pub fn Plan.planned_grams(self, portions: Settings, day: Date) -> Grams {
-  // There's a whole portion for every child on the roll.
+// A whole portion for each child. An age group has its roll or its latest meals, whichever is more.
+spec fn Plan.full_lunch(self, portions: Portions) -> Int {
+  meals = @latest_meals else @roll
+  max(@roll.pre_primary, meals.pre_primary) * portions.pre_primary
+    + max(@roll.lower_primary, meals.lower_primary) * portions.lower_primary
+    + max(@roll.upper_primary, meals.upper_primary) * portions.upper_primary
+}
+
+fn Plan.planned_grams(self, portions: Settings, day: Date) -> Grams {
+  claim result == @full_lunch(portions.on(day))
+
+  // There's a whole portion for every child on the roll, and for every one who was last fed.
   claim result >= rice.allowance(@roll, portions.on(day))
+  claim if @latest_meals is some(meals) { result >= rice.allowance(meals, portions.on(day)) }
 
   rice.allowance(@children(), portions.on(day))
+}
+
+// A lorry may come after lunch, so its rice is for the days after.
+pub fn Plan.delivery_grams(
+  self,
+  calendar: Calendar,
+  portions: Settings,
+  due_on: Date,
+  through: Date,
+) -> Grams {
+  claim result
+    == due_on.through(through)
+      .filter(day => day > due_on and calendar.has_lunch(@school, day))
+      .sum(day => @full_lunch(portions.on(day)))
+
+  due_on.through(through)
+    .filter(day => day > due_on and calendar.has_lunch(@school, day))
+    .sum(day => @planned_grams(portions, day))
+}
+
+// Entering use only changes which days are still to be fed, and a delivery's size ignores those.
+pub proof fn use_never_cuts_a_delivery(
+  a: Plan,
+  b: Plan,
+  calendar: Calendar,
+  portions: Settings,
+  due_on: Date,
+  through: Date,
+) {
+  require a.school == b.school and a.roll == b.roll and a.latest_meals == b.latest_meals
+
+  claim a.delivery_grams(calendar, portions, due_on, through)
+    == b.delivery_grams(calendar, portions, due_on, through)
 }
 
 // Returns the days whose rice isn't in the books yet, in order. That includes past lunches that the
@@ -60,6 +104,9 @@ pub fn Plan.lunches(self, calendar: Calendar, portions: Settings, through: Date)
   }
 
   claim every lunch in result { lunch.grams >= rice.allowance(@roll, portions.on(lunch.day)) }
+  claim every lunch in result {
+    lunch.grams == max(@full_lunch(portions.on(lunch.day)), @waiting.get(lunch.day) else 0)
+  }
 
   @days_to_feed(calendar, through)
     .map(day => Lunch { day, grams: max(@planned_grams(portions, day), @waiting.get(day) else 0) })
