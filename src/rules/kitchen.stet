@@ -76,6 +76,20 @@ const days_of_grace = 3
 // What the kitchen lacks to reach its next delivery, after any rice that's on its way from another
 // school. With no delivery, there's no day to reach and nothing to repay from.
 pub fn Kitchen.gap(self) -> Grams {
+  // With just this much more it would reach a delivery that isn't late, and with any less it
+  // wouldn't.
+  claim if @next_delivery() is some(next) and next.due_on >= @today {
+    result == max(
+      @lunches.filter(lunch => lunch.day <= next.due_on).sum(lunch => lunch.grams)
+        - @books.stock_grams
+        - @books.incoming_grams,
+      0,
+    )
+  }
+
+  // No school both lacks rice and has some to spare.
+  claim result == 0 or @spare() == 0
+
   next = @next_delivery() else return 0
   expected_on = if next.due_on < @today { days_after(@today, days_of_grace) } else { next.due_on }
   max(@need_through(expected_on) - @books.stock_grams - @books.incoming_grams, 0)

@@ -39,6 +39,19 @@ spec fn asked_of(giver: Int, proposals: [Proposal]) -> Int {
   proposals.sum(proposal => if proposal.giver == giver { proposal.grams } else { 0 })
 }
 
+spec fn offered_to(receiver: Int, proposals: [Proposal]) -> Int {
+  proposals.sum(proposal => if proposal.receiver == receiver { proposal.grams } else { 0 })
+}
+
+// What's left of a school's gap after the proposals that are already open.
+spec fn Party.lacks(self) -> Int { max(@kitchen.gap() - @offered_grams, 0) }
+
+spec fn are_near(parties: [Party], giver: Int, receiver: Int, within_km: F64) -> Bool {
+  0 <= giver < parties.size
+    and 0 <= receiver < parties.size
+    and km_between(parties[giver].place, parties[receiver].place) <= within_km
+}
+
 pub fn propose(parties: [Party], within_km: F64) -> List<Proposal> {
   // All that a school is asked for, now and before, leaves it enough until its own delivery.
   claim every at, party in parties {
@@ -47,34 +60,115 @@ pub fn propose(parties: [Party], within_km: F64) -> List<Proposal> {
     }
   }
 
-  share_out(parties, parties.map(party => party.can_give()), within_km)
+  // Rice goes to another school, which is nearby and has a gap, from one that hasn't just declined.
+  claim every each in result {
+    each.giver != each.receiver
+      and are_near(parties, each.giver, each.receiver, within_km)
+      and parties[each.receiver].lacks() > 0
+      and not parties[each.giver].has_declined_today
+  }
+
+  // It's in whole kilograms, and no school is offered more than its gap, rounded up.
+  claim every each in result { each.grams > 0 and each.grams % 1_000 == 0 }
+  claim every at, party in parties { offered_to(at, result) < party.lacks() + 1_000 }
+
+  // A gap is only left open once no nearby school has a kilogram more to spare.
+  claim every receiver in 0..parties.size {
+    every giver in 0..parties.size {
+      if offered_to(receiver, result) < parties[receiver].lacks()
+          and are_near(parties, giver, receiver, within_km)
+          and not parties[giver].has_declined_today {
+        parties[giver].kitchen.spare() - parties[giver].asked_grams - asked_of(giver, result)
+          < 1_000
+      }
+    }
+  }
+
+  limits = parties.map(party => party.can_give())
+  share_out(parties, limits, parties.map(party => party.wants()), within_km)
 }
 
 // The school that will run out first is served first, from the nearest school outward.
-fn share_out(parties: [Party], limits: [Grams], within_km: F64) -> List<Proposal> {
+fn share_out(parties: [Party], limits: [Grams], wants: [Grams], within_km: F64) -> List<Proposal> {
+  proved require limits.size == parties.size and wants.size == parties.size
+  proved require every at, limit in limits { limit % kilogram == 0 and wants[at] % kilogram == 0 }
   claim every at, limit in limits { asked_of(at, result) <= limit }
+  claim every at, want in wants { offered_to(at, result) <= want }
+  claim every each in result { each.suits(parties, limits, wants, within_km) }
+  claim every receiver, want in wants {
+    every giver, limit in limits {
+      if are_near(parties, giver, receiver, within_km) {
+        offered_to(receiver, result) == want or asked_of(giver, result) == limit
+      }
+    }
+  }
 
-  var left = copy limits, proposals = List<Proposal>()
-  for receiver in by_urgency(parties) {
-    var wanted = parties[receiver].wants()
-    for giver in nearest_givers(parties, left, parties[receiver].place, within_km) {
+  var left = copy limits, wanted = copy wants, proposals = List<Proposal>()
+  receivers = by_urgency(parties, wants)
+  for served, receiver in receivers {
+    invariant every earlier in receivers[..served] {
+      every giver in 0..parties.size {
+        if are_near(parties, giver, earlier, within_km) { wanted[earlier] == 0 or left[giver] == 0 }
+      }
+    }
+
+    spec left_before = left
+    spec wanted_before = wanted
+    givers = nearest_givers(parties, left, parties[receiver].place, within_km)
+    for tried, giver in givers {
+      invariant left.size == parties.size and wanted.size == parties.size
+      invariant every at in 0..parties.size {
+        left[at] <= left_before[at] and wanted[at] <= wanted_before[at]
+      }
+
+      invariant every earlier in givers[..tried] {
+        wanted[receiver] == 0 or (left.get(earlier) else 0) == 0
+      }
+
       invariant every at, limit in limits { asked_of(at, proposals) + left[at] == limit }
+      invariant every at, want in wants { offered_to(at, proposals) + wanted[at] == want }
+      invariant every at, limit in limits { left[at] <= limit and left[at] % kilogram == 0 }
+      invariant every at, want in wants { wanted[at] <= want and wanted[at] % kilogram == 0 }
+      invariant every each in proposals { each.suits(parties, limits, wants, within_km) }
 
-      grams = min(wanted, left[giver])
+      grams = min(wanted[receiver], left[giver])
       if grams == 0 { continue }
       proposals.push(Proposal { giver, receiver, grams })
       left[giver] -= grams
-      wanted -= grams
+      wanted[receiver] -= grams
     }
   }
 
   proposals
 }
 
-fn by_urgency(parties: [Party]) -> List<Size> {
+spec fn Proposal.suits(
+  self,
+  parties: [Party],
+  limits: [Grams],
+  wants: [Grams],
+  within_km: F64,
+) -> Bool {
+  (limits.get(@giver) else 0) > 0
+    and (wants.get(@receiver) else 0) > 0
+    and are_near(parties, @giver, @receiver, within_km)
+    and @grams > 0
+    and @grams % kilogram == 0
+}
+
+fn by_urgency(parties: [Party], wants: [Grams]) -> List<Size> {
+  proved require wants.size == parties.size
+  claim every at in 0..parties.size {
+    if wants[at] > 0 { result.has(at) }
+  }
+
   var short = List<(Date, Size)>()
   for at, party in parties {
-    if party.wants() > 0 {
+    invariant every earlier in 0..at {
+      if wants[earlier] > 0 { short.any(each => each.1 == earlier) }
+    }
+
+    if wants[at] > 0 {
       short.push((party.kitchen.first_short_day() else panic("a gap means a short day"), at))
     }
   }
@@ -83,8 +177,27 @@ fn by_urgency(parties: [Party]) -> List<Size> {
 }
 
 fn nearest_givers(parties: [Party], left: [Grams], to: Place, within_km: F64) -> List<Size> {
+  proved require left.size == parties.size
+  claim every at in result {
+    at < parties.size and km_between(parties[at].place, to) <= within_km
+  }
+
+  claim every at, party in parties {
+    if left[at] > 0 and km_between(party.place, to) <= within_km { result.has(at) }
+  }
+
   var near = List<(F64, Size)>()
   for at, party in parties {
+    invariant every each in near {
+      each.1 < parties.size and km_between(parties[each.1].place, to) <= within_km
+    }
+
+    invariant every earlier in 0..at {
+      if left[earlier] > 0 and km_between(parties[earlier].place, to) <= within_km {
+        near.any(each => each.1 == earlier)
+      }
+    }
+
     if left[at] == 0 { continue }
     km = km_between(party.place, to)
     if km <= within_km { near.push((km, at)) }
