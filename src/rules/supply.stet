@@ -9,6 +9,15 @@ pub data Scheduled is Row { id: Int, due_on: Date, planned_grams: Grams }
 // `grams` is what the district should send.
 pub data Expected is Json { id: Int, due_on: Date, grams: Grams }
 
+// All that the first few deliveries should bring.
+spec fn due_by(waiting: [Scheduled], owed_grams: Int, count: Int) -> Int {
+  if 1 <= count <= waiting.size {
+    max(waiting[..count].sum(each => each.planned_grams) + owed_grams, 0)
+  } else {
+    0
+  }
+}
+
 // `waiting` is in order of arrival. A debt that's more than one delivery runs on into the next.
 pub fn adjust(waiting: [Scheduled], owed_grams: Int) -> List<Expected> {
   claim result.size == waiting.size
@@ -28,6 +37,15 @@ pub fn adjust(waiting: [Scheduled], owed_grams: Int) -> List<Expected> {
     result.sum(each => each.grams) == max(waiting.sum(each => each.planned_grams) + owed_grams, 0)
   }
 
+  // By the time any delivery has come, the school has had what was planned and what it's owed.
+  claim every count in 1..=waiting.size {
+    result[..count].sum(each => each.grams) == due_by(waiting, owed_grams, count)
+  }
+
+  claim every at, each in result {
+    each.grams == due_by(waiting, owed_grams, at + 1) - due_by(waiting, owed_grams, at)
+  }
+
   var expected = List<Expected>(), left = owed_grams
   for done, delivery in waiting {
     invariant expected.size == done
@@ -35,6 +53,13 @@ pub fn adjust(waiting: [Scheduled], owed_grams: Int) -> List<Expected> {
     invariant expected.sum(each => each.grams) + left
       == waiting[..done].sum(each => each.planned_grams) + owed_grams
     invariant if left < 0 { expected.sum(each => each.grams) == 0 }
+    invariant every count in 1..=done {
+      expected[..count].sum(each => each.grams) == due_by(waiting, owed_grams, count)
+    }
+
+    invariant every at, each in expected {
+      each.grams == due_by(waiting, owed_grams, at + 1) - due_by(waiting, owed_grams, at)
+    }
 
     grams = max(delivery.planned_grams + left, 0)
     left -= grams - delivery.planned_grams
@@ -42,4 +67,77 @@ pub fn adjust(waiting: [Scheduled], owed_grams: Int) -> List<Expected> {
   }
 
   expected
+}
+
+// A giver has all of its rice back by the delivery that it was counting on, even if it's in debt or
+// there are empty ones before that. No later one brings any of it again.
+pub proof fn a_gift_is_made_up_once(
+  waiting: [Scheduled],
+  owed_grams: Int,
+  given: Grams,
+  next: Size,
+) {
+  require next < waiting.size and owed_grams + given <= Int.max_value()
+  require adjust(waiting, owed_grams)[next].grams > 0
+
+  spec before = adjust(waiting, owed_grams)
+  spec after = adjust(waiting, owed_grams + given)
+  claim after[..next + 1].sum(each => each.grams)
+    == before[..next + 1].sum(each => each.grams) + given
+  claim every later in next + 1..waiting.size { after[later].grams == before[later].grams }
+}
+
+// Once a delivery has come, in any order, no other brings its make-up again or repays its debt
+// again. That goes for an empty one that's closed, too. `rest` is the others, and `owed_after` is
+// what `Books.receive_delivery` leaves.
+pub proof fn an_arrival_changes_no_other(
+  waiting: [Scheduled],
+  owed_grams: Int,
+  arrived: Size,
+  rest: [Scheduled],
+  owed_after: Int,
+) {
+  require arrived < waiting.size and rest == waiting[..arrived] + waiting[arrived + 1..]
+  require owed_after
+    == owed_grams + waiting[arrived].planned_grams - adjust(waiting, owed_grams)[arrived].grams
+
+  claim every at, each in adjust(rest, owed_after) {
+    each == adjust(waiting, owed_grams)[if at < arrived { at } else { at + 1 }]
+  }
+
+  spec grams = adjust(waiting, owed_grams)[arrived].grams
+  prove every count in 0..=rest.size {
+    due_by(rest, owed_after, count)
+      == if count <= arrived {
+        due_by(waiting, owed_grams, count)
+      } else {
+        due_by(waiting, owed_grams, count + 1) - grams
+      }
+  } by {
+    due_without(waiting, owed_grams, arrived, count)
+  }
+}
+
+proof fn due_without(waiting: [Scheduled], owed_grams: Int, arrived: Int, count: Int) {
+  require 0 <= arrived < waiting.size and 0 <= count < waiting.size
+
+  spec grams = due_by(waiting, owed_grams, arrived + 1) - due_by(waiting, owed_grams, arrived)
+  spec rest = waiting[..arrived] + waiting[arrived + 1..]
+  claim due_by(rest, owed_grams + waiting[arrived].planned_grams - grams, count)
+    == if count <= arrived {
+      due_by(waiting, owed_grams, count)
+    } else {
+      due_by(waiting, owed_grams, count + 1) - grams
+    }
+
+  prove waiting[..arrived + 1].sum(each => each.planned_grams)
+    == waiting[..arrived].sum(each => each.planned_grams) + waiting[arrived].planned_grams
+  if count <= arrived {
+    prove rest[..count] == waiting[..count]
+    prove waiting[..count].sum(each => each.planned_grams)
+      <= waiting[..arrived].sum(each => each.planned_grams)
+  } else {
+    prove rest[..count] == waiting[..arrived] + waiting[arrived + 1..count + 1]
+    prove waiting[..count + 1] == waiting[..arrived + 1] + waiting[arrived + 1..count + 1]
+  }
 }
