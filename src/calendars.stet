@@ -54,15 +54,18 @@ fn show_calendar(reader: Reader, edit tx: Tx, period: Period) -> LunchDays {
 
 data MarkedDay is Row { school_id: Int?, day: Date, has_lunch: Bool }
 
-// The calendar is only right for these schools, during this period.
 pub fn load(edit tx: Tx, schools: [Int], period: Period) -> Calendar {
+  claim if succeeds {
+    result.schools == schools and result.from == period.from and result.through == period.through
+  }
+
   marks = tx.all<MarkedDay>("""
     select * from {access.marks()}
     where (school_id is null or school_id = any({schools}))
       and day between {period.from} and {period.through}
     """)
 
-  var loaded = Calendar {}
+  var loaded = Calendar { schools, from: period.from, through: period.through }
   for mark in marks {
     match mark.school_id {
       some(school) => loaded.school_marks[(school, mark.day)] = mark.has_lunch

@@ -63,9 +63,8 @@ data BlankDay is Row { school_id: Int, day: Date }
 // take the school's whole history.
 fn add_skipped_days(edit tx: Tx, school: Pass, day: Date) {
   plan = kitchens.load_plan(edit tx, school)
-  calendar = calendars.load(edit tx, [school.id], Period { from: plan.open_from, through: day })
-  skipped = calendar.lunch_days(school.id, plan.open_from, day)
-    .filter(each => each < day and not plan.waiting.has(each))
+  calendar = calendars.load(edit tx, [plan.school], Period { from: plan.open_from(), through: day })
+  skipped = plan.skipped_by(calendar, day)
   _ = tx.insert_all(
     access.days(school),
     skipped.map(each => BlankDay { school_id: school.id, day: each }),

@@ -47,10 +47,9 @@ fn schedule(district: District, edit tx: Tx, school: Int, new: NewDelivery) -> C
 }
 
 fn grams_to_cover(edit tx: Tx, school: Pass, due_on: Date, through: Date) -> Grams {
-  period = Period { from: days_after(due_on, 1), through }
-  period.check()
+  Period { from: days_after(due_on, 1), through }.check()
   plan = kitchens.load_plan(edit tx, school)
-  lunch_calendar = calendars.load(edit tx, [school.id], period)
+  lunch_calendar = calendars.load(edit tx, [plan.school], Period { from: due_on, through })
   plan.delivery_grams(lunch_calendar, portions.load(edit tx), due_on, through)
 }
 

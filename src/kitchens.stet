@@ -17,7 +17,7 @@ import ./rules/plan { Plan }
 import ./rules/rice { Children, Grams }
 import ./rules/supply { Scheduled }
 
-data SchoolRow is Row { id: Int, roll: Children, books: Books, open_from: Date }
+data SchoolRow is Row { id: Int, roll: Children, books: Books, joined_on: Date, last_use: Date? }
 data LatestMeals is Row { school_id: Int, meals: Children }
 data WaitingDay is Row { school_id: Int, day: Date, allowance_grams: Grams }
 data WaitingDelivery is Row { school_id: Int, delivery: Scheduled }
@@ -27,9 +27,9 @@ pub fn load(edit tx: Tx, ids: [Int]) -> List<Kitchen> {
   today = clock.today()
   schools = load_schools(edit tx, ids)
   plans = load_plans(edit tx, schools)
-  from = schools.map(school => school.open_from).min() else return []
+  from = plans.map(plan => plan.open_from()).min() else return []
   through = days_after(today, year_in_days)
-  lunch_calendar = calendars.load(edit tx, ids, Period { from, through })
+  lunch_calendar = calendars.load(edit tx, plans.map(plan => plan.school), Period { from, through })
   settings = portions.load(edit tx)
   waiting = load_deliveries(edit tx, ids)
 
@@ -86,10 +86,10 @@ pub fn load_plan(edit tx: Tx, school: access.Pass) -> Plan {
 fn load_schools(edit tx: Tx, ids: [Int]) -> List<SchoolRow> {
   rows = access.for_planning()
   tx.all<SchoolRow>("""
-    select school.*, coalesce((
-      select day + 1 from {rows.days}
+    select school.*, (
+      select day from {rows.days}
       where school_id = school.id and used_grams is not null order by day desc limit 1
-    ), joined_on) as open_from
+    ) as last_use
     from {rows.schools} where id = any({ids}) order by id
     """)
 }
@@ -115,7 +115,8 @@ fn load_plans(edit tx: Tx, schools: [SchoolRow]) -> List<Plan> {
     school: school.id,
     roll: school.roll,
     latest_meals: meals_by_school.get(school.id),
-    open_from: school.open_from,
+    joined_on: school.joined_on,
+    last_use: school.last_use,
     waiting: Map.of(
       waiting_by_school.get(school.id) else [],
       row => (row.day, row.allowance_grams),

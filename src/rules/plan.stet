@@ -2,7 +2,7 @@
 // is left, so neither can change a portion.
 import json { Json }
 import time { Date }
-import ./calendar { Calendar }
+import ./calendar { Calendar, days_after }
 import ./rice { Children, Grams, Portions, Settings }
 
 pub data Lunch is Json { day: Date, grams: Grams }
@@ -11,9 +11,10 @@ pub data Plan {
   school: Int,
   roll: Children,
   latest_meals: Children?,
+  joined_on: Date,
 
-  // No rice use has been entered for this day or any after it.
-  open_from: Date,
+  // The latest day whose rice use has been entered.
+  last_use: Date?,
 
   // Days that the cook has skipped, or that have only meals so far, each with its allowance.
   waiting: Map<Date, Grams>,
@@ -55,6 +56,7 @@ pub fn Plan.delivery_grams(
   due_on: Date,
   through: Date,
 ) -> Grams {
+  proved require calendar.knows(@school, due_on, through)
   claim result
     == due_on.through(through)
       .filter(day => day > due_on and calendar.has_lunch(@school, day))
@@ -75,29 +77,99 @@ pub proof fn use_never_cuts_a_delivery(
   through: Date,
 ) {
   require a.school == b.school and a.roll == b.roll and a.latest_meals == b.latest_meals
+  require calendar.knows(a.school, due_on, through)
 
   claim a.delivery_grams(calendar, portions, due_on, through)
     == b.delivery_grams(calendar, portions, due_on, through)
 }
 
-// Returns the days whose rice isn't in the books yet, in order. That includes past lunches that the
-// cook hasn't entered, since their rice is no longer there.
+// Whether that day's rice isn't in the books yet. That includes a past lunch that the cook hasn't
+// entered, since its rice is no longer there.
+pub spec fn Plan.has_to_feed(self, calendar: Calendar, day: Date) -> Bool {
+  @waiting.has(day) or (@is_open(day) and calendar.has_lunch(@school, day))
+}
+
+spec fn Plan.is_open(self, day: Date) -> Bool {
+  if @last_use is some(last) { day > last } else { day >= @joined_on }
+}
+
+// No rice use has been entered for this day or any after it.
+pub fn Plan.open_from(self) -> Date {
+  claim every day: Date { (day >= result) == @is_open(day) }
+
+  days_after(@last_use else return @joined_on, 1)
+}
+
+// Returns the lunches that an entry of use for `day` passes over, which have to be kept as waiting.
+pub fn Plan.skipped_by(self, calendar: Calendar, day: Date) -> List<Date> {
+  proved require calendar.knows(@school, @open_from(), day)
+  claim every each: Date {
+    result.has(each) == (each < day and @has_to_feed(calendar, each) and not @waiting.has(each))
+  }
+
+  calendar.lunch_days(@school, @open_from(), day)
+    .filter(each => each < day and not @waiting.has(each))
+}
+
+// Entering one day's use takes that day off the plan, and no other, however many days it passes
+// over. `after` is the plan once the entry and the skipped days have been saved.
+pub proof fn an_entry_hides_no_other_lunch(
+  before: Plan,
+  after: Plan,
+  calendar: Calendar,
+  day: Date,
+) {
+  require calendar.knows(before.school, before.open_from(), day) and before.joined_on <= day
+  require after.school == before.school
+  require after.last_use == if before.last_use is some(last) and last > day { last } else { day }
+  require every each: Date {
+    after.waiting.has(each)
+      == (each != day and (before.waiting.has(each) or before.skipped_by(calendar, day).has(each)))
+  }
+
+  claim every each: Date {
+    after.has_to_feed(calendar, each) == (each != day and before.has_to_feed(calendar, each))
+  }
+}
+
 fn Plan.days_to_feed(self, calendar: Calendar, through: Date) -> List<Date> {
+  proved require calendar.knows(@school, @open_from(), through)
   claim every day: Date {
     if day <= through and @has_to_feed(calendar, day) { result.has(day) }
   }
 
-  skipped = @waiting.keys().filter(day => day < @open_from).sorted()
-  open =
-    @open_from.through(through).filter(day => @waiting.has(day) or calendar.has_lunch(@school, day))
+  claim every day in result { @has_to_feed(calendar, day) }
+  claim every at in 1..result.size { result[at - 1] < result[at] }
+
+  from = @open_from()
+  skipped = @waiting.keys().filter(day => day < from).sorted()
+  days = from.through(through)
+  open = days.filter(day => @waiting.has(day) or calendar.has_lunch(@school, day))
+  prove every j in 0..days.size {
+    every i in 0..j { days[i] < days[j] }
+  }
+
+  prove every j in 0..open.size {
+    every i in 0..j { open[i] < open[j] }
+  }
+
+  prove every j in 0..skipped.size {
+    every i in 0..j { skipped[i] != skipped[j] }
+  }
+
+  prove every at in 1..skipped.size { skipped[at - 1] < skipped[at] }
+  prove every day in skipped { day < from }
+  prove every day in open { day >= from }
   skipped + open
 }
 
-spec fn Plan.has_to_feed(self, calendar: Calendar, day: Date) -> Bool {
-  @waiting.has(day) or (@open_from <= day and calendar.has_lunch(@school, day))
-}
-
 pub fn Plan.lunches(self, calendar: Calendar, portions: Settings, through: Date) -> List<Lunch> {
+  proved require calendar.knows(@school, @open_from(), through)
+
+  // Each is a lunch that's still to be fed, and they're in order, so none counts twice.
+  claim every lunch in result { @has_to_feed(calendar, lunch.day) }
+  claim every at in 1..result.size { result[at - 1].day < result[at].day }
+
   // No lunch is left out, and none is planned short.
   claim every day: Date {
     if day <= through and @has_to_feed(calendar, day) { result.any(lunch => lunch.day == day) }
