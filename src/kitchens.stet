@@ -9,7 +9,6 @@ import ./clock
 import ./periods { Period }
 import ./portions
 import ./rules/books { Books }
-import ./rules/calendar { days_after, year_in_days }
 import ./rules/kitchen { Kitchen }
 import ./rules/matching { Party }
 import ./rules/place { Place }
@@ -28,17 +27,14 @@ pub fn load(edit tx: Tx, ids: [Int]) -> List<Kitchen> {
   schools = load_schools(edit tx, ids)
   plans = load_plans(edit tx, schools)
   from = plans.map(plan => plan.open_from()).min() else return []
-  through = days_after(today, year_in_days)
+  through = kitchen.horizon(today)
   lunch_calendar = calendars.load(edit tx, plans.map(plan => plan.school), Period { from, through })
   settings = portions.load(edit tx)
   waiting = load_deliveries(edit tx, ids)
 
-  List.filled_by(schools.size, at => Kitchen {
-    school: schools[at].id,
-    today,
-    books: schools[at].books,
-    lunches: plans[at].lunches(lunch_calendar, settings, through),
-    deliveries: supply.adjust(waiting.get(schools[at].id) else [], schools[at].books.owed_grams),
+  List.filled_by(schools.size, at => {
+    deliveries = waiting.get(schools[at].id) else []
+    Kitchen(plans[at], schools[at].books, deliveries, lunch_calendar, settings, today)
   })
 }
 
@@ -65,9 +61,9 @@ pub fn load_parties(edit tx: Tx, ids: [Int]) -> List<Party> {
     """)
 
   var parties = List<Party>()
-  for at, kitchen in take load(edit tx, ids) {
+  for at, loaded in take load(edit tx, ids) {
     PartyRow { place, asked_grams, offered_grams, has_declined_today } = found[at]
-    parties.push(Party { kitchen, place, asked_grams, offered_grams, has_declined_today })
+    parties.push(Party { kitchen: loaded, place, asked_grams, offered_grams, has_declined_today })
   }
 
   parties
@@ -130,7 +126,6 @@ fn load_deliveries(edit tx: Tx, ids: [Int]) -> Map<Int, List<Scheduled>> {
     select * from {rows.deliveries}
     where school_id = any({ids})
       and not exists (select 1 from {rows.receipts} where receipt.delivery_id = delivery.id)
-    order by due_on, id
     """)
 
   var by_school = Map<Int, List<Scheduled>>()

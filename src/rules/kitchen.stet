@@ -1,10 +1,10 @@
 // Where a school's kitchen stands today, and how far its rice will go.
 import time { Date }
 import ./books { Books }
-import ./calendar { days_after }
-import ./plan { Lunch }
-import ./rice { Grams }
-import ./supply { Expected }
+import ./calendar { Calendar, days_after, year_in_days }
+import ./plan { Lunch, Plan }
+import ./rice { Grams, Settings }
+import ./supply { Expected, Scheduled }
 
 pub data Kitchen {
   school: Int,
@@ -16,6 +16,37 @@ pub data Kitchen {
 
   // Those that haven't arrived, in order of their dates.
   deliveries: List<Expected>,
+}
+
+// The last day whose lunch is listed.
+pub fn horizon(today: Date) -> Date { days_after(today, year_in_days) }
+
+// `waiting` is the deliveries that haven't arrived, in any order.
+pub fn Kitchen.new(
+  plan: Plan,
+  books: Books,
+  waiting: [Scheduled],
+  calendar: Calendar,
+  portions: Settings,
+  today: Date,
+) -> Kitchen {
+  proved require calendar.knows(plan.school, plan.open_from(), horizon(today))
+  claim result.school == plan.school and result.today == today and result.books == books
+  claim result.lunches == plan.lunches(calendar, portions, horizon(today))
+
+  // What's owed goes on the deliveries in order of their dates, and none is lost or made up.
+  claim result.deliveries == supply.adjust(supply.in_order(waiting), books.owed_grams)
+  claim every at in 1..result.deliveries.size {
+    result.deliveries[at - 1].due_on <= result.deliveries[at].due_on
+  }
+
+  Kitchen {
+    school: plan.school,
+    today,
+    books,
+    lunches: plan.lunches(calendar, portions, horizon(today)),
+    deliveries: supply.adjust(supply.in_order(waiting), books.owed_grams),
+  }
 }
 
 pub fn Kitchen.covered_lunches(self) -> Size {
@@ -44,7 +75,16 @@ pub fn Kitchen.unrecorded_days(self) -> List<Date> {
 }
 
 // A delivery that goes entirely to repay a debt brings nothing, so it doesn't count.
-pub fn Kitchen.next_delivery(self) -> Expected? { @deliveries.first_where(each => each.grams > 0) }
+pub fn Kitchen.next_delivery(self) -> Expected? {
+  claim (result is none) == @deliveries.all(each => each.grams == 0)
+  claim if result is some(next) {
+    @deliveries.has(next)
+      and next.grams > 0
+      and every each in @deliveries { each.grams == 0 or next.due_on <= each.due_on }
+  }
+
+  @deliveries.filter(each => each.grams > 0).min_by(each => each.due_on)
+}
 
 // A lorry may come after lunch, so a kitchen needs its own rice on a delivery's day too.
 fn Kitchen.need_through(self, day: Date) -> Int {
@@ -52,21 +92,26 @@ fn Kitchen.need_through(self, day: Date) -> Int {
 }
 
 // After giving this much, the kitchen still has every lunch until a delivery that brings it rice.
+// None is overdue, and that one is soon enough that all the lunches before it are listed.
 pub spec fn Kitchen.lasts_without(self, given: Int) -> Bool {
-  any delivery in @deliveries {
-    delivery.grams > 0
-      and delivery.due_on >= @today
-      and @lunches.filter(lunch => lunch.day <= delivery.due_on).sum(lunch => lunch.grams)
-        <= @books.stock_grams - given
-  }
+  @deliveries.all(each => each.grams == 0 or each.due_on >= @today)
+    and any delivery in @deliveries {
+      delivery.grams > 0
+        and delivery.due_on.day_number() <= @today.day_number() + year_in_days
+        and @lunches.filter(lunch => lunch.day <= delivery.due_on).sum(lunch => lunch.grams)
+          <= @books.stock_grams - given
+    }
 }
 
 // What the kitchen could give in all. That's nothing if nobody knows when its next rice will come.
 pub fn Kitchen.spare(self) -> Grams {
   claim if result > 0 { @lasts_without(result) }
 
+  // It holds back no more than it has to.
+  claim not @lasts_without(result + 1)
+
   next = @next_delivery() else return 0
-  if next.due_on < @today { return 0 }
+  if not (0 <= time.days_between(@today, next.due_on) <= year_in_days) { return 0 }
   max(@books.stock_grams - @need_through(next.due_on), 0)
 }
 

@@ -9,6 +9,14 @@ pub data Scheduled is Row { id: Int, due_on: Date, planned_grams: Grams }
 // `grams` is what the district should send.
 pub data Expected is Json { id: Int, due_on: Date, grams: Grams }
 
+// Of two on one day, the one that was scheduled first comes first.
+pub fn in_order(waiting: [Scheduled]) -> List<Scheduled> {
+  claim is_permutation(result, waiting)
+  claim every at in 1..result.size { result[at - 1].due_on <= result[at].due_on }
+
+  waiting.sorted_by(each => (each.due_on, each.id))
+}
+
 // All that the first few deliveries should bring.
 spec fn due_by(waiting: [Scheduled], owed_grams: Int, count: Int) -> Int {
   if 1 <= count <= waiting.size {
