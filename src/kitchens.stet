@@ -15,6 +15,7 @@ import ./rules/place { Place }
 import ./rules/plan { Plan }
 import ./rules/rice { Children, Grams }
 import ./rules/supply { Scheduled }
+import ./rules/transfer { Transfer }
 
 data SchoolRow is Row { id: Int, roll: Children, books: Books, joined_on: Date, last_use: Date? }
 data LatestMeals is Row { school_id: Int, meals: Children }
@@ -38,35 +39,48 @@ pub fn load(edit tx: Tx, ids: [Int]) -> List<Kitchen> {
   })
 }
 
-data PartyRow is Row {
-  place: Place,
-  asked_grams: Grams,
-  offered_grams: Grams,
-  has_declined_today: Bool,
-}
+data PartyRow is Row { place: Place, has_declined_today: Bool }
 
 // These are in the same order as `load` gives.
 pub fn load_parties(edit tx: Tx, ids: [Int]) -> List<Party> {
+  // Each school is counted as asked for, and as offered, all of the open proposals that were read.
+  claim if succeeds {
+    any load_proposals(_, _) returned open {
+      every party in result {
+        party.asked_grams == matching.open_from(party.kitchen.school, open)
+          and party.offered_grams == matching.open_to(party.kitchen.school, open)
+      }
+    }
+  }
+
   rows = access.for_planning()
-  open = rows.transfers.where("state = 'proposed'")
   declined = rows.transfers.where("state = 'declined' and changed_on = {clock.today()}")
   found = tx.all<PartyRow>("""
     select latitude, longitude,
-      (select coalesce(sum(grams), 0)::bigint from {open} where giver_id = school.id)
-        as asked_grams,
-      (select coalesce(sum(grams), 0)::bigint from {open} where receiver_id = school.id)
-        as offered_grams,
       exists (select 1 from {declined} where giver_id = school.id) as has_declined_today
     from {rows.schools} where id = any({ids}) order by id
     """)
+  tally = matching.tally(load_proposals(edit tx, ids))
 
   var parties = List<Party>()
   for at, loaded in take load(edit tx, ids) {
-    PartyRow { place, asked_grams, offered_grams, has_declined_today } = found[at]
-    parties.push(Party { kitchen: loaded, place, asked_grams, offered_grams, has_declined_today })
+    parties.push(Party {
+      place: found[at].place,
+      has_declined_today: found[at].has_declined_today,
+      asked_grams: tally.asked.get(loaded.school) else 0,
+      offered_grams: tally.offered.get(loaded.school) else 0,
+      kitchen: loaded,
+    })
   }
 
   parties
+}
+
+fn load_proposals(edit tx: Tx, ids: [Int]) -> List<Transfer> {
+  tx.all<Transfer>("""
+    select * from {access.for_planning().transfers}
+    where state = 'proposed' and (giver_id = any({ids}) or receiver_id = any({ids}))
+    """)
 }
 
 pub fn load_one(edit tx: Tx, school: access.Pass) -> Kitchen {

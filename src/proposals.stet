@@ -75,14 +75,5 @@ fn unbridged(parties: [Party], proposals: [Proposal]) -> List<Gap> {
 pub fn find_stale(edit tx: Tx, transfers: [Transfer]) -> List<Int> {
   open = transfers.filter(each => each.state == :proposed)
   schools = open.map(each => each.giver_id) + open.map(each => each.receiver_id)
-  parties = kitchens.load_parties(edit tx, schools)
-  position = Map.of_pairs(List.filled_by(parties.size, at => (parties[at].kitchen.school, at)))
-  open
-    .filter(each => {
-      not matching.still_stands(
-        parties[position[each.giver_id]],
-        parties[position[each.receiver_id]],
-      )
-    })
-    .map(each => each.id)
+  matching.stale(kitchens.load_parties(edit tx, schools), open)
 }

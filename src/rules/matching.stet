@@ -3,6 +3,7 @@ import time { Date }
 import ./kitchen { Kitchen }
 import ./place { Place, km_between }
 import ./rice { Grams }
+import ./transfer { Transfer }
 
 // A kitchen, and its part in the proposals that are already open.
 pub data Party {
@@ -11,6 +12,46 @@ pub data Party {
   asked_grams: Grams = 0,
   offered_grams: Grams = 0,
   has_declined_today: Bool = false,
+}
+
+// The rice in open proposals, by the id of the school.
+pub data Tally { asked: Map<Int, Grams> = Map(), offered: Map<Int, Grams> = Map() }
+
+pub spec fn open_from(giver: Int, transfers: [Transfer]) -> Int {
+  transfers.sum(each => if each.state == :proposed and each.giver_id == giver {
+    each.grams
+  } else {
+    0
+  })
+}
+
+pub spec fn open_to(receiver: Int, transfers: [Transfer]) -> Int {
+  transfers.sum(each => if each.state == :proposed and each.receiver_id == receiver {
+    each.grams
+  } else {
+    0
+  })
+}
+
+pub fn tally(transfers: [Transfer]) -> Tally {
+  claim every school: Int {
+    (result.asked.get(school) else 0) == open_from(school, transfers)
+      and (result.offered.get(school) else 0) == open_to(school, transfers)
+  }
+
+  var open = Tally {}
+  for done, each in transfers {
+    invariant every school: Int {
+      (open.asked.get(school) else 0) == open_from(school, transfers[..done])
+        and (open.offered.get(school) else 0) == open_to(school, transfers[..done])
+    }
+
+    if each.state != :proposed { continue }
+    open.asked.get_or_insert(each.giver_id, 0) += each.grams
+    open.offered.get_or_insert(each.receiver_id, 0) += each.grams
+  }
+
+  open
 }
 
 // The giver and the receiver are positions in the list of parties.
@@ -29,10 +70,44 @@ fn Party.can_give(self) -> Grams {
 fn Party.wants(self) -> Grams { max(@kitchen.gap() - @offered_grams, 0).round_up(kilogram) }
 
 // A proposal can go stale, as when the giver's own delivery slips or the receiver's arrives.
-pub fn still_stands(giver: Party, receiver: Party) -> Bool {
+fn still_stands(giver: Party, receiver: Party) -> Bool {
   claim if result and giver.asked_grams > 0 { giver.kitchen.lasts_without(giver.asked_grams) }
 
   giver.asked_grams <= giver.kitchen.spare() and receiver.kitchen.gap() > 0
+}
+
+// Returns the ids of the proposals that no longer stand. `parties` has to have all of their
+// schools.
+pub fn stale(parties: [Party], proposals: [Transfer]) -> List<Int> {
+  // Any other is from a giver that can spare all it has been asked for, to a school with a gap.
+  claim every each in proposals {
+    result.has(each.id)
+      or ((any giver in parties {
+        giver.kitchen.school == each.giver_id
+          and (giver.asked_grams == 0 or giver.kitchen.lasts_without(giver.asked_grams))
+      })
+        and (any receiver in parties {
+          receiver.kitchen.school == each.receiver_id and receiver.kitchen.gap() > 0
+        }))
+  }
+
+  var position = Map<Int, Size>()
+  for at, party in parties {
+    invariant every school, found in position {
+      found < parties.size and parties[found].kitchen.school == school
+    }
+
+    position[party.kitchen.school] = at
+  }
+
+  var ids = List<Int>()
+  for each in proposals {
+    if not still_stands(parties[position[each.giver_id]], parties[position[each.receiver_id]]) {
+      ids.push(each.id)
+    }
+  }
+
+  ids
 }
 
 spec fn asked_of(giver: Int, proposals: [Proposal]) -> Int {
