@@ -19,8 +19,26 @@ import ./outlook
 import ./portions
 import ./proposals
 import ./receipts
+import ./rules/transfer
 import ./schools
 import ./transfers
+
+// No route sends rice until, in the same transaction, that proposal has been found to still stand.
+claim before transfer.Exchange.advance(exchange, step) inside db.change {
+  step != :send or any proposals.find_stale(_, checked) returned held {
+    checked.has(exchange.transfer) and held.is_empty()
+  }
+}
+
+// Nor does one move a transfer before it has closed both schools' empty deliveries.
+claim before transfer.Exchange.advance(exchange, _) inside db.change {
+  (any receipts.close_empty_deliveries(_, school) returned _ {
+    school.id == exchange.transfer.giver_id
+  })
+    and (any receipts.close_empty_deliveries(_, school) returned _ {
+      school.id == exchange.transfer.receiver_id
+    })
+}
 
 fn add_routes(edit router: http.Router<Text>) {
   portions.add_routes(edit router)
