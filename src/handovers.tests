@@ -239,3 +239,40 @@ test "the receipt that closed an empty delivery can't be taken back to put a mak
     expect kalady.cook.delete("{kalady.path}/receipts/{mistake}").status() == 204
   })
 }
+
+test "a giver is made whole once if its lorries are entered as it sends" {
+  set_time_limit(5m)
+  with_portions(() => {
+    Pair { kalady, to_kalady, .. } = add_pair()
+    _ = kalady.receive(1, 200_000)
+    id = propose_one()
+    statuses = simulate(only: [], () => tasks.map_index(3, at => {
+      reply = if at == 0 {
+        kalady.take_step(id, "send")
+      } else {
+        kalady.receive(1, 100_000, to_kalady)
+      }
+
+      reply.status()
+    }))
+
+    expect statuses == [204, 201, 201]
+    expect kalady.stock() == 470_000 and kalady.to_send() == [230_000]
+  })
+}
+
+test "the same rice can't be both sent and cooked at once" {
+  set_time_limit(5m)
+  with_portions(() => {
+    Pair { kalady, .. } = add_pair()
+    id = propose_one()
+    statuses = simulate(only: [], () => tasks.map_index(2, at => {
+      reply = if at == 0 { kalady.take_step(id, "send") } else { kalady.cook_rice(1, 80_000) }
+      reply.status()
+    }))
+
+    // Whichever comes first leaves too little for the other.
+    expect statuses.sorted() == [204, 409]
+    expect kalady.stock() == if statuses[0] == 204 { 70_000 } else { 20_000 }
+  })
+}
