@@ -1,5 +1,5 @@
 import keys { KeyChecks }
-import server/scenarios
+import server/scenarios { move_clock }
 import ./scenes { School, add_school, district, is_refused, march, set_mark, with_portions }
 
 with scenarios, Keys, KeyChecks = scenes.test_keys()
@@ -62,5 +62,20 @@ test "a delivery needs a day in the coming year, one size and its own school's r
     expect kalady.receive(1, 10_000, id).status() == 404
     unnamed = `{"day":"2027-03-01","sacks":1,"grams":10000}`
     expect aluva.cook.post("{aluva.path}/receipts", unnamed).status() == 400
+  })
+}
+
+test "taking back what was over doesn't refill an empty delivery whose day has passed" {
+  with_portions(() => {
+    aluva = add_school("Aluva")
+    (first, _) = (aluva.schedule(1, 50_000), aluva.schedule(2, 10_000))
+    _ = aluva.schedule(8, 100_000)
+    _ = aluva.receive(1, 50_000, first)
+    mistake = aluva.receive(1, 10_000, first).int_at("id")
+    expect aluva.to_send() == [0, 100_000]
+
+    move_clock(48h)
+    expect aluva.cook.delete("{aluva.path}/receipts/{mistake}").status() == 204
+    expect aluva.to_send() == [110_000]
   })
 }

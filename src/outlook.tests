@@ -63,3 +63,15 @@ test "heavy use and absences leave the planned lunch alone, and extra children r
     expect aluva.outlook().int_at("next_lunch.grams") == 10_200
   })
 }
+
+test "a giver keeps the lunch that's marked for the last day of the coming year" {
+  with_portions(() => {
+    aluva = add_school("Aluva")
+    _ = set_mark(1, 366, "closed")
+    _ = set_mark(367, 367, "closed")
+    _ = set_mark(367, 367, "open", aluva.id)
+    _ = aluva.receive(1, 25_000)
+    _ = aluva.schedule(367, 100_000)
+    expect is_covered_through(aluva, 367) and aluva.outlook().int_at("spare_grams") == 15_000
+  })
+}
