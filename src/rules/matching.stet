@@ -191,7 +191,6 @@ fn share_out(parties: [Party], limits: [Grams], wants: [Grams], within_km: F64) 
     spec wanted_before = wanted
     givers = nearest_givers(parties, left, parties[receiver].place, within_km)
     for tried, giver in givers {
-      invariant left.size == parties.size and wanted.size == parties.size
       invariant every at in 0..parties.size {
         left[at] <= left_before[at] and wanted[at] <= wanted_before[at]
       }

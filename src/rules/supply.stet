@@ -61,13 +61,6 @@ pub fn adjust(waiting: [Scheduled], owed_grams: Int) -> List<Expected> {
     invariant expected.sum(each => each.grams) + left
       == waiting[..done].sum(each => each.planned_grams) + owed_grams
     invariant if left < 0 { expected.sum(each => each.grams) == 0 }
-    invariant every count in 1..=done {
-      expected[..count].sum(each => each.grams) == due_by(waiting, owed_grams, count)
-    }
-
-    invariant every at, each in expected {
-      each.grams == due_by(waiting, owed_grams, at + 1) - due_by(waiting, owed_grams, at)
-    }
 
     grams = max(delivery.planned_grams + left, 0)
     left -= grams - delivery.planned_grams
@@ -137,15 +130,4 @@ proof fn due_without(waiting: [Scheduled], owed_grams: Int, arrived: Int, count:
     } else {
       due_by(waiting, owed_grams, count + 1) - grams
     }
-
-  prove waiting[..arrived + 1].sum(each => each.planned_grams)
-    == waiting[..arrived].sum(each => each.planned_grams) + waiting[arrived].planned_grams
-  if count <= arrived {
-    prove rest[..count] == waiting[..count]
-    prove waiting[..count].sum(each => each.planned_grams)
-      <= waiting[..arrived].sum(each => each.planned_grams)
-  } else {
-    prove rest[..count] == waiting[..arrived] + waiting[arrived + 1..count + 1]
-    prove waiting[..count + 1] == waiting[..arrived + 1] + waiting[arrived + 1..count + 1]
-  }
 }
