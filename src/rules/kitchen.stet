@@ -19,7 +19,12 @@ pub data Kitchen {
 }
 
 // The last day whose lunch is listed.
-pub fn horizon(today: Date) -> Date { days_after(today, year_in_days) }
+pub fn horizon(today: Date) -> Date {
+  // This is as far off as `lasts_without` lets a delivery be.
+  claim result.day_number() == today.day_number() + year_in_days
+
+  days_after(today, year_in_days)
+}
 
 // `waiting` is the deliveries that haven't arrived, in any order.
 pub fn Kitchen.new(
