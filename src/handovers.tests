@@ -276,3 +276,37 @@ test "the same rice can't be both sent and cooked at once" {
     expect kalady.stock() == if statuses[0] == 204 { 70_000 } else { 20_000 }
   })
 }
+
+test "transfers don't add to what the district has to send, when a gap is more than a delivery" {
+  with_portions(() => {
+    (aluva, kalady) = (add_school("Aluva"), add_school("Kalady", km_north: 4))
+    _ = aluva.schedule(5, 30_500)
+    _ = kalady.receive(1, 200_000)
+    _ = kalady.schedule(5, 100_000)
+
+    outcome = ask_for_proposals()
+    expect kalady.take_step(kalady.transfers().int_at("items.0.id"), "send").status() == 204
+    expect aluva.to_send().sum() + kalady.to_send().sum() == 130_500
+    expect outcome.json_at("unbridged") == `[{"school_id":1,"grams":20000}]`
+
+    // The rest is bridged once there's a delivery to repay it from.
+    _ = aluva.schedule(5, 100_000)
+    expect kalady.take_step(propose_one(), "send").status() == 204
+    expect aluva.to_send() == [0, 80_500] and kalady.to_send() == [150_000]
+  })
+}
+
+test "rice can't be sent once the delivery that was to repay it is canceled" {
+  with_portions(() => {
+    (aluva, kalady) = (add_school("Aluva"), add_school("Kalady", km_north: 4))
+    (large, _) = (aluva.schedule(5, 200_000), aluva.schedule(5, 49_999))
+    _ = kalady.receive(1, 200_000)
+    _ = kalady.schedule(5, 100_000)
+    id = propose_one()
+
+    _ = district().delete("{aluva.path}/deliveries/{large}")
+    expect is_refused(kalady.take_step(id, "send"), "on_hold")
+    _ = aluva.schedule(5, 1)
+    expect kalady.take_step(id, "send").status() == 204
+  })
+}
