@@ -237,6 +237,8 @@ table state_after(step: Step) -> model.State {
   :recall  => :recalled
 }
 
+fn Walk.total_to_send(self) -> Int { @schools.map(school => school.to_send().sum()).sum() }
+
 fn Walk.answer(edit self, pick: Pick, step: Step) {
   // Most picks are among the transfers that are waiting for this step, since few of them are.
   turn: model.State = if step is :send | :decline { :proposed } else { :sent }
@@ -245,11 +247,15 @@ fn Walk.answer(edit self, pick: Pick, step: Step) {
     .filter(at => pick == 5 or @model.transfers[at].state == turn)
   at = among[picked(among.size, pick) else return]
   (id, transfer) = (at + 1, @model.transfers[at])
+  to_send = if step == :send { @total_to_send() } else { none }
   reply = match step {
     :send | :decline => @schools[transfer.giver].take_step(id, step.name)
     :receive => @schools[transfer.receiver].take_step(id, "receive")
     :recall => district().post("/transfers/{id}/recall", "")
   }
+
+  // Whatever the model would allow, a send leaves the district with just as much to deliver.
+  if to_send is some(before) { expect @total_to_send() == before }
 
   is_held = step == :send and @model.is_on_hold(transfer)
   refusal = unless(transfer.state == turn, "out_of_turn") else unless(not is_held, "on_hold")

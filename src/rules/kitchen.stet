@@ -120,6 +120,11 @@ pub fn Kitchen.spare(self) -> Grams {
   max(@books.stock_grams - @need_through(next.due_on), 0)
 }
 
+// The deliveries that are scheduled would bring at least this much, so it can be taken off them.
+pub spec fn Kitchen.can_repay(self, borrowed: Int) -> Bool {
+  borrowed <= @deliveries.sum(each => each.grams)
+}
+
 // An overdue delivery is expected within this many days, which reaches across a weekend.
 const days_of_grace = 3
 

@@ -79,7 +79,8 @@ fn still_stands(giver: Party, receiver: Party) -> Bool {
 // Returns the ids of the proposals that no longer stand. `parties` has to have all of their
 // schools.
 pub fn stale(parties: [Party], proposals: [Transfer]) -> List<Int> {
-  // Any other is from a giver that can spare all it has been asked for, to a school with a gap.
+  // Any other is from a giver that can spare all it has been asked for, to a school that has a gap
+  // and can repay all it has been offered.
   claim every each in proposals {
     result.has(each.id)
       or ((any giver in parties {
@@ -87,7 +88,9 @@ pub fn stale(parties: [Party], proposals: [Transfer]) -> List<Int> {
           and (giver.asked_grams == 0 or giver.kitchen.lasts_without(giver.asked_grams))
       })
         and (any receiver in parties {
-          receiver.kitchen.school == each.receiver_id and receiver.kitchen.gap() > 0
+          receiver.kitchen.school == each.receiver_id
+            and receiver.kitchen.gap() > 0
+            and receiver.kitchen.can_repay(receiver.offered_grams)
         }))
   }
 
@@ -132,6 +135,13 @@ pub fn propose(parties: [Party], within_km: F64) -> List<Proposal> {
   claim every at, party in parties {
     if asked_of(at, result) > 0 {
       party.kitchen.lasts_without(party.asked_grams + asked_of(at, result))
+    }
+  }
+
+  // All that a school is offered, now and before, can be taken off its own deliveries.
+  claim every at, party in parties {
+    if offered_to(at, result) > 0 {
+      party.kitchen.can_repay(party.offered_grams + offered_to(at, result))
     }
   }
 

@@ -88,6 +88,26 @@ pub proof fn a_gift_is_made_up_once(
   claim every later in next + 1..waiting.size { after[later].grams == before[later].grams }
 }
 
+// The district has just as much to send after a transfer, if the receiver's deliveries can repay
+// it.
+pub proof fn a_transfer_adds_nothing_to_send(
+  to_giver: [Scheduled],
+  giver_owed: Int,
+  to_receiver: [Scheduled],
+  receiver_owed: Int,
+  given: Grams,
+) {
+  require giver_owed + given <= Int.max_value() and receiver_owed - given >= Int.min_value()
+  require to_send(to_giver, giver_owed) > 0 and given <= to_send(to_receiver, receiver_owed)
+
+  claim to_send(to_giver, giver_owed + given) + to_send(to_receiver, receiver_owed - given)
+    == to_send(to_giver, giver_owed) + to_send(to_receiver, receiver_owed)
+}
+
+spec fn to_send(waiting: [Scheduled], owed_grams: Int) -> Int {
+  adjust(waiting, owed_grams).sum(each => each.grams)
+}
+
 // Once a delivery has come, in any order, no other brings its make-up again or repays its debt
 // again. That goes for an empty one that's closed, too. `rest` is the others, and `owed_after` is
 // what `Books.receive_delivery` leaves.
