@@ -35,6 +35,7 @@
 **Transfers**
 - Proposals are made when the district asks. The school that runs out first has its whole gap served first, from the nearest schools, and ties go to the school that joined first.
 - Proposals are in whole kilograms. A gap is rounded up, and spare rice down.
-- A proposal is on hold while its giver can't spare all that it has been asked for, or its receiver has no gap. It can't be sent, and the next round of proposals withdraws it. So a cook marks it as sent before the rice leaves.
+- A school borrows no more than its scheduled deliveries can repay, rounded down. The rest of its gap is listed as `unbridged`, until the district schedules more.
+- A proposal is on hold while its giver can't spare all that it has been asked for, or its receiver has no gap or can't repay all that it has been offered. It can't be sent, and the next round of proposals withdraws it. So a cook marks it as sent before the rice leaves.
 - Both schools' deliveries are adjusted when the rice is sent. A transfer is sent and received whole.
 - A school that declines isn't asked for anything new that day.

@@ -196,7 +196,12 @@ pub fn Model.gap(self, school: Int) -> Int {
 pub fn Model.is_on_hold(self, transfer: Transfer) -> Bool {
   transfer.state == :proposed
     and (@grams_from(transfer.giver, [:proposed]) > @spare(transfer.giver)
-      or @gap(transfer.receiver) == 0)
+      or @gap(transfer.receiver) == 0
+      or @left_to_pledge(transfer.receiver) < 0)
+}
+
+fn Model.left_to_pledge(self, school: Int) -> Int {
+  @loads(school).sum(load => load.grams) - @grams_to(school, [:proposed])
 }
 
 pub fn Model.unbridged(self, school: Int) -> Int {
@@ -225,7 +230,8 @@ pub fn Model.propose(edit self, within_km: Int) -> Int {
     for giver in everyone.sorted_by(school => @km(school, receiver)) {
       if @km(giver, receiver) > within_km or @has_declined_today(giver) { continue }
       free_kg = (@spare(giver) - @grams_from(giver, [:proposed])) / 1_000
-      grams = min(free_kg, (@unbridged(receiver) + 999) / 1_000) * 1_000
+      wanted_kg = min(@unbridged(receiver) + 999, @left_to_pledge(receiver)) / 1_000
+      grams = min(free_kg, wanted_kg) * 1_000
       if grams > 0 {
         @transfers.push(Transfer { giver, receiver, grams, state: :proposed, changed_on: @today })
       }

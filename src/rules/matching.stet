@@ -67,13 +67,21 @@ fn Party.can_give(self) -> Grams {
   max(@kitchen.spare() - @asked_grams, 0) / kilogram * kilogram
 }
 
-fn Party.wants(self) -> Grams { max(@kitchen.gap() - @offered_grams, 0).round_up(kilogram) }
+// What its deliveries would still bring, after repaying all that it has been offered.
+fn Party.credit(self) -> Int { @kitchen.deliveries.sum(each => each.grams) - @offered_grams }
+
+fn Party.wants(self) -> Grams {
+  lacking = max(@kitchen.gap() - @offered_grams, 0).round_up(kilogram)
+  min(lacking, max(@credit(), 0) / kilogram * kilogram)
+}
 
 // A proposal can go stale, as when the giver's own delivery slips or the receiver's arrives.
 fn still_stands(giver: Party, receiver: Party) -> Bool {
   claim if result and giver.asked_grams > 0 { giver.kitchen.lasts_without(giver.asked_grams) }
 
-  giver.asked_grams <= giver.kitchen.spare() and receiver.kitchen.gap() > 0
+  giver.asked_grams <= giver.kitchen.spare()
+    and receiver.kitchen.gap() > 0
+    and receiver.credit() >= 0
 }
 
 // Returns the ids of the proposals that no longer stand. `parties` has to have all of their
@@ -157,10 +165,14 @@ pub fn propose(parties: [Party], within_km: F64) -> List<Proposal> {
   claim every each in result { each.grams > 0 and each.grams % 1_000 == 0 }
   claim every at, party in parties { offered_to(at, result) < party.lacks() + 1_000 }
 
-  // A gap is only left open once no nearby school has a kilogram more to spare.
+  // A gap is only left open once no nearby school has a kilogram more to spare, or the school
+  // couldn't repay another.
   claim every receiver in 0..parties.size {
     every giver in 0..parties.size {
       if offered_to(receiver, result) < parties[receiver].lacks()
+          and parties[receiver].kitchen.can_repay(
+            parties[receiver].offered_grams + offered_to(receiver, result) + 1_000
+          )
           and are_near(parties, giver, receiver, within_km)
           and not parties[giver].has_declined_today {
         parties[giver].kitchen.spare() - parties[giver].asked_grams - asked_of(giver, result)
