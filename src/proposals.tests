@@ -80,3 +80,19 @@ test "a gap that comes from use above the allowance is bridged at full portions"
     expect aluva.transfers().int_at("items.0.grams") == 40_000
   })
 }
+
+test "a school borrows for the lunches to come, and not for those that it had no rice for" {
+  with_portions(() => {
+    aluva = add_school("Aluva")
+    move_clock(24h * 28)
+    (kalady, other) = (add_school("Kalady", km_north: 4), add_school("Other", km_north: 6))
+    _ = kalady.receive(29, 150_000)
+    for (school, due_on) in [(aluva, 30), (kalady, 33), (other, 33)] {
+      _ = school.schedule(due_on, 300_000)
+    }
+
+    expect aluva.outlook().int_at("gap_grams") == 20_000
+    expect ask_for_proposals().json_at("unbridged") == "[]"
+    expect other.transfers().int_at("items.0.grams") == 50_000
+  })
+}
