@@ -128,6 +128,15 @@ pub spec fn Kitchen.can_repay(self, borrowed: Int) -> Bool {
 // An overdue delivery is expected within this many days, which reaches across a weekend.
 const days_of_grace = 3
 
+spec fn Kitchen.is_before_rice_comes(self, day: Date) -> Bool {
+  next = @next_delivery() else return false
+  if next.due_on < @today {
+    day.day_number() <= @today.day_number() + 3
+  } else {
+    day <= next.due_on
+  }
+}
+
 // What the kitchen lacks to reach its next delivery, after any rice that's on its way from another
 // school. With no delivery, there's no day to reach and nothing to repay from.
 pub fn Kitchen.gap(self) -> Grams {
@@ -141,6 +150,12 @@ pub fn Kitchen.gap(self) -> Grams {
       0,
     )
   }
+
+  // Whatever its books say, no school lacks more than its children can still eat by then.
+  claim result
+    <= @lunches
+      .filter(lunch => @today <= lunch.day and @is_before_rice_comes(lunch.day))
+      .sum(lunch => lunch.grams)
 
   // No school both lacks rice and has some to spare.
   claim result == 0 or @spare() == 0
