@@ -140,27 +140,25 @@ spec fn Kitchen.is_before_rice_comes(self, day: Date) -> Bool {
 // What the kitchen lacks to reach its next delivery, after any rice that's on its way from another
 // school. With no delivery, there's no day to reach and nothing to repay from.
 pub fn Kitchen.gap(self) -> Grams {
-  // With just this much more it would reach a delivery that isn't late, and with any less it
-  // wouldn't.
-  claim if @next_delivery() is some(next) and next.due_on >= @today {
-    result == max(
-      @lunches.filter(lunch => lunch.day <= next.due_on).sum(lunch => lunch.grams)
-        - @books.stock_grams
-        - @books.incoming_grams,
-      0,
-    )
-  }
+  spec until_then =
+    @lunches.filter(lunch => @is_before_rice_comes(lunch.day)).sum(lunch => lunch.grams)
+  spec from_today = @lunches
+    .filter(lunch => @today <= lunch.day and @is_before_rice_comes(lunch.day))
+    .sum(lunch => lunch.grams)
+
+  // It's just what the coming lunches lack, once the past ones have had what rice there was.
+  spec left = max(@books.stock_grams + @books.incoming_grams - (until_then - from_today), 0)
+  claim result == max(from_today - left, 0)
 
   // Whatever its books say, no school lacks more than its children can still eat by then.
-  claim result
-    <= @lunches
-      .filter(lunch => @today <= lunch.day and @is_before_rice_comes(lunch.day))
-      .sum(lunch => lunch.grams)
+  claim result <= from_today
 
   // No school both lacks rice and has some to spare.
   claim result == 0 or @spare() == 0
 
   next = @next_delivery() else return 0
   expected_on = if next.due_on < @today { days_after(@today, days_of_grace) } else { next.due_on }
-  max(@need_through(expected_on) - @books.stock_grams - @books.incoming_grams, 0)
+  short = max(@need_through(expected_on) - @books.stock_grams - @books.incoming_grams, 0)
+  to_come = @lunches.filter(lunch => @today <= lunch.day <= expected_on).sum(lunch => lunch.grams)
+  min(short, to_come)
 }
