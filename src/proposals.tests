@@ -1,7 +1,10 @@
 import keys { KeyChecks }
 import tasks
 import server/scenarios { move_clock }
-import ./scenes { Pair, add_pair, add_school, ask_for_proposals, by_age, district, with_portions }
+import ./scenes {
+  Pair, add_pair, add_school, ask_for_proposals, by_age, district, is_refused, propose_one,
+  with_portions,
+}
 
 with scenarios, Keys, KeyChecks = scenes.test_keys()
 
@@ -94,5 +97,23 @@ test "a school borrows for the lunches to come, and not for those that it had no
     expect aluva.outlook().int_at("gap_grams") == 20_000
     expect ask_for_proposals().json_at("unbridged") == "[]"
     expect other.transfers().int_at("items.0.grams") == 50_000
+  })
+}
+
+test "rice that a school no longer lacks is freed for one that does" {
+  with_portions(() => {
+    Pair { aluva, kalady, to_aluva, .. } = add_pair()
+    first = propose_one()
+    _ = aluva.move_delivery(to_aluva, 3)
+    other = add_school("Other", km_north: 6)
+    _ = other.schedule(3, 200_000)
+
+    // Aluva keeps the 10 kg that it still lacks, though this round doesn't reach that far.
+    expect district().post("/proposals?within_km=3", "").json_at("unbridged") == "[]"
+    expect is_refused(kalady.take_step(first, "send"), "out_of_turn")
+    for (school, grams) in [(aluva, 10_000), (other, 30_000)] {
+      expect kalady.take_step(school.transfers().int_at("items.0.id"), "send").status() == 204
+      expect school.outlook().int_at("incoming_grams") == grams
+    }
   })
 }
