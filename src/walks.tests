@@ -228,6 +228,13 @@ fn Walk.propose(edit self, within_km: Km) {
   expect json.decode<Outcome>(district().post("/proposals?within_km={within_km}", "").body)
     == outcome
   if withdrawn > 0 { @met.add("a withdrawal") }
+
+  // Whatever the model would keep, a round leaves no kilogram set aside that isn't needed.
+  open = items<Offer>(district().get("/transfers?state=proposed&limit=200"))
+  for outlook in items<Outlook>(district().get("/outlook")) {
+    offered = open.filter(each => each.receiver.id == outlook.school_id).sum(each => each.grams)
+    expect offered < outlook.gap_grams + 1_000
+  }
 }
 
 table state_after(step: Step) -> model.State {
