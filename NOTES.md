@@ -37,5 +37,6 @@
 - Proposals are in whole kilograms. A gap is rounded up, and spare rice down.
 - A school borrows no more than its scheduled deliveries can repay, rounded down. The rest of its gap is listed as `unbridged`, until the district schedules more.
 - A proposal is on hold while its giver can't spare all that it has been asked for, or its receiver has no gap or can't repay all that it has been offered. It can't be sent, and the next round of proposals withdraws it. So a cook marks it as sent before the rice leaves.
+- If a gap shrinks, its proposals can still be sent until the next round. That cuts them down to fit, the newest first, by withdrawing one and proposing what's still needed from the same giver.
 - Both schools' deliveries are adjusted when the rice is sent. A transfer is sent and received whole.
 - A school that declines isn't asked for anything new that day.

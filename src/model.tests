@@ -222,13 +222,33 @@ fn Model.has_declined_today(self, school: Int) -> Bool {
   )
 }
 
+fn Model.withdraw(edit self, at: Int) {
+  @transfers[at].state = :withdrawn
+  @transfers[at].changed_on = @today
+}
+
+// Takes the whole kilograms that aren't needed off the newest proposals. Returns how many it cut.
+fn Model.cut_back(edit self) -> Int {
+  var cut = List<Transfer>()
+  for at in reverse 0..@transfers.size {
+    each = @transfers[at]
+    offered = @grams_to(each.receiver, [:proposed])
+      + cut.filter(other => other.receiver == each.receiver).sum(other => other.grams)
+    excess = (offered - @gap(each.receiver)) / 1_000 * 1_000
+    if each.state != :proposed or excess <= 0 { continue }
+    cut.push(Transfer { ..each, grams: max(each.grams - excess, 0), changed_on: @today })
+    @withdraw(at)
+  }
+
+  @transfers += cut.reversed().filter(each => each.grams > 0)
+  cut.size
+}
+
 // Returns how many it withdrew.
 pub fn Model.propose(edit self, within_km: Int) -> Int {
   held = List.filled_by(@transfers.size, at => at).filter(at => @is_on_hold(@transfers[at]))
-  for at in held {
-    @transfers[at].state = :withdrawn
-    @transfers[at].changed_on = @today
-  }
+  for at in held { @withdraw(at) }
+  cut = @cut_back()
 
   everyone = List.filled_by(@schools.size, at => at)
   short = everyone.filter(school => @unbridged(school) > 0)
@@ -244,5 +264,5 @@ pub fn Model.propose(edit self, within_km: Int) -> Int {
     }
   }
 
-  held.size
+  held.size + cut
 }

@@ -35,11 +35,7 @@ data NewTransfer is Row { giver_id: Int, receiver_id: Int, grams: Int, changed_o
 fn propose(district: District, edit tx: Tx, nearby: Nearby) -> Outcome {
   today = clock.today()
   transfers = access.all_transfers(district)
-  open = tx.all<Transfer>("select * from {transfers} where state = 'proposed'")
-  stale = find_stale(edit tx, open)
-  tx.execute(
-    "update {transfers} set state = 'withdrawn', changed_on = {today} where id = any({stale})"
-  )
+  (withdrawn, reissued) = revise_open(district, edit tx)
 
   schools = tx.all<Int>("select id from {access.all_schools(district)}")
   parties = kitchens.load_parties(edit tx, schools)
@@ -52,13 +48,41 @@ fn propose(district: District, edit tx: Tx, nearby: Nearby) -> Outcome {
   }))
 
   Outcome {
-    proposed: proposals.size,
-    withdrawn: stale.size,
+    proposed: reissued + proposals.size,
+    withdrawn,
     unbridged: unbridged(parties, proposals),
     without_delivery: parties.filter_map(party => {
       if party.kitchen.next_delivery() is none { party.kitchen.school } else { none }
     }),
   }
+}
+
+// Withdraws the proposals that no longer stand, or that are too large. A transfer's weight is
+// fixed, so the part that's still needed is proposed afresh. Returns how many there were of each.
+fn revise_open(district: District, edit tx: Tx) -> (Int, Int) {
+  today = clock.today()
+  transfers = access.all_transfers(district)
+  open = tx.all<Transfer>("select * from {transfers} where state = 'proposed' order by id")
+  parties = load_parties_to(edit tx, open)
+  var withdrawn = Set.of(matching.stale(parties, open)), reissued = List<NewTransfer>()
+
+  standing = open.filter(each => not withdrawn.has(each.id))
+  gaps = Map.of(parties, party => (party.kitchen.school, party.kitchen.gap()))
+  for at, trimmed in matching.trim(standing, gaps) {
+    Transfer { id, giver_id, receiver_id, grams, .. } = trimmed
+    if grams == standing[at].grams { continue }
+    withdrawn.add(id)
+    if grams > 0 {
+      reissued.push(NewTransfer { giver_id, receiver_id, grams, changed_on: today })
+    }
+  }
+
+  tx.execute("""
+    update {transfers} set state = 'withdrawn', changed_on = {today}
+    where id = any({withdrawn.keys()})
+    """)
+  _ = tx.insert_all(transfers, reissued)
+  (withdrawn.size, reissued.size)
 }
 
 fn unbridged(parties: [Party], proposals: [Proposal]) -> List<Gap> {
@@ -74,6 +98,10 @@ fn unbridged(parties: [Party], proposals: [Proposal]) -> List<Gap> {
 // Returns the ids of those that are proposed, and that no longer stand.
 pub fn find_stale(edit tx: Tx, transfers: [Transfer]) -> List<Int> {
   open = transfers.filter(each => each.state == :proposed)
-  schools = open.map(each => each.giver_id) + open.map(each => each.receiver_id)
-  matching.stale(kitchens.load_parties(edit tx, schools), open)
+  matching.stale(load_parties_to(edit tx, open), open)
+}
+
+fn load_parties_to(edit tx: Tx, transfers: [Transfer]) -> List<Party> {
+  schools = transfers.map(each => each.giver_id) + transfers.map(each => each.receiver_id)
+  kitchens.load_parties(edit tx, schools)
 }

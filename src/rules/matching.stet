@@ -121,6 +121,41 @@ pub fn stale(parties: [Party], proposals: [Transfer]) -> List<Int> {
   ids
 }
 
+// A gap can shrink after it has been bridged. Returns the proposals cut down to fit, the last ones
+// first. `gaps` goes by the id of the school, and has to have all of their receivers.
+pub fn trim(proposals: [Transfer], gaps: Map<Int, Grams>) -> List<Transfer> {
+  // No giver is asked for more than before.
+  claim result.size == proposals.size
+  claim every at, each in result {
+    each.grams <= proposals[at].grams and each == Transfer { ..proposals[at], grams: each.grams }
+  }
+
+  // Each school is left with all that it was offered, up to its gap, rounded up.
+  claim every school, gap in gaps {
+    open_to(school, result) == min(open_to(school, proposals), (gap + 999) / 1_000 * 1_000)
+  }
+
+  var trimmed = List<Transfer>(), kept = Map<Int, Grams>()
+  for done, each in proposals {
+    invariant every school, gap in gaps {
+      (kept.get(school) else 0) == open_to(school, trimmed)
+        and open_to(school, trimmed)
+          == min(open_to(school, proposals[..done]), (gap + 999) / 1_000 * 1_000)
+    }
+
+    var grams = each.grams
+    if each.state == :proposed {
+      edit so_far = kept.get_or_insert(each.receiver_id, 0)
+      grams = min(grams, gaps[each.receiver_id].round_up(kilogram) - so_far)
+      so_far += grams
+    }
+
+    trimmed.push(Transfer { ..each, grams })
+  }
+
+  trimmed
+}
+
 spec fn asked_of(giver: Int, proposals: [Proposal]) -> Int {
   proposals.sum(proposal => if proposal.giver == giver { proposal.grams } else { 0 })
 }
