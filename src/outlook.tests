@@ -75,3 +75,34 @@ test "a giver keeps the lunch that's marked for the last day of the coming year"
     expect is_covered_through(aluva, 367) and aluva.outlook().int_at("spare_grams") == 15_000
   })
 }
+
+test "no meals on a holiday isn't a lunch" {
+  with_portions(() => {
+    aluva = add_school("Aluva")
+    _ = aluva.receive(1, 30_000)
+    _ = aluva.serve(1, by_age(0, 0, 0))
+    expect is_covered_through(aluva, 3)
+    _ = set_mark(1, 1, "closed")
+    expect is_covered_through(aluva, 4)
+
+    move_clock(24h)
+    _ = aluva.cook_rice(2, 10_000)
+    expect is_covered_through(aluva, 4) and aluva.outlook().json_at("unrecorded_days") == "[]"
+  })
+}
+
+test "a day with no meals doesn't give away the rice of children who aren't on the roll" {
+  with_portions(() => {
+    aluva = add_school("Aluva")
+    _ = aluva.receive(1, 70_000)
+    _ = aluva.schedule(5, 100_000)
+    _ = aluva.serve(1, by_age(0, 140, 0))
+    _ = aluva.cook_rice(1, 14_000)
+
+    move_clock(24h)
+    _ = aluva.cook_rice(2, 0)
+    _ = aluva.serve(2, by_age(0, 0, 0))
+    expect aluva.outlook().int_at("spare_grams") == 14_000
+    expect aluva.cover(5, 12).int_at("planned_grams") == 70_000
+  })
+}
