@@ -61,10 +61,14 @@ pub fn Model.allowance(self, school: Int, day: Int) -> Int {
   @weigh(meals.groups(), day)
 }
 
+fn Records.served_on(self, day: Int) -> Bool {
+  @meals.get(day) is some(meals) and meals.groups().sum() > 0
+}
+
 pub fn Model.planned(self, school: Int, day: Int) -> Int {
   records = @schools[school]
   var children = records.roll.groups()
-  if records.meals.keys().max() is some(latest) {
+  if records.meals.keys().filter(each => records.served_on(each)).max() is some(latest) {
     for group, served in records.meals[latest].groups() {
       children[group] = max(children[group], served)
     }
@@ -76,7 +80,7 @@ pub fn Model.planned(self, school: Int, day: Int) -> Int {
 // What the stock still has to supply for that day, or none if that's no lunch of its own.
 pub fn Model.lunch(self, school: Int, day: Int) -> Int? {
   records = @schools[school]
-  if records.used.has(day) or not (@has_lunch(school, day) or records.meals.has(day)) {
+  if records.used.has(day) or not (@has_lunch(school, day) or records.served_on(day)) {
     return none
   }
 

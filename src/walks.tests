@@ -49,7 +49,7 @@ fn draw_action(edit rng: Rng) -> Action {
   counts = (rng.below(30), rng.below(131), rng.below(30))
   match rng.below(56) {
     0..=4 => :cook(who, few_days, rng.below(25_000))
-    5..=8 => :serve(who, few_days, counts)
+    5..=8 => :serve(who, few_days, if pick < 2 { (0, 0, 0) } else { counts })
     9..=10 => :set_portions(few_days, counts)
     11 => :set_roll(who, counts)
     12..=14 => :mark(if pick < 2 { none } else { who }, few_days, days / 4, Mark.all[rng.below(3)])
@@ -106,7 +106,11 @@ fn Walk.act(edit self, action: Action) {
       day = max(today - days, 1)
       expect @schools[who].serve(day, json.encode(by_age(counts))).status() == 204
       @model.schools[who].meals[day] = by_age(counts)
-      if not @model.has_lunch(who, day) { @met.add("meals off the calendar") }
+      if not @model.has_lunch(who, day) {
+        @met.add(
+          if counts == (0, 0, 0) { "no meals on a holiday" } else { "meals off the calendar" }
+        )
+      }
     }
     :set_portions(days, counts) => {
       (day, portions) = (today + days, by_age(counts, more: 40))
@@ -465,6 +469,7 @@ const rare_things: List<Str> = [
   "refused: out_of_turn",
   "a skipped lunch",
   "meals off the calendar",
+  "no meals on a holiday",
   "a short lorry",
   "a second lorry",
   "a delivery taken back",
