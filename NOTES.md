@@ -21,6 +21,7 @@
 - Portions and the calendar can't change for a day that's over, nor portions once any school has entered that day's meals. If a past day had no lunch, its cook enters 0 grams.
 - Today's portions have to be set before a school is added. Its records can be for any day from then to today, even one that isn't on the calendar.
 - An entry of meals or of use is the day's total, and replaces the last. Spoiled or lost rice is entered as use.
+- A meal total of nothing changes no plan. It adds no lunch to a holiday, and isn't the school's latest count of children.
 - Review goes day by day, so using less on one day doesn't hide another. Use with no meals entered is all above the allowance.
 - A lunch whose use hasn't been entered counts against the stock at its planned weight, or at its allowance if that's more, however long ago it was. But a gap is never more than the lunches from today on.
 - The outlook goes 366 days ahead. `last_covered_day` is null if the stock covers no lunch that's still to be entered.

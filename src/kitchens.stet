@@ -27,7 +27,7 @@ pub fn load(edit tx: Tx, ids: [Int]) -> List<Kitchen> {
   today = clock.today()
   schools = load_schools(edit tx, ids)
   plans = load_plans(edit tx, schools)
-  from = plans.map(plan => plan.open_from()).min() else return []
+  from = plans.map(plan => plan.first_day()).min() else return []
   through = kitchen.horizon(today)
   lunch_calendar = calendars.load(edit tx, plans.map(plan => plan.school), Period { from, through })
   settings = portions.load(edit tx)
@@ -110,7 +110,7 @@ fn load_plans(edit tx: Tx, schools: [SchoolRow]) -> List<Plan> {
   latest = tx.all<LatestMeals>("""
     select latest.* from unnest({ids}::bigint[]) as wanted (id), lateral (
       select * from {rows.days}
-      where school_id = wanted.id
+      where school_id = wanted.id and allowance_grams > 0
         and pre_primary is not null and lower_primary is not null and upper_primary is not null
       order by day desc limit 1
     ) as latest

@@ -35,7 +35,7 @@ pub fn Kitchen.new(
   portions: Settings,
   today: Date,
 ) -> Kitchen {
-  proved require calendar.knows(plan.school, plan.open_from(), horizon(today))
+  proved require calendar.knows(plan.school, plan.first_day(), horizon(today))
   claim result.school == plan.school and result.today == today and result.books == books
   claim result.lunches == plan.lunches(calendar, portions, horizon(today))
 

@@ -10,8 +10,10 @@ pub data Lunch is Json { day: Date, grams: Grams }
 pub data Plan {
   school: Int,
   roll: Children,
-  latest_meals: Children?,
   joined_on: Date,
+
+  // Those of the latest day that had any.
+  latest_meals: Children?,
 
   // The latest day whose rice use has been entered.
   last_use: Date?,
@@ -20,7 +22,7 @@ pub data Plan {
   waiting: Map<Date, Grams>,
 }
 
-// Absences never lower the plan, but more children than the roll raise it.
+// Absences never take the plan below the roll, but more children than the roll raise it.
 fn Plan.children(self) -> Children {
   meals = @latest_meals else return @roll
   Children {
@@ -84,9 +86,11 @@ pub proof fn use_never_cuts_a_delivery(
 }
 
 // Whether that day's rice isn't in the books yet. That includes a past lunch that the cook hasn't
-// entered, since its rice is no longer there.
+// entered, since its rice is no longer there. A day that's off the calendar needs to have had
+// meals.
 pub spec fn Plan.has_to_feed(self, calendar: Calendar, day: Date) -> Bool {
-  @waiting.has(day) or (@is_open(day) and calendar.has_lunch(@school, day))
+  (@waiting.get(day) else 0) > 0
+    or ((@waiting.has(day) or @is_open(day)) and calendar.has_lunch(@school, day))
 }
 
 spec fn Plan.is_open(self, day: Date) -> Bool {
@@ -98,6 +102,16 @@ pub fn Plan.open_from(self) -> Date {
   claim every day: Date { (day >= result) == @is_open(day) }
 
   days_after(@last_use else return @joined_on, 1)
+}
+
+// No earlier day can have a lunch that's still to be fed.
+pub fn Plan.first_day(self) -> Date {
+  claim every day: Date {
+    if @waiting.has(day) or @is_open(day) { result <= day }
+  }
+
+  from = @open_from()
+  @waiting.keys().filter(day => day < from).min() else from
 }
 
 // Returns the lunches that an entry of use for `day` passes over, which have to be kept as waiting.
@@ -127,13 +141,21 @@ pub proof fn an_entry_hides_no_other_lunch(
       == (each != day and (before.waiting.has(each) or before.skipped_by(calendar, day).has(each)))
   }
 
+  require every each: Date {
+    each == day or (after.waiting.get(each) else 0) == (before.waiting.get(each) else 0)
+  }
+
   claim every each: Date {
     after.has_to_feed(calendar, each) == (each != day and before.has_to_feed(calendar, each))
   }
 }
 
+fn Plan.takes_rice(self, calendar: Calendar, day: Date) -> Bool {
+  (@waiting.get(day) else 0) > 0 or calendar.has_lunch(@school, day)
+}
+
 fn Plan.days_to_feed(self, calendar: Calendar, through: Date) -> List<Date> {
-  proved require calendar.knows(@school, @open_from(), through)
+  proved require calendar.knows(@school, @first_day(), through)
   claim every day: Date {
     if day <= through and @has_to_feed(calendar, day) { result.has(day) }
   }
@@ -142,9 +164,9 @@ fn Plan.days_to_feed(self, calendar: Calendar, through: Date) -> List<Date> {
   claim every at in 1..result.size { result[at - 1] < result[at] }
 
   from = @open_from()
-  skipped = @waiting.keys().filter(day => day < from).sorted()
+  skipped = @waiting.keys().filter(day => day < from and @takes_rice(calendar, day)).sorted()
   days = from.through(through)
-  open = days.filter(day => @waiting.has(day) or calendar.has_lunch(@school, day))
+  open = days.filter(day => @takes_rice(calendar, day))
   prove every j in 0..days.size {
     every i in 0..j { days[i] < days[j] }
   }
@@ -164,7 +186,7 @@ fn Plan.days_to_feed(self, calendar: Calendar, through: Date) -> List<Date> {
 }
 
 pub fn Plan.lunches(self, calendar: Calendar, portions: Settings, through: Date) -> List<Lunch> {
-  proved require calendar.knows(@school, @open_from(), through)
+  proved require calendar.knows(@school, @first_day(), through)
 
   // Each is a lunch that's still to be fed, and they're in order, so none counts twice.
   claim every lunch in result { @has_to_feed(calendar, lunch.day) }
