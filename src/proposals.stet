@@ -97,6 +97,16 @@ fn unbridged(parties: [Party], proposals: [Proposal]) -> List<Gap> {
 
 // Returns the ids of those that are proposed, and that no longer stand.
 pub fn find_stale(edit tx: Tx, transfers: [Transfer]) -> List<Int> {
+  // The answer is the rule's, about every one that's proposed, and on schools that were just
+  // loaded.
+  claim if succeeds {
+    any matching.stale(parties, checked) returned ids {
+      ids == result
+        and (every each in transfers { each.state != :proposed or checked.has(each) })
+        and (any kitchens.load_parties(_, _) returned loaded { identical(loaded, parties) })
+    }
+  }
+
   open = transfers.filter(each => each.state == :proposed)
   matching.stale(load_parties_to(edit tx, open), open)
 }

@@ -84,6 +84,12 @@ fn still_stands(giver: Party, receiver: Party) -> Bool {
     and receiver.credit() >= 0
 }
 
+spec fn Party.objects_to(self, proposal: Transfer) -> Bool {
+  (@kitchen.school == proposal.giver_id and not @kitchen.lasts_without(@asked_grams))
+    or (@kitchen.school == proposal.receiver_id
+      and (@kitchen.gap() == 0 or not @kitchen.can_repay(@offered_grams)))
+}
+
 // Returns the ids of the proposals that no longer stand. `parties` has to have all of their
 // schools.
 pub fn stale(parties: [Party], proposals: [Transfer]) -> List<Int> {
@@ -100,6 +106,13 @@ pub fn stale(parties: [Party], proposals: [Transfer]) -> List<Int> {
             and receiver.kitchen.gap() > 0
             and receiver.kitchen.can_repay(receiver.offered_grams)
         }))
+  }
+
+  // And none is held without one of those reasons.
+  claim every id in result {
+    any each in proposals {
+      each.id == id and any party in parties { party.objects_to(each) }
+    }
   }
 
   var position = Map<Int, Size>()
