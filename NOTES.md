@@ -1,11 +1,16 @@
 # Notes
 
 ## Open questions for the owner
-1. **Who bears rice that was used above the allowance?** Such use never lowers a portion or a delivery. But a school that runs short because of it borrows like any other, and pays that back from its next delivery, so it will run short again. The gap then shows again, at full portions, until the district schedules a top-up. The service doesn't add one by itself, since that would change the district's total.
-2. **Should a delivery that weighs in short or over be evened out?** It is: the difference goes on the school's next delivery. So a giving school is made whole by rice that arrived, and not on paper. This trusts the cook's weight.
+1. **Who bears rice that was used above the allowance?** Such use never lowers a portion or a delivery's planned weight. But a school that runs short because of it borrows like any other, and pays that back from its next delivery, so it will run short again. The gap then shows again, at full portions, until the district schedules a top-up. The service doesn't add one by itself, since that would change the district's total.
+2. **Should a delivery that weighs in short or over be evened out?** It is: the difference goes on the school's next delivery. So a giving school is made whole by rice that arrived, and not on paper. This trusts the cook's weight. A receipt for nothing against a delivery that's months away puts all of it on the next one, and only a cook can take that back. The district could approve large differences instead.
 3. **How near is nearby?** 10 km in a straight line, unless the district asks for another distance. Roads and ferries aren't known.
-4. **How many children should be planned for?** In each age group, the school's roll or its latest meal total, whichever is more. Absences never lower the plan.
+4. **How many children should be planned for?** In each age group, the school's roll or its latest meal total, whichever is more. Absences never take the plan below the roll. But a school that feeds 140 on a roll of 100 is planned for 100 after one thin day, and may then be asked for rice that it needs. So rolls have to be kept up. Planning for the most of the last few weeks would prevent that, but one feast would then swell a delivery.
 5. **May a school learn how many transfers the district has had?** It can, since transfers are numbered across the district. Receipts and deliveries are numbered for each school, so their ids say nothing of the others.
+6. **May a school borrow against deliveries that aren't scheduled yet?** No, since the district would have more to send in the meantime. So a school with a large gap and one small delivery stays short until the district schedules another.
+7. **Should spoiled rice have an entry of its own?** It's entered as use, and any use for today is taken to include today's lunch. So a cook who enters spoiled rice in the morning may be asked for that lunch's rice, until they enter the day's total.
+8. **Should a school with lunches that it hasn't entered borrow?** It does, and those lunches count against rice that came later too. So one that went without rice is offered its gap again after each transfer, until its cook enters 0 grams for those days. Going by the dates of receipts would stop that, but would leave short a school that records its sacks late.
+9. **May an urgent gap take rice that's already proposed for a later one?** No. A school that has nothing today can be left `unbridged` while its neighbor's rice is set aside for a gap that's weeks away. Each round could start afresh instead.
+10. **Should taking back a receipt reopen an empty delivery whose day has passed?** It does, if the cook entered that receipt, or it's from before the migration `add_is_closing`. A make-up then goes on that delivery, which shows as overdue until the district moves or cancels it. The records can't tell such a receipt from a cook's mistake about a real delivery.
 
 ## Rules that must always hold
 1. A school is never asked to give rice that it needs before its own next delivery.
@@ -35,9 +40,10 @@
 
 **Transfers**
 - Proposals are made when the district asks. The school that runs out first has its whole gap served first, from the nearest schools, and ties go to the school that joined first.
+- A gap only runs to the next delivery, however small that is. Any shortage after it shows once it has arrived, or has gone to repay a debt.
 - Proposals are in whole kilograms. A gap is rounded up, and spare rice down.
 - A school borrows no more than its scheduled deliveries can repay, rounded down. The rest of its gap is listed as `unbridged`, until the district schedules more.
 - A proposal is on hold while its giver can't spare all that it has been asked for, or its receiver has no gap or can't repay all that it has been offered. It can't be sent, and the next round of proposals withdraws it. So a cook marks it as sent before the rice leaves.
 - If a gap shrinks, its proposals can still be sent until the next round. That cuts them down to fit, the newest first, by withdrawing one and proposing what's still needed from the same giver.
-- Both schools' deliveries are adjusted when the rice is sent. A transfer is sent and received whole.
+- Both schools' deliveries are adjusted when the rice is sent. A transfer is sent and received whole, and counts against its receiver's gap for as long as it's on the way. Rice that's lost on the way is received, and entered as use.
 - A school that declines isn't asked for anything new that day.
