@@ -1,7 +1,10 @@
 import json
 import keys { KeyChecks }
 import server/scenarios { move_clock }
-import ./scenes { School, add_school, by_age, district, march, set_mark, with_portions }
+import ./scenes {
+  School, add_school, add_stocked, with_daily_lunch, by_age, district, march, set_mark,
+  with_portions,
+}
 
 with scenarios, Keys, KeyChecks = scenes.test_keys()
 
@@ -104,5 +107,38 @@ test "a day with no meals doesn't give away the rice of children who aren't on t
     _ = aluva.serve(2, by_age(0, 0, 0))
     expect aluva.outlook().int_at("spare_grams") == 14_000
     expect aluva.cover(5, 12).int_at("planned_grams") == 70_000
+  })
+}
+
+test "one thin day doesn't give away the rice of children who aren't on the roll" {
+  with_daily_lunch(() => {
+    (aluva, _) = add_stocked("Aluva", 93_000, due_on: 7)
+    for (day, children) in [(1, 140), (2, 90)] {
+      _ = aluva.serve(day, by_age(0, children, 0))
+      _ = aluva.cook_rice(day, children * 100)
+      move_clock(24h)
+    }
+
+    expect aluva.stock() == 70_000
+    expect aluva.outlook().int_at("spare_grams") == 0
+    expect aluva.cover(13, through: 23).int_at("planned_grams") == 140_000
+  })
+}
+
+test "each age group is planned for its most in the five latest days that had meals" {
+  with_daily_lunch(() => {
+    aluva = add_school("Aluva")
+    move_clock(24h * 6)
+    for at, children in [140, 90, 90, 0, 90, 90] {
+      _ = aluva.serve(at + 1, by_age(0, children, if at == 1 { 20 } else { 0 }))
+    }
+
+    expect aluva.outlook().int_at("next_lunch.grams") == 17_000
+    _ = aluva.serve(7, by_age(0, 90, 0))
+    expect aluva.outlook().int_at("next_lunch.grams") == 13_000
+
+    // A day that's corrected to no meals gives its place back to an earlier one.
+    _ = aluva.serve(2, by_age(0, 0, 0))
+    expect aluva.outlook().int_at("next_lunch.grams") == 14_000
   })
 }

@@ -117,6 +117,22 @@ pub fn School.to_send(self) -> List<Int> {
   listed.at("items").items().filter_map(item => item.at("grams_to_send").opt_int()).reversed()
 }
 
+// Weekends have lunch too, so each day takes 10 kg.
+pub fn with_daily_lunch(scene: fn()) {
+  with_portions(() => {
+    expect set_mark(1, 60, "open").status() == 204
+    scene()
+  })
+}
+
+// The school joins on the 1st with this much rice, and has one delivery of 200 kg to come. Returns
+// the school and that delivery's id.
+pub fn add_stocked(name: Str, grams: Int, due_on: Int) -> (School, Int) {
+  school = add_school(name)
+  expect school.receive(1, grams).status() == 201
+  (school, school.schedule(due_on, 200_000))
+}
+
 // Aluva has 20 kg and needs 50 until its delivery on Friday. Kalady, 4 km away, has 100 kg and
 // needs 60 until the Monday after. Each has two deliveries of 200 kg to come, and these are the
 // first.
