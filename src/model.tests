@@ -68,8 +68,9 @@ fn Records.served_on(self, day: Int) -> Bool {
 pub fn Model.planned(self, school: Int, day: Int) -> Int {
   records = @schools[school]
   var children = records.roll.groups()
-  if records.meals.keys().filter(each => records.served_on(each)).max() is some(latest) {
-    for group, served in records.meals[latest].groups() {
+  days_with_meals = records.meals.keys().filter(each => records.served_on(each)).sorted()
+  for recent in days_with_meals.last_items(5) {
+    for group, served in records.meals[recent].groups() {
       children[group] = max(children[group], served)
     }
   }

@@ -492,6 +492,19 @@ test "the service agrees with a plain model on long walks" {
   expect rare_things.filter(thing => not met.has(thing)) == []
 }
 
+// The other walks seldom give one school more days of meals than its plan looks at.
+test "the plan follows meals that are entered in any order, and corrected" {
+  set_time_limit(5m)
+  var rng = random.new(each(0..4)), actions: List<Action> = [:pass(9), :find_rice(3, 150_000)]
+  actions.push(:move(3, 0, 4))
+  for _ in 0..25 {
+    counts = (rng.below(30), rng.between(80, 130), rng.below(30))
+    actions.push(:serve(3, rng.below(10), if rng.chance(0.2) { (0, 0, 0) } else { counts }))
+  }
+
+  _ = walk(actions + [:cover(3, 5, 7), :propose(12)])
+}
+
 // The second school is owed 30 kg when these begin. Its one delivery brings 60 kg on the 3rd.
 const befall_a_make_up: List<Action> = [
   :deliver(1, 0, 0),
