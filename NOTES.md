@@ -4,7 +4,6 @@
 1. **Who bears rice that was used above the allowance?** Such use never lowers a portion or a delivery's planned weight. But a school that runs short because of it borrows like any other, and pays that back from its next delivery, so it will run short again. The gap then shows again, at full portions, until the district schedules a top-up. The service doesn't add one by itself, since that would change the district's total.
 2. **Should a delivery that weighs in short or over be evened out?** It is: the difference goes on the school's next delivery. So a giving school is made whole by rice that arrived, and not on paper. This trusts the cook's weight. A receipt for nothing against a delivery that's months away puts all of it on the next one, and only a cook can take that back. The district could approve large differences instead.
 3. **How near is nearby?** 10 km in a straight line, unless the district asks for another distance. Roads and ferries aren't known.
-4. **How many children should be planned for?** In each age group, the school's roll or its latest meal total, whichever is more. Absences never take the plan below the roll. But a school that feeds 140 on a roll of 100 is planned for 100 after one thin day, and may then be asked for rice that it needs. So rolls have to be kept up. Planning for the most of the last few weeks would prevent that, but one feast would then swell a delivery.
 5. **May a school learn how many transfers the district has had?** It can, since transfers are numbered across the district. Receipts and deliveries are numbered for each school, so their ids say nothing of the others.
 6. **May a school borrow against deliveries that aren't scheduled yet?** No, since the district would have more to send in the meantime. So a school with a large gap and one small delivery stays short until the district schedules another.
 7. **Should spoiled rice have an entry of its own?** It's entered as use, and any use for today is taken to include today's lunch. So a cook who enters spoiled rice in the morning may be asked for that lunch's rice, until they enter the day's total.
@@ -26,7 +25,8 @@
 - Portions and the calendar can't change for a day that's over, nor portions once any school has entered that day's meals. If a past day had no lunch, its cook enters 0 grams.
 - Today's portions have to be set before a school is added. Its records can be for any day from then to today, even one that isn't on the calendar.
 - An entry of meals or of use is the day's total, and replaces the last. Spoiled or lost rice is entered as use.
-- A meal total of nothing changes no plan. It adds no lunch to a holiday, and isn't the school's latest count of children.
+- Each age group is planned for its roll, or its largest total in the school's five latest days that had any meals, whichever is more. Latest goes by date, and a corrected total counts as corrected. This serves the outlook, proposals and new deliveries alike, so a feast swells them all for those five days.
+- A meal total of nothing changes no plan. It adds no lunch to a holiday, and isn't one of those five days.
 - Review goes day by day, so using less on one day doesn't hide another. Use with no meals entered is all above the allowance.
 - A lunch whose use hasn't been entered counts against the stock at its planned weight, or at its allowance if that's more, however long ago it was. But a gap is never more than the lunches from today on.
 - The outlook goes 366 days ahead. `last_covered_day` is null if the stock covers no lunch that's still to be entered.

@@ -68,13 +68,13 @@ A transfer goes from `proposed` to `sent` to `received`, or ends as `declined`, 
 **Proved,** for whatever rows the database returns:
 - **Givers.** All that a school is asked for, in new and open proposals together, leaves it every planned lunch through the day of a delivery that brings it rice. The same goes for a proposal that isn't on hold, and no route sends one without checking that in the same transaction. A school with an overdue delivery is asked for nothing.
 - **The plan.** It has each lunch that's still to be entered, up to a year ahead, once and in order. An entry of use takes its own day off the plan and no other, given that the days it skips are saved and the others are left alone. The calendar is always asked for all the days that are needed. The stock feeds the lunches that are counted as covered in full, and not one more.
-- **Portions.** Each lunch has a whole portion for every child on the roll, or in the latest meals if that's more. A delivery that's sized by its days is the sum of those lunches. Neither depends on how much rice was used, and use never changes what a school is owed.
+- **Portions.** Each lunch has a whole portion for every child on the roll, or in its age group's largest total of the five latest days with meals, if that's more. A delivery that's sized by its days is the sum of those lunches. Neither depends on how much rice was used, and use never changes what a school is owed.
 - **Proposals.** Each is in whole kilograms, and goes to another school that's nearby and has a gap. A round never takes what a school is offered beyond its gap, rounded up, or beyond what its deliveries can repay. Trimming earlier proposals leaves it just that gap, if it was offered more. A gap is only left open if the school couldn't repay another kilogram, or no nearby school has one to spare that it hasn't been asked for, apart from those that declined that day. A proposal is held just when its giver can't spare all it has been asked for, or its receiver has no gap or can't repay all it has been offered.
 - **Gaps.** A gap is exactly what the lunches from today lack until the next delivery, or for three more days if that's overdue. It's never more than those lunches weigh.
 - **Transfers.** No step changes the two schools' total rice, or the total that they're owed. A send that the receiver can repay leaves their deliveries with the same total. A recall may not, if the giver has been made whole already and has too little scheduled to repay it. The giver is owed exactly the weight that left its stock, once, and a transfer that has ended can't move again.
 - **Making up.** A giver's deliveries bring all of its rice back by the one that it was counting on, and no later one brings it again. A school that owes repays just that much, as far as its deliveries go. When a delivery comes as it was to be sent, or an empty one is closed, no other changes. Whatever one weighs, the school ends up with its planned weight in hand or owed.
 
-**Where the proofs stop.** They can't see what a SQL statement does. So it's only tested that each query finds the right rows, such as the last use, the skipped days, the calendar's marks and the open proposals, and that the routes pass those to the rules and save their answers. The proofs also take as given which days have lunch, and the distance between two schools. They're about calls that return, and not those that panic.
+**Where the proofs stop.** They can't see what a SQL statement does. So it's only tested that each query finds the right rows, such as the last use, the five latest days with meals, the skipped days, the calendar's marks and the open proposals, and that the routes pass those to the rules and save their answers. The proofs also take as given which days have lunch, and the distance between two schools. They're about calls that return, and not those that panic.
 
 **Checked by the database at every commit:** each school's stock, its rice in transit and what it's owed equal what its records add up to, no stock is negative, and a transfer only moves forward.
 

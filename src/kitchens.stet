@@ -12,13 +12,13 @@ import ./rules/books { Books }
 import ./rules/kitchen { Kitchen }
 import ./rules/matching { Party }
 import ./rules/place { Place }
-import ./rules/plan { Plan }
+import ./rules/plan { Plan, recent_days }
 import ./rules/rice { Children, Grams }
 import ./rules/supply { Scheduled }
 import ./rules/transfer { Transfer }
 
 data SchoolRow is Row { id: Int, roll: Children, books: Books, joined_on: Date, last_use: Date? }
-data LatestMeals is Row { school_id: Int, meals: Children }
+data RecentMeals is Row { school_id: Int, meals: Children }
 data WaitingDay is Row { school_id: Int, day: Date, allowance_grams: Grams }
 data WaitingDelivery is Row { school_id: Int, delivery: Scheduled }
 
@@ -107,24 +107,24 @@ fn load_schools(edit tx: Tx, ids: [Int]) -> List<SchoolRow> {
 fn load_plans(edit tx: Tx, schools: [SchoolRow]) -> List<Plan> {
   rows = access.for_planning()
   ids = schools.map(school => school.id)
-  latest = tx.all<LatestMeals>("""
-    select latest.* from unnest({ids}::bigint[]) as wanted (id), lateral (
+  recent = tx.all<RecentMeals>("""
+    select recent.* from unnest({ids}::bigint[]) as wanted (id), lateral (
       select * from {rows.days}
       where school_id = wanted.id and allowance_grams > 0
         and pre_primary is not null and lower_primary is not null and upper_primary is not null
-      order by day desc limit 1
-    ) as latest
+      order by day desc limit {recent_days}
+    ) as recent
     """)
   waiting = tx.all<WaitingDay>(
     "select * from {rows.days} where school_id = any({ids}) and used_grams is null"
   )
 
-  meals_by_school = Map.of(latest, row => (row.school_id, row.meals))
+  meals_by_school = recent.group_by(row => row.school_id)
   waiting_by_school = waiting.group_by(row => row.school_id)
   schools.map(school => Plan {
     school: school.id,
     roll: school.roll,
-    latest_meals: meals_by_school.get(school.id),
+    recent_meals: (meals_by_school.get(school.id) else []).map(row => row.meals),
     joined_on: school.joined_on,
     last_use: school.last_use,
     waiting: Map.of(

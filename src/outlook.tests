@@ -47,8 +47,13 @@ test "a lunch that the cook hasn't entered still counts against the stock" {
     _ = aluva.serve(6, by_age(0, 200, 0))
     _ = aluva.serve(8, by_age(0, 100, 0))
     _ = aluva.cook_rice(8, 10_000)
-    expect is_covered_through(aluva, 10)
+    expect is_covered_through(aluva, 5)
     _ = aluva.cook_rice(1, 0)
+    expect is_covered_through(aluva, 6)
+
+    // Five days of meals later, only that Saturday is still counted for 200.
+    move_clock(24h * 4)
+    for day in 9..=12 { _ = aluva.serve(day, by_age(0, 100, 0)) }
     expect is_covered_through(aluva, 11)
   })
 }

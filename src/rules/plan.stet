@@ -3,17 +3,20 @@
 import json { Json }
 import time { Date }
 import ./calendar { Calendar, days_after }
-import ./rice { Children, Grams, Portions, Settings }
+import ./rice { Children, Grams, Headcount, Portions, Settings }
 
 pub data Lunch is Json { day: Date, grams: Grams }
+
+// The plan goes by this many days of meals, so that one thin day doesn't lower it.
+pub const recent_days = 5
 
 pub data Plan {
   school: Int,
   roll: Children,
   joined_on: Date,
 
-  // Those of the latest day that had any.
-  latest_meals: Children?,
+  // Those of the latest `recent_days` that had any, in any order.
+  recent_meals: List<Children>,
 
   // The latest day whose rice use has been entered.
   last_use: Date?,
@@ -24,28 +27,36 @@ pub data Plan {
 
 // Absences never take the plan below the roll, but more children than the roll raise it.
 fn Plan.children(self) -> Children {
-  meals = @latest_meals else return @roll
   Children {
-    pre_primary: max(@roll.pre_primary, meals.pre_primary),
-    lower_primary: max(@roll.lower_primary, meals.lower_primary),
-    upper_primary: max(@roll.upper_primary, meals.upper_primary),
+    pre_primary: @most_in(children => children.pre_primary),
+    lower_primary: @most_in(children => children.lower_primary),
+    upper_primary: @most_in(children => children.upper_primary),
   }
 }
 
-// A whole portion for each child. An age group has its roll or its latest meals, whichever is more.
+fn Plan.most_in(self, age_group: fn(Children) -> Headcount) -> Headcount {
+  max(age_group(@roll), @recent_meals.map(meals => age_group(meals)).max() else 0)
+}
+
+spec fn most(roll: Int, totals: [Headcount]) -> Int { max(roll, totals.max() else roll) }
+
+// A whole portion for each child. An age group has its roll or its largest recent total, whichever
+// is more.
 spec fn Plan.full_lunch(self, portions: Portions) -> Int {
-  meals = @latest_meals else @roll
-  max(@roll.pre_primary, meals.pre_primary) * portions.pre_primary
-    + max(@roll.lower_primary, meals.lower_primary) * portions.lower_primary
-    + max(@roll.upper_primary, meals.upper_primary) * portions.upper_primary
+  most(@roll.pre_primary, @recent_meals.map(each => each.pre_primary)) * portions.pre_primary
+    + most(@roll.lower_primary, @recent_meals.map(each => each.lower_primary))
+      * portions.lower_primary
+    + most(@roll.upper_primary, @recent_meals.map(each => each.upper_primary))
+      * portions.upper_primary
 }
 
 fn Plan.planned_grams(self, portions: Settings, day: Date) -> Grams {
   claim result == @full_lunch(portions.on(day))
 
-  // There's a whole portion for every child on the roll, and for every one who was last fed.
+  // There's a whole portion for every child on the roll, and for every one who was fed on a recent
+  // day.
   claim result >= rice.allowance(@roll, portions.on(day))
-  claim if @latest_meals is some(meals) { result >= rice.allowance(meals, portions.on(day)) }
+  claim every meals in @recent_meals { result >= rice.allowance(meals, portions.on(day)) }
 
   rice.allowance(@children(), portions.on(day))
 }
@@ -78,7 +89,7 @@ pub proof fn use_never_cuts_a_delivery(
   due_on: Date,
   through: Date,
 ) {
-  require a.school == b.school and a.roll == b.roll and a.latest_meals == b.latest_meals
+  require a.school == b.school and a.roll == b.roll and a.recent_meals == b.recent_meals
   require calendar.knows(a.school, due_on, through)
 
   claim a.delivery_grams(calendar, portions, due_on, through)
