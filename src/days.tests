@@ -1,6 +1,9 @@
 import keys { KeyChecks }
 import server/scenarios { Reply, move_clock }
-import ./scenes { School, add_school, by_age, district, is_refused, march, with_portions }
+import ./scenes {
+  School, add_school, add_stocked, with_daily_lunch, by_age, district, is_refused, march,
+  with_portions,
+}
 
 with scenarios, Keys, KeyChecks = scenes.test_keys()
 
@@ -69,5 +72,45 @@ test "cooks and teachers each make their own entry, for a day that has come" {
     expect is_refused(aluva.cook_rice(2, 0), "bad_day")
     expect is_refused(aluva.serve(2, by_age(0, 1, 0)), "bad_day")
     expect aluva.cook.get("/review").status() == 403
+  })
+}
+
+test "rice that spoils in the morning isn't taken for today's lunch" {
+  with_daily_lunch(() => {
+    (aluva, _) = add_stocked("Aluva", 90_000, due_on: 5)
+    expect aluva.lose_rice(1, 2_000).status() == 204
+    expect aluva.stock() == 88_000
+    expect aluva.outlook().int_at("spare_grams") == 38_000
+    expect aluva.outlook().text_at("next_lunch.day") == march(1)
+
+    _ = aluva.lose_rice(1, 3_000)
+    _ = aluva.serve(1, by_age(0, 100, 0))
+    _ = aluva.cook_rice(1, 10_000)
+    expect aluva.stock() == 77_000 and aluva.outlook().int_at("spare_grams") == 37_000
+    review = district().get("/review")
+    expect review.int_at("items.size") == 1 and review.int_at("items.0.lost_grams") == 3_000
+    expect review.int_at("items.0.used_grams") == 10_000
+    expect review.int_at("items.0.above_allowance_grams") == 0
+
+    _ = aluva.lose_rice(1, 0)
+    expect aluva.stock() == 80_000 and district().get("/review").int_at("items.size") == 0
+  })
+}
+
+test "a loss has the refusals of use, and leaves a past lunch still to be entered" {
+  with_daily_lunch(() => {
+    (aluva, _) = add_stocked("Aluva", 80_000, due_on: 6)
+    move_clock(24h)
+    for grams in [80_001, 91_000] { expect is_refused(aluva.lose_rice(2, grams), "not_in_stock") }
+    for day in [0, 3] { expect is_refused(aluva.lose_rice(day, 1_000), "bad_day") }
+    for grams in [-1, 100_000_001] { expect aluva.lose_rice(2, grams).status() == 400 }
+    for caller in [aluva.teacher, district()] {
+      expect School { ..aluva, cook: caller }.lose_rice(2, 1_000).status() == 403
+    }
+
+    expect aluva.lose_rice(1, 1_000).status() == 204 and aluva.stock() == 79_000
+    expect aluva.outlook().json_at("unrecorded_days") == `["2027-03-01"]`
+    expect first_week(aluva).json_at("days.0.used_grams") == "null"
+    expect district().get("/review").json_at("items") == first_week(aluva).json_at("days")
   })
 }
