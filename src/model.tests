@@ -16,6 +16,7 @@ pub data Records {
   marks: Map<Int, Bool> = Map(),
   meals: Map<Int, ByAge> = Map(),
   used: Map<Int, Int> = Map(),
+  lost: Map<Int, Int> = Map(),
   receipts: List<Receipt> = [],
   deliveries: List<Delivery> = [],
 }
@@ -91,6 +92,7 @@ pub fn Model.lunch(self, school: Int, day: Int) -> Int? {
 pub fn Model.stock(self, school: Int) -> Int {
   @schools[school].receipts.sum(receipt => receipt.grams)
     - @schools[school].used.values().sum()
+    - @schools[school].lost.values().sum()
     - @grams_from(school, [:sent, :received])
     + @grams_to(school, [:received])
 }
@@ -107,13 +109,14 @@ pub fn Model.cover(self, school: Int) -> (Int?, Int?) {
   (covered, none)
 }
 
-// Returns the day, the school and the grams above the allowance, latest first.
-pub fn Model.review(self) -> List<(Int, Int, Int)> {
-  var listed = List<(Int, Int, Int)>()
+// Returns the day, the school, the grams above the allowance and the grams lost, latest first.
+pub fn Model.review(self) -> List<(Int, Int, Int, Int)> {
+  var listed = List<(Int, Int, Int, Int)>()
   for school, records in @schools {
-    for day, grams in records.used {
-      above = grams - @allowance(school, day)
-      if above > 0 { listed.push((day, school, above)) }
+    for day in 1..=@today {
+      above = max((records.used.get(day) else 0) - @allowance(school, day), 0)
+      lost = records.lost.get(day) else 0
+      if above > 0 or lost > 0 { listed.push((day, school, above, lost)) }
     }
   }
 

@@ -26,6 +26,7 @@ type Pick = Int where 0 <= it <= 5
 // An entry is for that many days ago, and the district's changes are for that many days ahead.
 type Action =
   | cook(Who, Days, Rice)
+  | lose(Who, Days, Rice)
   | serve(Who, Days, Counts)
   | set_portions(Days, Counts)
   | set_roll(Who, Counts)
@@ -47,7 +48,7 @@ fn draw_action(edit rng: Rng) -> Action {
   (who, pick) = (rng.below(4), rng.below(6))
   (few_days, days) = (max(rng.between(-2, 3), 0), rng.below(13))
   counts = (rng.below(30), rng.below(131), rng.below(30))
-  match rng.below(56) {
+  match rng.below(59) {
     0..=4 => :cook(who, few_days, rng.below(25_000))
     5..=8 => :serve(who, few_days, if pick < 2 { (0, 0, 0) } else { counts })
     9..=10 => :set_portions(few_days, counts)
@@ -63,6 +64,7 @@ fn draw_action(edit rng: Rng) -> Action {
     34..=39 => :propose(if pick < 4 { 10 } else { max(days, 1) })
     40..=44 => :answer(pick, :send)
     45..=50 => :answer(pick, Step.all[rng.between(1, 3)])
+    51..=53 => :lose(who, few_days, max(rng.between(-2_000, 12_000), 0))
     else => :pass(1 + pick / 4)
   }
 }
@@ -102,6 +104,7 @@ fn Walk.act(edit self, action: Action) {
   today = @model.today
   match action {
     :cook(who, days, grams) => @cook(who, max(today - days, 1), grams)
+    :lose(who, days, grams) => @lose(who, max(today - days, 1), grams)
     :serve(who, days, counts) => {
       day = max(today - days, 1)
       expect @schools[who].serve(day, json.encode(by_age(counts))).status() == 204
@@ -153,6 +156,25 @@ fn Walk.cook(edit self, who: Who, day: Int, grams: Int) {
   if not @is_accepted(@schools[who].cook_rice(day, grams), unless(fits, "not_in_stock")) { return }
   @model.schools[who].used[day] = grams
   if day > 1 and @model.lunch(who, day - 1) is not none { @met.add("a skipped lunch") }
+}
+
+fn Walk.lose(edit self, who: Who, day: Int, grams: Int) {
+  school = @schools[who]
+  more = grams - (@model.schools[who].lost.get(day) else 0)
+  before = json.decode<Outlook>(school.outlook().body)
+  fits = more <= @model.stock(who)
+  if not @is_accepted(school.lose_rice(day, grams), unless(fits, "not_in_stock")) { return }
+  @model.schools[who].lost[day] = grams
+  if more < 0 { @met.add("a loss corrected downward") }
+  if not @model.has_lunch(who, day) { @met.add("a loss on a holiday") }
+
+  // Whatever the model says, losing rice leaves that much less to spare, and the same lunches.
+  after = json.decode<Outlook>(school.outlook().body)
+  if more >= 0 {
+    expect after.spare_grams == max(before.spare_grams - more, 0)
+  }
+
+  expect after.unrecorded_days == before.unrecorded_days and after.next_lunch == before.next_lunch
 }
 
 fn Walk.mark(edit self, who: Who?, from: Int, through: Int, mark: Mark) {
@@ -363,7 +385,7 @@ fn Walk.compare_school(edit self, who: Who, take outlook: Outlook) {
   expect shown == @outlook(who)
 }
 
-data Reviewed is Json { day: Text, school_id: Int, above_allowance_grams: Int }
+data Reviewed is Json { day: Text, school_id: Int, above_allowance_grams: Int, lost_grams: Int = 0 }
 
 data Party { id: Int }
 data Offer is Json { giver: Party, receiver: Party, grams: Int, state: Text, changed_on: Text }
@@ -389,9 +411,11 @@ fn Walk.compare_transfers(self) {
       and @model.stock(who) - asked >= @model.need(who, next.due_on)
   }
 
-  // And the district has just what came in and wasn't used.
+  // And the district has just what came in and wasn't used or lost.
   expect district().get("/totals").int_at("total_grams") == @model.schools.sum(
-    each => each.receipts.sum(receipt => receipt.grams) - each.used.values().sum()
+    each => each.receipts.sum(receipt => receipt.grams)
+      - each.used.values().sum()
+      - each.lost.values().sum()
   )
 }
 
@@ -415,10 +439,11 @@ fn Walk.compare(edit self) {
   for who in 0..@schools.size { @compare_school(who, outlooks[who]) }
 
   expect items<Reviewed>(district().get("/review"))
-    == @model.review().map(((day, who, grams)) => Reviewed {
+    == @model.review().map(((day, who, above_allowance_grams, lost_grams)) => Reviewed {
       day: march(day),
       school_id: @schools[who].id,
-      above_allowance_grams: grams,
+      above_allowance_grams,
+      lost_grams,
     })
 }
 
@@ -470,6 +495,8 @@ const rare_things: List<Str> = [
   "a skipped lunch",
   "meals off the calendar",
   "no meals on a holiday",
+  "a loss on a holiday",
+  "a loss corrected downward",
   "a short lorry",
   "a second lorry",
   "a delivery taken back",
