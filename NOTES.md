@@ -6,17 +6,16 @@
 3. **How near is nearby?** 10 km in a straight line, unless the district asks for another distance. Roads and ferries aren't known.
 5. **May a school learn how many transfers the district has had?** It can, since transfers are numbered across the district. Receipts and deliveries are numbered for each school, so their ids say nothing of the others.
 6. **May a school borrow against deliveries that aren't scheduled yet?** No, since the district would have more to send in the meantime. So a school with a large gap and one small delivery stays short until the district schedules another.
-7. **Should spoiled rice have an entry of its own?** It's entered as use, and any use for today is taken to include today's lunch. So a cook who enters spoiled rice in the morning may be asked for that lunch's rice, until they enter the day's total.
 8. **Should a school with lunches that it hasn't entered borrow?** It does, and those lunches count against rice that came later too. So one that went without rice is offered its gap again after each transfer, until its cook enters 0 grams for those days. Going by the dates of receipts would stop that, but would leave short a school that records its sacks late.
 9. **May an urgent gap take rice that's already proposed for a later one?** No. A school that has nothing today can be left `unbridged` while its neighbor's rice is set aside for a gap that's weeks away. Each round could start afresh instead.
 10. **Should taking back a receipt reopen an empty delivery whose day has passed?** It does, if the cook entered that receipt, or it's from before the migration `add_is_closing`. A make-up then goes on that delivery, which shows as overdue until the district moves or cancels it. The records can't tell such a receipt from a cook's mistake about a real delivery.
 
 ## Rules that must always hold
-1. A school is never asked to give rice that it needs before its own next delivery.
+1. A school is never asked to give rice that it needs before its own next delivery, and entering a loss never raises its spare rice.
 2. Transfers leave the district's total unchanged, to the gram.
 3. A school that gives rice is made whole, and only once.
 4. Use above the allowance is shown for review, and never cuts the children's planned portions.
-5. A school's stock is what its records add up to, and is never below nothing.
+5. A school's stock is what its records add up to, losses included, and is never below nothing.
 6. Only a school's own cooks and teachers write its records, and no other school's people read them.
 
 ## Other rules
@@ -24,7 +23,9 @@
 - A day ends at midnight in India. Monday to Friday have lunch, unless they're marked. A school's own mark comes before the district's.
 - Portions and the calendar can't change for a day that's over, nor portions once any school has entered that day's meals. If a past day had no lunch, its cook enters 0 grams.
 - Today's portions have to be set before a school is added. Its records can be for any day from then to today, even one that isn't on the calendar.
-- An entry of meals or of use is the day's total, and replaces the last. Spoiled or lost rice is entered as use.
+- An entry of meals, use or loss is the day's total, and replaces the last. So correcting a loss downward puts that rice back, and the school may then spare it.
+- Spoiled or lost rice is entered as a loss, which has the same callers, limits and refusals as use. It lowers the stock and the district's total. It neither adds a lunch to the plan nor takes one off, and changes no delivery and nothing that's owed.
+- A loss is no part of `used_grams` or `above_allowance_grams`. A day with any loss is listed for review, once. Spoiled rice that was entered as use stays use.
 - Each age group is planned for its roll, or its largest total in the school's five latest days that had any meals, whichever is more. Latest goes by date, and a corrected total counts as corrected. This serves the outlook, proposals and new deliveries alike, so a feast swells them all for those five days.
 - A meal total of nothing changes no plan. It adds no lunch to a holiday, and isn't one of those five days.
 - Review goes day by day, so using less on one day doesn't hide another. Use with no meals entered is all above the allowance.
@@ -45,5 +46,5 @@
 - A school borrows no more than its scheduled deliveries can repay, rounded down. The rest of its gap is listed as `unbridged`, until the district schedules more.
 - A proposal is on hold while its giver can't spare all that it has been asked for, or its receiver has no gap or can't repay all that it has been offered. It can't be sent, and the next round of proposals withdraws it. So a cook marks it as sent before the rice leaves.
 - If a gap shrinks, its proposals can still be sent until the next round. That cuts them down to fit, the newest first, by withdrawing one and proposing what's still needed from the same giver.
-- Both schools' deliveries are adjusted when the rice is sent. A transfer is sent and received whole, and counts against its receiver's gap for as long as it's on the way. Rice that's lost on the way is received, and entered as use.
+- Both schools' deliveries are adjusted when the rice is sent. A transfer is sent and received whole, and counts against its receiver's gap for as long as it's on the way. Rice that's lost on the way is received, and entered as a loss.
 - A school that declines isn't asked for anything new that day.

@@ -49,15 +49,16 @@ Weights are whole grams, and days are written as 2027-03-01. The age groups are 
 | | `PATCH` or `DELETE /schools/:id/deliveries/:id` | Moves it to `{due_on}`, or cancels it |
 | | `POST /proposals?within_km=10` | Proposes transfers, and lists the gaps that it couldn't bridge |
 | | `POST /transfers/:id/decline` or `/recall` | Declines for a giver, or undoes a transfer that was sent and not received |
-| | `GET /review` | The days with use above the allowance |
+| | `GET /review` | The days with use above the allowance, or with any loss |
 | | `GET /outlook`, `/transfers?state=`, `/totals` | The whole district's |
 | Cook | `POST /schools/:id/receipts` | `{day, sacks, grams, delivery_id}`. The id is null for an opening stock |
 | | `DELETE /schools/:id/receipts/:id` | Takes back a mistake |
-| | `PUT /schools/:id/days/:day/use` | `{grams}` |
+| | `PUT /schools/:id/days/:day/use` | `{grams}` that were cooked |
+| | `PUT /schools/:id/days/:day/loss` | `{grams}` that were spoiled or lost |
 | | `POST /schools/:id/transfers/:id/send`, `/decline` or `/receive` | The giver sends or declines, and the receiver receives |
 | Teacher | `PUT /schools/:id/days/:day/meals` | Meals for each age group |
 | A school's people, and the district | `GET /schools/:id/outlook` | Its stock, last covered day, next delivery, gap and spare rice |
-| | `GET /schools/:id/days?from=&through=` | Meals, allowance and use, by day and in all |
+| | `GET /schools/:id/days?from=&through=` | Meals, allowance, use and loss, by day and in all |
 | | `GET /schools/:id/deliveries` | Each one's planned weight, and its `grams_to_send` after transfers |
 | | `GET /schools/:id`, and its `/receipts`, `/transfers` and `/calendar?from=&through=` | |
 | Anyone signed in | `GET /portions` | |
@@ -66,7 +67,7 @@ A transfer goes from `proposed` to `sent` to `received`, or ends as `declined`, 
 
 ## What's sure
 **Proved,** for whatever rows the database returns:
-- **Givers.** All that a school is asked for, in new and open proposals together, leaves it every planned lunch through the day of a delivery that brings it rice. The same goes for a proposal that isn't on hold, and no route sends one without checking that in the same transaction. A school with an overdue delivery is asked for nothing.
+- **Givers.** All that a school is asked for, in new and open proposals together, leaves it every planned lunch through the day of a delivery that brings it rice. The same goes for a proposal that isn't on hold, and no route sends one without checking that in the same transaction. A school with an overdue delivery is asked for nothing. A loss comes off a school's spare rice, given that it leaves the lunches and deliveries alone, which is only tested.
 - **The plan.** It has each lunch that's still to be entered, up to a year ahead, once and in order. An entry of use takes its own day off the plan and no other, given that the days it skips are saved and the others are left alone. The calendar is always asked for all the days that are needed. The stock feeds the lunches that are counted as covered in full, and not one more.
 - **Portions.** Each lunch has a whole portion for every child on the roll, or in its age group's largest total of the five latest days with meals, if that's more. A delivery that's sized by its days is the sum of those lunches. Neither depends on how much rice was used, and use never changes what a school is owed.
 - **Proposals.** Each is in whole kilograms, and goes to another school that's nearby and has a gap. A round never takes what a school is offered beyond its gap, rounded up, or beyond what its deliveries can repay. Trimming earlier proposals leaves it just that gap, if it was offered more. A gap is only left open if the school couldn't repay another kilogram, or no nearby school has one to spare that it hasn't been asked for, apart from those that declined that day. A proposal is held just when its giver can't spare all it has been asked for, or its receiver has no gap or can't repay all it has been offered.
@@ -76,7 +77,7 @@ A transfer goes from `proposed` to `sent` to `received`, or ends as `declined`, 
 
 **Where the proofs stop.** They can't see what a SQL statement does. So it's only tested that each query finds the right rows, such as the last use, the five latest days with meals, the skipped days, the calendar's marks and the open proposals, and that the routes pass those to the rules and save their answers. The proofs also take as given which days have lunch, and the distance between two schools. They're about calls that return, and not those that panic.
 
-**Checked by the database at every commit:** each school's stock, its rice in transit and what it's owed equal what its records add up to, no stock is negative, and a transfer only moves forward.
+**Checked by the database at every commit:** each school's stock, its rice in transit and what it's owed equal what its records add up to, losses included, no stock is negative, and a transfer only moves forward.
 
 **Only tested:**
 - A plain model that shares no code with the rules is compared with the server after each of some thousands of actions. That covers the outlook, the review list, deliveries, who is served first and by whom, and which proposals are on hold or cut down. It also follows a make-up through every three of eight events, such as a short, moved or canceled delivery, a receipt that's taken back and a recall. Each run ends by checking that every giver was made whole once.

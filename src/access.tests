@@ -48,6 +48,7 @@ fn keep_records(school: School) -> List<Reply> {
     school.cook.delete("{school.path}/receipts/{mistake.int_at("id")}"),
     school.serve(2, by_age(7, 140, 9)),
     school.cook_rice(2, 31_000),
+    school.lose_rice(3, 2_000),
   ]
   expect replies.all(reply => reply.status() < 300)
   [mistake] + replies

@@ -179,5 +179,32 @@ pub Migrations is db.Schema {
     ),
     db.step("add_ids_used", "alter table school add ids_used bigint not null default 0"),
     db.step("add_is_closing", "alter table receipt add is_closing boolean not null default false"),
+    db.step(
+      "add_lost_grams",
+      "alter table school_day add lost_grams bigint not null default 0 check (lost_grams >= 0)",
+    ),
+    db_rules.always(
+      "stock_adds_up_with_losses",
+      "school",
+      """
+        stock_grams
+          = (select coalesce(sum(grams), 0) from receipt where school_id = school.id)
+          - (select coalesce(sum(coalesce(used_grams, 0) + lost_grams), 0) from school_day
+             where school_id = school.id)
+          - (select coalesce(sum(grams), 0) from transfer
+             where giver_id = school.id and state in ('sent', 'received'))
+          + (select coalesce(sum(grams), 0) from transfer
+             where receiver_id = school.id and state = 'received')
+        """,
+    ),
+    db_rules.drop("stock_adds_up"),
+    db.step(
+      "index_review_with_losses",
+      """
+        create index concurrently if not exists day_to_review on school_day (day, school_id)
+          where (used_grams > allowance_grams or lost_grams > 0)
+        """,
+    ),
+    db.step("drop_old_review_index", "drop index concurrently if exists day_for_review"),
   ]
 }

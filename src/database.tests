@@ -3,7 +3,8 @@ import sql
 import server/db { Db }
 import server/scenarios
 import server/test_db
-import ./scenes { Pair, add_pair, propose_one, with_portions }
+import ./main
+import ./scenes { Pair, add_pair, district, march, propose_one, with_portions }
 
 with scenarios, Keys, KeyChecks = scenes.test_keys()
 
@@ -29,5 +30,36 @@ test "the database refuses a write that makes rice, or makes up a transfer twice
     expect not is_accepted("update receipt set grams = grams + 1")
     expect not is_accepted("update transfer set state = 'received'")
     expect not is_accepted("delete from transfer")
+  })
+}
+
+test "the database refuses a loss that isn't in the stock, or that makes rice" {
+  with_portions(() => {
+    Pair { aluva, .. } = add_pair()
+    _ = aluva.lose_rice(1, 2_000)
+
+    expect not is_accepted("update school_day set lost_grams = 2001")
+    expect not is_accepted("update school_day set used_grams = 1")
+    expect not is_accepted("update school_day set used_grams = 2001, lost_grams = -1")
+    expect not is_accepted("delete from school_day")
+  })
+}
+
+const rows_from_before_losses: List<Sql> = [
+  "insert into portion values ('2027-03-01', 50, 100, 150)",
+  """
+    with joined as (
+      insert into school values (1, 'Aluva', 10, 76.3, 0, 100, 0, '2027-03-01', 88000)
+    ), received as (insert into receipt values (1, 1, '2027-03-01', 2, 90000))
+    insert into school_day (school_id, day, used_grams) values (1, '2027-03-01', 2000)
+    """,
+]
+
+test "what was entered as use before losses had an entry stays use" {
+  test_db.run(main.main, Migrations.steps[..18], inserts: rows_from_before_losses, () => {
+    days = district().get("/schools/1/days?from={march(1)}&through={march(1)}")
+    expect days.int_at("used_grams") == 2_000 and days.int_at("lost_grams") == 0
+    expect district().get("/review").json_at("items") == days.json_at("days")
+    expect district().get("/totals").int_at("total_grams") == 88_000
   })
 }

@@ -1,5 +1,5 @@
-// A school's days: teachers enter the meals served, and cooks the rice used. Each entry is the
-// day's total, and replaces the one before.
+// A school's days: teachers enter the meals served, and cooks the rice used or lost. Each entry is
+// the day's total, and replaces the one before.
 import json { Json }
 import sql { Row }
 import time { Date }
@@ -18,6 +18,7 @@ import ./stock
 pub fn add_routes(edit router: http.Router<Text>) {
   router.change("PUT /schools/:school/days/:day/meals", enter_meals)
   router.change("PUT /schools/:school/days/:day/use", enter_use)
+  router.change("PUT /schools/:school/days/:day/loss", enter_loss)
   router.query("GET /schools/:school/days", list_days)
   router.query("GET /review", list_for_review)
 }
@@ -38,9 +39,9 @@ fn enter_meals(teacher: Teacher, edit tx: Tx, day: Date, meals: Children) {
     """)
 }
 
-data Use is Json { grams: Weight }
+data Weighed is Json { grams: Weight }
 
-fn enter_use(cook: Cook, edit tx: Tx, day: Date, used: Use) {
+fn enter_use(cook: Cook, edit tx: Tx, day: Date, used: Weighed) {
   school = cook.school
   schools.check_recordable(edit tx, school, day)
   earlier = tx.one<Grams>(
@@ -71,6 +72,20 @@ fn add_skipped_days(edit tx: Tx, school: Pass, day: Date) {
   )
 }
 
+// This leaves the day's use as it was, so a lunch that hasn't been entered stays in the plan.
+fn enter_loss(cook: Cook, edit tx: Tx, day: Date, lost: Weighed) {
+  school = cook.school
+  schools.check_recordable(edit tx, school, day)
+  earlier = tx.one<Grams>("select lost_grams from {access.days(school)} where day = {day}") else 0
+
+  stock.change(edit tx, school, books => books.use_up(lost.grams - earlier))
+  tx.execute("""
+    insert into {access.days(school)} (school_id, day, lost_grams)
+    values ({school.id}, {day}, {lost.grams})
+    on conflict (school_id, day) do update set lost_grams = excluded.lost_grams
+    """)
+}
+
 data StoredDay is Row {
   school_id: Int,
   day: Date,
@@ -79,6 +94,7 @@ data StoredDay is Row {
   upper_primary: Int?,
   allowance_grams: Grams,
   used_grams: Grams?,
+  lost_grams: Grams,
 }
 
 data Day {
@@ -88,6 +104,7 @@ data Day {
   allowance_grams: Int,
   used_grams: Int?,
   above_allowance_grams: Int,
+  lost_grams: Int,
 }
 
 data Meals { pre_primary: Int, lower_primary: Int, upper_primary: Int }
@@ -110,6 +127,7 @@ fn StoredDay.view(self) -> Day {
     allowance_grams: @allowance_grams,
     used_grams: @used_grams,
     above_allowance_grams: rice.above_allowance(@used_grams else 0, @allowance_grams),
+    lost_grams: @lost_grams,
   }
 }
 
@@ -117,6 +135,7 @@ data Days is Json {
   allowance_grams: Int,
   used_grams: Int,
   above_allowance_grams: Int,
+  lost_grams: Int,
   days: List<Day>,
 }
 
@@ -132,13 +151,14 @@ fn list_days(reader: Reader, edit tx: Tx, period: Period) -> Days {
     allowance_grams: days.sum(day => day.allowance_grams),
     used_grams: days.sum(day => day.used_grams else 0),
     above_allowance_grams: days.sum(day => day.above_allowance_grams),
+    lost_grams: days.sum(day => day.lost_grams),
     days,
   }
 }
 
 // A day whose meals haven't been entered has no allowance yet, so any use shows here.
 fn list_for_review(district: District, edit tx: Tx, paging: Paging) -> Page<Day> {
-  above = access.all_days(district).where("used_grams > allowance_grams")
-  page = tx.page<StoredDay>(above, "day desc, school_id desc", paging.page())
+  listed = access.all_days(district).where("used_grams > allowance_grams or lost_grams > 0")
+  page = tx.page<StoredDay>(listed, "day desc, school_id desc", paging.page())
   Page { items: page.items.map(day => day.view()), next: page.next }
 }

@@ -1,4 +1,5 @@
 import keys { KeyChecks }
+import tasks
 import server/scenarios { Reply, move_clock }
 import ./scenes {
   School, add_school, add_stocked, with_daily_lunch, by_age, district, is_refused, march,
@@ -112,5 +113,40 @@ test "a loss has the refusals of use, and leaves a past lunch still to be entere
     expect aluva.outlook().json_at("unrecorded_days") == `["2027-03-01"]`
     expect first_week(aluva).json_at("days.0.used_grams") == "null"
     expect district().get("/review").json_at("items") == first_week(aluva).json_at("days")
+  })
+}
+
+test "losses have a total of their own, and a day with heavy use too is reviewed once" {
+  with_portions(() => {
+    (aluva, _) = add_stocked("Aluva", 50_000, due_on: 5)
+    move_clock(48h)
+    for (day, grams) in [(1, 12_000), (3, 10_000)] {
+      _ = aluva.serve(day, by_age(0, 100, 0))
+      _ = aluva.cook_rice(day, grams)
+    }
+
+    for day in [1, 2] { _ = aluva.lose_rice(day, 1_500) }
+    week = first_week(aluva)
+    expect week.int_at("lost_grams") == 3_000 and week.int_at("days.2.lost_grams") == 0
+    expect week.int_at("used_grams") == 22_000 and week.int_at("above_allowance_grams") == 2_000
+    expect district().get("/review").int_at("items.size") == 2
+
+    next = district().get("/review?limit=1").text_at("next")
+    expect district().get("/review?after={next}").json_at("items") == "[{week.json_at("days.0")}]"
+  })
+}
+
+test "the same rice can't be both lost and cooked at once, and a repeated loss counts once" {
+  set_time_limit(5m)
+  with_portions(() => {
+    (aluva, _) = add_stocked("Aluva", 15_000, due_on: 5)
+    statuses = simulate(only: [], () => tasks.map_index(3, at => {
+      reply = if at == 0 { aluva.cook_rice(1, 10_000) } else { aluva.lose_rice(1, 6_000) }
+      reply.status()
+    }))
+
+    was_cooked = statuses[0] == 204
+    expect statuses == if was_cooked { [204, 409, 409] } else { [409, 204, 204] }
+    expect aluva.stock() == if was_cooked { 5_000 } else { 9_000 }
   })
 }

@@ -15,6 +15,7 @@ fn set_up_schools(name: Str) -> Customer {
   _ = giver.receive(1, 1_000)
   _ = giver.serve(1, by_age(0, 90, 0))
   _ = giver.cook_rice(1, 10_000 + km_north)
+  _ = giver.lose_rice(1, 500 + km_north)
   _ = giver.cover(8, through: 31)
   late = receiver.schedule(2, 200_000)
   for due_on in [2, 3, 4] {

@@ -90,8 +90,9 @@ pub fn School.cook_rice(self, day: Int, grams: Int) -> Reply {
   @cook.put("{@path}/days/{march(day)}/use", json.object().put("grams", grams).finish())
 }
 
-// Spoiled rice has no entry of its own, so cooks enter it as use.
-pub fn School.lose_rice(self, day: Int, grams: Int) -> Reply { @cook_rice(day, grams) }
+pub fn School.lose_rice(self, day: Int, grams: Int) -> Reply {
+  @cook.put("{@path}/days/{march(day)}/loss", json.object().put("grams", grams).finish())
+}
 
 pub fn School.serve(self, day: Int, meals: Str) -> Reply {
   @teacher.put("{@path}/days/{march(day)}/meals", meals)

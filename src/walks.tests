@@ -64,7 +64,8 @@ fn draw_action(edit rng: Rng) -> Action {
     34..=39 => :propose(if pick < 4 { 10 } else { max(days, 1) })
     40..=44 => :answer(pick, :send)
     45..=50 => :answer(pick, Step.all[rng.between(1, 3)])
-    51..=53 => :lose(who, few_days, max(rng.between(-2_000, 12_000), 0))
+    // Going far back mostly ends at the first day, so that some losses are corrections.
+    51..=53 => :lose(who, if pick < 3 { few_days } else { 12 }, max(rng.between(-2_000, 12_000), 0))
     else => :pass(1 + pick / 4)
   }
 }
@@ -385,7 +386,7 @@ fn Walk.compare_school(edit self, who: Who, take outlook: Outlook) {
   expect shown == @outlook(who)
 }
 
-data Reviewed is Json { day: Text, school_id: Int, above_allowance_grams: Int, lost_grams: Int = 0 }
+data Reviewed is Json { day: Text, school_id: Int, above_allowance_grams: Int, lost_grams: Int }
 
 data Party { id: Int }
 data Offer is Json { giver: Party, receiver: Party, grams: Int, state: Text, changed_on: Text }

@@ -120,6 +120,14 @@ pub fn Kitchen.spare(self) -> Grams {
   max(@books.stock_grams - @need_through(next.due_on), 0)
 }
 
+// A loss lowers the stock, and leaves the lunches and the deliveries alone.
+pub proof fn a_loss_comes_off_the_spare_rice(before: Kitchen, after: Kitchen, lost: Grams) {
+  require after == Kitchen { ..before, books: after.books }
+  require after.books.stock_grams == before.books.stock_grams - lost
+
+  claim after.spare() == max(before.spare() - lost, 0)
+}
+
 // The deliveries that are scheduled would bring at least this much, so it can be taken off them.
 pub spec fn Kitchen.can_repay(self, borrowed: Int) -> Bool {
   borrowed <= @deliveries.sum(each => each.grams)

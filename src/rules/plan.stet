@@ -21,7 +21,7 @@ pub data Plan {
   // The latest day whose rice use has been entered.
   last_use: Date?,
 
-  // Days that the cook has skipped, or that have only meals so far, each with its allowance.
+  // Days that the cook has skipped, or that have only meals or a loss, each with its allowance.
   waiting: Map<Date, Grams>,
 }
 
