@@ -1,9 +1,10 @@
+import json
 import keys { KeyChecks }
 import tasks
-import server/scenarios { move_clock }
+import server/scenarios { Reply, move_clock }
 import ./scenes {
-  Pair, add_pair, add_school, ask_for_proposals, by_age, district, is_refused, propose_one,
-  with_portions,
+  Pair, add_pair, add_school, add_stocked, with_daily_lunch, ask_for_proposals, by_age, district,
+  is_refused, propose_one, with_portions,
 }
 
 with scenarios, Keys, KeyChecks = scenes.test_keys()
@@ -114,6 +115,72 @@ test "rice that a school no longer lacks is freed for one that does" {
     for (school, grams) in [(aluva, 10_000), (other, 30_000)] {
       expect kalady.take_step(school.transfers().int_at("items.0.id"), "send").status() == 204
       expect school.outlook().int_at("incoming_grams") == grams
+    }
+  })
+}
+
+// Returns how many a round proposed, and how many it withdrew.
+fn counts(round: Reply) -> (Int, Int) { (round.int_at("proposed"), round.int_at("withdrawn")) }
+
+// Returns each one's id, giver, receiver and grams, oldest first.
+fn open_proposals() -> List<(Int, Int, Int, Int)> {
+  listed = json.parse(district().get("/transfers?state=proposed").body)
+  listed.at("items")
+    .items()
+    .map(
+      item => (
+        item.at("id").int(),
+        item.at("giver").at("id").int(),
+        item.at("receiver").at("id").int(),
+        item.at("grams").int(),
+      )
+    )
+    .reversed()
+}
+
+test "an urgent gap takes rice that was proposed for a distant one, unless it has been sent" {
+  with_daily_lunch(() => {
+    (a, _) = add_stocked("A", 80_000, due_on: 5)
+    (b, _) = add_stocked("B", 180_000, due_on: 21)
+    (c, to_c) = add_stocked("C", 10_000, due_on: 1)
+    _ = ask_for_proposals()
+    expect open_proposals() == [(1, a.id, b.id, 30_000)]
+
+    is_sent = each(false, true)
+    if is_sent { expect a.take_step(1, "send").status() == 204 }
+    _ = c.move_delivery(to_c, 3)
+    round = ask_for_proposals()
+    if is_sent {
+      expect round.json_at("unbridged") == `[{"school_id":3,"grams":20000}]`
+      expect counts(round) == (0, 0) and a.transfers().text_at("items.0.state") == "sent"
+    } else {
+      expect round.json_at("unbridged") == `[{"school_id":2,"grams":20000}]`
+      expect counts(round) == (2, 1) and counts(ask_for_proposals()) == (0, 0)
+      expect open_proposals() == [(2, a.id, c.id, 20_000), (3, a.id, b.id, 10_000)]
+    }
+  })
+}
+
+test "a school that declined today is asked for no more than it still had open to each receiver" {
+  with_daily_lunch(() => {
+    (a, _) = add_stocked("A", 100_000, due_on: 5)
+    (b, to_b) = add_stocked("B", 180_000, due_on: 21)
+    (c, _) = add_stocked("C", 10_000, due_on: 3)
+    _ = ask_for_proposals()
+    expect open_proposals() == [(1, a.id, c.id, 20_000), (2, a.id, b.id, 30_000)]
+
+    _ = a.take_step(1, "decline")
+    _ = b.move_delivery(to_b, 22)
+    round = ask_for_proposals()
+    expect counts(round) == (0, 0) and open_proposals() == [(2, a.id, b.id, 30_000)]
+    expect round.json_at("unbridged")
+      == `[{"school_id":2,"grams":10000},{"school_id":3,"grams":20000}]`
+
+    // It can be asked for less, and that's then its limit.
+    for (due_on, changes) in [(19, (1, 1)), (22, (0, 0))] {
+      _ = b.move_delivery(to_b, due_on)
+      expect counts(ask_for_proposals()) == changes
+      expect open_proposals() == [(3, a.id, b.id, 10_000)]
     }
   })
 }
