@@ -224,53 +224,59 @@ pub fn Model.unbridged(self, school: Int) -> Int {
 
 fn Model.km(self, a: Int, b: Int) -> Int { (@schools[a].km_north - @schools[b].km_north).abs() }
 
-fn Model.has_declined_today(self, school: Int) -> Bool {
+pub fn Model.has_declined_today(self, school: Int) -> Bool {
   @transfers.any(
     each => each.giver == school and each.state == :declined and each.changed_on == @today
   )
 }
 
-fn Model.withdraw(edit self, at: Int) {
-  @transfers[at].state = :withdrawn
-  @transfers[at].changed_on = @today
+fn Model.open_between(self, giver: Int, receiver: Int) -> Int {
+  @transfers
+    .filter(each => each.state == :proposed and each.giver == giver and each.receiver == receiver)
+    .sum(each => each.grams)
 }
 
-// Takes the whole kilograms that aren't needed off the newest proposals. Returns how many it cut.
-fn Model.cut_back(edit self) -> Int {
-  var cut = List<Transfer>()
-  for at in reverse 0..@transfers.size {
-    each = @transfers[at]
-    offered = @grams_to(each.receiver, [:proposed])
-      + cut.filter(other => other.receiver == each.receiver).sum(other => other.grams)
-    excess = (offered - @gap(each.receiver)) / 1_000 * 1_000
-    if each.state != :proposed or excess <= 0 { continue }
-    cut.push(Transfer { ..each, grams: max(each.grams - excess, 0), changed_on: @today })
-    @withdraw(at)
-  }
-
-  @transfers += cut.reversed().filter(each => each.grams > 0)
-  cut.size
-}
-
-// Returns how many it withdrew.
-pub fn Model.propose(edit self, within_km: Int) -> Int {
-  held = List.filled_by(@transfers.size, at => at).filter(at => @is_on_hold(@transfers[at]))
-  for at in held { @withdraw(at) }
-  cut = @cut_back()
-
+// Plays a round in a world where no proposal is open, and returns what it proposes there.
+fn Model.share_afresh(self, within_km: Int) -> List<Transfer> {
+  var fresh = Model { ..self, transfers: @transfers.filter(each => each.state != :proposed) }
   everyone = List.filled_by(@schools.size, at => at)
-  short = everyone.filter(school => @unbridged(school) > 0)
+  short = everyone.filter(school => @gap(school) > 0)
   for receiver in short.sorted_by(school => @cover(school).1 else panic("it runs short")) {
     for giver in everyone.sorted_by(school => @km(school, receiver)) {
-      if @km(giver, receiver) > within_km or @has_declined_today(giver) { continue }
-      free_kg = (@spare(giver) - @grams_from(giver, [:proposed])) / 1_000
-      wanted_kg = min(@unbridged(receiver) + 999, @left_to_pledge(receiver)) / 1_000
-      grams = min(free_kg, wanted_kg) * 1_000
+      if @km(giver, receiver) > within_km { continue }
+      free_kg = (@spare(giver) - fresh.grams_from(giver, [:proposed])) / 1_000
+      wanted_kg = min(fresh.unbridged(receiver) + 999, fresh.left_to_pledge(receiver)) / 1_000
+      var grams = min(free_kg, wanted_kg) * 1_000
+      if @has_declined_today(giver) { grams = min(grams, @open_between(giver, receiver)) }
       if grams > 0 {
-        @transfers.push(Transfer { giver, receiver, grams, state: :proposed, changed_on: @today })
+        fresh.transfers.push(Transfer {
+          giver,
+          receiver,
+          grams,
+          state: :proposed,
+          changed_on: @today,
+        })
       }
     }
   }
 
-  held.size + cut
+  fresh.transfers.filter(each => each.state == :proposed)
+}
+
+// Returns how many it withdrew.
+pub fn Model.propose(edit self, within_km: Int) -> Int {
+  var shares = @share_afresh(within_km), withdrawn = 0
+  today = @today
+  for edit each in @transfers {
+    if each.state != :proposed { continue }
+    if shares.find(Transfer { ..each, changed_on: today }) is some(at) {
+      _ = shares.remove(at)
+    } else {
+      each = Transfer { ..each, state: :withdrawn, changed_on: today }
+      withdrawn += 1
+    }
+  }
+
+  @transfers += shares
+  withdrawn
 }

@@ -255,6 +255,11 @@ fn Walk.propose(edit self, within_km: Km) {
   expect json.decode<Outcome>(district().post("/proposals?within_km={within_km}", "").body)
     == outcome
   if withdrawn > 0 { @met.add("a withdrawal") }
+  for at, each in @model.transfers {
+    if each.state == :proposed and @model.has_declined_today(each.giver) {
+      @met.add(if at < earlier { "kept after a decline" } else { "cut down after a decline" })
+    }
+  }
 
   // Whatever the model would keep, a round leaves no kilogram set aside that isn't needed.
   open = items<Offer>(district().get("/transfers?state=proposed&limit=200"))
@@ -531,6 +536,29 @@ test "the plan follows meals that are entered in any order, and corrected" {
   }
 
   _ = walk(actions + [:cover(3, 5, 7), :propose(12)])
+}
+
+// The other walks seldom have two schools after the same rice, or a second round on one day.
+test "each round shares the rice afresh, as deliveries move and schools decline" {
+  set_time_limit(10m)
+  var rng = random.new(0), met = Set<Text>()
+  for _ in 0..12 {
+    var actions: List<Action> = [:find_rice(3, rng.below(60_000))]
+    for _ in 0..15 {
+      actions.push(match rng.below(14) {
+        0..=1 => :answer(rng.below(5), :decline)
+        2 => :answer(rng.below(5), :send)
+        3 => :pass(1)
+        else => :move(rng.below(4), 0, rng.below(13))
+      })
+
+      actions.push(:propose(if rng.chance(0.1) { 6 } else { 12 }))
+    }
+
+    met.add_all(walk(actions))
+  }
+
+  expect met.has("kept after a decline") and met.has("cut down after a decline")
 }
 
 // The second school is owed 30 kg when these begin. Its one delivery brings 60 kg on the 3rd.
