@@ -7,7 +7,6 @@
 5. **May a school learn how many transfers the district has had?** It can, since transfers are numbered across the district. Receipts and deliveries are numbered for each school, so their ids say nothing of the others.
 6. **May a school borrow against deliveries that aren't scheduled yet?** No, since the district would have more to send in the meantime. So a school with a large gap and one small delivery stays short until the district schedules another.
 8. **Should a school with lunches that it hasn't entered borrow?** It does, and those lunches count against rice that came later too. So one that went without rice is offered its gap again after each transfer, until its cook enters 0 grams for those days. Going by the dates of receipts would stop that, but would leave short a school that records its sacks late.
-9. **May an urgent gap take rice that's already proposed for a later one?** No. A school that has nothing today can be left `unbridged` while its neighbor's rice is set aside for a gap that's weeks away. Each round could start afresh instead.
 10. **Should taking back a receipt reopen an empty delivery whose day has passed?** It does, if the cook entered that receipt, or it's from before the migration `add_is_closing`. A make-up then goes on that delivery, which shows as overdue until the district moves or cancels it. The records can't tell such a receipt from a cook's mistake about a real delivery.
 
 ## Rules that must always hold
@@ -41,10 +40,11 @@
 
 **Transfers**
 - Proposals are made when the district asks. The school that runs out first has its whole gap served first, from the nearest schools, and ties go to the school that joined first.
+- Each round shares out the rice as if no proposal were open. An open proposal that matches the result in giver, receiver and weight keeps its id (the oldest, if two match), and counts in neither `proposed` nor `withdrawn`. All other open ones are withdrawn, including any beyond that round's distance. Rice that's been sent is untouched.
 - A gap only runs to the next delivery, however small that is. Any shortage after it shows once it has arrived, or has gone to repay a debt.
 - Proposals are in whole kilograms. A gap is rounded up, and spare rice down.
 - A school borrows no more than its scheduled deliveries can repay, rounded down. The rest of its gap is listed as `unbridged`, until the district schedules more.
-- A proposal is on hold while its giver can't spare all that it has been asked for, or its receiver has no gap or can't repay all that it has been offered. It can't be sent, and the next round of proposals withdraws it. So a cook marks it as sent before the rice leaves.
-- If a gap shrinks, its proposals can still be sent until the next round. That cuts them down to fit, the newest first, by withdrawing one and proposing what's still needed from the same giver.
+- A proposal is on hold while its giver can't spare all that it has been asked for, or its receiver has no gap or can't repay all that it has been offered. It can't be sent then, so a cook marks it as sent before the rice leaves.
+- If a gap shrinks, or a more urgent one opens, a proposal can still be sent until the next round.
 - Both schools' deliveries are adjusted when the rice is sent. A transfer is sent and received whole, and counts against its receiver's gap for as long as it's on the way. Rice that's lost on the way is received, and entered as a loss.
-- A school that declines isn't asked for anything new that day.
+- A school that declined today is asked, for each receiver, for no more than it still had open to that receiver, on hold or not.

@@ -47,7 +47,7 @@ Weights are whole grams, and days are written as 2027-03-01. The age groups are 
 | | `POST /schools`, `PUT /schools/:id`, `GET /schools` | `{name, place, roll}` |
 | | `POST /schools/:id/deliveries` | `{due_on, covers_through}`, sized by the children fed, or `{due_on, grams}` |
 | | `PATCH` or `DELETE /schools/:id/deliveries/:id` | Moves it to `{due_on}`, or cancels it |
-| | `POST /proposals?within_km=10` | Proposes transfers, and lists the gaps that it couldn't bridge |
+| | `POST /proposals?within_km=10` | Shares out the spare rice afresh as proposals, and lists the gaps that it couldn't bridge |
 | | `POST /transfers/:id/decline` or `/recall` | Declines for a giver, or undoes a transfer that was sent and not received |
 | | `GET /review` | The days with use above the allowance, or with any loss |
 | | `GET /outlook`, `/transfers?state=`, `/totals` | The whole district's |
@@ -67,10 +67,11 @@ A transfer goes from `proposed` to `sent` to `received`, or ends as `declined`, 
 
 ## What's sure
 **Proved,** for whatever rows the database returns:
-- **Givers.** All that a school is asked for, in new and open proposals together, leaves it every planned lunch through the day of a delivery that brings it rice. The same goes for a proposal that isn't on hold, and no route sends one without checking that in the same transaction. A school with an overdue delivery is asked for nothing. A loss comes off a school's spare rice, given that it leaves the lunches and deliveries alone, which is only tested.
+- **Givers.** All that a round asks of a school leaves it every planned lunch through the day of a delivery that brings it rice. The same goes for a proposal that isn't on hold, and no route sends one without checking that in the same transaction. A school with an overdue delivery is asked for nothing. A loss comes off a school's spare rice, given that it leaves the lunches and deliveries alone, which is only tested.
 - **The plan.** It has each lunch that's still to be entered, up to a year ahead, once and in order. An entry of use takes its own day off the plan and no other, given that the days it skips are saved and the others are left alone. The calendar is always asked for all the days that are needed. The stock feeds the lunches that are counted as covered in full, and not one more.
 - **Portions.** Each lunch has a whole portion for every child on the roll, or in its age group's largest total of the five latest days with meals, if that's more. A delivery that's sized by its days is the sum of those lunches. Neither depends on how much rice was used, and use never changes what a school is owed.
-- **Proposals.** Each is in whole kilograms, and goes to another school that's nearby and has a gap. A round never takes what a school is offered beyond its gap, rounded up, or beyond what its deliveries can repay. Trimming earlier proposals leaves it just that gap, if it was offered more. A gap is only left open if the school couldn't repay another kilogram, or no nearby school has one to spare that it hasn't been asked for, apart from those that declined that day. A proposal is held just when its giver can't spare all it has been asked for, or its receiver has no gap or can't repay all it has been offered.
+- **Proposals.** Each is in whole kilograms, and goes to another school that's nearby and has a gap. A round never takes what a school is offered beyond its gap, rounded up, or beyond what its deliveries can repay. A gap is only left open if the school couldn't repay another kilogram, or no nearby school has one to spare that it hasn't been asked for, apart from those that declined that day and are asked for all that they had open to it. A proposal is held just when its giver can't spare all it has been asked for, or its receiver has no gap or can't repay all it has been offered.
+- **Rounds.** Unless a school declined that day, who is asked for how much doesn't depend on which proposals were open. One that declined is asked, for each receiver, for no more than it had open to it. The first open proposal that matches each share is kept, all others are withdrawn, and just the shares with no match are added.
 - **Gaps.** A gap is exactly what the lunches from today lack until the next delivery, or for three more days if that's overdue. It's never more than those lunches weigh.
 - **Transfers.** No step changes the two schools' total rice, or the total that they're owed. A send that the receiver can repay leaves their deliveries with the same total. A recall may not, if the giver has been made whole already and has too little scheduled to repay it. The giver is owed exactly the weight that left its stock, once, and a transfer that has ended can't move again.
 - **Making up.** A giver's deliveries bring all of its rice back by the one that it was counting on, and no later one brings it again. A school that owes repays just that much, as far as its deliveries go. When a delivery comes as it was to be sent, or an empty one is closed, no other changes. Whatever one weighs, the school ends up with its planned weight in hand or owed.
@@ -80,7 +81,7 @@ A transfer goes from `proposed` to `sent` to `received`, or ends as `declined`, 
 **Checked by the database at every commit:** each school's stock, its rice in transit and what it's owed equal what its records add up to, losses included, no stock is negative, and a transfer only moves forward.
 
 **Only tested:**
-- A plain model that shares no code with the rules is compared with the server after each of some thousands of actions. That covers the outlook, the review list, deliveries, who is served first and by whom, and which proposals are on hold or cut down. It also follows a make-up through every three of eight events, such as a short, moved or canceled delivery, a receipt that's taken back and a recall. Each run ends by checking that every giver was made whole once.
+- A plain model that shares no code with the rules is compared with the server after each of some thousands of actions. That covers the outlook, the review list, deliveries, who is served first and by whom, and which proposals are on hold, kept or withdrawn. It also follows a make-up through every three of eight events, such as a short, moved or canceled delivery, a receipt that's taken back and a recall. Each run ends by checking that every giver was made whole once.
 - Who may do what, on every route.
 - That a school's replies are the same whatever records other schools have, if it has no transfer with them. The exceptions are which transfers the district proposes, and their ids. This test lists its routes by hand, and doesn't compare timing.
 - Races and retries, in chosen cases. A send is tried under every single fault that the simulator offers for it.

@@ -10,7 +10,7 @@ import ./periods { Period }
 import ./portions
 import ./rules/books { Books }
 import ./rules/kitchen { Kitchen }
-import ./rules/matching { Party }
+import ./rules/matching { Candidate, Party }
 import ./rules/place { Place }
 import ./rules/plan { Plan, recent_days }
 import ./rules/rice { Children, Grams }
@@ -39,7 +39,29 @@ pub fn load(edit tx: Tx, ids: [Int]) -> List<Kitchen> {
   })
 }
 
-data PartyRow is Row { place: Place, has_declined_today: Bool }
+data CandidateRow is Row { id: Int, place: Place, has_declined_today: Bool }
+
+// Every school, in order of their ids.
+pub fn load_candidates(edit tx: Tx) -> List<Candidate> {
+  rows = access.for_planning()
+  declined = rows.transfers.where("state = 'declined' and changed_on = {clock.today()}")
+  found = tx.all<CandidateRow>("""
+    select id, latitude, longitude,
+      exists (select 1 from {declined} where giver_id = school.id) as has_declined_today
+    from {rows.schools} order by id
+    """)
+
+  var candidates = List<Candidate>()
+  for at, loaded in take load(edit tx, found.map(row => row.id)) {
+    candidates.push(Candidate {
+      place: found[at].place,
+      has_declined_today: found[at].has_declined_today,
+      kitchen: loaded,
+    })
+  }
+
+  candidates
+}
 
 // These are in the same order as `load` gives.
 pub fn load_parties(edit tx: Tx, ids: [Int]) -> List<Party> {
@@ -53,20 +75,11 @@ pub fn load_parties(edit tx: Tx, ids: [Int]) -> List<Party> {
     }
   }
 
-  rows = access.for_planning()
-  declined = rows.transfers.where("state = 'declined' and changed_on = {clock.today()}")
-  found = tx.all<PartyRow>("""
-    select latitude, longitude,
-      exists (select 1 from {declined} where giver_id = school.id) as has_declined_today
-    from {rows.schools} where id = any({ids}) order by id
-    """)
   tally = matching.tally(load_proposals(edit tx, ids))
 
   var parties = List<Party>()
-  for at, loaded in take load(edit tx, ids) {
+  for loaded in take load(edit tx, ids) {
     parties.push(Party {
-      place: found[at].place,
-      has_declined_today: found[at].has_declined_today,
       asked_grams: tally.asked.get(loaded.school) else 0,
       offered_grams: tally.offered.get(loaded.school) else 0,
       kitchen: loaded,

@@ -8,11 +8,11 @@ import server/verbs { Verbs }
 import ./access { District }
 import ./clock
 import ./kitchens
-import ./rules/matching { Party, Proposal }
+import ./rules/matching { Candidate, Proposal }
 import ./rules/transfer { Transfer }
 
 pub fn add_routes(edit router: http.Router<Text>) {
-  // This looks at the whole district. A repeat needs no key, since open proposals are counted.
+  // This looks at the whole district. A repeat needs no key, since it comes to the same proposals.
   router.with(http.Options { cpu: 5s }, group => {
     group.change("POST /proposals", propose, key: :ignored)
   })
@@ -35,62 +35,34 @@ data NewTransfer is Row { giver_id: Int, receiver_id: Int, grams: Int, changed_o
 fn propose(district: District, edit tx: Tx, nearby: Nearby) -> Outcome {
   today = clock.today()
   transfers = access.all_transfers(district)
-  (withdrawn, reissued) = revise_open(district, edit tx)
+  open = tx.all<Transfer>("select * from {transfers} where state = 'proposed' order by id")
+  schools = kitchens.load_candidates(edit tx)
+  proposals = matching.propose(schools, open, F64(nearby.within_km))
+  revision = matching.revise(open, proposals.map(each => each.terms(schools)))
 
-  schools = tx.all<Int>("select id from {access.all_schools(district)}")
-  parties = kitchens.load_parties(edit tx, schools)
-  proposals = matching.propose(parties, F64(nearby.within_km))
-  _ = tx.insert_all(transfers, proposals.map(each => NewTransfer {
-    giver_id: parties[each.giver].kitchen.school,
-    receiver_id: parties[each.receiver].kitchen.school,
+  tx.execute("""
+    update {transfers} set state = 'withdrawn', changed_on = {today}
+    where id = any({revision.withdrawn_ids})
+    """)
+  _ = tx.insert_all(transfers, revision.added.map(each => NewTransfer {
+    giver_id: each.giver_id,
+    receiver_id: each.receiver_id,
     grams: each.grams,
     changed_on: today,
   }))
 
   Outcome {
-    proposed: reissued + proposals.size,
-    withdrawn,
-    unbridged: unbridged(parties, proposals),
-    without_delivery: parties.filter_map(party => {
-      if party.kitchen.next_delivery() is none { party.kitchen.school } else { none }
+    proposed: revision.added.size,
+    withdrawn: revision.withdrawn_ids.size,
+    unbridged: unbridged(schools, proposals),
+    without_delivery: schools.filter_map(each => {
+      if each.kitchen.next_delivery() is none { each.kitchen.school } else { none }
     }),
   }
 }
 
-// Withdraws the proposals that no longer stand, or that are too large. A transfer's weight is
-// fixed, so the part that's still needed is proposed afresh. Returns how many there were of each.
-fn revise_open(district: District, edit tx: Tx) -> (Int, Int) {
-  today = clock.today()
-  transfers = access.all_transfers(district)
-  open = tx.all<Transfer>("select * from {transfers} where state = 'proposed' order by id")
-  parties = load_parties_to(edit tx, open)
-  var withdrawn = Set.of(matching.stale(parties, open)), reissued = List<NewTransfer>()
-
-  standing = open.filter(each => not withdrawn.has(each.id))
-  gaps = Map.of(parties, party => (party.kitchen.school, party.kitchen.gap()))
-  for at, trimmed in matching.trim(standing, gaps) {
-    Transfer { id, giver_id, receiver_id, grams, .. } = trimmed
-    if grams == standing[at].grams { continue }
-    withdrawn.add(id)
-    if grams > 0 {
-      reissued.push(NewTransfer { giver_id, receiver_id, grams, changed_on: today })
-    }
-  }
-
-  tx.execute("""
-    update {transfers} set state = 'withdrawn', changed_on = {today}
-    where id = any({withdrawn.keys()})
-    """)
-  _ = tx.insert_all(transfers, reissued)
-  (withdrawn.size, reissued.size)
-}
-
-fn unbridged(parties: [Party], proposals: [Proposal]) -> List<Gap> {
-  var gaps = parties.map(party => Gap {
-    school_id: party.kitchen.school,
-    grams: party.kitchen.gap() - party.offered_grams,
-  })
-
+fn unbridged(schools: [Candidate], proposals: [Proposal]) -> List<Gap> {
+  var gaps = schools.map(each => Gap { school_id: each.kitchen.school, grams: each.kitchen.gap() })
   for each in proposals { gaps[each.receiver].grams -= each.grams }
   gaps.filter(gap => gap.grams > 0)
 }
@@ -108,10 +80,6 @@ pub fn find_stale(edit tx: Tx, transfers: [Transfer]) -> List<Int> {
   }
 
   open = transfers.filter(each => each.state == :proposed)
-  matching.stale(load_parties_to(edit tx, open), open)
-}
-
-fn load_parties_to(edit tx: Tx, transfers: [Transfer]) -> List<Party> {
-  schools = transfers.map(each => each.giver_id) + transfers.map(each => each.receiver_id)
-  kitchens.load_parties(edit tx, schools)
+  schools = open.map(each => each.giver_id) + open.map(each => each.receiver_id)
+  matching.stale(kitchens.load_parties(edit tx, schools), open)
 }

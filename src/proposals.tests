@@ -109,8 +109,10 @@ test "rice that a school no longer lacks is freed for one that does" {
     other = add_school("Other", km_north: 6)
     _ = other.schedule(3, 200_000)
 
-    // Aluva keeps the 10 kg that it still lacks, though this round doesn't reach that far.
-    expect district().post("/proposals?within_km=3", "").json_at("unbridged") == "[]"
+    // A round that doesn't reach as far as Aluva keeps nothing for it.
+    too_near = district().post("/proposals?within_km=3", "")
+    expect too_near.json_at("unbridged") == `[{"school_id":1,"grams":10000}]`
+    expect ask_for_proposals().json_at("unbridged") == "[]"
     expect is_refused(kalady.take_step(first, "send"), "out_of_turn")
     for (school, grams) in [(aluva, 10_000), (other, 30_000)] {
       expect kalady.take_step(school.transfers().int_at("items.0.id"), "send").status() == 204
@@ -181,6 +183,26 @@ test "a school that declined today is asked for no more than it still had open t
       _ = b.move_delivery(to_b, due_on)
       expect counts(ask_for_proposals()) == changes
       expect open_proposals() == [(3, a.id, b.id, 10_000)]
+    }
+  })
+}
+
+test "rice that's sent during a round isn't also proposed for a more urgent gap" {
+  set_time_limit(5m)
+  with_daily_lunch(() => {
+    (a, _) = add_stocked("A", 80_000, due_on: 5)
+    _ = add_stocked("B", 180_000, due_on: 21)
+    id = propose_one()
+    _ = add_stocked("C", 10_000, due_on: 3)
+    replies = simulate(only: [], () => tasks.map_index(2, at => {
+      if at == 0 { a.take_step(id, "send") } else { ask_for_proposals() }
+    }))
+
+    if replies[0].status() == 204 {
+      expect counts(replies[1]) == (0, 0) and a.stock() == 50_000
+    } else {
+      expect is_refused(replies[0], "out_of_turn")
+      expect counts(replies[1]) == (2, 1) and a.stock() == 80_000
     }
   })
 }

@@ -543,7 +543,13 @@ test "each round shares the rice afresh, as deliveries move and schools decline"
   set_time_limit(10m)
   var rng = random.new(0), met = Set<Text>()
   for _ in 0..12 {
-    var actions: List<Action> = [:find_rice(3, rng.below(60_000))]
+    // The other three all begin by borrowing from the fourth.
+    var actions: List<Action> = [
+      :find_rice(3, rng.below(60_000)),
+      :move(1, 0, 10),
+      :move(2, 0, 11),
+      :propose(12),
+    ]
     for _ in 0..15 {
       actions.push(match rng.below(14) {
         0..=1 => :answer(rng.below(5), :decline)

@@ -5,14 +5,10 @@ import ./place { Place, km_between }
 import ./rice { Grams }
 import ./transfer { Transfer }
 
+// ## Between rounds
+
 // A kitchen, and its part in the proposals that are already open.
-pub data Party {
-  kitchen: Kitchen,
-  place: Place,
-  asked_grams: Grams = 0,
-  offered_grams: Grams = 0,
-  has_declined_today: Bool = false,
-}
+pub data Party { kitchen: Kitchen, asked_grams: Grams, offered_grams: Grams }
 
 // The rice in open proposals, by the id of the school.
 pub data Tally { asked: Map<Int, Grams> = Map(), offered: Map<Int, Grams> = Map() }
@@ -54,26 +50,8 @@ pub fn tally(transfers: [Transfer]) -> Tally {
   open
 }
 
-// The giver and the receiver are positions in the list of parties.
-pub data Proposal { giver: Size, receiver: Size, grams: Grams }
-
-// Proposals are in whole kilograms, so that nobody is sent across town for a handful.
-const kilogram = 1_000
-
-fn Party.can_give(self) -> Grams {
-  claim every part in 1..=result { @kitchen.lasts_without(@asked_grams + part) }
-
-  if @has_declined_today { return 0 }
-  max(@kitchen.spare() - @asked_grams, 0) / kilogram * kilogram
-}
-
 // What its deliveries would still bring, after repaying all that it has been offered.
 fn Party.credit(self) -> Int { @kitchen.deliveries.sum(each => each.grams) - @offered_grams }
-
-fn Party.wants(self) -> Grams {
-  lacking = max(@kitchen.gap() - @offered_grams, 0).round_up(kilogram)
-  min(lacking, max(@credit(), 0) / kilogram * kilogram)
-}
 
 // A proposal can go stale, as when the giver's own delivery slips or the receiver's arrives.
 fn still_stands(giver: Party, receiver: Party) -> Bool {
@@ -134,39 +112,40 @@ pub fn stale(parties: [Party], proposals: [Transfer]) -> List<Int> {
   ids
 }
 
-// A gap can shrink after it has been bridged. Returns the proposals cut down to fit, the last ones
-// first. `gaps` goes by the id of the school, and has to have all of their receivers.
-pub fn trim(proposals: [Transfer], gaps: Map<Int, Grams>) -> List<Transfer> {
-  // No giver is asked for more than before.
-  claim result.size == proposals.size
-  claim every at, each in result {
-    each.grams <= proposals[at].grams and each == Transfer { ..proposals[at], grams: each.grams }
-  }
+// ## A round
 
-  // Each school is left with all that it was offered, up to its gap, rounded up.
-  claim every school, gap in gaps {
-    open_to(school, result) == min(open_to(school, proposals), (gap + 999) / 1_000 * 1_000)
-  }
+// A school as a round sees it, which is as if no proposal were open.
+pub data Candidate { kitchen: Kitchen, place: Place, has_declined_today: Bool = false }
 
-  var trimmed = List<Transfer>(), kept = Map<Int, Grams>()
-  for done, each in proposals {
-    invariant every school, gap in gaps {
-      (kept.get(school) else 0) == open_to(school, trimmed)
-        and open_to(school, trimmed)
-          == min(open_to(school, proposals[..done]), (gap + 999) / 1_000 * 1_000)
-    }
+// The giver and the receiver are positions in the list of schools.
+pub data Proposal { giver: Size, receiver: Size, grams: Grams }
 
-    var grams = each.grams
-    if each.state == :proposed {
-      edit so_far = kept.get_or_insert(each.receiver_id, 0)
-      grams = min(grams, gaps[each.receiver_id].round_up(kilogram) - so_far)
-      so_far += grams
-    }
+// Proposals are in whole kilograms, so that nobody is sent across town for a handful.
+const kilogram = 1_000
 
-    trimmed.push(Transfer { ..each, grams })
-  }
+fn round_down(grams: Grams) -> Grams { grams / kilogram * kilogram }
 
-  trimmed
+fn Candidate.can_give(self) -> Grams {
+  claim every part in 1..=result { @kitchen.lasts_without(part) }
+
+  round_down(@kitchen.spare())
+}
+
+fn Candidate.wants(self) -> Grams {
+  min(@kitchen.gap().round_up(kilogram), round_down(@kitchen.deliveries.sum(each => each.grams)))
+}
+
+// The most that a giver can be asked for, by the id of the receiver. Any other gets nothing.
+type Caps = Map<Int, Grams>
+
+// Only a school that declined today has any.
+fn Candidate.caps(self, open: [Transfer]) -> Caps? {
+  if not @has_declined_today { return none }
+  tally(open.filter(each => each.giver_id == @kitchen.school)).offered
+}
+
+spec fn Candidate.open_to(self, receiver: Candidate, open: [Transfer]) -> Int {
+  open_to(receiver.kitchen.school, open.filter(each => each.giver_id == @kitchen.school))
 }
 
 spec fn asked_of(giver: Int, proposals: [Proposal]) -> Int {
@@ -177,105 +156,172 @@ spec fn offered_to(receiver: Int, proposals: [Proposal]) -> Int {
   proposals.sum(proposal => if proposal.receiver == receiver { proposal.grams } else { 0 })
 }
 
-// What's left of a school's gap after the proposals that are already open.
-spec fn Party.lacks(self) -> Int { max(@kitchen.gap() - @offered_grams, 0) }
-
-spec fn are_near(parties: [Party], giver: Int, receiver: Int, within_km: F64) -> Bool {
-  0 <= giver < parties.size
-    and 0 <= receiver < parties.size
-    and km_between(parties[giver].place, parties[receiver].place) <= within_km
+spec fn between(giver: Int, receiver: Int, proposals: [Proposal]) -> Int {
+  proposals.sum(each => if each.giver == giver and each.receiver == receiver {
+    each.grams
+  } else {
+    0
+  })
 }
 
-pub fn propose(parties: [Party], within_km: F64) -> List<Proposal> {
-  // All that a school is asked for, now and before, leaves it enough until its own delivery.
-  claim every at, party in parties {
-    if asked_of(at, result) > 0 {
-      party.kitchen.lasts_without(party.asked_grams + asked_of(at, result))
-    }
+spec fn are_near(schools: [Candidate], giver: Int, receiver: Int, within_km: F64) -> Bool {
+  0 <= giver < schools.size
+    and 0 <= receiver < schools.size
+    and km_between(schools[giver].place, schools[receiver].place) <= within_km
+}
+
+pub fn propose(schools: [Candidate], open: [Transfer], within_km: F64) -> List<Proposal> {
+  // All that a school is asked for leaves it enough until its own delivery.
+  claim every at, school in schools {
+    if asked_of(at, result) > 0 { school.kitchen.lasts_without(asked_of(at, result)) }
   }
 
-  // All that a school is offered, now and before, can be taken off its own deliveries.
-  claim every at, party in parties {
-    if offered_to(at, result) > 0 {
-      party.kitchen.can_repay(party.offered_grams + offered_to(at, result))
-    }
+  // All that a school is offered can be taken off its own deliveries.
+  claim every at, school in schools {
+    if offered_to(at, result) > 0 { school.kitchen.can_repay(offered_to(at, result)) }
   }
 
-  // Rice goes to another school, which is nearby and has a gap, from one that hasn't just declined.
+  // Rice goes to another school, which is nearby and has a gap.
   claim every each in result {
     each.giver != each.receiver
-      and are_near(parties, each.giver, each.receiver, within_km)
-      and parties[each.receiver].lacks() > 0
-      and not parties[each.giver].has_declined_today
+      and are_near(schools, each.giver, each.receiver, within_km)
+      and schools[each.receiver].kitchen.gap() > 0
+  }
+
+  // A giver is asked once for each receiver, and if it declined, for no more than it had open.
+  claim has_no_pair_twice(result)
+  claim every each in result {
+    if schools[each.giver].has_declined_today {
+      each.grams <= schools[each.giver].open_to(schools[each.receiver], open)
+    }
   }
 
   // It's in whole kilograms, and no school is offered more than its gap, rounded up.
   claim every each in result { each.grams > 0 and each.grams % 1_000 == 0 }
-  claim every at, party in parties { offered_to(at, result) < party.lacks() + 1_000 }
+  claim every at, school in schools { offered_to(at, result) < school.kitchen.gap() + 1_000 }
 
   // A gap is only left open once no nearby school has a kilogram more to spare, or the school
-  // couldn't repay another.
-  claim every receiver in 0..parties.size {
-    every giver in 0..parties.size {
-      if offered_to(receiver, result) < parties[receiver].lacks()
-          and parties[receiver].kitchen.can_repay(
-            parties[receiver].offered_grams + offered_to(receiver, result) + 1_000
-          )
-          and are_near(parties, giver, receiver, within_km)
-          and not parties[giver].has_declined_today {
-        parties[giver].kitchen.spare() - parties[giver].asked_grams - asked_of(giver, result)
-          < 1_000
+  // couldn't repay another. One that declined may stop at what it had open.
+  claim every receiver in 0..schools.size {
+    every giver in 0..schools.size {
+      if offered_to(receiver, result) < schools[receiver].kitchen.gap()
+          and schools[receiver].kitchen.can_repay(offered_to(receiver, result) + 1_000)
+          and are_near(schools, giver, receiver, within_km) {
+        schools[giver].kitchen.spare() - asked_of(giver, result) < 1_000
+          or (schools[giver].has_declined_today
+            and schools[giver].open_to(schools[receiver], open) - between(giver, receiver, result)
+              < 1_000)
       }
     }
   }
 
-  limits = parties.map(party => party.can_give())
-  share_out(parties, limits, parties.map(party => party.wants()), within_km)
+  limits = schools.map(school => school.can_give())
+  caps = schools.map(school => school.caps(open))
+  share_out(schools, limits, caps, schools.map(school => school.wants()), within_km)
+}
+
+// So no gap waits for rice that's set aside for a later one.
+pub proof fn a_round_ignores_what_was_open(
+  schools: [Candidate],
+  a: [Transfer],
+  b: [Transfer],
+  within_km: F64,
+) {
+  require every school in schools { not school.has_declined_today }
+
+  claim if propose(schools, a, within_km) returns first {
+    if propose(schools, b, within_km) returns second { first == second }
+  }
+
+  prove identical(schools.map(school => school.caps(a)), schools.map(school => school.caps(b)))
+}
+
+spec fn has_no_pair_twice(proposals: [Proposal]) -> Bool {
+  every j in 0..proposals.size {
+    every i in 0..j {
+      proposals[i].giver != proposals[j].giver or proposals[i].receiver != proposals[j].receiver
+    }
+  }
 }
 
 // The school that will run out first is served first, from the nearest school outward.
-fn share_out(parties: [Party], limits: [Grams], wants: [Grams], within_km: F64) -> List<Proposal> {
-  proved require limits.size == parties.size and wants.size == parties.size
+fn share_out(
+  schools: [Candidate],
+  limits: [Grams],
+  caps: [Caps?],
+  wants: [Grams],
+  within_km: F64,
+) -> List<Proposal> {
+  proved require limits.size == schools.size
+    and caps.size == schools.size
+    and wants.size == schools.size
   proved require every at, limit in limits { limit % kilogram == 0 and wants[at] % kilogram == 0 }
   claim every at, limit in limits { asked_of(at, result) <= limit }
   claim every at, want in wants { offered_to(at, result) <= want }
-  claim every each in result { each.suits(parties, limits, wants, within_km) }
+  claim every each in result { each.suits(schools, limits, caps, wants, within_km) }
+  claim has_no_pair_twice(result)
   claim every receiver, want in wants {
     every giver, limit in limits {
-      if are_near(parties, giver, receiver, within_km) {
-        offered_to(receiver, result) == want or asked_of(giver, result) == limit
+      if are_near(schools, giver, receiver, within_km) {
+        offered_to(receiver, result) == want
+          or asked_of(giver, result) == limit
+          or is_reached(caps[giver], schools[receiver], between(giver, receiver, result))
       }
     }
   }
 
   var left = copy limits, wanted = copy wants, proposals = List<Proposal>()
-  receivers = by_urgency(parties, wants)
+  receivers = by_urgency(schools, wants)
   for served, receiver in receivers {
     invariant every earlier in receivers[..served] {
-      every giver in 0..parties.size {
-        if are_near(parties, giver, earlier, within_km) { wanted[earlier] == 0 or left[giver] == 0 }
+      every giver in 0..schools.size {
+        if are_near(schools, giver, earlier, within_km) {
+          wanted[earlier] == 0
+            or left[giver] == 0
+            or is_reached(caps[giver], schools[earlier], between(giver, earlier, proposals))
+        }
       }
     }
 
+    invariant every each in proposals { receivers[..served].has(each.receiver) }
+
     spec left_before = left
     spec wanted_before = wanted
-    givers = nearest_givers(parties, left, parties[receiver].place, within_km)
+    spec proposals_before = proposals
+    givers = nearest_givers(schools, left, schools[receiver].place, within_km)
     for tried, giver in givers {
-      invariant every at in 0..parties.size {
+      invariant every at in 0..schools.size {
         left[at] <= left_before[at] and wanted[at] <= wanted_before[at]
       }
 
       invariant every earlier in givers[..tried] {
-        wanted[receiver] == 0 or (left.get(earlier) else 0) == 0
+        wanted[receiver] == 0
+          or (left.get(earlier) else 0) == 0
+          or is_reached(caps[earlier], schools[receiver], between(earlier, receiver, proposals))
+      }
+
+      invariant every from in 0..schools.size {
+        every to in 0..schools.size {
+          between(from, to, proposals) >= between(from, to, proposals_before)
+        }
       }
 
       invariant every at, limit in limits { asked_of(at, proposals) + left[at] == limit }
       invariant every at, want in wants { offered_to(at, proposals) + wanted[at] == want }
       invariant every at, limit in limits { left[at] <= limit and left[at] % kilogram == 0 }
       invariant every at, want in wants { wanted[at] <= want and wanted[at] % kilogram == 0 }
-      invariant every each in proposals { each.suits(parties, limits, wants, within_km) }
+      invariant every each in proposals { each.suits(schools, limits, caps, wants, within_km) }
+      invariant has_no_pair_twice(proposals)
+      invariant every each in proposals {
+        receivers[..served].has(each.receiver)
+          or (each.receiver == receiver and givers[..tried].has(each.giver))
+      }
 
-      grams = min(wanted[receiver], left[giver])
+      var grams = min(wanted[receiver], left[giver])
+      if caps[giver] is some(most) {
+        grams = min(grams, round_down(most.get(schools[receiver].kitchen.school) else 0))
+      }
+
       if grams == 0 { continue }
       proposals.push(Proposal { giver, receiver, grams })
       left[giver] -= grams
@@ -286,66 +332,136 @@ fn share_out(parties: [Party], limits: [Grams], wants: [Grams], within_km: F64) 
   proposals
 }
 
+spec fn is_reached(caps: Caps?, receiver: Candidate, grams: Int) -> Bool {
+  caps is some(most) and (most.get(receiver.kitchen.school) else 0) - grams < kilogram
+}
+
 spec fn Proposal.suits(
   self,
-  parties: [Party],
+  schools: [Candidate],
   limits: [Grams],
+  caps: [Caps?],
   wants: [Grams],
   within_km: F64,
 ) -> Bool {
   (limits.get(@giver) else 0) > 0
     and (wants.get(@receiver) else 0) > 0
-    and are_near(parties, @giver, @receiver, within_km)
+    and are_near(schools, @giver, @receiver, within_km)
     and @grams > 0
     and @grams % kilogram == 0
+    and if caps.get(@giver) is some(some(most)) {
+      @grams <= (most.get(schools[@receiver].kitchen.school) else 0)
+    } else {
+      true
+    }
 }
 
-fn by_urgency(parties: [Party], wants: [Grams]) -> List<Size> {
-  proved require wants.size == parties.size
-  claim every at in 0..parties.size {
+fn by_urgency(schools: [Candidate], wants: [Grams]) -> List<Size> {
+  proved require wants.size == schools.size
+  claim every at in 0..schools.size {
     if wants[at] > 0 { result.has(at) }
   }
 
+  claim result.all_distinct(at => at)
+
   var short = List<(Date, Size)>()
-  for at, party in parties {
+  for at, school in schools {
     invariant every earlier in 0..at {
       if wants[earlier] > 0 { short.any(each => each.1 == earlier) }
     }
 
+    invariant short.all_distinct(each => each.1) and every each in short { each.1 < at }
+
     if wants[at] > 0 {
-      short.push((party.kitchen.first_short_day() else panic("a gap means a short day"), at))
+      short.push((school.kitchen.first_short_day() else panic("a gap means a short day"), at))
     }
   }
 
   short.sorted().map(((_, at)) => at)
 }
 
-fn nearest_givers(parties: [Party], left: [Grams], to: Place, within_km: F64) -> List<Size> {
-  proved require left.size == parties.size
+fn nearest_givers(schools: [Candidate], left: [Grams], to: Place, within_km: F64) -> List<Size> {
+  proved require left.size == schools.size
   claim every at in result {
-    at < parties.size and km_between(parties[at].place, to) <= within_km
+    at < schools.size and km_between(schools[at].place, to) <= within_km
   }
 
-  claim every at, party in parties {
-    if left[at] > 0 and km_between(party.place, to) <= within_km { result.has(at) }
+  claim every at, school in schools {
+    if left[at] > 0 and km_between(school.place, to) <= within_km { result.has(at) }
   }
+
+  claim result.all_distinct(at => at)
 
   var near = List<(F64, Size)>()
-  for at, party in parties {
+  for at, school in schools {
     invariant every each in near {
-      each.1 < parties.size and km_between(parties[each.1].place, to) <= within_km
+      each.1 < schools.size and km_between(schools[each.1].place, to) <= within_km
     }
 
     invariant every earlier in 0..at {
-      if left[earlier] > 0 and km_between(parties[earlier].place, to) <= within_km {
+      if left[earlier] > 0 and km_between(schools[earlier].place, to) <= within_km {
         near.any(each => each.1 == earlier)
       }
     }
 
+    invariant near.all_distinct(each => each.1) and every each in near { each.1 < at }
+
     if left[at] == 0 { continue }
-    km = km_between(party.place, to)
+    km = km_between(school.place, to)
     if km <= within_km { near.push((km, at)) }
   }
 
   near.sorted_by(((km, _)) => km).map(((_, at)) => at)
+}
+
+// ## Replacing the open proposals
+
+// Who is asked to give how much to whom, by the ids of the schools.
+pub data Terms { giver_id: Int, receiver_id: Int, grams: Grams }
+
+pub fn Proposal.terms(self, schools: [Candidate]) -> Terms {
+  Terms {
+    giver_id: schools[@giver].kitchen.school,
+    receiver_id: schools[@receiver].kitchen.school,
+    grams: @grams,
+  }
+}
+
+fn terms_of(transfer: Transfer) -> Terms {
+  Terms { giver_id: transfer.giver_id, receiver_id: transfer.receiver_id, grams: transfer.grams }
+}
+
+pub data Revision { withdrawn_ids: List<Int>, added: List<Terms> }
+
+spec fn is_first_match(open: [Transfer], at: Int, shares: [Terms]) -> Bool {
+  0 <= at < open.size
+    and shares.has(terms_of(open[at]))
+    and every earlier in 0..at { terms_of(open[earlier]) != terms_of(open[at]) }
+}
+
+// Returns the changes that leave just `shares` open. `open` has the oldest first.
+pub fn revise(open: [Transfer], shares: [Terms]) -> Revision {
+  // The oldest proposal that matches a share keeps its id, and every other is withdrawn.
+  claim every at, each in open {
+    is_first_match(open, at, shares) or result.withdrawn_ids.has(each.id)
+  }
+
+  claim every id in result.withdrawn_ids {
+    any at in 0..open.size { open[at].id == id and not is_first_match(open, at, shares) }
+  }
+
+  // The shares that had no match are added, in the order that they were served.
+  claim result.added == shares.filter(share => not open.any(each => terms_of(each) == share))
+
+  var unmatched = Set.of(shares), withdrawn_ids = List<Int>()
+  for done, each in open {
+    invariant every terms: Terms {
+      unmatched.has(terms)
+        == (shares.has(terms) and every earlier in 0..done { terms_of(open[earlier]) != terms })
+    }
+
+    if not unmatched.swap_remove(terms_of(each)) { withdrawn_ids.push(each.id) }
+  }
+
+  Revision { withdrawn_ids, added: shares.filter(share => unmatched.has(share)) }
 }

@@ -4,13 +4,13 @@ import ./plan { Lunch }
 import ./supply { Expected }
 
 // Today is the 10th, and every day's lunch takes 10 kg.
-fn party(km_north: Int, stock: Grams, due_on: Int?) -> Party {
+fn party(km_north: Int, stock: Grams, due_on: Int?) -> Candidate {
   var deliveries = List<Expected>()
   if due_on is some(day) {
     deliveries.push(Expected { id: 1, due_on: march(day), grams: 500_000 })
   }
 
-  Party {
+  Candidate {
     place: Place { latitude: 10.0 + F64(km_north) / 111.2, longitude: 76.3 },
     kitchen: Kitchen {
       school: 0,
@@ -22,8 +22,8 @@ fn party(km_north: Int, stock: Grams, due_on: Int?) -> Party {
   }
 }
 
-fn moves(parties: [Party]) -> List<(Int, Int, Int)> {
-  propose(parties, 10.0).map(each => (each.giver, each.receiver, each.grams))
+fn moves(parties: [Candidate], open: [Transfer] = []) -> List<(Int, Int, Int)> {
+  propose(parties, open, 10.0).map(each => (each.giver, each.receiver, each.grams))
 }
 
 test "the nearest schools bridge the gap, through the day of the delivery" {
@@ -32,7 +32,7 @@ test "the nearest schools bridge the gap, through the day of the delivery" {
 }
 
 test "a school isn't asked if it's far, has just declined, or has no sure delivery" {
-  declined = Party { ..party(1, 900_000, 10), has_declined_today: true }
+  declined = Candidate { ..party(1, 900_000, 10), has_declined_today: true }
   for giver in [party(11, 900_000, 10), declined, party(1, 900_000, none), party(1, 900_000, 9)] {
     expect moves([party(0, 0, 10), giver]).is_empty()
   }
@@ -48,10 +48,32 @@ test "an overdue delivery is bridged for three more days, and a missing one isn'
   expect moves([party(0, 0, none), party(1, 900_000, 10)]).is_empty()
 }
 
-test "open proposals count on both sides" {
-  receiver = Party { ..party(0, 0, 14), offered_grams: 45_000 }
-  expect moves([receiver, party(1, 900_000, 10)]) == [(1, 0, 5_000)]
-  expect moves([receiver, Party { ..party(1, 50_000, 10), asked_grams: 38_000 }]) == [(1, 0, 2_000)]
+fn proposed(id: Int, giver_id: Int, receiver_id: Int, grams: Grams) -> Transfer {
+  Transfer { id, giver_id, receiver_id, grams, state: :proposed }
+}
+
+test "open proposals only count for a school that declined, and then all of them to that receiver" {
+  var parties = [party(0, 0, 14), party(1, 900_000, 10)]
+  parties[1].kitchen.school = 1
+  open = [
+    proposed(1, 1, 0, 20_000),
+    proposed(2, 1, 7, 4_000),
+    proposed(3, 7, 0, 2_000),
+    proposed(4, 1, 0, 10_000),
+  ]
+  expect moves(parties, open) == [(1, 0, 50_000)]
+
+  parties[1].has_declined_today = true
+  expect moves(parties, open) == [(1, 0, 30_000)]
+}
+
+test "the oldest of two proposals that match keeps its id, and two that only add up don't" {
+  open = [proposed(4, 1, 2, 10_000), proposed(9, 1, 2, 10_000)]
+  one = Terms { giver_id: 1, receiver_id: 2, grams: 10_000 }
+  expect revise(open, [one]) == Revision { withdrawn_ids: [9], added: [] }
+
+  both = Terms { ..one, grams: 20_000 }
+  expect revise(open, [both]) == Revision { withdrawn_ids: [4, 9], added: [both] }
 }
 
 type Km = Int where 0 <= it <= 25
@@ -61,7 +83,7 @@ type DueOn = Int where 10 <= it <= 20
 test "a gap is bridged, unless every nearby school has given all it can" (
   schools: List<(Km, Stock, DueOn)>,
 ) {
-  proposals = propose(schools.map(((km, stock, due_on)) => party(km, stock, due_on)), 10.5)
+  proposals = propose(schools.map(((km, stock, due_on)) => party(km, stock, due_on)), [], 10.5)
   before = schools.map(((_, stock, due_on)) => stock - (due_on - 9) * 10_000)
   var after = copy before
   for each in proposals {
