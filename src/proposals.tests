@@ -206,3 +206,24 @@ test "rice that's sent during a round isn't also proposed for a more urgent gap"
     }
   })
 }
+
+test "rice that's on the way isn't offered again for lunches that weren't entered" {
+  with_daily_lunch(() => {
+    (a, _) = add_stocked("A", 150_000, due_on: 8)
+    (b, _) = add_stocked("B", 0, due_on: 5)
+    move_clock(24h * 3)
+    for day in 1..=3 { _ = a.cook_rice(day, 0) }
+    id = propose_one()
+    expect open_proposals() == [(id, a.id, b.id, 20_000)]
+
+    expect a.take_step(id, "send").status() == 204
+    expect b.outlook().int_at("gap_grams") == 0
+    expect counts(ask_for_proposals()) == (0, 0)
+
+    // Once it's stock, those lunches count against it until they're entered.
+    expect b.take_step(id, "receive").status() == 204
+    expect b.outlook().int_at("gap_grams") == 20_000
+    for day in 1..=3 { _ = b.cook_rice(day, 0) }
+    expect b.stock() == 20_000 and b.outlook().int_at("gap_grams") == 0
+  })
+}
