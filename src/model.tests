@@ -196,13 +196,13 @@ pub fn Model.spare(self, school: Int) -> Int {
 pub fn Model.gap(self, school: Int) -> Int {
   next = @next_load(school) else return 0
   through = if next.due_on < @today { @today + 3 } else { next.due_on }
-  var left = @stock(school) + @grams_to(school, [:sent])
+  var left = @stock(school)
   for day in 1..=through {
     left -= @lunch(school, day) else 0
     if day < @today { left = max(left, 0) }
   }
 
-  max(-left, 0)
+  max(-left - @grams_to(school, [:sent]), 0)
 }
 
 // ## Proposals

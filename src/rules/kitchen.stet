@@ -170,3 +170,12 @@ pub fn Kitchen.gap(self) -> Grams {
   to_come = @lunches.filter(lunch => @today <= lunch.day <= expected_on).sum(lunch => lunch.grams)
   min(short, to_come)
 }
+
+// Every gram that's sent to a school comes off its gap, so none is asked for twice.
+pub proof fn rice_on_the_way_comes_off_the_gap(before: Kitchen, after: Kitchen, sent: Grams) {
+  require after == Kitchen { ..before, books: after.books }
+  require after.books.stock_grams == before.books.stock_grams
+  require after.books.incoming_grams == before.books.incoming_grams + sent
+
+  claim after.gap() == max(before.gap() - sent, 0)
+}
