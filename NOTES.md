@@ -6,7 +6,6 @@
 3. **How near is nearby?** 10 km in a straight line, unless the district asks for another distance. Roads and ferries aren't known.
 5. **May a school learn how many transfers the district has had?** It can, since transfers are numbered across the district. Receipts and deliveries are numbered for each school, so their ids say nothing of the others.
 6. **May a school borrow against deliveries that aren't scheduled yet?** No, since the district would have more to send in the meantime. So a school with a large gap and one small delivery stays short until the district schedules another.
-8. **Should a school with lunches that it hasn't entered borrow?** It does, and those lunches count against rice that came later too. So one that went without rice is offered its gap again after each transfer, until its cook enters 0 grams for those days. Going by the dates of receipts would stop that, but would leave short a school that records its sacks late.
 10. **Should taking back a receipt reopen an empty delivery whose day has passed?** It does, if the cook entered that receipt, or it's from before the migration `add_is_closing`. A make-up then goes on that delivery, which shows as overdue until the district moves or cancels it. The records can't tell such a receipt from a cook's mistake about a real delivery.
 
 ## Rules that must always hold
@@ -47,4 +46,5 @@
 - A proposal is on hold while its giver can't spare all that it has been asked for, or its receiver has no gap or can't repay all that it has been offered. It can't be sent then, so a cook marks it as sent before the rice leaves.
 - If a gap shrinks, or a more urgent one opens, a proposal can still be sent until the next round.
 - Both schools' deliveries are adjusted when the rice is sent. A transfer is sent and received whole, and counts against its receiver's gap for as long as it's on the way. Rice that's lost on the way is received, and entered as a loss.
+- Rice on the way counts only toward lunches from today on. Once received, it's stock like any other.
 - A school that declined today is asked, for each receiver, for no more than it still had open to that receiver, on hold or not.

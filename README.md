@@ -65,6 +65,8 @@ Weights are whole grams, and days are written as 2027-03-01. The age groups are 
 
 A transfer goes from `proposed` to `sent` to `received`, or ends as `declined`, `withdrawn` or `recalled`. A proposal that no longer stands is shown as `on_hold`, and is listed under `?state=proposed`.
 
+**Cooks should enter 0 grams of use for a day without rice.** The records can't say whether a lunch that wasn't entered was cooked, so it counts against the stock. Rice on the way counts only toward lunches from today on, but once it's received, it's stock like any other. So a school that went without is then offered rice again, until those days are entered.
+
 ## What's sure
 **Proved,** for whatever rows the database returns:
 - **Givers.** All that a round asks of a school leaves it every planned lunch through the day of a delivery that brings it rice. The same goes for a proposal that isn't on hold, and no route sends one without checking that in the same transaction. A school with an overdue delivery is asked for nothing. A loss comes off a school's spare rice, given that it leaves the lunches and deliveries alone, which is only tested.
@@ -72,7 +74,7 @@ A transfer goes from `proposed` to `sent` to `received`, or ends as `declined`, 
 - **Portions.** Each lunch has a whole portion for every child on the roll, or in its age group's largest total of the five latest days with meals, if that's more. A delivery that's sized by its days is the sum of those lunches. Neither depends on how much rice was used, and use never changes what a school is owed.
 - **Proposals.** Each is in whole kilograms, and goes to another school that's nearby and has a gap. A round never takes what a school is offered beyond its gap, rounded up, or beyond what its deliveries can repay. A gap is only left open if the school couldn't repay another kilogram, or no nearby school has one to spare that it hasn't been asked for, apart from those that declined that day and are asked for all that they had open to it. A proposal is held just when its giver can't spare all it has been asked for, or its receiver has no gap or can't repay all it has been offered.
 - **Rounds.** Unless a school declined that day, who is asked for how much doesn't depend on which proposals were open. One that declined is asked, for each receiver, for no more than it had open to it. The first open proposal that matches each share is kept, all others are withdrawn, and just the shares with no match are added.
-- **Gaps.** A gap is exactly what the lunches from today lack until the next delivery, or for three more days if that's overdue. It's never more than those lunches weigh.
+- **Gaps.** A gap is exactly what the lunches from today lack until the next delivery, or for three more days if that's overdue. It's never more than those lunches weigh, and every gram that's on the way comes off it.
 - **Transfers.** No step changes the two schools' total rice, or the total that they're owed. A send that the receiver can repay leaves their deliveries with the same total. A recall may not, if the giver has been made whole already and has too little scheduled to repay it. The giver is owed exactly the weight that left its stock, once, and a transfer that has ended can't move again.
 - **Making up.** A giver's deliveries bring all of its rice back by the one that it was counting on, and no later one brings it again. A school that owes repays just that much, as far as its deliveries go. When a delivery comes as it was to be sent, or an empty one is closed, no other changes. Whatever one weighs, the school ends up with its planned weight in hand or owed.
 

@@ -154,9 +154,9 @@ pub fn Kitchen.gap(self) -> Grams {
     .filter(lunch => @today <= lunch.day and @is_before_rice_comes(lunch.day))
     .sum(lunch => lunch.grams)
 
-  // It's just what the coming lunches lack, once the past ones have had what rice there was.
-  spec left = max(@books.stock_grams + @books.incoming_grams - (until_then - from_today), 0)
-  claim result == max(from_today - left, 0)
+  // It's just what the coming lunches lack, once the past ones have had what was in stock.
+  spec left = max(@books.stock_grams - (until_then - from_today), 0)
+  claim result == max(from_today - left - @books.incoming_grams, 0)
 
   // Whatever its books say, no school lacks more than its children can still eat by then.
   claim result <= from_today
@@ -166,9 +166,9 @@ pub fn Kitchen.gap(self) -> Grams {
 
   next = @next_delivery() else return 0
   expected_on = if next.due_on < @today { days_after(@today, days_of_grace) } else { next.due_on }
-  short = max(@need_through(expected_on) - @books.stock_grams - @books.incoming_grams, 0)
+  short = max(@need_through(expected_on) - @books.stock_grams, 0)
   to_come = @lunches.filter(lunch => @today <= lunch.day <= expected_on).sum(lunch => lunch.grams)
-  min(short, to_come)
+  max(min(short, to_come) - @books.incoming_grams, 0)
 }
 
 // Every gram that's sent to a school comes off its gap, so none is asked for twice.
