@@ -14,6 +14,7 @@ import urllib.request
 from concurrent.futures import ThreadPoolExecutor
 
 SCHOOLS = 2000
+LOSS = 3_000_000  # most of what a giver can spare
 ADMIN = "the-admin-token-for-this-script"
 KERALA = datetime.timezone(datetime.timedelta(minutes=330))
 
@@ -69,11 +70,20 @@ def add_school(n):
     return school, cook
 
 
+def check_open_proposals():
+    spare = {each["school_id"]: each["spare_grams"] for each in every_item("/outlook")}
+    transfers = [each for each in every_item("/transfers") if each["state"] in ("proposed", "on_hold")]
+    asked = collections.Counter()
+    for transfer in transfers:
+        asked[transfer["giver"]["id"]] += transfer["grams"]
+    assert all(grams <= spare[school] for school, grams in asked.items())
+    return transfers
+
+
 def exercise(pool):
     call("PUT", f"/portions/{day(0)}", by_age(50, 100, 150))
     cooks = dict(pool.map(add_school, range(SCHOOLS)))
     totals = call("GET", "/totals")
-    spare = {each["school_id"]: each["spare_grams"] for each in every_item("/outlook")}
 
     outcome = timed("POST", "/proposals")
     assert outcome["proposed"] >= SCHOOLS // 2 and outcome["unbridged"] == [], outcome
@@ -81,11 +91,7 @@ def exercise(pool):
     timed("GET", "/outlook")
     timed("GET", "/transfers")
 
-    transfers = every_item("/transfers")
-    asked = collections.Counter()
-    for transfer in transfers:
-        asked[transfer["giver"]["id"]] += transfer["grams"]
-    assert all(grams <= spare[school] for school, grams in asked.items())
+    transfers = check_open_proposals()
 
     def hand_over(transfer):
         for party, step in [("giver", "send"), ("receiver", "receive")]:
@@ -94,6 +100,20 @@ def exercise(pool):
 
     list(pool.map(hand_over, transfers[:300]))
     assert call("GET", "/totals") == totals
+
+    # Every giver declines one proposal, and every school loses rice, before another round.
+    def lose_rice(school):
+        call("PUT", f"/schools/{school}/days/{day(0)}/loss", {"grams": LOSS}, cooks[school])
+
+    declined = {transfer["giver"]["id"]: transfer["id"] for transfer in transfers[300:]}
+    list(pool.map(lambda each: call("POST", f"/transfers/{each}/decline"), declined.values()))
+    list(pool.map(lose_rice, cooks))
+    assert call("GET", "/totals")["total_grams"] == totals["total_grams"] - SCHOOLS * LOSS
+    assert len(every_item("/review")) == SCHOOLS
+
+    assert timed("POST", "/proposals")["withdrawn"] > 0
+    again = timed("POST", "/proposals")
+    assert again["proposed"] == again["withdrawn"] == 0, again
 
 
 def wait_until_up():
