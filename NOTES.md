@@ -1,12 +1,7 @@
 # Notes
 
 ## Open questions for the owner
-1. **Who bears rice that was used above the allowance?** Such use never lowers a portion or a delivery's planned weight. But a school that runs short because of it borrows like any other, and pays that back from its next delivery, so it will run short again. The gap then shows again, at full portions, until the district schedules a top-up. The service doesn't add one by itself, since that would change the district's total.
-2. **Should a delivery that weighs in short or over be evened out?** It is: the difference goes on the school's next delivery. So a giving school is made whole by rice that arrived, and not on paper. This trusts the cook's weight. A receipt for nothing against a delivery that's months away puts all of it on the next one, and only a cook can take that back. The district could approve large differences instead.
-3. **How near is nearby?** 10 km in a straight line, unless the district asks for another distance. Roads and ferries aren't known.
-5. **May a school learn how many transfers the district has had?** It can, since transfers are numbered across the district. Receipts and deliveries are numbered for each school, so their ids say nothing of the others.
-6. **May a school borrow against deliveries that aren't scheduled yet?** No, since the district would have more to send in the meantime. So a school with a large gap and one small delivery stays short until the district schedules another.
-10. **Should taking back a receipt reopen an empty delivery whose day has passed?** It does, if the cook entered that receipt, or it's from before the migration `add_is_closing`. A make-up then goes on that delivery, which shows as overdue until the district moves or cancels it. The records can't tell such a receipt from a cook's mistake about a real delivery.
+1. **Should rice on the way count when schools are put in order of urgency?** It doesn't, since the order goes by `first_short_day`, which only counts the stock. So a school with an empty store and ten days' rice on the way is served before one that runs out tomorrow, which may be left `unbridged`. That ends once the rice is received.
 
 ## Rules that must always hold
 1. A school is never asked to give rice that it needs before its own next delivery, and entering a loss never raises its spare rice.
@@ -15,6 +10,7 @@
 4. Use above the allowance is shown for review, and never cuts the children's planned portions.
 5. A school's stock is what its records add up to, losses included, and is never below nothing.
 6. Only a school's own cooks and teachers write its records, and no other school's people read them.
+7. After a round, who is asked for how much doesn't depend on which proposals were open, unless a school declined that day.
 
 ## Other rules
 **Days**
@@ -34,17 +30,22 @@
 - A lorry may come after lunch, so a school needs its own rice on a delivery's day, and a delivery is sized for the days after.
 - A delivery's planned weight is fixed when it's scheduled. If portions or rolls change, the district schedules it afresh, or adds a top-up.
 - A delivery has arrived once it has a receipt, and may have several. Rice that belongs to no delivery changes no later one.
+- A cook's weight is trusted. What a delivery is short or over goes on the school's next one, so a giver is made whole by rice that arrived. That includes a receipt for nothing against a far-off delivery, which only a cook can take back.
 - A debt that's more than one delivery runs on into the next. A delivery that's left empty isn't a school's next one, and after its day it's closed with a receipt for nothing. From then on it can't be moved or canceled, and that receipt can't be taken back.
+- Taking back a cook's own receipt, or one from before the migration `add_is_closing`, reopens an empty delivery even after its day. A make-up then goes on it, and it shows as overdue until the district moves or cancels it.
 - A school whose delivery is overdue gives nothing, and is bridged through three days from today. One with no delivery neither gives nor borrows, and is listed in `without_delivery`.
 
 **Transfers**
 - Proposals are made when the district asks. The school that runs out first has its whole gap served first, from the nearest schools, and ties go to the school that joined first.
+- Nearby is 10 km in a straight line, unless the district asks for another distance.
 - Each round shares out the rice as if no proposal were open. An open proposal that matches the result in giver, receiver and weight keeps its id (the oldest, if two match), and counts in neither `proposed` nor `withdrawn`. All other open ones are withdrawn, including any beyond that round's distance. Rice that's been sent is untouched.
 - A gap only runs to the next delivery, however small that is. Any shortage after it shows once it has arrived, or has gone to repay a debt.
 - Proposals are in whole kilograms. A gap is rounded up, and spare rice down.
 - A school borrows no more than its scheduled deliveries can repay, rounded down. The rest of its gap is listed as `unbridged`, until the district schedules more.
+- A school that runs short through heavy use or a loss borrows and repays like any other, so its gap comes back until the district schedules a top-up. Only the district adds rice.
 - A proposal is on hold while its giver can't spare all that it has been asked for, or its receiver has no gap or can't repay all that it has been offered. It can't be sent then, so a cook marks it as sent before the rice leaves.
 - If a gap shrinks, or a more urgent one opens, a proposal can still be sent until the next round.
 - Both schools' deliveries are adjusted when the rice is sent. A transfer is sent and received whole, and counts against its receiver's gap for as long as it's on the way. Rice that's lost on the way is received, and entered as a loss.
 - Rice on the way counts only toward lunches from today on. Once received, it's stock like any other.
 - A school that declined today is asked, for each receiver, for no more than it still had open to that receiver, on hold or not.
+- Transfers are numbered across the district, so a school can tell how many there have been. Receipts and deliveries are numbered for each school.

@@ -88,4 +88,4 @@ A transfer goes from `proposed` to `sent` to `received`, or ends as `declined`, 
 - That a school's replies are the same whatever records other schools have, if it has no transfer with them. The exceptions are which transfers the district proposes, and their ids. This test lists its routes by hand, and doesn't compare timing.
 - Races and retries, in chosen cases. A send is tried under every single fault that the simulator offers for it.
 
-For 2,000 schools with three years of records, a round of proposals took 0.7 s. While cooks were writing it took about 4 s, and held up one of their writes for 3 s.
+For 2,000 schools with three years of records, a round took 0.2 s if it changed nothing, and about 2 s if it made over a thousand proposals. While cooks were writing it took up to 3.8 s, and held up one of their writes for 2.6 s.
