@@ -232,8 +232,6 @@ pub proof fn a_round_ignores_what_was_open(
   claim if propose(schools, a, within_km) returns first {
     if propose(schools, b, within_km) returns second { first == second }
   }
-
-  prove identical(schools.map(school => school.caps(a)), schools.map(school => school.caps(b)))
 }
 
 spec fn has_no_pair_twice(proposals: [Proposal]) -> Bool {
