@@ -78,7 +78,7 @@ A transfer goes from `proposed` to `sent` to `received`, or ends as `declined`, 
 - **Transfers.** No step changes the two schools' total rice, or the total that they're owed. A send that the receiver can repay leaves their deliveries with the same total. A recall may not, if the giver has been made whole already and has too little scheduled to repay it. The giver is owed exactly the weight that left its stock, once, and a transfer that has ended can't move again.
 - **Making up.** A giver's deliveries bring all of its rice back by the one that it was counting on, and no later one brings it again. A school that owes repays just that much, as far as its deliveries go. When a delivery comes as it was to be sent, or an empty one is closed, no other changes. Whatever one weighs, the school ends up with its planned weight in hand or owed.
 
-**Where the proofs stop.** They can't see what a SQL statement does. So it's only tested that each query finds the right rows, such as the last use, the five latest days with meals, the skipped days, the calendar's marks and the open proposals, and that the routes pass those to the rules and save their answers. The proofs also take as given which days have lunch, and the distance between two schools. They're about calls that return, and not those that panic.
+**Where the proofs stop.** They can't see what a SQL statement does. So it's only tested that each query finds the right rows, such as the last use, the five latest days with meals, the skipped days, the calendar's marks and the open proposals, and that the routes pass those to the rules and save their answers. The same goes for the steps that put the schools' ids on a round's shares and list what's `unbridged`. The proofs also take as given which days have lunch, and the distance between two schools. They're about calls that return, and not those that panic.
 
 **Checked by the database at every commit:** each school's stock, its rice in transit and what it's owed equal what its records add up to, losses included, no stock is negative, and a transfer only moves forward.
 

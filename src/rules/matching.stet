@@ -220,7 +220,7 @@ pub fn propose(schools: [Candidate], open: [Transfer], within_km: F64) -> List<P
   share_out(schools, limits, caps, schools.map(school => school.wants()), within_km)
 }
 
-// So no gap waits for rice that's set aside for a later one.
+// Unless a school declined, no gap has to wait for rice that an earlier round set aside.
 pub proof fn a_round_ignores_what_was_open(
   schools: [Candidate],
   a: [Transfer],
