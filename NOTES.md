@@ -1,7 +1,7 @@
 # Notes
 
 ## Open questions for the owner
-1. **Should rice on the way count when schools are put in order of urgency?** It doesn't, since the order goes by `first_short_day`, which only counts the stock. So a school with an empty store and ten days' rice on the way is served before one that runs out tomorrow, which may be left `unbridged`. That ends once the rice is received.
+1. **Should a school that a run plans nothing for still be able to give and borrow?** It can't, unless it has another delivery, since an empty one isn't a next delivery. So the schools that have piled up the most rice are listed in `without_delivery` and aren't asked for any. If one of them then loses its rice, it shows no gap until the run is resized or the district schedules more.
 
 ## Rules that must always hold
 1. A school is never asked to give rice that it needs before its own next delivery, and entering a loss never raises its spare rice.
@@ -11,6 +11,9 @@
 5. A school's stock is what its records add up to, losses included, and is never below nothing.
 6. Only a school's own cooks and teachers write its records, and no other school's people read them.
 7. After a round, who is asked for how much doesn't depend on which proposals were open, unless a school declined that day.
+8. When a run's delivery is sized, it, those before it and the school's own rice are enough for every planned lunch through `covers_through` and the reserve. Its planned weight is under one sack more than the school lacks.
+9. Sending a transfer changes no weight that a run would plan.
+10. Correcting a day's use or loss upward never makes a run plan less for that school.
 
 ## Other rules
 **Days**
@@ -18,7 +21,7 @@
 - Portions and the calendar can't change for a day that's over, nor portions once any school has entered that day's meals. If a past day had no lunch, its cook enters 0 grams.
 - Today's portions have to be set before a school is added. Its records can be for any day from then to today, even one that isn't on the calendar.
 - An entry of meals, use or loss is the day's total, and replaces the last. So correcting a loss downward puts that rice back, and the school may then spare it.
-- Spoiled or lost rice is entered as a loss, which has the same callers, limits and refusals as use. It lowers the stock and the district's total. It neither adds a lunch to the plan nor takes one off, and changes no delivery and nothing that's owed.
+- Spoiled or lost rice is entered as a loss, which has the same callers, limits and refusals as use. It lowers the stock and the district's total. It neither adds a lunch to the plan nor takes one off, and changes nothing that's owed, nor any delivery until its run is resized.
 - A loss is no part of `used_grams` or `above_allowance_grams`. A day with any loss is listed for review, once. Spoiled rice that was entered as use stays use.
 - Each age group is planned for its roll, or its largest total in the school's five latest days that had any meals, whichever is more. Latest goes by date, and a corrected total counts as corrected. This serves the outlook, proposals and new deliveries alike, so a feast swells them all for those five days.
 - A meal total of nothing changes no plan. It adds no lunch to a holiday, and isn't one of those five days.
@@ -27,22 +30,32 @@
 - The outlook goes 366 days ahead. `last_covered_day` is null if the stock covers no lunch that's still to be entered.
 
 **Deliveries**
-- A lorry may come after lunch, so a school needs its own rice on a delivery's day, and a delivery is sized for the days after.
-- A delivery's planned weight is fixed when it's scheduled. If portions or rolls change, the district schedules it afresh, or adds a top-up.
+- A lorry may come after lunch, so a school needs its own rice on a delivery's day, and one that's scheduled alone is sized for the days after.
+- A delivery's planned weight is fixed when it's scheduled, and only resizing its run changes it. If portions or rolls change, the district does that, schedules it afresh, or adds a top-up.
 - A delivery has arrived once it has a receipt, and may have several. Rice that belongs to no delivery changes no later one.
 - A cook's weight is trusted. What a delivery is short or over goes on the school's next one, so a giver is made whole by rice that arrived. That includes a receipt for nothing against a far-off delivery, which only a cook can take back.
 - A debt that's more than one delivery runs on into the next. A delivery that's left empty isn't a school's next one, and after its day it's closed with a receipt for nothing. From then on it can't be moved or canceled, and that receipt can't be taken back.
 - Taking back a cook's own receipt, or one from before the migration `add_is_closing`, reopens an empty delivery even after its day. A make-up then goes on it, and it shows as overdue until the district moves or cancels it.
 - A school whose delivery is overdue gives nothing, and is bridged through three days from today. One with no delivery neither gives nor borrows, and is listed in `without_delivery`.
 
+**Runs**
+- A run gives each of its schools one ordinary delivery, even of nothing. Its planned weight is what the school needs less what it has, never below nothing, rounded up to whole sacks. Make-ups and debts then adjust `grams_to_send`.
+- A school needs its lunches that are still to be entered, from today through `covers_through`, as the outlook weighs them. Its reserve is `reserve_lunches` planned lunches at the portions of `covers_through`, whether or not that day has lunch.
+- It has its stock less its unentered past lunches, but never below nothing. Add rice on the way, what it's owed (less than nothing for a debt), and the planned weights of its waiting deliveries that come before this one. Those are due earlier, overdue ones included, or were scheduled earlier for the same day. Later deliveries and unsent proposals don't count.
+- A day's first entry of use isn't a correction. It replaces the planned lunch, so a light day can lower what a run plans.
+- The loading list has the schools in the order given, as they stand now. A canceled delivery leaves it for good.
+- Resizing, moving and canceling a run leave alone deliveries that have arrived, and close empty ones whose day has passed. Resizing keeps each delivery's id and day. Moving takes along those that were moved alone. A canceled run stays listed.
+- `due_on` is checked before anything else, as for any delivery. It's then a 400 if `covers_through` isn't after it or is over 366 days from today, if a number is out of range, or if `school_ids` repeats a school or is empty, as its default is in a district with no schools. An unknown school or run is a 404. Resizing once `covers_through` has passed is a 409, `bad_day`.
+
 **Transfers**
 - Proposals are made when the district asks. The school that runs out first has its whole gap served first, from the nearest schools, and ties go to the school that joined first.
+- For that order, a school runs out at the first lunch from today on that its stock and the rice on its way can't cover, counted as in its gap. The outlook's `last_covered_day` and `first_short_day` count only the stock.
 - Nearby is 10 km in a straight line, unless the district asks for another distance.
 - Each round shares out the rice as if no proposal were open. An open proposal that matches the result in giver, receiver and weight keeps its id (the oldest, if two match), and counts in neither `proposed` nor `withdrawn`. All other open ones are withdrawn, including any beyond that round's distance. Rice that's been sent is untouched.
 - A gap only runs to the next delivery, however small that is. Any shortage after it shows once it has arrived, or has gone to repay a debt.
 - Proposals are in whole kilograms. A gap is rounded up, and spare rice down.
 - A school borrows no more than its scheduled deliveries can repay, rounded down. The rest of its gap is listed as `unbridged`, until the district schedules more.
-- A school that runs short through heavy use or a loss borrows and repays like any other, so its gap comes back until the district schedules a top-up. Only the district adds rice.
+- A school that runs short through heavy use or a loss borrows and repays like any other, so its gap comes back until the district schedules a top-up, or makes or resizes a run. Only the district adds rice.
 - A proposal is on hold while its giver can't spare all that it has been asked for, or its receiver has no gap or can't repay all that it has been offered. It can't be sent then, so a cook marks it as sent before the rice leaves.
 - If a gap shrinks, or a more urgent one opens, a proposal can still be sent until the next round.
 - Both schools' deliveries are adjusted when the rice is sent. A transfer is sent and received whole, and counts against its receiver's gap for as long as it's on the way. Rice that's lost on the way is received, and entered as a loss.
