@@ -207,6 +207,16 @@ pub fn Model.gap(self, school: Int) -> Int {
 
 // ## Proposals
 
+fn Model.runs_out_on(self, school: Int) -> Int {
+  var left = max(@stock(school) - @need(school, @today - 1), 0) + @grams_to(school, [:sent])
+  for day in @today..=@today + 366 {
+    left -= @lunch(school, day) else 0
+    if left < 0 { return day }
+  }
+
+  panic("only a school with a gap is asked about")
+}
+
 pub fn Model.is_on_hold(self, transfer: Transfer) -> Bool {
   transfer.state == :proposed
     and (@grams_from(transfer.giver, [:proposed]) > @spare(transfer.giver)
@@ -241,7 +251,7 @@ fn Model.share_afresh(self, within_km: Int) -> List<Transfer> {
   var fresh = Model { ..self, transfers: @transfers.filter(each => each.state != :proposed) }
   everyone = List.filled_by(@schools.size, at => at)
   short = everyone.filter(school => @gap(school) > 0)
-  for receiver in short.sorted_by(school => @cover(school).1 else panic("it runs short")) {
+  for receiver in short.sorted_by(school => @runs_out_on(school)) {
     for giver in everyone.sorted_by(school => @km(school, receiver)) {
       if @km(giver, receiver) > within_km { continue }
       free_kg = (@spare(giver) - fresh.grams_from(giver, [:proposed])) / 1_000

@@ -4,7 +4,7 @@ import tasks
 import server/scenarios { Reply, move_clock }
 import ./scenes {
   Pair, add_pair, add_school, add_stocked, with_daily_lunch, ask_for_proposals, by_age, district,
-  is_refused, propose_one, with_portions,
+  is_refused, march, propose_one, with_portions,
 }
 
 with scenarios, Keys, KeyChecks = scenes.test_keys()
@@ -225,5 +225,22 @@ test "rice that's on the way isn't offered again for lunches that weren't entere
     expect b.outlook().int_at("gap_grams") == 20_000
     for day in 1..=3 { _ = b.cook_rice(day, 0) }
     expect b.stock() == 20_000 and b.outlook().int_at("gap_grams") == 0
+  })
+}
+
+test "a school with rice on the way waits behind one that runs out sooner" {
+  with_daily_lunch(() => {
+    (a, _) = add_stocked("A", 180_000, due_on: 5)
+    (b, to_b) = add_stocked("B", 0, due_on: 10)
+    (c, to_c) = add_stocked("C", 10_000, due_on: 1)
+    _ = ask_for_proposals()
+    expect open_proposals() == [(1, a.id, b.id, 100_000)]
+    expect a.take_step(1, "send").status() == 204
+
+    _ = b.move_delivery(to_b, 13)
+    _ = c.move_delivery(to_c, 3)
+    expect ask_for_proposals().json_at("unbridged") == `[{"school_id":2,"grams":20000}]`
+    expect open_proposals() == [(2, a.id, c.id, 20_000), (3, a.id, b.id, 10_000)]
+    expect b.outlook().text_at("first_short_day") == march(1)
   })
 }

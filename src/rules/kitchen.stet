@@ -62,13 +62,20 @@ pub fn Kitchen.covered_lunches(self) -> Size {
     @lunches[..result + 1].sum(lunch => lunch.grams) > @books.stock_grams
   }
 
-  var left = @books.stock_grams
-  for count, lunch in @lunches {
+  count_fed(@lunches, @books.stock_grams)
+}
+
+fn count_fed(lunches: [Lunch], grams: Grams) -> Size {
+  claim result <= lunches.size and lunches[..result].sum(lunch => lunch.grams) <= grams
+  claim if result < lunches.size { lunches[..result + 1].sum(lunch => lunch.grams) > grams }
+
+  var left = grams
+  for count, lunch in lunches {
     if lunch.grams > left { return count }
     left -= lunch.grams
   }
 
-  @lunches.size
+  lunches.size
 }
 
 pub fn Kitchen.last_covered_day(self) -> Date? { @lunches[..@covered_lunches()].last()?.day }
@@ -77,6 +84,31 @@ pub fn Kitchen.first_short_day(self) -> Date? { @lunches.get(@covered_lunches())
 
 pub fn Kitchen.unrecorded_days(self) -> List<Date> {
   @lunches.map(lunch => lunch.day).filter(day => day < @today)
+}
+
+// What there is for the lunches from today on, before any delivery. Past lunches that weren't
+// entered have had what was in stock, but none of the rice that's on its way.
+pub fn Kitchen.own_rice(self) -> Grams {
+  past = @lunches.filter(lunch => lunch.day < @today).sum(lunch => lunch.grams)
+  max(@books.stock_grams - past, 0) + @books.incoming_grams
+}
+
+// This puts a round's schools in order. Unlike `first_short_day`, it counts rice on the way.
+pub fn Kitchen.runs_out_on(self) -> Date? {
+  spec from_today = @lunches.filter(lunch => lunch.day >= @today)
+
+  // Its own rice feeds all of the coming lunches before that one, and not that one too.
+  claim (result is none) == (from_today.sum(lunch => lunch.grams) <= @own_rice())
+  claim if result is some(day) {
+    any at in 0..from_today.size {
+      from_today[at].day == day
+        and from_today[..at].sum(lunch => lunch.grams) <= @own_rice()
+        and from_today[..at + 1].sum(lunch => lunch.grams) > @own_rice()
+    }
+  }
+
+  coming = @lunches.filter(lunch => lunch.day >= @today)
+  coming.get(count_fed(coming, @own_rice()))?.day
 }
 
 // A delivery that goes entirely to repay a debt brings nothing, so it doesn't count.
@@ -157,6 +189,9 @@ pub fn Kitchen.gap(self) -> Grams {
   // It's just what the coming lunches lack, once the past ones have had what was in stock.
   spec left = max(@books.stock_grams - (until_then - from_today), 0)
   claim result == max(from_today - left - @books.incoming_grams, 0)
+
+  // A round's order and a run count the school's rice in the same way.
+  claim result == max(from_today - @own_rice(), 0)
 
   // Whatever its books say, no school lacks more than its children can still eat by then.
   claim result <= from_today

@@ -371,7 +371,7 @@ fn by_urgency(schools: [Candidate], wants: [Grams]) -> List<Size> {
     invariant short.all_distinct(each => each.1) and every each in short { each.1 < at }
 
     if wants[at] > 0 {
-      short.push((school.kitchen.first_short_day() else panic("a gap means a short day"), at))
+      short.push((school.kitchen.runs_out_on() else panic("a gap means that it runs out"), at))
     }
   }
 

@@ -43,6 +43,19 @@ test "the school that runs out first is served first, and a tie goes to the firs
   expect moves([party(0, 0, 10), party(0, 0, 10), party(0, 20_000, 10)]) == [(2, 0, 10_000)]
 }
 
+test "lunches that weren't entered use up the stock, but make no school run out before today" {
+  var behind = party(0, 5_000, 11)
+  behind.kitchen.lunches.insert(0, Lunch { day: march(9), grams: 10_000 })
+  giver = party(0, 20_000, 10)
+  expect moves([party(0, 0, 11), behind, giver]) == [(2, 0, 10_000)]
+  expect moves([party(0, 10_000, 11), behind, giver]) == [(2, 1, 10_000)]
+
+  // None of the rice on the way goes to the 9th, so both now run out on the 11th.
+  behind.kitchen.books.incoming_grams = 10_000
+  expect moves([party(0, 10_000, 11), behind, giver]) == [(2, 0, 10_000)]
+  expect moves([behind, party(0, 10_000, 11), giver]) == [(2, 0, 10_000)]
+}
+
 test "an overdue delivery is bridged for three more days, and a missing one isn't" {
   expect moves([party(0, 0, 9), party(1, 900_000, 10)]) == [(1, 0, 40_000)]
   expect moves([party(0, 0, none), party(1, 900_000, 10)]).is_empty()
