@@ -3,7 +3,7 @@ import time { Date }
 import ./books { Books }
 import ./calendar { Calendar, days_after, year_in_days }
 import ./plan { Lunch, Plan }
-import ./rice { Grams, Settings }
+import ./rice { Children, Grams, Settings }
 import ./supply { Expected, Scheduled }
 
 pub data Kitchen {
@@ -11,10 +11,15 @@ pub data Kitchen {
   today: Date,
   books: Books,
 
+  // Those that each lunch is planned for.
+  children: Children,
+
   // In order, up to a year from today.
   lunches: List<Lunch>,
 
-  // Those that haven't arrived, in order of their dates.
+  // The deliveries that haven't arrived, in order of their dates: as they were planned, and as
+  // they're to be sent.
+  scheduled: List<Scheduled>,
   deliveries: List<Expected>,
 }
 
@@ -37,6 +42,7 @@ pub fn Kitchen.new(
 ) -> Kitchen {
   proved require calendar.knows(plan.school, plan.first_day(), horizon(today))
   claim result.school == plan.school and result.today == today and result.books == books
+  claim result.children == plan.children() and result.scheduled == supply.in_order(waiting)
   claim result.lunches == plan.lunches(calendar, portions, horizon(today))
 
   // What's owed goes on the deliveries in order of their dates, and none is lost or made up.
@@ -45,12 +51,15 @@ pub fn Kitchen.new(
     result.deliveries[at - 1].due_on <= result.deliveries[at].due_on
   }
 
+  scheduled = supply.in_order(waiting)
   Kitchen {
     school: plan.school,
     today,
     books,
+    children: plan.children(),
     lunches: plan.lunches(calendar, portions, horizon(today)),
-    deliveries: supply.adjust(supply.in_order(waiting), books.owed_grams),
+    deliveries: supply.adjust(scheduled, books.owed_grams),
+    scheduled,
   }
 }
 

@@ -1,13 +1,14 @@
 import ./books { Books }
 import ./examples { march }
 import ./plan { Lunch }
-import ./supply { Expected }
+import ./rice { Children }
+import ./supply { Scheduled }
 
 // Today is the 10th, and every day's lunch takes 10 kg.
 fn party(km_north: Int, stock: Grams, due_on: Int?) -> Candidate {
-  var deliveries = List<Expected>()
+  var scheduled = List<Scheduled>()
   if due_on is some(day) {
-    deliveries.push(Expected { id: 1, due_on: march(day), grams: 500_000 })
+    scheduled.push(Scheduled { id: 1, due_on: march(day), planned_grams: 500_000 })
   }
 
   Candidate {
@@ -16,8 +17,10 @@ fn party(km_north: Int, stock: Grams, due_on: Int?) -> Candidate {
       school: 0,
       today: march(10),
       books: Books { stock_grams: stock, incoming_grams: 0, owed_grams: 0 },
+      children: Children { pre_primary: 0, lower_primary: 100, upper_primary: 0 },
       lunches: march(10).through(march(40)).map(day => Lunch { day, grams: 10_000 }),
-      deliveries,
+      deliveries: supply.adjust(scheduled, 0),
+      scheduled,
     },
   }
 }

@@ -26,7 +26,9 @@ pub data Plan {
 }
 
 // Absences never take the plan below the roll, but more children than the roll raise it.
-fn Plan.children(self) -> Children {
+pub fn Plan.children(self) -> Children {
+  claim every portions: Portions { rice.allowance(result, portions) == @full_lunch(portions) }
+
   Children {
     pre_primary: @most_in(children => children.pre_primary),
     lower_primary: @most_in(children => children.lower_primary),
