@@ -150,6 +150,8 @@ pub fn receipts(pass: Pass) -> Table<ReceiptRows> {
   ReceiptRows.rows().restrict_to("school_id = {pass.id}")
 }
 
+pub fn all_receipts(_: District) -> sql.Rows<ReceiptRows> { ReceiptRows.rows().read_only() }
+
 pub type DayRows {}
 
 DayRows is tables.Shared {
@@ -164,12 +166,23 @@ pub type DeliveryRows {}
 
 DeliveryRows is tables.Shared {
   name = "delivery"
-  fixed = ["school_id", "planned_grams"]
+  fixed = ["school_id", "planned_grams", "run_id", "run_position"]
 }
 
 pub fn deliveries(pass: Pass) -> Table<DeliveryRows> {
   DeliveryRows.rows().restrict_to("school_id = {pass.id}")
 }
+
+pub fn all_deliveries(_: District) -> Table<DeliveryRows> { DeliveryRows.rows() }
+
+pub type RunRows {}
+
+RunRows is tables.Shared {
+  name = "run"
+  fixed = ["covers_through", "reserve_lunches", "sack_grams"]
+}
+
+pub fn runs(_: District) -> Table<RunRows> { RunRows.rows() }
 
 pub type TransferRows {}
 

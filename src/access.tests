@@ -42,6 +42,8 @@ fn look_around(own: School, schools: [School]) -> List<Reply> {
 fn keep_records(school: School) -> List<Reply> {
   delivery = school.schedule(3, 70_000)
   _ = school.cover(20, through: 27)
+  run = `{"due_on":"2027-03-28","covers_through":"2027-04-30","school_ids":[` + "{school.id}]}"
+  expect district().post("/runs", run).status() == 201
   mistake = school.receive(3, 1_000)
   replies = [
     school.receive(3, 69_000, delivery),

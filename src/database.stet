@@ -206,5 +206,24 @@ pub Migrations is db.Schema {
         """,
     ),
     db.step("drop_old_review_index", "drop index concurrently if exists day_for_review"),
+    db.step(
+      "create_run",
+      """
+        create table run (
+          id bigserial primary key,
+          due_on date not null,
+          covers_through date not null check (covers_through > due_on),
+          reserve_lunches int not null,
+          sack_grams int not null)
+        """,
+    ),
+    db.step(
+      "add_run_to_delivery",
+      "alter table delivery add run_id bigint references run, add run_position int",
+    ),
+    db.step(
+      "index_delivery_by_run",
+      "create index concurrently if not exists delivery_by_run on delivery (run_id, run_position)",
+    ),
   ]
 }

@@ -54,7 +54,7 @@ fn grams_to_cover(edit tx: Tx, school: Pass, due_on: Date, through: Date) -> Gra
 }
 
 // A kitchen's lunches are only listed for a year, so a later delivery would hide some of its need.
-fn check_due_on(day: Date) {
+pub fn check_due_on(day: Date) {
   if not (0 <= time.days_between(clock.today(), day) <= year_in_days) {
     fail error.conflict("A delivery is due between today and a year from now.", code: "bad_day")
   }
@@ -114,7 +114,7 @@ fn Stored.view(self, kitchen: Kitchen) -> Delivery {
     id: @id,
     due_on: @due_on,
     planned_grams: @planned_grams,
-    grams_to_send: kitchen.deliveries.first_where(each => each.id == @id)?.grams,
+    grams_to_send: kitchen.grams_to_send(@id),
     received_grams: @received_grams,
   }
 }

@@ -39,6 +39,12 @@ pub fn load(edit tx: Tx, ids: [Int]) -> List<Kitchen> {
   })
 }
 
+pub fn load_by_id(edit tx: Tx, ids: [Int]) -> Map<Int, Kitchen> {
+  var by_id = Map<Int, Kitchen>()
+  for loaded in take load(edit tx, ids) { by_id[loaded.school] = loaded }
+  by_id
+}
+
 data CandidateRow is Row { id: Int, place: Place, has_declined_today: Bool }
 
 // Every school, in order of their ids.

@@ -20,6 +20,7 @@ import ./portions
 import ./proposals
 import ./receipts
 import ./rules/transfer
+import ./runs
 import ./schools
 import ./transfers
 
@@ -49,6 +50,7 @@ fn add_routes(edit router: http.Router<Text>) {
   days.add_routes(edit router)
   outlook.add_routes(edit router)
   deliveries.add_routes(edit router)
+  runs.add_routes(edit router)
   proposals.add_routes(edit router)
   transfers.add_routes(edit router)
   handovers.add_routes(edit router)

@@ -1,4 +1,5 @@
 // Tests the whole service as every kind of caller.
+import json
 import keys { KeyChecks }
 import server/access_test { Customer }
 import server/scenarios
@@ -25,6 +26,14 @@ fn set_up_schools(name: Str) -> Customer {
     if due_on <= 2 { _ = receiver.take_step(id, "receive") }
   }
 
+  run = json.object()
+    .put("due_on", march(20))
+    .put("covers_through", march(40))
+    .put("school_ids", [giver.id, receiver.id])
+    .put("reserve_lunches", 2)
+    .put("sack_grams", 25_000)
+  _ = district().post("/runs", run.finish())
+
   for part in ["calendar", "days"] {
     _ = giver.cook.get("{giver.path}/{part}?from={march(1)}&through={march(7)}")
   }
@@ -38,6 +47,7 @@ fn set_up_schools(name: Str) -> Customer {
       "/outlook",
       "/proposals",
       "/review",
+      "/runs/*",
       "/totals",
       "/transfers/*",
       "/schools",

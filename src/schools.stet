@@ -88,3 +88,15 @@ pub fn new_id(edit tx: Tx, school: Pass) -> Int {
   )
   school.id * ids_per_school + used
 }
+
+data IdsUsed is Row { id: Int, ids_used: Int }
+
+// Like `new_id`, for several different schools in one statement. The result is by the school's id.
+pub fn new_ids(district: District, edit tx: Tx, schools: [Int]) -> Map<Int, Int> {
+  counts = tx.execute_all<IdsUsed>("""
+    update {access.all_schools(district)} set ids_used = ids_used + 1 where id = any({schools})
+    returning id, ids_used
+    """)
+  if counts.size < schools.size { fail error.not_found() }
+  Map.of(counts, school => (school.id, school.id * ids_per_school + school.ids_used))
+}

@@ -132,6 +132,11 @@ pub fn Kitchen.next_delivery(self) -> Expected? {
   @deliveries.filter(each => each.grams > 0).min_by(each => each.due_on)
 }
 
+// This is none for a delivery that has arrived.
+pub fn Kitchen.grams_to_send(self, delivery: Int) -> Grams? {
+  @deliveries.first_where(each => each.id == delivery)?.grams
+}
+
 // A lorry may come after lunch, so a kitchen needs its own rice on a delivery's day too.
 fn Kitchen.need_through(self, day: Date) -> Int {
   @lunches.filter(lunch => lunch.day <= day).sum(lunch => lunch.grams)

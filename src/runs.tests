@@ -1,0 +1,144 @@
+import json
+import keys { KeyChecks }
+import server/scenarios { Reply, move_clock }
+import ./scenes {
+  School, add_school, district, is_refused, march, propose_one, set_mark, with_daily_lunch,
+}
+
+with scenarios, Keys, KeyChecks = scenes.test_keys()
+
+fn holding(name: Str, kg: Int) -> School {
+  school = add_school(name)
+  expect school.receive(1, kg * 1_000).status() == 201
+  school
+}
+
+// `more` is any other fields, each with a comma before it.
+fn run_body(due_on: Int, through: Int, more: Str = "") -> Text {
+  "\{\"due_on\":\"{march(due_on)}\",\"covers_through\":\"{march(through)}\"{more}}"
+}
+
+fn post_run(due_on: Int, through: Int, more: Str = "") -> Reply {
+  district().post("/runs", run_body(due_on, through, more))
+}
+
+// On the 1st, each school needs 200 kg for this run.
+fn make_run(more: Str = "") -> Reply {
+  reply = post_run(5, 20, `,"reserve_lunches":0` + more)
+  expect reply.status() == 201
+  reply
+}
+
+// That field of each line of a loading list.
+fn column(list: Reply, field: Str) -> List<Int> {
+  json.parse(list.body).at("schools").items().map(line => line.at(field).int())
+}
+
+fn planned(list: Reply) -> List<Int> { column(list, "planned_grams") }
+
+test "a run plans what each school lacks, counting the runs before it" {
+  with_daily_lunch(() => {
+    (a, _, c) = (holding("A", 60), holding("B", 100), holding("C", 250))
+    first = make_run()
+    expect planned(first) == [150_000, 100_000, 0] and first.int_at("grams_to_send") == 250_000
+    expect planned(make_run()) == [0, 0, 0]
+    expect a.to_send() == [150_000, 0] and c.to_send() == [0, 0]
+  })
+}
+
+test "a run counts an earlier delivery on its own day, and not a later one" {
+  with_daily_lunch(() => {
+    a = holding("A", 60)
+    _ = (a.schedule(5, 30_000), a.schedule(6, 500_000))
+    list = make_run(`,"sack_grams":25000`)
+    expect planned(list) == [125_000] and column(list, "sacks") == [5]
+  })
+}
+
+test "a run that's refused adds nothing" {
+  with_daily_lunch(() => {
+    a = holding("A", 60)
+    bad_fields: List<Str> = [
+      `,"school_ids":[1,1]`,
+      `,"school_ids":[]`,
+      `,"reserve_lunches":-1`,
+      `,"reserve_lunches":21`,
+      `,"sack_grams":999`,
+      `,"sack_grams":100001`,
+    ]
+    for field in bad_fields {
+      expect post_run(5, 20, field).status() == 400
+      expect is_refused(post_run(0, 20, field), "bad_day")
+    }
+
+    expect post_run(5, 5).status() == 400 and post_run(5, 368).status() == 400
+    expect post_run(5, 20, `,"school_ids":[1,2]`).status() == 404
+    expect is_refused(post_run(0, 20), "bad_day") and is_refused(post_run(368, 369), "bad_day")
+    expect a.cook.post("/runs", run_body(5, 20)).status() == 403
+    expect a.to_send() == [] and district().get("/runs").int_at("items.size") == 0
+    expect district().get("/runs/1").status() == 404
+  })
+}
+
+test "a run can be at each limit, but needs a school" {
+  with_daily_lunch(() => {
+    expect post_run(5, 20).status() == 400
+    _ = holding("A", 0)
+    _ = set_mark(61, 367, "open")
+    expect planned(post_run(366, 367, `,"reserve_lunches":20,"sack_grams":1000`)) == [3_870_000]
+    expect planned(post_run(1, 2, `,"reserve_lunches":0,"sack_grams":100000`)) == [100_000]
+  })
+}
+
+test "a make-up goes on a run that comes before the delivery that had it" {
+  with_daily_lunch(() => {
+    (a, b) = (holding("A", 300), holding("B", 20))
+    for school in [a, b] { _ = school.schedule(7, 200_000) }
+    expect a.take_step(propose_one(), "send").status() == 204
+    expect a.to_send() == [250_000]
+
+    list = make_run()
+    expect planned(list) == [0, 200_000] and column(list, "grams_to_send") == [50_000, 150_000]
+    expect a.to_send() == [200_000, 50_000] and b.to_send() == [200_000, 150_000]
+  })
+}
+
+test "a run allows for lunches that weren't entered, and for a school's closure" {
+  with_daily_lunch(() => {
+    (a, _) = (holding("A", 80), holding("B", 20))
+    move_clock(24h * 3)
+    _ = set_mark(14, 18, "closed", a.id)
+    expect planned(post_run(8, 23, `,"reserve_lunches":0`)) == [100_000, 200_000]
+  })
+}
+
+test "a loading list is in the order given, and shows the deliveries as they stand" {
+  with_daily_lunch(() => {
+    (a, b, _) = (holding("A", 60), holding("B", 100), holding("C", 250))
+    made = post_run(5, 20, `,"school_ids":[2,1]`)
+    expect district().get("/runs/1").body == made.body
+    [to_b, to_a] = column(made, "delivery_id") else panic("it has two schools")
+
+    _ = b.receive(1, 149_000, to_b)
+    _ = a.move_delivery(to_a, 6)
+    fields = `"id":1,"due_on":"2027-03-05","covers_through":"2027-03-20",`
+      + `"reserve_lunches":3,"sack_grams":50000`
+    line_a = `{"school_id":1,"name":"A","delivery_id":1000000002,"due_on":"2027-03-06",`
+      + `"planned_grams":200000,"grams_to_send":200000,"sacks":4,"loose_grams":0,`
+      + `"received_grams":null}`
+    line_b = `{"school_id":2,"name":"B","delivery_id":2000000002,"due_on":"2027-03-05",`
+      + `"planned_grams":150000,"grams_to_send":null,"sacks":null,"loose_grams":null,`
+      + `"received_grams":149000}`
+    expect district().get("/runs/1").body
+      == "\{{fields},\"grams_to_send\":200000,\"schools\":[{line_b},{line_a}]}"
+
+    _ = district().delete("{a.path}/deliveries/{to_a}")
+    expect column(district().get("/runs/1"), "school_id") == [b.id]
+
+    _ = make_run()
+    newest = district().get("/runs?limit=1")
+    expect newest.int_at("items.0.id") == 2
+    expect district().get("/runs?after={newest.text_at("next")}").json_at("items")
+      == "[\{{fields}}]"
+  })
+}
