@@ -49,6 +49,7 @@ Weights are whole grams, and days are written as 2027-03-01. The age groups are 
 | | `PATCH` or `DELETE /schools/:id/deliveries/:id` | Moves it to `{due_on}`, or cancels it |
 | | `POST /runs` | `{due_on, covers_through, school_ids, reserve_lunches, sack_grams}` gives each school a delivery of what it lacks, in whole sacks. The last three default to every school, 3 (0 to 20) and 50000 (1000 to 100000) |
 | | `GET /runs`, `GET /runs/:id` | The runs, newest first, or one's loading list: each school's `grams_to_send`, in `sacks` and `loose_grams` |
+| | `PATCH /runs/:id`, `POST /runs/:id/cancel` | Moves the run and its waiting deliveries to `{due_on}`, or cancels those |
 | | `POST /proposals?within_km=10` | Shares out the spare rice afresh as proposals, and lists the gaps that it couldn't bridge |
 | | `POST /transfers/:id/decline` or `/recall` | Declines for a giver, or undoes a transfer that was sent and not received |
 | | `GET /review` | The days with use above the allowance, or with any loss |

@@ -60,7 +60,7 @@ pub fn check_due_on(day: Date) {
   }
 }
 
-data NewDate is Json { due_on: Date }
+pub data NewDate is Json { due_on: Date }
 
 fn move(district: District, edit tx: Tx, school: Int, delivery: Int, new: NewDate) {
   pass = access.open_school(district, edit tx, school)

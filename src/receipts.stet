@@ -8,7 +8,6 @@ import server/http { Created }
 import server/row
 import server/verbs { Verbs }
 import ./access { Cook, Paging, Pass, Reader }
-import ./clock
 import ./deliveries
 import ./kitchens
 import ./rules/rice { Weight }
@@ -50,12 +49,9 @@ fn record(edit tx: Tx, school: Pass, day: Date, sacks: Int, grams: Int, delivery
 // gets a receipt for nothing. Call this before changing what the school is owed or the order of its
 // deliveries, or rice could be put on one that nobody is going to send.
 pub fn close_empty_deliveries(edit tx: Tx, school: Pass) {
-  today = clock.today()
-  for delivery in kitchens.load_one(edit tx, school).deliveries {
-    if delivery.grams == 0 and delivery.due_on < today {
-      id = record(edit tx, school, delivery.due_on, sacks: 0, grams: 0, delivery: delivery.id).id
-      tx.must_change("update {access.receipts(school)} set is_closing = true where id = {id}")
-    }
+  for delivery in kitchens.load_one(edit tx, school).lapsed_deliveries() {
+    id = record(edit tx, school, delivery.due_on, sacks: 0, grams: 0, delivery: delivery.id).id
+    tx.must_change("update {access.receipts(school)} set is_closing = true where id = {id}")
   }
 }
 

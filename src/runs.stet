@@ -11,9 +11,10 @@ import server/row_ids
 import server/verbs { Verbs }
 import ./access { District, Paging }
 import ./clock
-import ./deliveries
+import ./deliveries { NewDate }
 import ./kitchens
 import ./portions
+import ./receipts
 import ./rules/calendar { year_in_days }
 import ./rules/kitchen { Kitchen }
 import ./rules/sizing { ReserveLunches, SackGrams, Target }
@@ -26,6 +27,8 @@ pub fn add_routes(edit router: http.Router<Text>) {
   router.with(http.Options { cpu: 5s }, group => {
     group.change("POST /runs", add_run)
     group.query("GET /runs/:id", loading_list)
+    group.change("PATCH /runs/:id", move)
+    group.change("POST /runs/:id/cancel", cancel)
   })
 }
 
@@ -125,6 +128,37 @@ fn check_covers(due_on: Date, through: Date) {
       "covers_through is after due_on, and within {year_in_days} days of today."
     )
   }
+}
+
+// ## Changing one
+
+fn move(district: District, edit tx: Tx, id: Int, new: NewDate) -> LoadingList {
+  deliveries.check_due_on(new.due_on)
+  check_covers(new.due_on, find(district, edit tx, id).covers_through)
+  waiting = prepare_to_change(district, edit tx, id).map(stop => stop.delivery.id)
+  tx.must_change("update {access.runs(district)} set due_on = {new.due_on} where id = {id}")
+  tx.execute(
+    "update {access.all_deliveries(district)} set due_on = {new.due_on} where id = any({waiting})"
+  )
+  loading_list(district, edit tx, id)
+}
+
+fn cancel(district: District, edit tx: Tx, id: Int) -> LoadingList {
+  waiting = prepare_to_change(district, edit tx, id).map(stop => stop.delivery.id)
+  tx.execute("delete from {access.all_deliveries(district)} where id = any({waiting})")
+  loading_list(district, edit tx, id)
+}
+
+// Returns the stops that can still be changed. As for a single delivery, each school's empty ones
+// are closed first, so that a make-up can't fall on one that nobody will send.
+fn prepare_to_change(district: District, edit tx: Tx, run: Int) -> List<Stop> {
+  school_ids = load_stops(district, edit tx, run).map(stop => stop.school_id)
+  for loaded in kitchens.load(edit tx, school_ids) {
+    if loaded.lapsed_deliveries().is_empty() { continue }
+    receipts.close_empty_deliveries(edit tx, access.open_school(district, edit tx, loaded.school))
+  }
+
+  load_stops(district, edit tx, run).filter(stop => stop.delivery.received_grams is none)
 }
 
 // ## The loading list

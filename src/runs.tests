@@ -29,6 +29,12 @@ fn make_run(more: Str = "") -> Reply {
   reply
 }
 
+fn move_run(id: Int, due_on: Int) -> Reply {
+  district().patch("/runs/{id}", json.object().put("due_on", march(due_on)).finish())
+}
+
+fn cancel_run(id: Int) -> Reply { district().post("/runs/{id}/cancel", "") }
+
 // That field of each line of a loading list.
 fn column(list: Reply, field: Str) -> List<Int> {
   json.parse(list.body).at("schools").items().map(line => line.at(field).int())
@@ -38,11 +44,16 @@ fn planned(list: Reply) -> List<Int> { column(list, "planned_grams") }
 
 test "a run plans what each school lacks, counting the runs before it" {
   with_daily_lunch(() => {
-    (a, _, c) = (holding("A", 60), holding("B", 100), holding("C", 250))
+    (a, b, c) = (holding("A", 60), holding("B", 100), holding("C", 250))
     first = make_run()
     expect planned(first) == [150_000, 100_000, 0] and first.int_at("grams_to_send") == 250_000
     expect planned(make_run()) == [0, 0, 0]
     expect a.to_send() == [150_000, 0] and c.to_send() == [0, 0]
+
+    for id in [1, 2] { expect cancel_run(id).json_at("schools") == "[]" }
+    third = post_run(5, 20, `,"school_ids":[2,1]`)
+    expect column(third, "school_id") == [b.id, a.id] and planned(third) == [150_000, 200_000]
+    expect c.to_send() == [] and district().get("/runs").int_at("items.size") == 3
   })
 }
 
@@ -140,5 +151,52 @@ test "a loading list is in the order given, and shows the deliveries as they sta
     expect newest.int_at("items.0.id") == 2
     expect district().get("/runs?after={newest.text_at("next")}").json_at("items")
       == "[\{{fields}}]"
+  })
+}
+
+test "moving a run takes along a delivery that was moved alone, and a refusal moves nothing" {
+  with_daily_lunch(() => {
+    (a, _) = (holding("A", 60), holding("B", 100))
+    _ = a.move_delivery(make_run().int_at("schools.0.delivery_id"), 30)
+    moved = move_run(1, 19)
+    for field in ["due_on", "schools.0.due_on", "schools.1.due_on"] {
+      expect moved.text_at(field) == march(19)
+    }
+
+    expect move_run(1, 20).status() == 400
+    expect is_refused(move_run(1, 0), "bad_day") and is_refused(move_run(1, 368), "bad_day")
+    expect move_run(2, 6).status() == 404 and cancel_run(2).status() == 404
+    expect district().get("/runs/1").body == moved.body
+  })
+}
+
+test "an empty delivery whose day has passed stays when its run is moved or canceled" {
+  with_daily_lunch(() => {
+    c = holding("C", 250)
+    _ = make_run()
+    move_clock(24h * 4)
+    expect move_run(1, 6).int_at("schools.0.grams_to_send") == 0
+
+    move_clock(48h)
+    list = if each(true, false) { move_run(1, 9) } else { cancel_run(1) }
+    expect list.text_at("schools.0.due_on") == march(6) and column(list, "received_grams") == [0]
+    expect c.to_send() == []
+  })
+}
+
+test "a make-up doesn't fall back on an empty delivery when the run before is moved or canceled" {
+  with_daily_lunch(() => {
+    (a, _) = (holding("A", 100), holding("B", 20))
+    _ = make_run()
+    _ = (a.schedule(6, 0), a.schedule(30, 200_000))
+    expect a.take_step(propose_one(), "send").status() == 204
+    expect a.to_send() == [130_000, 0, 200_000]
+
+    move_clock(24h * 6)
+    if each(true, false) {
+      expect move_run(1, 9).status() == 200 and a.to_send() == [130_000, 200_000]
+    } else {
+      expect cancel_run(1).status() == 200 and a.to_send() == [230_000]
+    }
   })
 }

@@ -132,6 +132,11 @@ pub fn Kitchen.next_delivery(self) -> Expected? {
   @deliveries.filter(each => each.grams > 0).min_by(each => each.due_on)
 }
 
+// Those that are empty and whose day has passed, so that nobody is going to send them.
+pub fn Kitchen.lapsed_deliveries(self) -> List<Expected> {
+  @deliveries.filter(each => each.grams == 0 and each.due_on < @today)
+}
+
 // This is none for a delivery that has arrived.
 pub fn Kitchen.grams_to_send(self, delivery: Int) -> Grams? {
   @deliveries.first_where(each => each.id == delivery)?.grams
