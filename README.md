@@ -49,6 +49,7 @@ Weights are whole grams, and days are written as 2027-03-01. The age groups are 
 | | `PATCH` or `DELETE /schools/:id/deliveries/:id` | Moves it to `{due_on}`, or cancels it |
 | | `POST /runs` | `{due_on, covers_through, school_ids, reserve_lunches, sack_grams}` gives each school a delivery of what it lacks, in whole sacks. The last three default to every school, 3 (0 to 20) and 50000 (1000 to 100000) |
 | | `GET /runs`, `GET /runs/:id` | The runs, newest first, or one's loading list: each school's `grams_to_send`, in `sacks` and `loose_grams` |
+| | `POST /runs/:id/resize` | Sizes its waiting deliveries afresh, from today's records |
 | | `PATCH /runs/:id`, `POST /runs/:id/cancel` | Moves the run and its waiting deliveries to `{due_on}`, or cancels those |
 | | `POST /proposals?within_km=10` | Shares out the spare rice afresh as proposals, and lists the gaps that it couldn't bridge |
 | | `POST /transfers/:id/decline` or `/recall` | Declines for a giver, or undoes a transfer that was sent and not received |
@@ -67,6 +68,8 @@ Weights are whole grams, and days are written as 2027-03-01. The age groups are 
 | Anyone signed in | `GET /portions` | |
 
 A transfer goes from `proposed` to `sent` to `received`, or ends as `declined`, `withdrawn` or `recalled`. A proposal that no longer stands is shown as `on_hold`, and is listed under `?state=proposed`.
+
+**Resize a run before loading it.** Nothing else changes a planned weight, so until then the list doesn't allow for rice that has been used or lost since it was sized. If a school is in several runs, resize the earliest first, since each counts those before it.
 
 **Cooks should enter 0 grams of use for a day without rice.** The records can't say whether a lunch that wasn't entered was cooked, so it counts against the stock. Rice on the way counts only toward lunches from today on, but once it's received, it's stock like any other. So a school that went without is then offered rice again, until those days are entered.
 

@@ -166,7 +166,7 @@ pub type DeliveryRows {}
 
 DeliveryRows is tables.Shared {
   name = "delivery"
-  fixed = ["school_id", "planned_grams", "run_id", "run_position"]
+  fixed = ["school_id", "run_id", "run_position"]
 }
 
 pub fn deliveries(pass: Pass) -> Table<DeliveryRows> {

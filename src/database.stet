@@ -225,5 +225,10 @@ pub Migrations is db.Schema {
       "index_delivery_by_run",
       "create index concurrently if not exists delivery_by_run on delivery (run_id, run_position)",
     ),
+    db_rules.on_update(
+      "only_runs_are_resized",
+      "delivery",
+      "new.planned_grams = old.planned_grams or old.run_id is not null",
+    ),
   ]
 }

@@ -45,6 +45,18 @@ test "the database refuses a loss that isn't in the stock, or that makes rice" {
   })
 }
 
+test "the database refuses to resize a delivery that's in no run, or that has arrived" {
+  with_portions(() => {
+    Pair { aluva, .. } = add_pair()
+    run = district().post("/runs", `{"due_on":"2027-03-02","covers_through":"2027-03-31"}`)
+    _ = aluva.receive(1, 1_000, run.int_at("schools.0.delivery_id"))
+
+    expect is_accepted("update delivery set planned_grams = 1 where run_position = 1")
+    expect not is_accepted("update delivery set planned_grams = 1 where run_position = 0")
+    expect not is_accepted("update delivery set planned_grams = 1 where run_id is null")
+  })
+}
+
 const rows_from_before_losses: List<Sql> = [
   "insert into portion values ('2027-03-01', 50, 100, 150)",
   """

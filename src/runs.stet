@@ -27,6 +27,7 @@ pub fn add_routes(edit router: http.Router<Text>) {
   router.with(http.Options { cpu: 5s }, group => {
     group.change("POST /runs", add_run)
     group.query("GET /runs/:id", loading_list)
+    group.change("POST /runs/:id/resize", resize)
     group.change("PATCH /runs/:id", move)
     group.change("POST /runs/:id/cancel", cancel)
   })
@@ -38,6 +39,14 @@ data Run is Json, Row {
   covers_through: Date,
   reserve_lunches: ReserveLunches,
   sack_grams: SackGrams,
+}
+
+fn Run.target(self) -> Target {
+  Target {
+    covers_through: @covers_through,
+    reserve_lunches: @reserve_lunches,
+    sack_grams: @sack_grams,
+  }
 }
 
 fn find(district: District, edit tx: Tx, id: Int) -> Run {
@@ -131,6 +140,28 @@ fn check_covers(due_on: Date, through: Date) {
 }
 
 // ## Changing one
+
+fn resize(district: District, edit tx: Tx, id: Int) -> LoadingList {
+  target = find(district, edit tx, id).target()
+  if target.covers_through < clock.today() {
+    fail error.conflict("The days that this run covers are over.", code: "bad_day")
+  }
+
+  stops = prepare_to_change(district, edit tx, id)
+  loaded = kitchens.load_by_id(edit tx, stops.map(stop => stop.school_id))
+  settings = portions.load(edit tx)
+  ids = stops.map(stop => stop.delivery.id)
+  weights = stops.map(stop => {
+    target.grams_for(loaded[stop.school_id], settings, stop.delivery.due_on, stop.delivery.id)
+  })
+
+  tx.execute("""
+    update {access.all_deliveries(district)}
+    set planned_grams = ({weights}::bigint[])[array_position({ids}::bigint[], id)]
+    where id = any({ids})
+    """)
+  loading_list(district, edit tx, id)
+}
 
 fn move(district: District, edit tx: Tx, id: Int, new: NewDate) -> LoadingList {
   deliveries.check_due_on(new.due_on)

@@ -2,7 +2,7 @@ import json
 import keys { KeyChecks }
 import server/scenarios { Reply, move_clock }
 import ./scenes {
-  School, add_school, district, is_refused, march, propose_one, set_mark, with_daily_lunch,
+  School, add_school, by_age, district, is_refused, march, propose_one, set_mark, with_daily_lunch,
 }
 
 with scenarios, Keys, KeyChecks = scenes.test_keys()
@@ -33,6 +33,7 @@ fn move_run(id: Int, due_on: Int) -> Reply {
   district().patch("/runs/{id}", json.object().put("due_on", march(due_on)).finish())
 }
 
+fn resize_run(id: Int) -> Reply { district().post("/runs/{id}/resize", "") }
 fn cancel_run(id: Int) -> Reply { district().post("/runs/{id}/cancel", "") }
 
 // That field of each line of a loading list.
@@ -170,7 +171,7 @@ test "moving a run takes along a delivery that was moved alone, and a refusal mo
   })
 }
 
-test "an empty delivery whose day has passed stays when its run is moved or canceled" {
+test "an empty delivery whose day has passed stays whatever is done to its run" {
   with_daily_lunch(() => {
     c = holding("C", 250)
     _ = make_run()
@@ -178,7 +179,14 @@ test "an empty delivery whose day has passed stays when its run is moved or canc
     expect move_run(1, 6).int_at("schools.0.grams_to_send") == 0
 
     move_clock(48h)
-    list = if each(true, false) { move_run(1, 9) } else { cancel_run(1) }
+    _ = c.lose_rice(7, 250_000)
+    list = match each(0..3) {
+      0 => resize_run(1)
+      1 => move_run(1, 9)
+      else => cancel_run(1)
+    }
+
+    expect planned(list) == [0]
     expect list.text_at("schools.0.due_on") == march(6) and column(list, "received_grams") == [0]
     expect c.to_send() == []
   })
@@ -198,5 +206,91 @@ test "a make-up doesn't fall back on an empty delivery when the run before is mo
     } else {
       expect cancel_run(1).status() == 200 and a.to_send() == [230_000]
     }
+  })
+}
+
+test "a transfer changes what a run sends, and not what it plans" {
+  with_daily_lunch(() => {
+    (a, b) = (holding("A", 100), holding("B", 20))
+    expect planned(make_run()) == [100_000, 200_000]
+    id = propose_one()
+    expect planned(resize_run(1)) == [100_000, 200_000]
+    expect a.take_step(id, "send").status() == 204
+
+    list = district().get("/runs/1")
+    expect column(list, "grams_to_send") == [130_000, 170_000]
+    expect column(list, "sacks") == [2, 3] and column(list, "loose_grams") == [30_000, 20_000]
+    expect list.int_at("grams_to_send") == 300_000
+
+    expect resize_run(1).body == list.body
+    expect b.take_step(id, "receive").status() == 204
+    expect resize_run(1).body == list.body
+  })
+}
+
+test "heavy use and a loss only reach a run when it's resized, and stay listed for review" {
+  with_daily_lunch(() => {
+    a = holding("A", 100)
+    made = make_run()
+    _ = (a.serve(1, by_age(0, 100, 0)), a.cook_rice(1, 14_000), a.lose_rice(1, 3_000))
+    expect planned(made) == [100_000] and district().get("/runs/1").body == made.body
+
+    resized = resize_run(1)
+    expect planned(resized) == [150_000]
+    expect column(resized, "delivery_id") == column(made, "delivery_id")
+    review = district().get("/review")
+    expect review.int_at("items.0.above_allowance_grams") == 4_000
+    expect review.int_at("items.0.lost_grams") == 3_000
+  })
+}
+
+test "a delivery that has arrived stays as it was when its run is moved, resized and canceled" {
+  with_daily_lunch(() => {
+    (a, b) = (holding("A", 60), holding("B", 100))
+    _ = a.receive(1, 150_000, make_run().int_at("schools.0.delivery_id"))
+    _ = a.lose_rice(1, 100_000)
+    _ = move_run(1, 9)
+    list = resize_run(1)
+    expect planned(list) == [150_000, 100_000]
+    expect list.text_at("schools.0.due_on") == march(5)
+    expect list.int_at("schools.0.received_grams") == 150_000
+    for field in ["grams_to_send", "sacks", "loose_grams"] {
+      expect list.json_at("schools.0.{field}") == "null"
+    }
+
+    expect list.text_at("schools.1.due_on") == march(9)
+    expect b.outlook().text_at("next_delivery.due_on") == march(9)
+    expect b.outlook().int_at("next_delivery.grams") == 100_000
+    expect move_run(1, 20).status() == 400
+
+    canceled = cancel_run(1)
+    expect column(canceled, "school_id") == [a.id] and canceled.int_at("grams_to_send") == 0
+    expect b.outlook().json_at("next_delivery") == "null"
+    expect resize_run(1).body == canceled.body
+  })
+}
+
+test "a delivery that was moved alone is resized for its own day" {
+  with_daily_lunch(() => {
+    a = holding("A", 0)
+    id = make_run().int_at("schools.0.delivery_id")
+    _ = a.schedule(7, 50_000)
+    for (day, grams) in [(7, 200_000), (8, 150_000)] {
+      _ = a.move_delivery(id, day)
+      list = resize_run(1)
+      expect planned(list) == [grams] and list.text_at("schools.0.due_on") == march(day)
+    }
+  })
+}
+
+test "a run can be resized, even when it's overdue, through the last day that it covers" {
+  with_daily_lunch(() => {
+    _ = holding("A", 0)
+    _ = make_run()
+    move_clock(24h * 19)
+    expect planned(resize_run(1)) == [50_000]
+
+    move_clock(24h)
+    expect is_refused(resize_run(1), "bad_day") and resize_run(2).status() == 404
   })
 }

@@ -1,5 +1,4 @@
 // How much a run plans for a school: what it needs less what it has, in whole sacks.
-import sql { Row }
 import time { Date }
 import ./kitchen { Kitchen }
 import ./rice { Grams, Settings }
@@ -9,11 +8,7 @@ pub type ReserveLunches = Int where 0 <= it <= 20
 pub type SackGrams = Int where 1_000 <= it <= 100_000
 
 // What a run is to leave each of its schools with.
-pub data Target is Row {
-  covers_through: Date,
-  reserve_lunches: ReserveLunches,
-  sack_grams: SackGrams,
-}
+pub data Target { covers_through: Date, reserve_lunches: ReserveLunches, sack_grams: SackGrams }
 
 // The reserve goes by the last day's portions, whether or not that day has lunch.
 fn Target.need(self, kitchen: Kitchen, portions: Settings) -> Int {
