@@ -24,12 +24,16 @@ pub data Records {
 pub type State = proposed | sent | received | declined | withdrawn | recalled
 pub data Transfer { giver: Int, receiver: Int, grams: Int, state: State, changed_on: Int }
 
+// Each stop is a school and the id of its delivery, which may have been canceled since.
+pub data Run { due_on: Int, through: Int, reserve: Int, sack: Int, stops: List<(Int, Int)> = [] }
+
 pub data Model {
   today: Int = 1,
   portions: Map<Int, ByAge>,
   marks: Map<Int, Bool> = Map(),
   schools: List<Records> = [],
   transfers: List<Transfer> = [],
+  runs: List<Run> = [],
 }
 
 pub fn Model.grams_from(self, school: Int, states: [State]) -> Int {
@@ -203,6 +207,35 @@ pub fn Model.gap(self, school: Int) -> Int {
   }
 
   max(-left - @grams_to(school, [:sent]), 0)
+}
+
+// ## Runs
+
+// `at` is the delivery's place among the school's, which are in the order that they were scheduled.
+pub fn Model.size_for(self, run: Run, school: Int, at: Int) -> Int {
+  var needs = run.reserve * @planned(school, run.through)
+  for day in @today..=run.through { needs += @lunch(school, day) else 0 }
+
+  records = @schools[school]
+  var has = max(@stock(school) - @need(school, @today - 1), 0)
+  has += @grams_to(school, [:sent]) + @owed(school)
+  due_on = records.deliveries[at].due_on
+  for other, each in records.deliveries {
+    comes_before = each.due_on < due_on or (each.due_on == due_on and other < at)
+    if comes_before and records.received(each) is none { has += each.planned }
+  }
+
+  var grams = 0
+  while has + grams < needs { grams += run.sack }
+  grams
+}
+
+// Returns the school of each of the run's deliveries that's left, and its place among that
+// school's.
+pub fn Model.stops(self, run: Run) -> List<(Int, Int)> {
+  run.stops.filter_map(((school, id)) => {
+    @schools[school].deliveries.find_where(each => each.id == id).map(at => (school, at))
+  })
 }
 
 // ## Proposals

@@ -3,7 +3,7 @@ import json { Json }
 import keys { KeyChecks }
 import random { Rng }
 import server/scenarios { Reply, move_clock }
-import ./model { ByAge, Delivery, Model, Receipt, Records }
+import ./model { ByAge, Delivery, Model, Receipt, Records, Run }
 import ./scenes { School, add_school, district, is_refused, march, set_mark, with_portions }
 
 with scenarios, Keys, KeyChecks = scenes.test_keys()
@@ -19,6 +19,8 @@ type Counts = (Count, Count, Count)
 type Km = Int where 1 <= it <= 12
 type Step = send | receive | decline | recall
 type Mark = open | closed | usual
+type Reserve = Int where 0 <= it <= 20
+type Sack = Int where 1_000 <= it <= 100_000
 
 // Counts back from the newest of some records, and goes around if there aren't that many.
 type Pick = Int where 0 <= it <= 5
@@ -38,6 +40,10 @@ type Action =
   | move(Who, Pick, Days)
   | cancel(Who, Pick)
   | deliver(Who, Pick, Error)
+  | make_run(List<Who>?, Days, Days, Reserve, Sack)
+  | resize_run(Pick)
+  | move_run(Pick, Days)
+  | cancel_run(Pick)
   | propose(Km)
   | answer(Pick, Step)
   | pass(Days)
@@ -67,6 +73,24 @@ fn draw_action(edit rng: Rng) -> Action {
     // Going far back mostly ends at the first day, so that some losses are corrections.
     51..=53 => :lose(who, if pick < 3 { few_days } else { 12 }, max(rng.between(-2_000, 12_000), 0))
     else => :pass(1 + pick / 4)
+  }
+}
+
+// Runs are small here, so that schools still run short and debts can empty their deliveries.
+fn draw_run_action(edit rng: Rng) -> Action {
+  (pick, days) = (rng.below(3), rng.below(7))
+  match rng.below(11) {
+    0..=2 => {
+      var some_schools: List<Who> = [0, 1, 2, 3]
+      rng.shuffle(edit some_schools)
+      some_schools.truncate(rng.between(1, 4))
+      schools = if pick == 0 { none } else { some(some_schools) }
+      :make_run(schools, days, rng.below(8), rng.below(3), rng.between(1_000, 20_000))
+    }
+    3..=6 => :resize_run(pick)
+    7..=8 => :move_run(pick, days)
+    9 => :cancel_run(pick)
+    else => :pass(days)
   }
 }
 
@@ -141,6 +165,15 @@ fn Walk.act(edit self, action: Action) {
     :move(who, pick, days) => @reschedule(who, pick, today + days)
     :cancel(who, pick) => @reschedule(who, pick, none)
     :deliver(who, pick, error) => @deliver(who, pick, error)
+    :make_run(schools, days, more, reserve, sack) => @make_run(schools, Run {
+      due_on: today + days,
+      through: today + days + more + 1,
+      reserve,
+      sack,
+    })
+    :resize_run(pick) => @resize_run(pick)
+    :move_run(pick, days) => @move_run(pick, today + days)
+    :cancel_run(pick) => @cancel_run(pick)
     :propose(within_km) => @propose(within_km)
     :answer(pick, step) => @answer(pick, step)
     :pass(days) => {
@@ -231,6 +264,106 @@ fn Walk.deliver(edit self, who: Who, pick: Pick, error: Int) {
   load = @model.loads(who).first_where(each => each.id == id)?.grams
   @receive(who, max((load else 0) + error, 0), id)
   if load is none { @met.add("a second lorry") } else if error < 0 { @met.add("a short lorry") }
+}
+
+fn Walk.make_run(edit self, chosen: List<Who>?, take new: Run) {
+  var body = json.object()
+    .put("due_on", march(new.due_on))
+    .put("covers_through", march(new.through))
+    .put("reserve_lunches", new.reserve)
+    .put("sack_grams", new.sack)
+  if chosen is some(some_schools) {
+    body = body.put("school_ids", some_schools.map(who => @schools[who].id))
+  }
+
+  reply = district().post("/runs", body.finish())
+  order = chosen else [0, 1, 2, 3]
+  if order.is_empty() or Set.of(order).size < order.size {
+    expect reply.status() == 400
+    return
+  }
+
+  var run = new
+  for line, who in order {
+    (id, at) = (reply.int_at("schools.{line}.delivery_id"), @model.schools[who].deliveries.size)
+    @model.schools[who].deliveries.push(Delivery { id, due_on: run.due_on, planned: 0 })
+    @model.schools[who].deliveries[at].planned = @model.size_for(run, who, at)
+    run.stops.push((who, id))
+  }
+
+  @model.runs.push(run)
+  for (who, at) in @model.stops(run) { @expect_enough(run, who, at) }
+}
+
+// Whatever the model would plan, what the server says to send feeds the school through the run's
+// last day and its reserve. Only a debt can make it plan a whole sack more than that takes.
+fn Walk.expect_enough(self, run: Run, who: Who, at: Int) {
+  school = @schools[who]
+  sized = @model.schools[who].deliveries[at]
+  listed = items<Listed>(school.cook.get("{school.path}/deliveries"))
+  var left = @model.stock(who)
+  for day in 1..@model.today { left = max(left - (@model.lunch(who, day) else 0), 0) }
+  left += @model.grams_to(who, [:sent])
+    + listed
+      .filter(each => (each.due_on, each.id) <= (march(sized.due_on), sized.id))
+      .sum(each => each.grams_to_send else 0)
+  for day in @model.today..=run.through { left -= @model.lunch(who, day) else 0 }
+  left -= run.reserve * @model.planned(who, run.through)
+
+  expect left >= 0
+  if listed.any(each => each.id == sized.id and each.planned_grams > 0) and @model.owed(who) >= 0 {
+    expect left < run.sack
+  }
+}
+
+// Returns the stops that a change to the run reaches.
+fn Walk.waiting_stops(edit self, run: Run) -> List<(Int, Int)> {
+  var waiting = List<(Int, Int)>()
+  for (who, at) in @model.stops(run) {
+    delivery = @model.schools[who].deliveries[at]
+    if @model.schools[who].received(delivery) is none {
+      waiting.push((who, at))
+    } else {
+      @met.add(if delivery.is_closed { "a run left an empty one" } else { "a run left an arrival" })
+    }
+  }
+
+  waiting
+}
+
+fn Walk.resize_run(edit self, pick: Pick) {
+  index = picked(@model.runs.size, pick) else return
+  run = @model.runs[index]
+  reply = district().post("/runs/{index + 1}/resize", "")
+  if not @is_accepted(reply, unless(@model.today <= run.through, "bad_day")) { return }
+  for (who, at) in @waiting_stops(run) {
+    (before, grams) = (@model.schools[who].deliveries[at], @model.size_for(run, who, at))
+    @model.schools[who].deliveries[at].planned = grams
+    @expect_enough(run, who, at)
+    if grams == before.planned { continue }
+    @met.add(if grams > before.planned { "resized upward" } else { "resized downward" })
+    if before.due_on < @model.today { @met.add("resized when overdue") }
+    if @model.owed(who) < 0 { @met.add("resized with a debt") }
+    if @model.grams_to(who, [:sent]) > 0 { @met.add("resized with rice on the way") }
+  }
+}
+
+fn Walk.move_run(edit self, pick: Pick, due_on: Int) {
+  index = picked(@model.runs.size, pick) else return
+  run = @model.runs[index]
+  reply = district().patch("/runs/{index + 1}", json.object().put("due_on", march(due_on)).finish())
+  expect reply.status() == if due_on < run.through { 200 } else { 400 }
+  if due_on >= run.through { return }
+  @model.runs[index].due_on = due_on
+  for (who, at) in @waiting_stops(run) { @model.schools[who].deliveries[at].due_on = due_on }
+}
+
+fn Walk.cancel_run(edit self, pick: Pick) {
+  index = picked(@model.runs.size, pick) else return
+  expect district().post("/runs/{index + 1}/cancel", "").status() == 200
+  for (who, at) in @waiting_stops(@model.runs[index]) {
+    _ = @model.schools[who].deliveries.remove(at)
+  }
 }
 
 data Gap { school_id: Int, grams: Int }
@@ -391,6 +524,42 @@ fn Walk.compare_school(edit self, who: Who, take outlook: Outlook) {
   expect shown == @outlook(who)
 }
 
+data Line is Json {
+  school_id: Int,
+  delivery_id: Int,
+  due_on: Text,
+  planned_grams: Int,
+  grams_to_send: Int?,
+  sacks: Int?,
+  loose_grams: Int?,
+  received_grams: Int?,
+}
+
+// The schools' own lists have been compared with the model already, so this compares with those.
+fn Walk.compare_runs(self) {
+  if @model.runs.is_empty() { return }
+  listed = @schools.flat_map(school => items<Listed>(school.cook.get("{school.path}/deliveries")))
+  for index, run in @model.runs {
+    reply = district().get("/runs/{index + 1}")
+    lines = run.stops.filter_map(((who, id)) => {
+      listed.first_where(each => each.id == id).map(each => Line {
+        school_id: @schools[who].id,
+        delivery_id: id,
+        due_on: each.due_on,
+        planned_grams: each.planned_grams,
+        grams_to_send: each.grams_to_send,
+        sacks: each.grams_to_send.map(grams => grams / run.sack),
+        loose_grams: each.grams_to_send.map(grams => grams % run.sack),
+        received_grams: each.received_grams,
+      })
+    })
+
+    expect json.decode<List<Line>>(reply.json_at("schools")) == lines
+    expect reply.int_at("grams_to_send") == lines.sum(line => line.grams_to_send else 0)
+    expect reply.text_at("due_on") == march(run.due_on)
+  }
+}
+
 data Reviewed is Json { day: Text, school_id: Int, above_allowance_grams: Int, lost_grams: Int }
 
 data Party { id: Int }
@@ -443,6 +612,7 @@ fn Walk.compare(edit self) {
   @compare_transfers()
   outlooks = items<Outlook>(district().get("/outlook"))
   for who in 0..@schools.size { @compare_school(who, outlooks[who]) }
+  @compare_runs()
 
   expect items<Reviewed>(district().get("/review"))
     == @model.review().map(((day, who, above_allowance_grams, lost_grams)) => Reviewed {
@@ -565,6 +735,33 @@ test "each round shares the rice afresh, as deliveries move and schools decline"
   }
 
   expect met.has("kept after a decline") and met.has("cut down after a decline")
+}
+
+const rare_things_in_runs: List<Str> = [
+  "refused: bad_day",
+  "a run left an arrival",
+  "a run left an empty one",
+  "resized upward",
+  "resized downward",
+  "resized when overdue",
+  "resized with a debt",
+  "resized with rice on the way",
+]
+
+test "the service agrees with a plain model as runs are made, resized, moved and canceled" {
+  set_time_limit(10m)
+  var rng = random.new(each(0..2)), met = Set<Text>()
+  for _ in 0..12 {
+    // Each begins with a run for every school, and with rice on the way to the first.
+    var actions: List<Action> = [:make_run(none, 4, 8, 1, 5_000), :answer(rng.below(2), :send)]
+    for _ in 0..40 {
+      actions.push(if rng.chance(0.3) { draw_run_action(edit rng) } else { draw_action(edit rng) })
+    }
+
+    met.add_all(walk(actions))
+  }
+
+  expect rare_things_in_runs.filter(thing => not met.has(thing)) == []
 }
 
 // The second school is owed 30 kg when these begin. Its one delivery brings 60 kg on the 3rd.
