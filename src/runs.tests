@@ -1,5 +1,6 @@
 import json
 import keys { KeyChecks }
+import tasks
 import server/scenarios { Reply, move_clock }
 import ./scenes {
   School, add_school, by_age, district, is_refused, march, propose_one, set_mark, with_daily_lunch,
@@ -292,5 +293,52 @@ test "a run can be resized, even when it's overdue, through the last day that it
 
     move_clock(24h)
     expect is_refused(resize_run(1), "bad_day") and resize_run(2).status() == 404
+  })
+}
+
+test "two runs that are made at once plan each school's rice only once" {
+  set_time_limit(5m)
+  with_daily_lunch(() => {
+    (a, b) = (holding("A", 60), holding("B", 100))
+    totals = simulate(only: [], () => tasks.map_index(2, at => {
+      make_run(if at == 0 { "" } else { `,"school_ids":[2,1]` }).int_at("grams_to_send")
+    }))
+
+    expect totals.sorted() == [0, 250_000]
+    expect a.to_send() == [150_000, 0] and b.to_send() == [100_000, 0]
+  })
+}
+
+test "a run that's asked for again under the same key is made once" {
+  with_daily_lunch(() => {
+    a = holding("A", 60)
+    office = district().with_header("idempotency-key", "the first run of March")
+    first = office.post("/runs", run_body(5, 20))
+    again = office.post("/runs", run_body(5, 20))
+    expect again.status() == 201 and again.body == first.body and a.to_send() == [200_000]
+  })
+}
+
+test "a giver is made whole once if its run is resized as it sends and as its lorry is entered" {
+  set_time_limit(5m)
+  with_daily_lunch(() => {
+    (a, b) = (holding("A", 110), holding("B", 20))
+    to_a = make_run().int_at("schools.0.delivery_id")
+    _ = (a.schedule(6, 200_000), a.lose_rice(1, 20_000))
+    id = propose_one()
+    statuses = simulate(only: [], () => tasks.map_index(3, at => {
+      reply = match at {
+        0 => resize_run(1)
+        1 => a.take_step(id, "send")
+        else => a.receive(1, 100_000, to_a)
+      }
+
+      reply.status()
+    }))
+
+    // If the resize came before the lorry, that was 50 kg short.
+    expect statuses == [200, 204, 201] and b.to_send() == [170_000]
+    outcome = (planned(district().get("/runs/1"))[0], a.to_send()[0])
+    expect outcome == (100_000, 230_000) or outcome == (150_000, 280_000)
   })
 }

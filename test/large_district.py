@@ -37,9 +37,9 @@ def call(method, path, body=None, token=ADMIN):
         raise AssertionError(f"{method} {path}: {error.code} {error.read()}") from None
 
 
-def timed(method, path):
+def timed(method, path, body=None):
     start = time.monotonic()
-    reply = call(method, path)
+    reply = call(method, path, body)
     print(f"{method} {path}: {time.monotonic() - start:.2f} s")
     return reply
 
@@ -114,6 +114,48 @@ def exercise(pool):
     assert timed("POST", "/proposals")["withdrawn"] > 0
     again = timed("POST", "/proposals")
     assert again["proposed"] == again["withdrawn"] == 0, again
+
+    plan_a_run(pool, cooks)
+
+
+def planned(run):
+    return {line["school_id"]: line["planned_grams"] for line in run["schools"]}
+
+
+# What a run of 1 kg sacks should plan, through the last day allowed and with the largest reserve.
+def lacking():
+    lunches = 20 + sum(datetime.date.fromisoformat(day(n)).weekday() < 5 for n in range(367))
+    lacks = {}
+    for each in every_item("/outlook"):
+        lunch = each["next_lunch"]["grams"]
+        has = each["stock_grams"] - lunch * len(each["unrecorded_days"]) + each["owed_grams"]
+        lacks[each["school_id"]] = (max(lunches * lunch - has, 0) + 999) // 1000 * 1000
+    return lacks
+
+
+def plan_a_run(pool, cooks):
+    order = sorted(cooks, reverse=True)
+    terms = {"covers_through": day(366), "reserve_lunches": 20, "sack_grams": 1000}
+    run = timed("POST", "/runs", {"due_on": day(1), "school_ids": order, **terms})
+    path = f"/runs/{run['id']}"
+    assert list(planned(run)) == order and timed("GET", path) == run
+    assert planned(run) == lacking()
+    assert run["grams_to_send"] == sum(line["grams_to_send"] for line in run["schools"]) > 0
+
+    # Every school loses one more sack, while the district resizes the run.
+    def lose_more(school):
+        call("PUT", f"/schools/{school}/days/{day(0)}/loss", {"grams": LOSS + 1000}, cooks[school])
+
+    losses = pool.map(lose_more, cooks)
+    timed("POST", f"{path}/resize")
+    list(losses)
+    resized = timed("POST", f"{path}/resize")
+    assert planned(resized) == lacking() != planned(run)
+
+    moved = timed("PATCH", path, {"due_on": day(2)})
+    assert {line["due_on"] for line in moved["schools"]} == {day(2)}
+    assert timed("POST", "/runs", {"due_on": day(2), **terms})["grams_to_send"] == 0
+    assert timed("POST", f"{path}/cancel")["schools"] == []
 
 
 def wait_until_up():
