@@ -44,7 +44,7 @@
 - It has its stock less its unentered past lunches, but never below nothing. Add rice on the way, what it's owed (less than nothing for a debt), and the planned weights of its waiting deliveries that come before this one. Those are due earlier, overdue ones included, or were scheduled earlier for the same day. Later deliveries and unsent proposals don't count.
 - A day's first entry of use isn't a correction. It replaces the planned lunch, so a light day can lower what a run plans.
 - The loading list has the schools in the order given, as they stand now. A canceled delivery leaves it for good.
-- Resizing, moving and canceling a run leave alone deliveries that have arrived, and close empty ones whose day has passed. Resizing keeps each delivery's id and day. Moving takes along those that were moved alone. A canceled run stays listed.
+- Resizing, moving and canceling a run leave alone deliveries that have arrived, and empty ones whose day has passed. Such an empty one shows 0 to send until it's closed, and 0 received from then on. Resizing keeps each delivery's id and day. Moving takes along those that were moved alone. A canceled run stays listed.
 - `due_on` is checked before anything else, as for any delivery. It's then a 400 if `covers_through` isn't after it or is over 366 days from today, if a number is out of range, or if `school_ids` repeats a school or is empty, as its default is in a district with no schools. An unknown school or run is a 404. Resizing once `covers_through` has passed is a 409, `bad_day`.
 
 **Transfers**

@@ -147,11 +147,13 @@ fn resize(district: District, edit tx: Tx, id: Int) -> LoadingList {
     fail error.conflict("The days that this run covers are over.", code: "bad_day")
   }
 
-  stops = prepare_to_change(district, edit tx, id)
+  // Nothing has to be closed first, since a new weight can't put rice on another that's empty.
+  stops = load_stops(district, edit tx, id)
   loaded = kitchens.load_by_id(edit tx, stops.map(stop => stop.school_id))
   settings = portions.load(edit tx)
-  ids = stops.map(stop => stop.delivery.id)
-  weights = stops.map(stop => {
+  open = stops.filter(stop => stop.is_open(loaded[stop.school_id]))
+  ids = open.map(stop => stop.delivery.id)
+  weights = open.map(stop => {
     target.grams_for(loaded[stop.school_id], settings, stop.delivery.due_on, stop.delivery.id)
   })
 
@@ -166,7 +168,7 @@ fn resize(district: District, edit tx: Tx, id: Int) -> LoadingList {
 fn move(district: District, edit tx: Tx, id: Int, new: NewDate) -> LoadingList {
   deliveries.check_due_on(new.due_on)
   check_covers(new.due_on, find(district, edit tx, id).covers_through)
-  waiting = prepare_to_change(district, edit tx, id).map(stop => stop.delivery.id)
+  waiting = prepare_to_change(district, edit tx, id)
   tx.must_change("update {access.runs(district)} set due_on = {new.due_on} where id = {id}")
   tx.execute(
     "update {access.all_deliveries(district)} set due_on = {new.due_on} where id = any({waiting})"
@@ -175,21 +177,34 @@ fn move(district: District, edit tx: Tx, id: Int, new: NewDate) -> LoadingList {
 }
 
 fn cancel(district: District, edit tx: Tx, id: Int) -> LoadingList {
-  waiting = prepare_to_change(district, edit tx, id).map(stop => stop.delivery.id)
+  waiting = prepare_to_change(district, edit tx, id)
   tx.execute("delete from {access.all_deliveries(district)} where id = any({waiting})")
   loading_list(district, edit tx, id)
 }
 
-// Returns the stops that can still be changed. As for a single delivery, each school's empty ones
-// are closed first, so that a make-up can't fall on one that nobody will send.
-fn prepare_to_change(district: District, edit tx: Tx, run: Int) -> List<Stop> {
-  school_ids = load_stops(district, edit tx, run).map(stop => stop.school_id)
-  for loaded in kitchens.load(edit tx, school_ids) {
-    if loaded.lapsed_deliveries().is_empty() { continue }
-    receipts.close_empty_deliveries(edit tx, access.open_school(district, edit tx, loaded.school))
+// Returns the ids of the deliveries to move or cancel. A make-up that leaves one goes on the next,
+// which mustn't be one that nobody will send. Each closing has the database add up all of that
+// school's records, so the other schools' are left for later.
+fn prepare_to_change(district: District, edit tx: Tx, run: Int) -> List<Int> {
+  stops = load_stops(district, edit tx, run)
+  loaded = kitchens.load_by_id(edit tx, stops.map(stop => stop.school_id))
+  open = stops.filter(stop => stop.is_open(loaded[stop.school_id]))
+  for stop in open {
+    if loaded[stop.school_id].lapsed_deliveries().any(each => each.due_on >= stop.delivery.due_on) {
+      receipts.close_empty_deliveries(
+        edit tx,
+        access.open_school(district, edit tx, stop.school_id),
+      )
+    }
   }
 
-  load_stops(district, edit tx, run).filter(stop => stop.delivery.received_grams is none)
+  open.map(stop => stop.delivery.id)
+}
+
+// A change to a run leaves alone what has arrived, and what's empty and past its day.
+fn Stop.is_open(self, kitchen: Kitchen) -> Bool {
+  @delivery.received_grams is none
+    and not kitchen.lapsed_deliveries().any(each => each.id == @delivery.id)
 }
 
 // ## The loading list

@@ -181,15 +181,15 @@ test "an empty delivery whose day has passed stays whatever is done to its run" 
 
     move_clock(48h)
     _ = c.lose_rice(7, 250_000)
+    before = district().get("/runs/1")
     list = match each(0..3) {
       0 => resize_run(1)
       1 => move_run(1, 9)
       else => cancel_run(1)
     }
 
-    expect planned(list) == [0]
-    expect list.text_at("schools.0.due_on") == march(6) and column(list, "received_grams") == [0]
-    expect c.to_send() == []
+    expect list.json_at("schools") == before.json_at("schools")
+    expect list.text_at("schools.0.due_on") == march(6) and planned(list) == [0]
   })
 }
 
@@ -197,11 +197,12 @@ test "a make-up doesn't fall back on an empty delivery when the run before is mo
   with_daily_lunch(() => {
     (a, _) = (holding("A", 100), holding("B", 20))
     _ = make_run()
-    _ = (a.schedule(6, 0), a.schedule(30, 200_000))
+    _ = (a.schedule(each(5, 6), 0), a.schedule(30, 200_000))
     expect a.take_step(propose_one(), "send").status() == 204
     expect a.to_send() == [130_000, 0, 200_000]
 
     move_clock(24h * 6)
+    expect resize_run(1).status() == 200 and a.to_send() == [130_000, 0, 200_000]
     if each(true, false) {
       expect move_run(1, 9).status() == 200 and a.to_send() == [130_000, 200_000]
     } else {
