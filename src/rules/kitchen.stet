@@ -210,7 +210,12 @@ pub fn Kitchen.gap(self) -> Grams {
   claim result == max(from_today - left - @books.incoming_grams, 0)
 
   // A round's order and a run count the school's rice in the same way.
-  claim result == max(from_today - @own_rice(), 0)
+  claim result == max(from_today - @own_rice(), 0) by {
+    prove if @next_delivery() is not none {
+      until_then - from_today
+        == @lunches.filter(lunch => lunch.day < @today).sum(lunch => lunch.grams)
+    }
+  }
 
   // Whatever its books say, no school lacks more than its children can still eat by then.
   claim result <= from_today

@@ -3,6 +3,7 @@ import ./calendar { Calendar }
 import ./examples { march }
 import ./plan { Plan }
 import ./rice { Children, Portions, Setting }
+import ./supply { Scheduled }
 
 const usual = Portions { pre_primary: 50, lower_primary: 100, upper_primary: 150 }
 

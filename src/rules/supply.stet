@@ -9,10 +9,21 @@ pub data Scheduled is Row { id: Int, due_on: Date, planned_grams: Grams }
 // `grams` is what the district should send.
 pub data Expected is Json { id: Int, due_on: Date, grams: Grams }
 
+pub spec fn Scheduled.comes_before(self, due_on: Date, id: Int) -> Bool {
+  @due_on < due_on or (@due_on == due_on and @id < id)
+}
+
+pub spec fn is_in_order(waiting: [Scheduled]) -> Bool {
+  every j in 0..waiting.size {
+    every i in 0..j { waiting[i].comes_before(waiting[j].due_on, waiting[j].id) }
+  }
+}
+
 // Of two on one day, the one that was scheduled first comes first.
 pub fn in_order(waiting: [Scheduled]) -> List<Scheduled> {
   claim is_permutation(result, waiting)
   claim every at in 1..result.size { result[at - 1].due_on <= result[at].due_on }
+  claim if waiting.all_distinct(each => each.id) { is_in_order(result) }
 
   waiting.sorted_by(each => (each.due_on, each.id))
 }
