@@ -88,8 +88,6 @@ proof fn earlier_ones_come_first(waiting: [Scheduled], at: Size) {
       .sum(each => each.planned_grams)
     == waiting[..at].sum(each => each.planned_grams)
 
-  prove every each in waiting[..at] { each.comes_before(sized.due_on, sized.id) }
-
   prove every each in waiting[at..] { not each.comes_before(sized.due_on, sized.id) }
 
   prove waiting == waiting[..at] + waiting[at..]
@@ -122,6 +120,7 @@ pub proof fn a_send_changes_no_weight(
     if target.grams_for(after, portions, due_on, id) returns second { second == first }
   }
 
+  // A giver's stock covered its past lunches too, so all that it sends comes off what's in hand.
   prove if is_giver {
     before.lunches.filter(lunch => lunch.day < before.today).sum(lunch => lunch.grams)
       <= before.books.stock_grams - sent
