@@ -75,3 +75,14 @@ test "what was entered as use before losses had an entry stays use" {
     expect district().get("/totals").int_at("total_grams") == 88_000
   })
 }
+
+test "a delivery from before there were runs counts toward one, and stays out of it" {
+  inserts = rows_from_before_losses + ["insert into delivery values (7, 1, '2027-03-05', 30000)"]
+  test_db.run(main.main, Migrations.steps[..18], inserts: inserts, () => {
+    // That's 22 lunches and 3 in reserve, less 88 kg in stock and those 30.
+    run = `{"due_on":"2027-03-05","covers_through":"2027-03-31","sack_grams":1000}`
+    expect district().post("/runs", run).int_at("grams_to_send") == 132_000
+    expect district().post("/runs/1/cancel", "").json_at("schools") == "[]"
+    expect district().get("/schools/1/outlook").int_at("next_delivery.id") == 7
+  })
+}
