@@ -1,6 +1,6 @@
 # Rice for School Lunches
 
-An HTTP service on Postgres that compares school kitchens' rice use with the meals that they served. It works out each school's last covered day, proposes transfers from nearby schools when a delivery will come too late, and adjusts the next deliveries so that the givers are made whole. NOTES.md has the open questions and the finer rules.
+An HTTP service on Postgres that compares school kitchens' rice use with the meals that they served. It works out each school's last covered day, proposes transfers from nearby schools when a delivery will come too late, and adjusts the next deliveries so that the givers are made whole. It also plans a lorry's whole run, by what each school lacks. NOTES.md has the open questions and the finer rules.
 
 ## Running it
 
@@ -77,21 +77,24 @@ A transfer goes from `proposed` to `sent` to `received`, or ends as `declined`, 
 **Proved,** for whatever rows the database returns:
 - **Givers.** All that a round asks of a school leaves it every planned lunch through the day of a delivery that brings it rice. The same goes for a proposal that isn't on hold, and no route sends one without checking that in the same transaction. A school with an overdue delivery is asked for nothing. A loss comes off a school's spare rice, given that it leaves the lunches and deliveries alone, which is only tested.
 - **The plan.** It has each lunch that's still to be entered, up to a year ahead, once and in order. An entry of use takes its own day off the plan and no other, given that the days it skips are saved and the others are left alone. The calendar is always asked for all the days that are needed. The stock feeds the lunches that are counted as covered in full, and not one more.
-- **Portions.** Each lunch has a whole portion for every child on the roll, or in its age group's largest total of the five latest days with meals, if that's more. A delivery that's sized by its days is the sum of those lunches. Neither depends on how much rice was used, and use never changes what a school is owed.
+- **Portions.** Each lunch has a whole portion for every child on the roll, or in its age group's largest total of the five latest days with meals, if that's more. A delivery that's scheduled alone and sized by its days is the sum of those lunches. Neither depends on how much rice was used, and use never changes what a school is owed.
 - **Proposals.** Each is in whole kilograms, and goes to another school that's nearby and has a gap. A round never takes what a school is offered beyond its gap, rounded up, or beyond what its deliveries can repay. A gap is only left open if the school couldn't repay another kilogram, or no nearby school has one to spare that it hasn't been asked for, apart from those that declined that day and are asked for all that they had open to it. A proposal is held just when its giver can't spare all it has been asked for, or its receiver has no gap or can't repay all it has been offered.
 - **Rounds.** Unless a school declined that day, who is asked for how much doesn't depend on which proposals were open. One that declined is asked, for each receiver, for no more than it had open to it. The first open proposal that matches each share is kept, all others are withdrawn, and just the shares with no match are added.
-- **Gaps.** A gap is exactly what the lunches from today lack until the next delivery, or for three more days if that's overdue. It's never more than those lunches weigh, and every gram that's on the way comes off it.
+- **Gaps.** A gap is exactly what the lunches from today lack until the next delivery, or for three more days if that's overdue. It's never more than those lunches weigh, and every gram that's on the way comes off it. For a round's order, a school runs out at the first lunch from today that its stock and that rice can't feed, counted as in its gap. That the round then serves them in that order is only tested.
+- **Runs.** A planned weight is the fewest whole sacks that make up what the school lacks. What's then to be sent in that delivery and those before it, after make-ups and debts, is enough with the school's own rice for every planned lunch through `covers_through` and the reserve. That's a total, so a school may still need a transfer to reach the lorry. Sending a transfer changes neither school's weight, and a lower stock never lowers one. Those two take as given that a send, or a correction of use or loss, changes only the school's books. That's only tested, as are the loading list and which deliveries a resize, move or cancel reaches.
 - **Transfers.** No step changes the two schools' total rice, or the total that they're owed. A send that the receiver can repay leaves their deliveries with the same total. A recall may not, if the giver has been made whole already and has too little scheduled to repay it. The giver is owed exactly the weight that left its stock, once, and a transfer that has ended can't move again.
 - **Making up.** A giver's deliveries bring all of its rice back by the one that it was counting on, and no later one brings it again. A school that owes repays just that much, as far as its deliveries go. When a delivery comes as it was to be sent, or an empty one is closed, no other changes. Whatever one weighs, the school ends up with its planned weight in hand or owed.
 
 **Where the proofs stop.** They can't see what a SQL statement does. So it's only tested that each query finds the right rows, such as the last use, the five latest days with meals, the skipped days, the calendar's marks and the open proposals, and that the routes pass those to the rules and save their answers. The same goes for the steps that put the schools' ids on a round's shares and list what's `unbridged`. The proofs also take as given which days have lunch, and the distance between two schools. They're about calls that return, and not those that panic.
 
-**Checked by the database at every commit:** each school's stock, its rice in transit and what it's owed equal what its records add up to, losses included, no stock is negative, and a transfer only moves forward.
+**Checked by the database at every commit:** each school's stock, its rice in transit and what it's owed equal what its records add up to, losses included, no stock is negative, a transfer only moves forward, and only a run's delivery is resized.
 
 **Only tested:**
-- A plain model that shares no code with the rules is compared with the server after each of some thousands of actions. That covers the outlook, the review list, deliveries, who is served first and by whom, and which proposals are on hold, kept or withdrawn. It also follows a make-up through every three of eight events, such as a short, moved or canceled delivery, a receipt that's taken back and a recall. Each run ends by checking that every giver was made whole once.
+- A plain model that shares no code with the rules is compared with the server after each of some thousands of actions. That covers the outlook, the review list, deliveries, runs and their loading lists, who is served first and by whom, and which proposals are on hold, kept or withdrawn. It also follows a make-up through every three of eight events, such as a short, moved or canceled delivery, a receipt that's taken back and a recall. Each run ends by checking that every giver was made whole once.
 - Who may do what, on every route.
 - That a school's replies are the same whatever records other schools have, if it has no transfer with them. The exceptions are which transfers the district proposes, and their ids. This test lists its routes by hand, and doesn't compare timing.
 - Races and retries, in chosen cases. A send is tried under every single fault that the simulator offers for it.
 
 For 2,000 schools with three years of records, a round took 0.2 s if it changed nothing, and about 2 s if it made over a thousand proposals. While cooks were writing it took up to 3.8 s, and held up one of their writes for 2.6 s.
+
+A run for all of those schools took 1.2 s to make, 0.2 s to read, 0.5 s to resize or move, and 0.9 s to cancel. While cooks wrote some 50 times a second, making one took up to 4 s, and one in about 20 got a 503, which changes nothing and can be retried. Moving or canceling an overdue run is slower for each school that has an empty, lapsed delivery after it, which has to be closed. With all 2,000 like that it took 10 s, and got a 503 while the cooks were writing.
