@@ -97,4 +97,4 @@ A transfer goes from `proposed` to `sent` to `received`, or ends as `declined`, 
 
 For 2,000 schools with three years of records, a round took 0.2 s if it changed nothing, and about 2 s if it made over a thousand proposals. While cooks were writing it took up to 3.8 s, and held up one of their writes for 2.6 s.
 
-A run for all of those schools took 1.2 s to make, 0.2 s to read, 0.5 s to resize or move, and 0.9 s to cancel. While cooks wrote some 50 times a second, making one took up to 4 s, and one in about 20 got a 503, which changes nothing and can be retried. Moving or canceling an overdue run is slower for each school that has an empty, lapsed delivery after it, which has to be closed. With all 2,000 like that it took 10 s, and got a 503 while the cooks were writing.
+A run for all of those schools took 1.2 s to make, 0.2 s to read, 0.5 s to resize or move, and 0.9 s to cancel. While cooks wrote some 50 times a second, making one took up to 7 s, and one in 20 got a 503, which changes nothing and can be retried. Moving or canceling an overdue run is slower for each school that has an empty, lapsed delivery after it, which has to be closed. With all 2,000 like that it took 10 s, and got a 503 while the cooks were writing.
