@@ -1,7 +1,7 @@
 # Notes
 
 ## Open questions for the owner
-1. **Should a school that a run plans nothing for still be able to give and borrow?** It can't, unless it has another delivery, since an empty one isn't a next delivery. So the schools that have piled up the most rice are listed in `without_delivery` and aren't asked for any. If one of them then loses its rice, it shows no gap until the run is resized or the district schedules more.
+None.
 
 ## Rules that must always hold
 1. A school is never asked to give rice that it needs before its own next delivery, and entering a loss never raises its spare rice.
@@ -14,6 +14,8 @@
 8. When a run's delivery is sized, it, those before it and the school's own rice are enough for every planned lunch through `covers_through` and the reserve. Its planned weight is under one sack more than the school lacks.
 9. Sending a transfer changes no weight that a run would plan.
 10. Correcting a day's use or loss upward never makes a run plan less for that school.
+11. After a round, no open proposal is for less than that round's `least_kg`.
+12. All that a round offers a school is under its gap plus `least_kg`.
 
 ## Other rules
 **Days**
@@ -55,11 +57,14 @@
 - Each round shares out the rice as if no proposal were open. An open proposal that matches the result in giver, receiver and weight keeps its id (the oldest, if two match), and counts in neither `proposed` nor `withdrawn`. All other open ones are withdrawn, including any beyond that round's distance. Rice that's been sent is untouched.
 - A gap only runs to the next delivery, however small that is. Any shortage after it shows once it has arrived, or has gone to repay a debt.
 - Proposals are in whole kilograms. A gap is rounded up, and spare rice down.
+- A round's `least_kg` is a whole number from 1 to 100, and defaults to 1. Anything else is a 400. A smaller share is raised to it, and counts in full against the gap. A larger one stays as it is. Holding and sending don't depend on it.
+- A school with less than `least_kg` left to spare is passed over for the next nearest, since raising its share would break rule 1. Nor is a share proposed if what the receiver can still repay, or what a school that declined had open, is under `least_kg`. No earlier share is cut or enlarged to make up for that.
+- A raised share is repaid and made up in full. Once received, the extra rice is stock like any other, which a later round may ask for.
 - A school borrows no more than its scheduled deliveries can repay, rounded down. The rest of its gap is listed as `unbridged`, until the district schedules more.
 - A school that runs short through heavy use or a loss borrows and repays like any other, so its gap comes back until the district schedules a top-up, or makes or resizes a run. Only the district adds rice.
 - A proposal is on hold while its giver can't spare all that it has been asked for, or its receiver has no gap or can't repay all that it has been offered. It can't be sent then, so a cook marks it as sent before the rice leaves.
 - If a gap shrinks, or a more urgent one opens, a proposal can still be sent until the next round.
 - Both schools' deliveries are adjusted when the rice is sent. A transfer is sent and received whole, and counts against its receiver's gap for as long as it's on the way. Rice that's lost on the way is received, and entered as a loss.
 - Rice on the way counts only toward lunches from today on. Once received, it's stock like any other.
-- A school that declined today is asked, for each receiver, for no more than it still had open to that receiver, on hold or not.
+- A school that declined today is asked, for each receiver, for no more than it still had open to that receiver, on hold or not. So if a round withdraws such a proposal for being under `least_kg`, a later round that day doesn't bring it back.
 - Transfers are numbered across the district, so a school can tell how many there have been. Receipts and deliveries are numbered for each school.
