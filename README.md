@@ -51,7 +51,7 @@ Weights are whole grams, and days are written as 2027-03-01. The age groups are 
 | | `GET /runs`, `GET /runs/:id` | The runs, newest first, or one's loading list: each school's `grams_to_send`, in `sacks` and `loose_grams` |
 | | `POST /runs/:id/resize` | Sizes its waiting deliveries afresh, from today's records |
 | | `PATCH /runs/:id`, `POST /runs/:id/cancel` | Moves the run and its waiting deliveries to `{due_on}`, or cancels those |
-| | `POST /proposals?within_km=10` | Shares out the spare rice afresh as proposals, and lists the gaps that it couldn't bridge |
+| | `POST /proposals?within_km=10&least_kg=1` | Shares out the spare rice afresh as proposals, and lists the gaps that it couldn't bridge. A share under `least_kg` (1 to 100) is raised to it, or isn't proposed if it can't be |
 | | `POST /transfers/:id/decline` or `/recall` | Declines for a giver, or undoes a transfer that was sent and not received |
 | | `GET /review` | The days with use above the allowance, or with any loss |
 | | `GET /outlook`, `/transfers?state=`, `/totals` | The whole district's |
@@ -68,6 +68,8 @@ Weights are whole grams, and days are written as 2027-03-01. The age groups are 
 | Anyone signed in | `GET /portions` | |
 
 A transfer goes from `proposed` to `sent` to `received`, or ends as `declined`, `withdrawn` or `recalled`. A proposal that no longer stands is shown as `on_hold`, and is listed under `?state=proposed`.
+
+**Send `least_kg` with every round that should have it.** It isn't remembered, so a round without it withdraws the raised proposals and makes small ones again. A high one can leave a gap `unbridged` that a lower one would bridge, since the giver has to spare that much and the receiver has to repay it.
 
 **Resize a run before loading it.** Nothing else changes a planned weight, so until then the list doesn't allow for rice that has been used or lost since it was sized. If a school is in several runs, resize the earliest first, since each counts those before it.
 

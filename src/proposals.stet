@@ -8,7 +8,7 @@ import server/verbs { Verbs }
 import ./access { District }
 import ./clock
 import ./kitchens
-import ./rules/matching { Candidate, Proposal }
+import ./rules/matching { Candidate, LeastKg, Proposal }
 import ./rules/transfer { Transfer }
 
 pub fn add_routes(edit router: http.Router<Text>) {
@@ -19,7 +19,7 @@ pub fn add_routes(edit router: http.Router<Text>) {
 }
 
 type Km = Int where 1 <= it <= 200
-data Nearby is http.Query { within_km: Km = 10 }
+data Round is http.Query { within_km: Km = 10, least_kg: LeastKg = 1 }
 
 data Gap { school_id: Int, grams: Int }
 
@@ -32,12 +32,12 @@ data Outcome is Json {
 
 data NewTransfer is Row { giver_id: Int, receiver_id: Int, grams: Int, changed_on: Date }
 
-fn propose(district: District, edit tx: Tx, nearby: Nearby) -> Outcome {
+fn propose(district: District, edit tx: Tx, round: Round) -> Outcome {
   today = clock.today()
   transfers = access.all_transfers(district)
   open = tx.all<Transfer>("select * from {transfers} where state = 'proposed' order by id")
   schools = kitchens.load_candidates(edit tx)
-  proposals = matching.propose(schools, open, F64(nearby.within_km))
+  proposals = matching.propose(schools, open, F64(round.within_km), round.least_kg)
   revision = matching.revise(open, proposals.map(each => each.terms(schools)))
 
   tx.execute("""

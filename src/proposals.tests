@@ -3,8 +3,8 @@ import keys { KeyChecks }
 import tasks
 import server/scenarios { Reply, move_clock }
 import ./scenes {
-  Pair, add_pair, add_school, add_stocked, with_daily_lunch, ask_for_proposals, by_age, district,
-  is_refused, march, propose_one, with_portions,
+  Pair, add_pair, add_school, add_stocked, with_daily_lunch, ask_for_at_least, ask_for_proposals,
+  by_age, district, is_refused, march, propose_one, with_portions,
 }
 
 with scenarios, Keys, KeyChecks = scenes.test_keys()
@@ -242,5 +242,91 @@ test "a school with rice on the way waits behind one that runs out sooner" {
     expect ask_for_proposals().json_at("unbridged") == `[{"school_id":2,"grams":20000}]`
     expect open_proposals() == [(2, a.id, c.id, 20_000), (3, a.id, b.id, 10_000)]
     expect b.outlook().text_at("first_short_day") == march(1)
+  })
+}
+
+test "a share is raised to the least weight, and all of it is repaid and made up" {
+  with_daily_lunch(() => {
+    (a, _) = add_stocked("A", 300_000, due_on: 5)
+    (b, _) = add_stocked("B", 48_500, due_on: 5)
+    expect ask_for_at_least(10).json_at("unbridged") == "[]"
+    expect open_proposals() == [(1, a.id, b.id, 10_000)]
+
+    expect a.take_step(1, "send").status() == 204 and b.take_step(1, "receive").status() == 204
+    expect a.stock() == 290_000 and a.to_send() == [210_000]
+    expect b.stock() == 58_500 and b.to_send() == [190_000]
+    expect district().get("/totals").int_at("total_grams") == 348_500
+    expect counts(ask_for_at_least(10)) == (0, 0)
+  })
+}
+
+test "a least weight is for its round alone, and one that's refused changes nothing" {
+  with_daily_lunch(() => {
+    (a, _) = add_stocked("A", 300_000, due_on: 5)
+    (b, _) = add_stocked("B", 48_500, due_on: 5)
+    expect counts(ask_for_proposals()) == (1, 0) and counts(ask_for_at_least(1)) == (0, 0)
+    expect open_proposals() == [(1, a.id, b.id, 2_000)]
+
+    expect counts(ask_for_at_least(10)) == (1, 1) and counts(ask_for_at_least(10)) == (0, 0)
+    for bad in ["0", "101", "2.5", "x", "-1", "", "5&least_kg=6"] {
+      expect district().post("/proposals?least_kg={bad}", "").status() == 400
+      expect open_proposals() == [(2, a.id, b.id, 10_000)]
+    }
+
+    expect counts(ask_for_proposals()) == (1, 1) and open_proposals() == [(3, a.id, b.id, 2_000)]
+  })
+}
+
+test "a share that's over the least weight stays as it is" {
+  with_daily_lunch(() => {
+    (a, _) = add_stocked("A", 300_000, due_on: 5)
+    (b, _) = add_stocked("B", 27_000, due_on: 5)
+    for (least_kg, id, kg) in [(10, 1, 23), (23, 1, 23), (25, 2, 25), (100, 3, 100)] {
+      _ = ask_for_at_least(least_kg)
+      expect open_proposals() == [(id, a.id, b.id, kg * 1_000)]
+    }
+  })
+}
+
+test "the last share of a gap is raised, and either can be sent first" {
+  with_daily_lunch(() => {
+    (a, _) = add_stocked("A", 70_000, due_on: 5)
+    (b, _) = add_stocked("B", 27_000, due_on: 5)
+    (c, _) = add_stocked("C", 300_000, due_on: 5)
+    _ = ask_for_at_least(10)
+    expect open_proposals() == [(1, a.id, b.id, 20_000), (2, c.id, b.id, 10_000)]
+
+    for (giver, id) in each([(a, 1), (c, 2)], [(c, 2), (a, 1)]) {
+      expect giver.take_step(id, "send").status() == 204
+    }
+  })
+}
+
+test "a school that can't repay the least weight is left unbridged" {
+  with_daily_lunch(() => {
+    (a, _) = add_stocked("A", 300_000, due_on: 5)
+    b = add_school("B")
+    _ = (b.receive(1, 48_000), b.schedule(5, 8_000))
+    round = ask_for_at_least(10)
+    expect counts(round) == (0, 0)
+      and round.json_at("unbridged") == `[{"school_id":2,"grams":2000}]`
+
+    expect ask_for_at_least(8).json_at("unbridged") == "[]"
+    expect open_proposals() == [(1, a.id, b.id, 8_000)]
+  })
+}
+
+test "a school that declined today isn't asked to raise what it had open" {
+  with_daily_lunch(() => {
+    (a, _) = add_stocked("A", 300_000, due_on: 5)
+    (b, _) = add_stocked("B", 48_000, due_on: 5)
+    (c, _) = add_stocked("C", 35_000, due_on: 5)
+    (d, _) = add_stocked("D", 300_000, due_on: 5)
+    _ = ask_for_proposals()
+    expect open_proposals() == [(1, a.id, c.id, 15_000), (2, a.id, b.id, 2_000)]
+
+    expect a.take_step(1, "decline").status() == 204
+    expect counts(ask_for_at_least(10)) == (2, 1)
+    expect open_proposals() == [(3, d.id, c.id, 15_000), (4, d.id, b.id, 10_000)]
   })
 }

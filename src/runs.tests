@@ -3,7 +3,8 @@ import keys { KeyChecks }
 import tasks
 import server/scenarios { Reply, move_clock }
 import ./scenes {
-  School, add_school, by_age, district, is_refused, march, propose_one, set_mark, with_daily_lunch,
+  School, add_school, ask_for_at_least, by_age, district, is_refused, march, propose_one, set_mark,
+  with_daily_lunch,
 }
 
 with scenarios, Keys, KeyChecks = scenes.test_keys()
@@ -113,6 +114,19 @@ test "a make-up goes on a run that comes before the delivery that had it" {
     list = make_run()
     expect planned(list) == [0, 200_000] and column(list, "grams_to_send") == [50_000, 150_000]
     expect a.to_send() == [200_000, 50_000] and b.to_send() == [200_000, 150_000]
+  })
+}
+
+test "a raised share is made up in full on the loading list, and resizing changes nothing" {
+  with_daily_lunch(() => {
+    (a, _) = (holding("A", 150), holding("B", 48))
+    expect planned(make_run()) == [50_000, 200_000]
+    expect ask_for_at_least(25).int_at("proposed") == 1
+    expect a.transfers().int_at("items.0.grams") == 25_000
+    expect a.take_step(1, "send").status() == 204
+
+    list = district().get("/runs/1")
+    expect column(list, "grams_to_send") == [75_000, 175_000] and resize_run(1).body == list.body
   })
 }
 

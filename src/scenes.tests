@@ -153,6 +153,8 @@ pub fn add_pair() -> Pair {
 
 pub fn ask_for_proposals() -> Reply { district().post("/proposals", "") }
 
+pub fn ask_for_at_least(kg: Int) -> Reply { district().post("/proposals?least_kg={kg}", "") }
+
 // The newest comes first.
 pub fn School.transfers(self) -> Reply { @cook.get("{@path}/transfers") }
 

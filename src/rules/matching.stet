@@ -123,6 +123,9 @@ pub data Proposal { giver: Size, receiver: Size, grams: Grams }
 // Proposals are in whole kilograms, so that nobody is sent across town for a handful.
 const kilogram = 1_000
 
+// The least that the district says is worth a trip, in one round.
+pub type LeastKg = Int where 1 <= it <= 100
+
 fn round_down(grams: Grams) -> Grams { grams / kilogram * kilogram }
 
 fn Candidate.can_give(self) -> Grams {
@@ -131,9 +134,9 @@ fn Candidate.can_give(self) -> Grams {
   round_down(@kitchen.spare())
 }
 
-fn Candidate.wants(self) -> Grams {
-  min(@kitchen.gap().round_up(kilogram), round_down(@kitchen.deliveries.sum(each => each.grams)))
-}
+fn Candidate.can_borrow(self) -> Grams { round_down(@kitchen.deliveries.sum(each => each.grams)) }
+
+fn Candidate.wants(self) -> Grams { min(@kitchen.gap().round_up(kilogram), @can_borrow()) }
 
 // The most that a giver can be asked for, by the id of the receiver. Any other gets nothing.
 type Caps = Map<Int, Grams>
@@ -170,7 +173,14 @@ spec fn are_near(schools: [Candidate], giver: Int, receiver: Int, within_km: F64
     and km_between(schools[giver].place, schools[receiver].place) <= within_km
 }
 
-pub fn propose(schools: [Candidate], open: [Transfer], within_km: F64) -> List<Proposal> {
+pub fn propose(
+  schools: [Candidate],
+  open: [Transfer],
+  within_km: F64,
+  least_kg: LeastKg,
+) -> List<Proposal> {
+  spec least = least_kg * 1_000
+
   // All that a school is asked for leaves it enough until its own delivery.
   claim every at, school in schools {
     if asked_of(at, result) > 0 { school.kitchen.lasts_without(asked_of(at, result)) }
@@ -196,28 +206,30 @@ pub fn propose(schools: [Candidate], open: [Transfer], within_km: F64) -> List<P
     }
   }
 
-  // It's in whole kilograms, and no school is offered more than its gap, rounded up.
-  claim every each in result { each.grams > 0 and each.grams % 1_000 == 0 }
-  claim every at, school in schools { offered_to(at, result) < school.kitchen.gap() + 1_000 }
+  // It's in whole kilograms, and worth the trip. A school is offered under its gap plus the least.
+  claim every each in result { each.grams >= least and each.grams % 1_000 == 0 }
+  claim every at, school in schools { offered_to(at, result) < school.kitchen.gap() + least }
 
-  // A gap is only left open once no nearby school has a kilogram more to spare, or the school
-  // couldn't repay another. One that declined may stop at what it had open.
+  // A gap is only left open once no nearby school has the least weight still to spare, or the
+  // school couldn't repay that much more. One that declined may stop at what it had open.
   claim every receiver in 0..schools.size {
     every giver in 0..schools.size {
       if offered_to(receiver, result) < schools[receiver].kitchen.gap()
-          and schools[receiver].kitchen.can_repay(offered_to(receiver, result) + 1_000)
+          and schools[receiver].kitchen.can_repay(offered_to(receiver, result) + least)
           and are_near(schools, giver, receiver, within_km) {
-        schools[giver].kitchen.spare() - asked_of(giver, result) < 1_000
+        schools[giver].kitchen.spare() - asked_of(giver, result) < least
           or (schools[giver].has_declined_today
             and schools[giver].open_to(schools[receiver], open) - between(giver, receiver, result)
-              < 1_000)
+              < least)
       }
     }
   }
 
   limits = schools.map(school => school.can_give())
   caps = schools.map(school => school.caps(open))
-  share_out(schools, limits, caps, schools.map(school => school.wants()), within_km)
+  wants = schools.map(school => school.wants())
+  credits = schools.map(school => school.can_borrow())
+  share_out(schools, limits, caps, wants, credits, within_km, least_kg * kilogram)
 }
 
 // Unless a school declined, no gap has to wait for rice that an earlier round set aside.
@@ -226,11 +238,12 @@ pub proof fn a_round_ignores_what_was_open(
   a: [Transfer],
   b: [Transfer],
   within_km: F64,
+  least_kg: LeastKg,
 ) {
   require every school in schools { not school.has_declined_today }
 
-  claim if propose(schools, a, within_km) returns first {
-    if propose(schools, b, within_km) returns second { first == second }
+  claim if propose(schools, a, within_km, least_kg) returns first {
+    if propose(schools, b, within_km, least_kg) returns second { first == second }
   }
 }
 
@@ -242,20 +255,24 @@ spec fn has_no_pair_twice(proposals: [Proposal]) -> Bool {
   }
 }
 
-// The school that will run out first is served first, from the nearest school outward.
+// The school that will run out first is served first, from the nearest school outward. A share
+// that's raised to `least` can take a school past what it wants, but not past its credit.
 fn share_out(
   schools: [Candidate],
   limits: [Grams],
   caps: [Caps?],
   wants: [Grams],
+  credits: [Grams],
   within_km: F64,
+  least: Grams,
 ) -> List<Proposal> {
   proved require limits.size == schools.size
     and caps.size == schools.size
     and wants.size == schools.size
+    and credits.size == schools.size
   proved require every at, limit in limits { limit % kilogram == 0 and wants[at] % kilogram == 0 }
   claim every at, limit in limits { asked_of(at, result) <= limit }
-  claim every at, want in wants { offered_to(at, result) <= want }
+  claim every at, want in wants { offered_to(at, result) < want + least }
   claim every each in result { each.suits(schools, limits, caps, wants, within_km) }
   claim has_no_pair_twice(result)
   claim every receiver, want in wants {
@@ -268,13 +285,13 @@ fn share_out(
     }
   }
 
-  var left = copy limits, wanted = copy wants, proposals = List<Proposal>()
+  var left = copy limits, offered = List.filled(schools.size, 0), proposals = List<Proposal>()
   receivers = by_urgency(schools, wants)
   for served, receiver in receivers {
     invariant every earlier in receivers[..served] {
       every giver in 0..schools.size {
         if are_near(schools, giver, earlier, within_km) {
-          wanted[earlier] == 0
+          offered[earlier] >= wants[earlier]
             or left[giver] == 0
             or is_reached(caps[giver], schools[earlier], between(giver, earlier, proposals))
         }
@@ -284,16 +301,16 @@ fn share_out(
     invariant every each in proposals { receivers[..served].has(each.receiver) }
 
     spec left_before = left
-    spec wanted_before = wanted
+    spec offered_before = offered
     spec proposals_before = proposals
     givers = nearest_givers(schools, left, schools[receiver].place, within_km)
     for tried, giver in givers {
       invariant every at in 0..schools.size {
-        left[at] <= left_before[at] and wanted[at] <= wanted_before[at]
+        left[at] <= left_before[at] and offered[at] >= offered_before[at]
       }
 
       invariant every earlier in givers[..tried] {
-        wanted[receiver] == 0
+        offered[receiver] >= wants[receiver]
           or (left.get(earlier) else 0) == 0
           or is_reached(caps[earlier], schools[receiver], between(earlier, receiver, proposals))
       }
@@ -305,9 +322,12 @@ fn share_out(
       }
 
       invariant every at, limit in limits { asked_of(at, proposals) + left[at] == limit }
-      invariant every at, want in wants { offered_to(at, proposals) + wanted[at] == want }
+      invariant every at, grams in offered { offered_to(at, proposals) == grams }
       invariant every at, limit in limits { left[at] <= limit and left[at] % kilogram == 0 }
-      invariant every at, want in wants { wanted[at] <= want and wanted[at] % kilogram == 0 }
+      invariant every at, want in wants {
+        offered[at] < want + least and offered[at] % kilogram == 0
+      }
+
       invariant every each in proposals { each.suits(schools, limits, caps, wants, within_km) }
       invariant has_no_pair_twice(proposals)
       invariant every each in proposals {
@@ -315,15 +335,17 @@ fn share_out(
           or (each.receiver == receiver and givers[..tried].has(each.giver))
       }
 
-      var grams = min(wanted[receiver], left[giver])
+      wanted = wants[receiver] - offered[receiver]
+      if wanted <= 0 { continue }
+      var grams = min(max(wanted, least), min(left[giver], credits[receiver] - offered[receiver]))
       if caps[giver] is some(most) {
         grams = min(grams, round_down(most.get(schools[receiver].kitchen.school) else 0))
       }
 
-      if grams == 0 { continue }
+      if grams < least { continue }
       proposals.push(Proposal { giver, receiver, grams })
       left[giver] -= grams
-      wanted[receiver] -= grams
+      offered[receiver] += grams
     }
   }
 

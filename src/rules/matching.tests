@@ -25,8 +25,12 @@ fn party(km_north: Int, stock: Grams, due_on: Int?) -> Candidate {
   }
 }
 
-fn moves(parties: [Candidate], open: [Transfer] = []) -> List<(Int, Int, Int)> {
-  propose(parties, open, 10.0).map(each => (each.giver, each.receiver, each.grams))
+fn moves(
+  parties: [Candidate],
+  open: [Transfer] = [],
+  least_kg: LeastKg = 1,
+) -> List<(Int, Int, Int)> {
+  propose(parties, open, 10.0, least_kg).map(each => (each.giver, each.receiver, each.grams))
 }
 
 test "the nearest schools bridge the gap, through the day of the delivery" {
@@ -83,6 +87,36 @@ test "open proposals only count for a school that declined, and then all of them
   expect moves(parties, open) == [(1, 0, 30_000)]
 }
 
+test "a school that can't spare the least weight is passed over, even by a gram" {
+  (short, far) = (party(0, 8_000, 10), party(5, 900_000, 10))
+  expect moves([short, party(1, 19_999, 10)], least_kg: 10).is_empty()
+  expect moves([short, party(1, 19_999, 10), far], least_kg: 10) == [(2, 0, 10_000)]
+  expect moves([short, party(1, 20_000, 10), far], least_kg: 10) == [(1, 0, 10_000)]
+
+  // All of a raised share comes off what its giver has left.
+  expect moves([short, short, party(1, 25_000, 10), far], least_kg: 10)
+    == [(2, 0, 10_000), (3, 1, 10_000)]
+}
+
+test "a second share is only raised if the school can repay both" {
+  var parties = [party(0, 7_000, 12), party(1, 30_000, 10), party(2, 900_000, 10)]
+  parties[0].kitchen.deliveries[0].grams = 30_000
+  expect moves(parties, least_kg: 10) == [(1, 0, 20_000), (2, 0, 10_000)]
+
+  parties[0].kitchen.deliveries[0].grams = 29_999
+  expect moves(parties, least_kg: 10) == [(1, 0, 20_000)]
+}
+
+test "a share from a school that declined is raised no further than it had open" {
+  var parties = [party(0, 8_000, 10), party(1, 900_000, 10)]
+  parties[1].kitchen.school = 1
+  parties[1].has_declined_today = true
+  open = [proposed(1, 1, 0, 12_000)]
+  expect moves(parties, open, least_kg: 10) == [(1, 0, 10_000)]
+  expect moves(parties, open, least_kg: 12) == [(1, 0, 12_000)]
+  expect moves(parties, open, least_kg: 13).is_empty()
+}
+
 test "the oldest of two proposals that match keeps its id, and two that only add up don't" {
   open = [proposed(4, 1, 2, 10_000), proposed(9, 1, 2, 10_000)]
   one = Terms { giver_id: 1, receiver_id: 2, grams: 10_000 }
@@ -99,7 +133,7 @@ type DueOn = Int where 10 <= it <= 20
 test "a gap is bridged, unless every nearby school has given all it can" (
   schools: List<(Km, Stock, DueOn)>,
 ) {
-  proposals = propose(schools.map(((km, stock, due_on)) => party(km, stock, due_on)), [], 10.5)
+  proposals = propose(schools.map(((km, stock, due_on)) => party(km, stock, due_on)), [], 10.5, 1)
   before = schools.map(((_, stock, due_on)) => stock - (due_on - 9) * 10_000)
   var after = copy before
   for each in proposals {
