@@ -280,7 +280,7 @@ fn Model.open_between(self, giver: Int, receiver: Int) -> Int {
 }
 
 // Plays a round in a world where no proposal is open, and returns what it proposes there.
-fn Model.share_afresh(self, within_km: Int) -> List<Transfer> {
+fn Model.share_afresh(self, within_km: Int, least_kg: Int?) -> List<Transfer> {
   var fresh = Model { ..self, transfers: @transfers.filter(each => each.state != :proposed) }
   everyone = List.filled_by(@schools.size, at => at)
   short = everyone.filter(school => @gap(school) > 0)
@@ -291,6 +291,12 @@ fn Model.share_afresh(self, within_km: Int) -> List<Transfer> {
       wanted_kg = min(fresh.unbridged(receiver) + 999, fresh.left_to_pledge(receiver)) / 1_000
       var grams = min(free_kg, wanted_kg) * 1_000
       if @has_declined_today(giver) { grams = min(grams, @open_between(giver, receiver)) }
+      if least_kg is some(kg) and 0 < grams < kg * 1_000 {
+        grams = kg * 1_000
+        if kg > free_kg or grams > fresh.left_to_pledge(receiver) { continue }
+        if @has_declined_today(giver) and grams > @open_between(giver, receiver) { continue }
+      }
+
       if grams > 0 {
         fresh.transfers.push(Transfer {
           giver,
@@ -307,8 +313,8 @@ fn Model.share_afresh(self, within_km: Int) -> List<Transfer> {
 }
 
 // Returns how many it withdrew.
-pub fn Model.propose(edit self, within_km: Int) -> Int {
-  var shares = @share_afresh(within_km), withdrawn = 0
+pub fn Model.propose(edit self, within_km: Int, least_kg: Int?) -> Int {
+  var shares = @share_afresh(within_km, least_kg), withdrawn = 0
   today = @today
   for edit each in @transfers {
     if each.state != :proposed { continue }

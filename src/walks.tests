@@ -17,6 +17,7 @@ type Error = Int where -40_000 <= it <= 40_000
 type Count = Int where 0 <= it <= 130
 type Counts = (Count, Count, Count)
 type Km = Int where 1 <= it <= 12
+type Kg = Int where 1 <= it <= 100
 type Step = send | receive | decline | recall
 type Mark = open | closed | usual
 type Reserve = Int where 0 <= it <= 20
@@ -45,6 +46,7 @@ type Action =
   | move_run(Pick, Days)
   | cancel_run(Pick)
   | propose(Km)
+  | propose_at_least(Km, Kg)
   | answer(Pick, Step)
   | pass(Days)
 
@@ -175,6 +177,7 @@ fn Walk.act(edit self, action: Action) {
     :move_run(pick, days) => @move_run(pick, today + days)
     :cancel_run(pick) => @cancel_run(pick)
     :propose(within_km) => @propose(within_km)
+    :propose_at_least(within_km, kg) => @propose(within_km, kg)
     :answer(pick, step) => @answer(pick, step)
     :pass(days) => {
       move_clock(24h * days)
@@ -375,9 +378,9 @@ data Outcome is Json {
   without_delivery: List<Int> = [],
 }
 
-fn Walk.propose(edit self, within_km: Km) {
+fn Walk.propose(edit self, within_km: Km, least_kg: Int? = none) {
   earlier = @model.transfers.size
-  withdrawn = @model.propose(within_km)
+  withdrawn = @model.propose(within_km, least_kg)
   var outcome = Outcome { proposed: @model.transfers.size - earlier, withdrawn }
   for who, school in @schools {
     grams = @model.unbridged(who)
@@ -385,8 +388,9 @@ fn Walk.propose(edit self, within_km: Km) {
     if @model.next_load(who) is none { outcome.without_delivery.push(school.id) }
   }
 
-  expect json.decode<Outcome>(district().post("/proposals?within_km={within_km}", "").body)
-    == outcome
+  var path = "/proposals?within_km={within_km}"
+  if least_kg is some(kg) { path += "&least_kg={kg}" }
+  expect json.decode<Outcome>(district().post(path, "").body) == outcome
   if withdrawn > 0 { @met.add("a withdrawal") }
   for at, each in @model.transfers {
     if each.state == :proposed and @model.has_declined_today(each.giver) {
@@ -394,11 +398,16 @@ fn Walk.propose(edit self, within_km: Km) {
     }
   }
 
-  // Whatever the model would keep, a round leaves no kilogram set aside that isn't needed.
+  // Whatever the model would keep, every trip that a round leaves is worth making, and is needed.
+  least = (least_kg else 1) * 1_000
   open = items<Offer>(district().get("/transfers?state=proposed&limit=200"))
+  expect open.all(each => each.grams >= least and each.state == "proposed")
   for outlook in items<Outlook>(district().get("/outlook")) {
     offered = open.filter(each => each.receiver.id == outlook.school_id).sum(each => each.grams)
-    expect offered < outlook.gap_grams + 1_000
+    expect offered < outlook.gap_grams + least
+    if offered >= outlook.gap_grams + 1_000 {
+      @met.add(if offered == least { "a raised share" } else { "a raised second share" })
+    }
   }
 }
 
@@ -735,6 +744,43 @@ test "each round shares the rice afresh, as deliveries move and schools decline"
   }
 
   expect met.has("kept after a decline") and met.has("cut down after a decline")
+}
+
+const rare_things_with_a_least_weight: List<Str> = [
+  "a raised share",
+  "a raised second share",
+  "kept after a decline",
+  "cut down after a decline",
+  "send",
+  "receive",
+  "recall",
+]
+
+test "the service agrees with a plain model as the least weight changes from round to round" {
+  set_time_limit(10m)
+  var rng = random.new(0), met = Set<Text>()
+  for _ in 0..20 {
+    // The fourth school is asked to give to the first two, and often declines one of them.
+    var actions: List<Action> = [:find_rice(3, rng.below(150_000)), :move(1, 0, 10)]
+    if rng.chance(0.5) {
+      actions += [:propose_at_least(12, 25), :answer(rng.below(2), :decline)]
+    }
+
+    for _ in 0..12 {
+      kg = rng.between(1, if rng.chance(0.2) { 100 } else { 30 })
+      actions.push(if rng.chance(0.15) { :propose(12) } else { :propose_at_least(12, kg) })
+      actions.push(match rng.below(12) {
+        0..=4 => :answer(rng.below(5), Step.all[rng.below(4)])
+        5..=7 => :move(rng.below(4), 0, rng.below(13))
+        8 => draw_run_action(edit rng)
+        else => draw_action(edit rng)
+      })
+    }
+
+    met.add_all(walk(actions))
+  }
+
+  expect rare_things_with_a_least_weight.filter(thing => not met.has(thing)) == []
 }
 
 const rare_things_in_runs: List<Str> = [
