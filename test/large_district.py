@@ -80,6 +80,25 @@ def check_open_proposals():
     return transfers
 
 
+# For one round, every school that's short lacks just a gram, and the least weight is the largest.
+def raise_every_share(pool, cooks):
+    def nearly_fill(outlook):
+        school = outlook["school_id"]
+        receipt = {"day": day(0), "sacks": 1, "grams": outlook["gap_grams"] - 1, "delivery_id": None}
+        return school, call("POST", f"/schools/{school}/receipts", receipt, cooks[school])["id"]
+
+    def take_back(school):
+        call("DELETE", f"/schools/{school}/receipts/{receipts[school]}", token=cooks[school])
+
+    receipts = dict(pool.map(nearly_fill, [each for each in every_item("/outlook") if each["gap_grams"]]))
+    assert timed("POST", "/proposals?within_km=200&least_kg=100")["unbridged"] == []
+    offers = [(each["receiver"]["id"], each["grams"]) for each in check_open_proposals()]
+    assert sorted(offers) == [(school, 100_000) for school in sorted(receipts)]
+
+    list(pool.map(take_back, receipts))
+    assert timed("POST", "/proposals")["unbridged"] == []
+
+
 def exercise(pool):
     call("PUT", f"/portions/{day(0)}", by_age(50, 100, 150))
     cooks = dict(pool.map(add_school, range(SCHOOLS)))
@@ -88,6 +107,7 @@ def exercise(pool):
     outcome = timed("POST", "/proposals")
     assert outcome["proposed"] >= SCHOOLS // 2 and outcome["unbridged"] == [], outcome
     assert timed("POST", "/proposals")["proposed"] == 0
+    raise_every_share(pool, cooks)
     timed("GET", "/outlook")
     timed("GET", "/transfers")
 
