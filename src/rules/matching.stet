@@ -167,6 +167,10 @@ spec fn between(giver: Int, receiver: Int, proposals: [Proposal]) -> Int {
   })
 }
 
+spec fn has_share_of(grams: Int, receiver: Int, proposals: [Proposal]) -> Bool {
+  any each in proposals { each.receiver == receiver and each.grams == grams }
+}
+
 spec fn are_near(schools: [Candidate], giver: Int, receiver: Int, within_km: F64) -> Bool {
   0 <= giver < schools.size
     and 0 <= receiver < schools.size
@@ -209,6 +213,26 @@ pub fn propose(
   // It's in whole kilograms, and worth the trip. A school is offered under its gap plus the least.
   claim every each in result { each.grams >= least and each.grams % 1_000 == 0 }
   claim every at, school in schools { offered_to(at, result) < school.kitchen.gap() + least }
+
+  // So no trip is wasted, since a school would still have a gap after all of its others.
+  claim every each in result {
+    offered_to(each.receiver, result) - each.grams < schools[each.receiver].kitchen.gap()
+  }
+
+  // Only a school with a share of just the least weight gets more than its gap, rounded up.
+  claim every at, school in schools {
+    offered_to(at, result) < school.kitchen.gap() + 1_000 or has_share_of(least, at, result)
+  }
+
+  // A share stops short of a gap only within a kilogram of some limit, whatever the least weight.
+  claim every each in result {
+    if offered_to(each.receiver, result) < schools[each.receiver].kitchen.gap()
+        and schools[each.receiver].kitchen.can_repay(offered_to(each.receiver, result) + 1_000) {
+      schools[each.giver].kitchen.spare() - asked_of(each.giver, result) < 1_000
+        or (schools[each.giver].has_declined_today
+          and schools[each.giver].open_to(schools[each.receiver], open) - each.grams < 1_000)
+    }
+  }
 
   // A gap is only left open once no nearby school has the least weight still to spare, or the
   // school couldn't repay that much more. One that declined may stop at what it had open.
@@ -271,16 +295,30 @@ fn share_out(
     and wants.size == schools.size
     and credits.size == schools.size
   proved require every at, limit in limits { limit % kilogram == 0 and wants[at] % kilogram == 0 }
+  proved require every at, credit in credits { credit % kilogram == 0 and wants[at] <= credit }
+  proved require least > 0 and least % kilogram == 0
   claim every at, limit in limits { asked_of(at, result) <= limit }
-  claim every at, want in wants { offered_to(at, result) < want + least }
-  claim every each in result { each.suits(schools, limits, caps, wants, within_km) }
+  claim every at, credit in credits { offered_to(at, result) <= credit }
+  claim every at, want in wants { offered_to(at, result) <= want + least - kilogram }
+  claim every at, want in wants {
+    offered_to(at, result) <= want or has_share_of(least, at, result)
+  }
+
+  claim every each in result { each.suits(schools, limits, caps, wants, within_km, least) }
   claim has_no_pair_twice(result)
+  claim every each in result {
+    offered_to(each.receiver, result) >= wants[each.receiver]
+      or asked_of(each.giver, result) == limits[each.giver]
+      or is_within(kilogram, caps[each.giver], schools[each.receiver], each.grams)
+  }
+
   claim every receiver, want in wants {
     every giver, limit in limits {
       if are_near(schools, giver, receiver, within_km) {
-        offered_to(receiver, result) == want
-          or asked_of(giver, result) == limit
-          or is_reached(caps[giver], schools[receiver], between(giver, receiver, result))
+        offered_to(receiver, result) >= want
+          or credits[receiver] - offered_to(receiver, result) <= least - kilogram
+          or limit - asked_of(giver, result) <= least - kilogram
+          or is_within(least, caps[giver], schools[receiver], between(giver, receiver, result))
       }
     }
   }
@@ -292,8 +330,9 @@ fn share_out(
       every giver in 0..schools.size {
         if are_near(schools, giver, earlier, within_km) {
           offered[earlier] >= wants[earlier]
-            or left[giver] == 0
-            or is_reached(caps[giver], schools[earlier], between(giver, earlier, proposals))
+            or credits[earlier] - offered[earlier] < least
+            or left[giver] < least
+            or is_within(least, caps[giver], schools[earlier], between(giver, earlier, proposals))
         }
       }
     }
@@ -311,8 +350,14 @@ fn share_out(
 
       invariant every earlier in givers[..tried] {
         offered[receiver] >= wants[receiver]
-          or (left.get(earlier) else 0) == 0
-          or is_reached(caps[earlier], schools[receiver], between(earlier, receiver, proposals))
+          or credits[receiver] - offered[receiver] < least
+          or (left.get(earlier) else 0) < least
+          or is_within(
+            least,
+            caps[earlier],
+            schools[receiver],
+            between(earlier, receiver, proposals),
+          )
       }
 
       invariant every from in 0..schools.size {
@@ -325,10 +370,23 @@ fn share_out(
       invariant every at, grams in offered { offered_to(at, proposals) == grams }
       invariant every at, limit in limits { left[at] <= limit and left[at] % kilogram == 0 }
       invariant every at, want in wants {
-        offered[at] < want + least and offered[at] % kilogram == 0
+        offered[at] <= min(want + least - kilogram, credits[at]) and offered[at] % kilogram == 0
       }
 
-      invariant every each in proposals { each.suits(schools, limits, caps, wants, within_km) }
+      invariant every at, want in wants {
+        offered[at] <= want or has_share_of(least, at, proposals)
+      }
+
+      invariant every each in proposals {
+        each.suits(schools, limits, caps, wants, within_km, least)
+      }
+
+      invariant every each in proposals {
+        offered[each.receiver] >= wants[each.receiver]
+          or left[each.giver] == 0
+          or is_within(kilogram, caps[each.giver], schools[each.receiver], each.grams)
+      }
+
       invariant has_no_pair_twice(proposals)
       invariant every each in proposals {
         receivers[..served].has(each.receiver)
@@ -352,8 +410,8 @@ fn share_out(
   proposals
 }
 
-spec fn is_reached(caps: Caps?, receiver: Candidate, grams: Int) -> Bool {
-  caps is some(most) and (most.get(receiver.kitchen.school) else 0) - grams < kilogram
+spec fn is_within(margin: Int, caps: Caps?, receiver: Candidate, grams: Int) -> Bool {
+  caps is some(most) and (most.get(receiver.kitchen.school) else 0) - grams < margin
 }
 
 spec fn Proposal.suits(
@@ -363,11 +421,12 @@ spec fn Proposal.suits(
   caps: [Caps?],
   wants: [Grams],
   within_km: F64,
+  least: Grams,
 ) -> Bool {
   (limits.get(@giver) else 0) > 0
     and (wants.get(@receiver) else 0) > 0
     and are_near(schools, @giver, @receiver, within_km)
-    and @grams > 0
+    and @grams >= least
     and @grams % kilogram == 0
     and if caps.get(@giver) is some(some(most)) {
       @grams <= (most.get(schools[@receiver].kitchen.school) else 0)
