@@ -73,6 +73,8 @@ A transfer goes from `proposed` to `sent` to `received`, or ends as `declined`, 
 
 **Resize a run before loading it.** Nothing else changes a planned weight, so until then the list doesn't allow for rice that has been used or lost since it was sized. If a school is in several runs, resize the earliest first, since each counts those before it.
 
+**A school that a run plans nothing for neither gives nor borrows,** since an empty delivery isn't a next one. A round lists it in `without_delivery`, however much rice it holds, and it shows no gap if it loses that rice. It can give and borrow again once it has any delivery that brings rice, such as one in the following run.
+
 **Cooks should enter 0 grams of use for a day without rice.** The records can't say whether a lunch that wasn't entered was cooked, so it counts against the stock. Rice on the way counts only toward lunches from today on, but once it's received, it's stock like any other. So a school that went without is then offered rice again, until those days are entered.
 
 ## What's sure

@@ -3,8 +3,8 @@ import keys { KeyChecks }
 import tasks
 import server/scenarios { Reply, move_clock }
 import ./scenes {
-  School, add_school, ask_for_at_least, by_age, district, is_refused, march, propose_one, set_mark,
-  with_daily_lunch,
+  School, add_school, ask_for_at_least, ask_for_proposals, by_age, district, is_refused, march,
+  propose_one, set_mark, with_daily_lunch,
 }
 
 with scenarios, Keys, KeyChecks = scenes.test_keys()
@@ -127,6 +127,21 @@ test "a raised share is made up in full on the loading list, and resizing change
 
     list = district().get("/runs/1")
     expect column(list, "grams_to_send") == [75_000, 175_000] and resize_run(1).body == list.body
+  })
+}
+
+test "a school that a run plans nothing for neither gives nor borrows until the following run" {
+  with_daily_lunch(() => {
+    (a, b) = (holding("A", 250), holding("B", 250))
+    expect planned(make_run()) == [0, 0]
+    _ = b.lose_rice(1, 80_000)
+    round = ask_for_proposals()
+    expect round.int_at("proposed") == 0 and round.json_at("without_delivery") == "[1,2]"
+    expect a.outlook().int_at("spare_grams") == 0 and b.outlook().int_at("gap_grams") == 0
+
+    expect planned(post_run(20, 40, `,"reserve_lunches":0`)) == [150_000, 250_000]
+    expect a.take_step(propose_one(), "send").status() == 204
+    expect b.outlook().int_at("incoming_grams") == 30_000
   })
 }
 
