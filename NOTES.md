@@ -16,6 +16,7 @@ None.
 10. Correcting a day's use or loss upward never makes a run plan less for that school.
 11. After a round, no open proposal is for less than that round's `least_kg`.
 12. All that a round offers a school is under its gap plus `least_kg`.
+13. A round without `least_kg` raises no share, and drops none for being small.
 
 ## Other rules
 **Days**

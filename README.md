@@ -82,7 +82,7 @@ A transfer goes from `proposed` to `sent` to `received`, or ends as `declined`, 
 - **Givers.** All that a round asks of a school leaves it every planned lunch through the day of a delivery that brings it rice. The same goes for a proposal that isn't on hold, and no route sends one without checking that in the same transaction. A school with an overdue delivery is asked for nothing. A loss comes off a school's spare rice, given that it leaves the lunches and deliveries alone, which is only tested.
 - **The plan.** It has each lunch that's still to be entered, up to a year ahead, once and in order. An entry of use takes its own day off the plan and no other, given that the days it skips are saved and the others are left alone. The calendar is always asked for all the days that are needed. The stock feeds the lunches that are counted as covered in full, and not one more.
 - **Portions.** Each lunch has a whole portion for every child on the roll, or in its age group's largest total of the five latest days with meals, if that's more. A delivery that's scheduled alone and sized by its days is the sum of those lunches. Neither depends on how much rice was used, and use never changes what a school is owed.
-- **Proposals.** Each is in whole kilograms, and goes to another school that's nearby and has a gap. A round never takes what a school is offered beyond its gap, rounded up, or beyond what its deliveries can repay. A gap is only left open if the school couldn't repay another kilogram, or no nearby school has one to spare that it hasn't been asked for, apart from those that declined that day and are asked for all that they had open to it. A proposal is held just when its giver can't spare all it has been asked for, or its receiver has no gap or can't repay all it has been offered.
+- **Proposals.** Each is in whole kilograms, is for at least its round's `least_kg`, and goes to another school that's nearby and has a gap. All that a round offers a school is under its gap plus `least_kg`, and no more than its deliveries can repay. It's only more than the gap, rounded up, if one share is for just `least_kg`, and without any one share it would be less than the gap. A gap is only left open if the school couldn't repay another `least_kg`, or no nearby school has that much to spare that it hasn't been asked for, apart from those that declined that day and hadn't that much more open to it. A share that leaves a gap open is within a kilogram of one of those limits. A proposal is held just when its giver can't spare all it has been asked for, or its receiver has no gap or can't repay all it has been offered.
 - **Rounds.** Unless a school declined that day, who is asked for how much doesn't depend on which proposals were open. One that declined is asked, for each receiver, for no more than it had open to it. The first open proposal that matches each share is kept, all others are withdrawn, and just the shares with no match are added.
 - **Gaps.** A gap is exactly what the lunches from today lack until the next delivery, or for three more days if that's overdue. It's never more than those lunches weigh, and every gram that's on the way comes off it. For a round's order, a school runs out at the first lunch from today that its stock and that rice can't feed, counted as in its gap. That the round then serves them in that order is only tested.
 - **Runs.** A planned weight is the fewest whole sacks that make up what the school lacks. What's then to be sent in that delivery and those before it, after make-ups and debts, is enough with the school's own rice for every planned lunch through `covers_through` and the reserve. That's a total, so a school may still need a transfer to reach the lorry. Sending a transfer changes neither school's weight, and a lower stock never lowers one. Those two take as given that a send, or a correction of use or loss, changes only the school's books. That's only tested, as are the loading list and which deliveries a resize, move or cancel reaches.
@@ -94,11 +94,11 @@ A transfer goes from `proposed` to `sent` to `received`, or ends as `declined`, 
 **Checked by the database at every commit:** each school's stock, its rice in transit and what it's owed equal what its records add up to, losses included, no stock is negative, a transfer only moves forward, and only a run's delivery is resized.
 
 **Only tested:**
-- A plain model that shares no code with the rules is compared with the server after each of some thousands of actions. That covers the outlook, the review list, deliveries, runs and their loading lists, who is served first and by whom, and which proposals are on hold, kept or withdrawn. It also follows a make-up through every three of eight events, such as a short, moved or canceled delivery, a receipt that's taken back and a recall. Each run ends by checking that every giver was made whole once.
+- A plain model that shares no code with the rules is compared with the server after each of some thousands of actions. That covers the outlook, the review list, deliveries, runs and their loading lists, who is served first and by whom, which share is raised, and which proposals are on hold, kept or withdrawn. It also follows a make-up through every three of eight events, such as a short, moved or canceled delivery, a receipt that's taken back and a recall. Each run ends by checking that every giver was made whole once.
 - Who may do what, on every route.
 - That a school's replies are the same whatever records other schools have, if it has no transfer with them. The exceptions are which transfers the district proposes, and their ids. This test lists its routes by hand, and doesn't compare timing.
 - Races and retries, in chosen cases. A send is tried under every single fault that the simulator offers for it.
 
-For 2,000 schools with three years of records, a round took 0.2 s if it changed nothing, and about 2 s if it made over a thousand proposals. While cooks were writing it took up to 3.8 s, and held up one of their writes for 2.6 s.
+For 2,000 schools with three years of records, a round took 0.2 s if it changed nothing, and about 2 s if it made over a thousand proposals. While cooks were writing it took up to 3.8 s, and held up one of their writes for 2.6 s. With one day's records, a round that raised a thousand shares to `least_kg` took 0.4 s, and one that replaced them took 0.3 s.
 
 A run for all of those schools took 1.2 s to make, 0.2 s to read, 0.5 s to resize or move, and 0.9 s to cancel. While cooks wrote some 50 times a second, making one took up to 7 s, and one in 20 got a 503, which changes nothing and can be retried. Moving or canceling an overdue run is slower for each school that has an empty, lapsed delivery after it, which has to be closed. With all 2,000 like that it took 10 s, and got a 503 while the cooks were writing.
