@@ -78,18 +78,63 @@ A transfer goes from `proposed` to `sent` to `received`, or ends as `declined`, 
 **Cooks should enter 0 grams of use for a day without rice.** The records can't say whether a lunch that wasn't entered was cooked, so it counts against the stock. Rice on the way counts only toward lunches from today on, but once it's received, it's stock like any other. So a school that went without is then offered rice again, until those days are entered.
 
 ## What's sure
-**Proved,** for whatever rows the database returns:
-- **Givers.** All that a round asks of a school leaves it every planned lunch through the day of a delivery that brings it rice. The same goes for a proposal that isn't on hold, and no route sends one without checking that in the same transaction. A school with an overdue delivery is asked for nothing. A loss comes off a school's spare rice, given that it leaves the lunches and deliveries alone, which is only tested.
-- **The plan.** It has each lunch that's still to be entered, up to a year ahead, once and in order. An entry of use takes its own day off the plan and no other, given that the days it skips are saved and the others are left alone. The calendar is always asked for all the days that are needed. The stock feeds the lunches that are counted as covered in full, and not one more.
-- **Portions.** Each lunch has a whole portion for every child on the roll, or in its age group's largest total of the five latest days with meals, if that's more. A delivery that's scheduled alone and sized by its days is the sum of those lunches. Neither depends on how much rice was used, and use never changes what a school is owed.
-- **Proposals.** Each is in whole kilograms, is for at least its round's `least_kg`, and goes to another school that's nearby and has a gap. All that a round offers a school is under its gap plus `least_kg`, and no more than its deliveries can repay. It's only more than the gap, rounded up, if one share is for just `least_kg`, and without any one share it would be less than the gap. A gap is only left open if the school couldn't repay another `least_kg`, or no nearby school has that much to spare that it hasn't been asked for, apart from those that declined that day and hadn't that much more open to it. A share that leaves a gap open is within a kilogram of one of those limits. A proposal is held just when its giver can't spare all it has been asked for, or its receiver has no gap or can't repay all it has been offered.
-- **Rounds.** Unless a school declined that day, who is asked for how much doesn't depend on which proposals were open. One that declined is asked, for each receiver, for no more than it had open to it. The first open proposal that matches each share is kept, all others are withdrawn, and just the shares with no match are added.
-- **Gaps.** A gap is exactly what the lunches from today lack until the next delivery, or for three more days if that's overdue. It's never more than those lunches weigh, and every gram that's on the way comes off it. For a round's order, a school runs out at the first lunch from today that its stock and that rice can't feed, counted as in its gap. That the round then serves them in that order is only tested.
-- **Runs.** A planned weight is the fewest whole sacks that make up what the school lacks. What's then to be sent in that delivery and those before it, after make-ups and debts, is enough with the school's own rice for every planned lunch through `covers_through` and the reserve. That's a total, so a school may still need a transfer to reach the lorry. Sending a transfer changes neither school's weight, and a lower stock never lowers one. Those two take as given that a send, or a correction of use or loss, changes only the school's books. That's only tested, as are the loading list and which deliveries a resize, move or cancel reaches.
-- **Transfers.** No step changes the two schools' total rice, or the total that they're owed. A send that the receiver can repay leaves their deliveries with the same total. A recall may not, if the giver has been made whole already and has too little scheduled to repay it. The giver is owed exactly the weight that left its stock, once, and a transfer that has ended can't move again.
-- **Making up.** A giver's deliveries bring all of its rice back by the one that it was counting on, and no later one brings it again. A school that owes repays just that much, as far as its deliveries go. When a delivery comes as it was to be sent, or an empty one is closed, no other changes. Whatever one weighs, the school ends up with its planned weight in hand or owed.
+These rules are **proved,** for whatever rows the database returns. In them, a school's next delivery is the first that brings it rice, and an empty one is never overdue.
 
-**Where the proofs stop.** They can't see what a SQL statement does. So it's only tested that each query finds the right rows, such as the last use, the five latest days with meals, the skipped days, the calendar's marks and the open proposals, and that the routes pass those to the rules and save their answers. The same goes for the steps that put the schools' ids on a round's shares and list what's `unbridged`. The proofs also take as given which days have lunch, and the distance between two schools. They're about calls that return, and not those that panic.
+**Givers**
+- A school that gives all that a round asks of it still has every planned lunch through the day of its next delivery.
+- The same goes for a proposal that isn't on hold, and no route sends one without checking that in the same transaction.
+- A school is asked for nothing if its next delivery is overdue, or it has none.
+- A loss comes off a school's spare rice.
+
+**Lunches and portions**
+- A school's plan has each lunch whose use is still to be entered, up to a year ahead, once and in order. Entering a day's use takes just that day off it.
+- Each lunch has a whole portion for every child. An age group counts as its roll, or its largest total in the five latest days with meals, whichever is more. That's today's roll, even for a past lunch.
+- A delivery that's scheduled alone with `covers_through` is the sum of such lunches. How much rice was used changes neither those weights nor what a school is owed.
+- The stock feeds the lunches that are counted as covered in full, and not one more. Turning that count into `last_covered_day` and `first_short_day` is only tested.
+
+**Gaps**
+- A gap is exactly what a school lacks for its lunches from today through its next delivery, or through three days from today if that's overdue. It's never more than those lunches weigh.
+- A school with no next delivery has no gap, even if it has no rice.
+- Every gram on the way counts against the gap. But if repaying it empties the next delivery, the gap then runs to the one after, and may grow.
+- For a round's order, a school runs out at the first lunch from today that its stock and the rice on the way can't feed. That the round serves the schools in that order, from the nearest giver outward, is only tested.
+
+**Proposals**
+- Each is in whole kilograms, is for at least its round's `least_kg`, and goes to another school that's nearby and has a gap.
+- All that a round offers a school is under its gap plus `least_kg`, and no more than its deliveries can repay.
+- No trip is wasted: without any one of its proposals, a school would still have a gap. It's offered more than its gap, rounded up, only if one of them is for exactly `least_kg`.
+- A round leaves a gap open only if the school can't repay another `least_kg`, or no nearby school can be asked for that much more. Each proposal to that school is then as large as it can be, to the kilogram.
+- A proposal is on hold just when its giver can't spare all it has been asked for, or its receiver has no gap or can't repay all it has been offered.
+
+**A new round**
+- Unless a school declined that day, who is asked for how much doesn't depend on which proposals were open.
+- A school that declined that day is asked, for each receiver, for no more than it had open to that receiver.
+- An open proposal is kept if the round comes to the same giver, receiver and weight. Any duplicate and all others are withdrawn, and only what's missing is added.
+
+**Runs**
+- When a run's delivery is sized, its planned weight is the fewest whole sacks that make up what the school lacks.
+- At that moment, the school's own rice, that delivery and those before it are enough for every planned lunch through `covers_through` and the reserve, after make-ups and debts. That counts on the earlier deliveries coming, even overdue ones. It's also a total, so the school may still need a transfer to reach the lorry.
+- Sending a transfer doesn't change what a run would plan for either school. Correcting use or loss upward never lowers it.
+
+**Transfers**
+- No step changes the two schools' total rice, or the total that they're owed.
+- The giver is owed exactly the weight that left its stock, once, and a transfer that has ended can't move again.
+- A send that the receiver can repay leaves the two schools' deliveries with the same total. A recall may not, if the giver has been made whole already and has too little scheduled to repay it.
+
+**Making up**
+- All that a school gives is added to what's to be sent to it, by the delivery that it was counting on, and never again to a later one.
+- A school that owes repays just that much, as far as its deliveries go.
+- When a delivery comes with the weight that was to be sent, or an empty one is closed, no other changes.
+- Whatever a delivery weighs, the school ends up with its planned weight in hand or owed. So if a lorry comes without the make-up, the giver is still owed it, and has to wait for another delivery.
+
+**Where the proofs stop.** They can't see what a SQL statement does, and they don't cover most of the code between the rules and the database. So these are only tested:
+- That each query finds the right rows, such as the last use, the five latest days with meals and the open proposals, and that the routes pass those to the rules and save their answers.
+- That a send, a loss or a correction leaves the lunches and the schedule alone, and that an entry of use saves the days that it skips.
+- Putting the schools' ids on a round's proposals, and listing what's `unbridged`.
+- The loading list, and which deliveries a run's resize, move or cancel reaches.
+- Which deliveries are closed as empty. REVIEWS.md has a bug there.
+- That a delivery with several receipts counts only once, which the database also checks.
+
+The proofs take as given which days have lunch, and the distance between two schools. They're about calls that return, and not those that panic.
 
 **Checked by the database at every commit:** each school's stock, its rice in transit and what it's owed equal what its records add up to, losses included, no stock is negative, a transfer only moves forward, and only a run's delivery is resized.
 
