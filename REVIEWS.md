@@ -43,3 +43,33 @@ README.md's list is reworded as shorter rules, and now says that:
 - A run's delivery is enough when it's sized, and only if the earlier ones come.
 - A make-up is proved for what's to be sent, and not for what a lorry brings.
 - Which deliveries are closed is only tested, and that's where the bug shows. That a delivery with several receipts counts once is checked by the database, and isn't proved.
+
+## 2027-01-08, a second review, at 1860111
+One new bug, which takes a large district some years to reach. The code hasn't changed, so the bug above is still open.
+
+### Tried
+All of this was on the built server, apart from the clock's edges. Days were passed by moving the stored dates back, and long histories were loaded by SQL.
+- **Two copies on one database:** about 7,000 random writes from 24 callers over 20 days, with the database's connections cut five times. There was no 500, and each day the totals added up and no school was asked for more than it could spare. A token that one copy revoked was refused by the other at once, and 200 schools entered use and meals together without a refusal.
+- **Keeping the data:** a dump and restore, and an upgrade from the first finished build (5216f1b) with rice on the way. The answers were the same afterward.
+- **Edges:** midnight in India, a leap day, a clock set back over midnight, the poles, equally near givers, rolls of 0 and of 30,000, and bad paging cursors. Nothing was wrong.
+- **Records that pile up, for 2,000 schools:** 600,000 withdrawn proposals with three years of weekly deliveries, and a full calendar for each school. No request took over 3 s. Days with no meals gave the bug.
+
+### Bug: years of holidays entered as no meals stop every round, and the district's runs
+There are 2,000 schools with five years of records. They close at weekends, in April and May, and for ten days each in September and December. Every lunch has its meals and its use. For each closed day the teacher entered 0 meals, and the cook entered nothing, which makes 1,624,000 such days in all. Half of the schools are 40 kg short of a delivery next week, and the rest have rice to spare.
+- *Right answer:* the same as without those entries, which is 1,000 proposals in 2.6 s, and a run for every school in 0.3 s. NOTES.md allows records for a day that isn't on the calendar, and says that a meal total of nothing changes no plan.
+- *What it did:* `POST /proposals` and `POST /runs` are a 500, "this needs more than a request's memory limit of 268435456 bytes", and save nothing. A restart or a smaller `within_km` doesn't help. For a run that was already made, resizing is a 500 too, and its loading list is a 507.
+- *When:* three years (980,000 such days) worked. From 1,200 days to four years it failed on a server that had been in use, and worked on one that had just started. Five years always failed, though not with 500 schools.
+- It works again once those days have 0 grams of use. Nothing tells a cook to enter that, and they aren't in `unrecorded_days`.
+
+### For the owner to decide
+Each was seen, and follows the written rules. Every day has lunch, a lunch is 10 kg, the schools are at one place, and today is day 0. In the first four a school is asked for rice that it turns out to need.
+
+7. **Should a make-up go on an empty delivery whose lorry has gone?** A holds 250 kg, has a delivery on day 20, and can spare 40. Today's run planned it nothing, and has reached its only other school. B lacks 150 kg, and A sends the 40. That make-up goes on today's empty delivery, so A's spare rice *rises* to 200 kg, and a second round asks it for 110 more. It's then covered only through day 9, unless another lorry goes. Unlike in question 3, A is asked on the strength of a delivery that was never going to come.
+8. **Should a school give on the day that its own lorry is due?** A holds 100 kg, and today's delivery hasn't come. It's asked for 90, and sends it. If that lorry is a day late, A has no rice tomorrow.
+9. **Should a delivery that's reopened follow its run?** A holds 150 kg, and is in a run for day 4. Its cook enters a 20 kg top-up against the run's delivery by mistake. The district moves the run to day 15, and then the cook corrects the receipt. A's delivery is still on day 4, so it's asked for 120 kg, where without the slip it's asked for 10. If the run was canceled, that delivery comes back too, and the run that replaces it plans A nothing in place of 200 kg.
+10. **Should a parameter in the wrong place be refused?** `PUT /calendar?school_id=3`, closing two days, is a 204 that closes them for every school. One with nothing to spare was then asked for 20 kg. Likewise, canceling a run with a body of `{"school_ids":[1]}` cancels all of it, and a send with `{"grams":1000}` sends the whole 40 kg.
+11. **Should the rest of a part load be able to come late?** B holds 10 kg, and 20 kg of its only delivery of 200 comes. Moving the rest to day 6 is a 409 `arrived`. B runs out after day 2, but has no gap and is offered nothing. If the district schedules the other 180 kg, it's told to send 360.
+12. **Should meals far above the roll be shown for review?** B's teacher enters 1,000 meals for 100, and `/review` is empty. A round offers B all 250 kg of the spare rice, and withdraws the 30 kg for a school that's really short. A delivery that's scheduled alone for 20 lunches is 2,000 kg, and stays so once the meals are corrected.
+13. **Should rice that's long overdue still count as coming?** README.md or NOTES.md names both of these:
+    - A's 200 kg comes on day 0, and its cook uses it but enters nothing for 16 days. A run then plans 50 kg, where with the receipt it plans 200.
+    - B's delivery is overdue, and 40 kg is sent to it but never marked as received. Ten days later B still has no gap, and is in neither `unbridged` nor `without_delivery`.
