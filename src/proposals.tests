@@ -330,3 +330,23 @@ test "a school that declined today isn't asked to raise what it had open" {
     expect open_proposals() == [(3, d.id, c.id, 15_000), (4, d.id, b.id, 10_000)]
   })
 }
+
+test "a school whose delivery is due today gives nothing until it has come" {
+  with_daily_lunch(() => {
+    (a, to_a) = add_stocked("A", 100_000, due_on: 2)
+    (b, _) = add_stocked("B", 0, due_on: 15)
+    _ = (a.schedule(21, 200_000), ask_for_proposals(), a.cook_rice(1, 10_000))
+    expect open_proposals() == [(1, a.id, b.id, 80_000)]
+
+    move_clock(24h)
+    expect a.transfers().text_at("items.0.state") == "on_hold"
+    expect is_refused(a.take_step(1, "send"), "on_hold")
+    expect a.outlook().int_at("gap_grams") == 0 and a.outlook().int_at("spare_grams") == 0
+    round = ask_for_proposals()
+    expect counts(round) == (0, 1) and round.json_at("without_delivery") == "[]"
+    expect round.json_at("unbridged") == `[{"school_id":2,"grams":140000}]`
+
+    _ = (a.receive(2, 200_000, to_a), ask_for_proposals())
+    expect open_proposals() == [(2, a.id, b.id, 90_000)]
+  })
+}

@@ -372,3 +372,19 @@ test "a giver is made whole once if its run is resized as it sends and as its lo
     expect outcome == (100_000, 230_000) or outcome == (150_000, 280_000)
   })
 }
+
+test "a make-up on today's empty delivery leaves its giver nothing more to spare" {
+  with_daily_lunch(() => {
+    (a, b) = (holding("A", 250), holding("B", 0))
+    _ = (a.schedule(21, 200_000), b.schedule(15, 200_000))
+    expect planned(post_run(1, 20, `,"reserve_lunches":0,"school_ids":[1]`)) == [0]
+    expect a.take_step(propose_one(), "send").status() == 204
+    expect district().get("/runs/1").int_at("grams_to_send") == 40_000
+    expect a.outlook().int_at("spare_grams") == 0
+
+    round = ask_for_proposals()
+    expect round.int_at("proposed") == 0
+    expect round.json_at("unbridged") == `[{"school_id":2,"grams":110000}]`
+    expect cancel_run(1).status() == 200 and a.to_send() == [240_000]
+  })
+}
