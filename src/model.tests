@@ -194,7 +194,7 @@ pub fn Model.need(self, school: Int, through: Int) -> Int {
 
 pub fn Model.spare(self, school: Int) -> Int {
   next = @next_load(school) else return 0
-  if next.due_on < @today { 0 } else { max(@stock(school) - @need(school, next.due_on), 0) }
+  if next.due_on <= @today { 0 } else { max(@stock(school) - @need(school, next.due_on), 0) }
 }
 
 pub fn Model.gap(self, school: Int) -> Int {

@@ -591,7 +591,7 @@ fn Walk.compare_transfers(self) {
       .sum(each => each.grams)
     if asked == 0 { continue }
     expect @model.next_load(who) is some(next)
-      and next.due_on >= @model.today
+      and next.due_on > @model.today
       and @model.stock(who) - asked >= @model.need(who, next.due_on)
   }
 

@@ -148,9 +148,10 @@ fn Kitchen.need_through(self, day: Date) -> Int {
 }
 
 // After giving this much, the kitchen still has every lunch until a delivery that brings it rice.
-// None is overdue, and that one is soon enough that all the lunches before it are listed.
+// Every such delivery is due after today, so its lorry can't have gone, and that one is soon enough
+// that all the lunches before it are listed.
 pub spec fn Kitchen.lasts_without(self, given: Int) -> Bool {
-  @deliveries.all(each => each.grams == 0 or each.due_on >= @today)
+  @deliveries.all(each => each.grams == 0 or each.due_on > @today)
     and any delivery in @deliveries {
       delivery.grams > 0
         and delivery.due_on.day_number() <= @today.day_number() + year_in_days
