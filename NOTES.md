@@ -4,7 +4,7 @@
 None.
 
 ## Rules that must always hold
-1. A school is never asked to give rice that it needs before its own next delivery, and entering a loss never raises its spare rice.
+1. A school is asked for rice only if its next delivery is due after today, and it keeps every lunch through that day. Entering a loss never raises its spare rice.
 2. Transfers leave the district's total unchanged, to the gram.
 3. A school that gives rice is made whole, and only once.
 4. Use above the allowance is shown for review, and never cuts the children's planned portions.
@@ -39,7 +39,7 @@ None.
 - A cook's weight is trusted. What a delivery is short or over goes on the school's next one, so a giver is made whole by rice that arrived. That includes a receipt for nothing against a far-off delivery, which only a cook can take back.
 - A debt that's more than one delivery runs on into the next. A delivery that's left empty isn't a school's next one, and after its day it's closed with a receipt for nothing. From then on it can't be moved or canceled, and that receipt can't be taken back.
 - Taking back a cook's own receipt, or one from before the migration `add_is_closing`, reopens an empty delivery even after its day. A make-up then goes on it, and it shows as overdue until the district moves or cancels it.
-- A school whose delivery is overdue gives nothing, and is bridged through three days from today. One with no delivery neither gives nor borrows, and is listed in `without_delivery`.
+- A school whose next delivery is due today or overdue has nothing to spare, even if that delivery brings only a make-up, and its open proposals are on hold. If it's overdue, the school is bridged through three days from today. One with no delivery neither gives nor borrows, and is listed in `without_delivery`.
 
 **Runs**
 - A run gives each of its schools one ordinary delivery, even of nothing. Its planned weight is what the school needs less what it has, never below nothing, rounded up to whole sacks. Make-ups and debts then adjust `grams_to_send`.

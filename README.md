@@ -83,7 +83,7 @@ These rules are **proved,** for whatever rows the database returns. In them, a s
 **Givers**
 - A school that gives all that a round asks of it still has every planned lunch through the day of its next delivery.
 - The same goes for a proposal that isn't on hold, and no route sends one without checking that in the same transaction.
-- A school is asked for nothing if its next delivery is overdue, or it has none.
+- A school is asked for nothing if its next delivery is due today or overdue, or it has none.
 - A loss comes off a school's spare rice.
 
 **Lunches and portions**

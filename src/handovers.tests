@@ -205,11 +205,11 @@ test "rice that a school is owed doesn't go on an empty delivery whose day has p
 test "a make-up doesn't fall back on an empty delivery when the one before is moved or canceled" {
   with_portions(() => {
     Pair { kalady, .. } = add_pair()
-    (late, empty) = (kalady.schedule(1, 50_000), kalady.schedule(2, 0))
+    (late, empty) = (kalady.schedule(2, 50_000), kalady.schedule(3, 0))
     _ = kalady.take_step(propose_one(), "send")
     expect kalady.to_send() == [200_000, 200_000, 80_000, 0]
 
-    move_clock(48h)
+    move_clock(72h)
     if each(true, false) {
       expect kalady.move_delivery(late, 4).status() == 204
       expect kalady.to_send() == [200_000, 200_000, 80_000]

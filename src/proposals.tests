@@ -49,7 +49,7 @@ test "when the giver's own delivery slips, it's asked for no more than it can no
   })
 }
 
-test "a proposal is put on hold once the receiver's rice comes, or the giver's is overdue" {
+test "a proposal is put on hold once the receiver's rice comes, or the giver's is due" {
   with_portions(() => {
     Pair { aluva, kalady, to_aluva, .. } = add_pair()
     _ = ask_for_proposals()
@@ -57,10 +57,12 @@ test "a proposal is put on hold once the receiver's rice comes, or the giver's i
     expect kalady.transfers().text_at("items.0.state") == "on_hold"
 
     _ = aluva.cook.delete("{aluva.path}/receipts/{receipt}")
-    move_clock(24h * 7)
+    move_clock(24h * 6)
     expect kalady.transfers().text_at("items.0.state") == "proposed"
-    move_clock(24h)
-    expect kalady.transfers().text_at("items.0.state") == "on_hold"
+    for _ in 0..2 {
+      move_clock(24h)
+      expect kalady.transfers().text_at("items.0.state") == "on_hold"
+    }
   })
 }
 

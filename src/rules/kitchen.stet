@@ -151,16 +151,16 @@ fn Kitchen.need_through(self, day: Date) -> Int {
 // Every such delivery is due after today, so its lorry can't have gone, and that one is soon enough
 // that all the lunches before it are listed.
 pub spec fn Kitchen.lasts_without(self, given: Int) -> Bool {
-  @deliveries.all(each => each.grams == 0 or each.due_on > @today)
-    and any delivery in @deliveries {
-      delivery.grams > 0
-        and delivery.due_on.day_number() <= @today.day_number() + year_in_days
-        and @lunches.filter(lunch => lunch.day <= delivery.due_on).sum(lunch => lunch.grams)
-          <= @books.stock_grams - given
-    }
+  @deliveries.all(each => each.grams == 0 or each.due_on > @today) and any delivery in @deliveries {
+    delivery.grams > 0
+      and delivery.due_on.day_number() <= @today.day_number() + year_in_days
+      and @lunches.filter(lunch => lunch.day <= delivery.due_on).sum(lunch => lunch.grams)
+        <= @books.stock_grams - given
+  }
 }
 
-// What the kitchen could give in all. That's nothing if nobody knows when its next rice will come.
+// What the kitchen could give in all. That's nothing if nobody knows when its next rice will come,
+// and the records can't say whether today's lorry has gone.
 pub fn Kitchen.spare(self) -> Grams {
   claim if result > 0 { @lasts_without(result) }
 
@@ -168,7 +168,7 @@ pub fn Kitchen.spare(self) -> Grams {
   claim not @lasts_without(result + 1)
 
   next = @next_delivery() else return 0
-  if not (0 <= time.days_between(@today, next.due_on) <= year_in_days) { return 0 }
+  if not (1 <= time.days_between(@today, next.due_on) <= year_in_days) { return 0 }
   max(@books.stock_grams - @need_through(next.due_on), 0)
 }
 

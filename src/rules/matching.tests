@@ -34,26 +34,27 @@ fn moves(
 }
 
 test "the nearest schools bridge the gap, through the day of the delivery" {
-  parties = [party(0, 5_500, 12), party(9, 90_000, 10), party(2, 30_999, 11), party(5, 10_000, 10)]
+  parties = [party(0, 5_500, 12), party(9, 100_000, 11), party(2, 30_999, 11), party(5, 20_000, 11)]
   expect moves(parties) == [(2, 0, 10_000), (1, 0, 15_000)]
 }
 
 test "a school isn't asked if it's far, has just declined, or has no sure delivery" {
-  declined = Candidate { ..party(1, 900_000, 10), has_declined_today: true }
-  for giver in [party(11, 900_000, 10), declined, party(1, 900_000, none), party(1, 900_000, 9)] {
+  declined = Candidate { ..party(1, 900_000, 11), has_declined_today: true }
+  unsure: List<Candidate> = [party(1, 900_000, none), party(1, 900_000, 9), party(1, 900_000, 10)]
+  for giver in unsure + [party(11, 900_000, 11), declined] {
     expect moves([party(0, 0, 10), giver]).is_empty()
   }
 }
 
 test "the school that runs out first is served first, and a tie goes to the first listed" {
-  expect moves([party(0, 10_000, 11), party(3, 0, 10), party(1, 20_000, 10)]) == [(2, 1, 10_000)]
-  expect moves([party(0, 0, 10), party(0, 0, 10), party(0, 20_000, 10)]) == [(2, 0, 10_000)]
+  expect moves([party(0, 10_000, 11), party(3, 0, 10), party(1, 30_000, 11)]) == [(2, 1, 10_000)]
+  expect moves([party(0, 0, 10), party(0, 0, 10), party(0, 30_000, 11)]) == [(2, 0, 10_000)]
 }
 
 test "lunches that weren't entered use up the stock, but make no school run out before today" {
   var behind = party(0, 5_000, 11)
   behind.kitchen.lunches.insert(0, Lunch { day: march(9), grams: 10_000 })
-  giver = party(0, 20_000, 10)
+  giver = party(0, 30_000, 11)
   expect moves([party(0, 0, 11), behind, giver]) == [(2, 0, 10_000)]
   expect moves([party(0, 10_000, 11), behind, giver]) == [(2, 1, 10_000)]
 
@@ -64,8 +65,8 @@ test "lunches that weren't entered use up the stock, but make no school run out 
 }
 
 test "an overdue delivery is bridged for three more days, and a missing one isn't" {
-  expect moves([party(0, 0, 9), party(1, 900_000, 10)]) == [(1, 0, 40_000)]
-  expect moves([party(0, 0, none), party(1, 900_000, 10)]).is_empty()
+  expect moves([party(0, 0, 9), party(1, 900_000, 11)]) == [(1, 0, 40_000)]
+  expect moves([party(0, 0, none), party(1, 900_000, 11)]).is_empty()
 }
 
 fn proposed(id: Int, giver_id: Int, receiver_id: Int, grams: Grams) -> Transfer {
@@ -73,7 +74,7 @@ fn proposed(id: Int, giver_id: Int, receiver_id: Int, grams: Grams) -> Transfer 
 }
 
 test "open proposals only count for a school that declined, and then all of them to that receiver" {
-  var parties = [party(0, 0, 14), party(1, 900_000, 10)]
+  var parties = [party(0, 0, 14), party(1, 900_000, 11)]
   parties[1].kitchen.school = 1
   open = [
     proposed(1, 1, 0, 20_000),
@@ -88,18 +89,18 @@ test "open proposals only count for a school that declined, and then all of them
 }
 
 test "a school that can't spare the least weight is passed over, even by a gram" {
-  (short, far) = (party(0, 8_000, 10), party(5, 900_000, 10))
-  expect moves([short, party(1, 19_999, 10)], least_kg: 10).is_empty()
-  expect moves([short, party(1, 19_999, 10), far], least_kg: 10) == [(2, 0, 10_000)]
-  expect moves([short, party(1, 20_000, 10), far], least_kg: 10) == [(1, 0, 10_000)]
+  (short, far) = (party(0, 8_000, 10), party(5, 900_000, 11))
+  expect moves([short, party(1, 29_999, 11)], least_kg: 10).is_empty()
+  expect moves([short, party(1, 29_999, 11), far], least_kg: 10) == [(2, 0, 10_000)]
+  expect moves([short, party(1, 30_000, 11), far], least_kg: 10) == [(1, 0, 10_000)]
 
   // All of a raised share comes off what its giver has left.
-  expect moves([short, short, party(1, 25_000, 10), far], least_kg: 10)
+  expect moves([short, short, party(1, 35_000, 11), far], least_kg: 10)
     == [(2, 0, 10_000), (3, 1, 10_000)]
 }
 
 test "a second share is only raised if the school can repay both" {
-  var parties = [party(0, 7_000, 12), party(1, 30_000, 10), party(2, 900_000, 10)]
+  var parties = [party(0, 7_000, 12), party(1, 40_000, 11), party(2, 900_000, 11)]
   parties[0].kitchen.deliveries[0].grams = 30_000
   expect moves(parties, least_kg: 10) == [(1, 0, 20_000), (2, 0, 10_000)]
 
@@ -108,7 +109,7 @@ test "a second share is only raised if the school can repay both" {
 }
 
 test "a share from a school that declined is raised no further than it had open" {
-  var parties = [party(0, 8_000, 10), party(1, 900_000, 10)]
+  var parties = [party(0, 8_000, 10), party(1, 900_000, 11)]
   parties[1].kitchen.school = 1
   parties[1].has_declined_today = true
   open = [proposed(1, 1, 0, 12_000)]
@@ -134,7 +135,11 @@ test "a gap is bridged, unless every nearby school has given all it can" (
   schools: List<(Km, Stock, DueOn)>,
 ) {
   proposals = propose(schools.map(((km, stock, due_on)) => party(km, stock, due_on)), [], 10.5, 1)
-  before = schools.map(((_, stock, due_on)) => stock - (due_on - 9) * 10_000)
+  before = schools.map(((_, stock, due_on)) => {
+    surplus = stock - (due_on - 9) * 10_000
+    if due_on == 10 { min(surplus, 0) } else { surplus }
+  })
+
   var after = copy before
   for each in proposals {
     expect each.grams > 0 and (schools[each.giver].0 - schools[each.receiver].0).abs() <= 10
