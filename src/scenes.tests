@@ -84,6 +84,8 @@ pub fn School.receive(self, day: Int, grams: Int, delivery: Int? = none) -> Repl
   @cook.post("{@path}/receipts", body.put("delivery_id", delivery).finish())
 }
 
+pub fn School.take_back(self, receipt: Int) -> Reply { @cook.delete("{@path}/receipts/{receipt}") }
+
 pub fn School.stock(self) -> Int { @cook.get(@path).int_at("stock_grams") }
 
 pub fn School.cook_rice(self, day: Int, grams: Int) -> Reply {
@@ -161,6 +163,8 @@ pub fn School.transfers(self) -> Reply { @cook.get("{@path}/transfers") }
 pub fn School.take_step(self, transfer: Int, step: Str) -> Reply {
   @cook.post("{@path}/transfers/{transfer}/{step}", "")
 }
+
+pub fn recall_transfer(id: Int) -> Reply { district().post("/transfers/{id}/recall", "") }
 
 // Returns the id of the newest transfer.
 pub fn propose_one() -> Int {
