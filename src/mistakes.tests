@@ -1,8 +1,12 @@
 // What becomes of an overdue delivery when a send is recalled, or a receipt is taken back.
 import json
 import keys { KeyChecks }
+import random { Rng }
 import server/scenarios { move_clock }
-import ./scenes { School, add_school, add_stocked, propose_one, recall_transfer, with_daily_lunch }
+import ./scenes {
+  School, add_school, add_stocked, ask_for_at_least, district, propose_one, recall_transfer,
+  school_details, with_daily_lunch,
+}
 
 with scenarios, Keys, KeyChecks = scenes.test_keys()
 
@@ -80,4 +84,89 @@ test "a delivery that was empty when its day ended stays closed after a recall" 
     expect recall_transfer(mistake).status() == 204
     expect standing(b, emptied) == (none, 0) and b.to_send() == [240_000]
   })
+}
+
+// ## With and without the mistakes
+
+// A lorry brings some kilograms more or less than the delivery at that place in `schedule`.
+type Event = borrow(Int) | lorry(Int, Int) | pass_a_day
+
+// A mistake is undone once the entry at `undone_after` has been made.
+data Entry { event: Event, undone_after: Int? }
+
+// Each delivery's day and kilograms. The first three are overdue on the 3rd.
+const schedule = [(1, 40), (2, 30), (2, 20), (40, 30), (41, 50), (42, 20)]
+
+const entry_count = 7
+
+// Weights are in tens, so that they often leave a delivery with exactly nothing.
+fn draw_entry(edit rng: Rng, at: Int) -> Entry {
+  is_mistake = rng.chance(0.5)
+  Entry {
+    event: match rng.below(8) {
+      0..=3 => :borrow(10 * rng.between(1, 5))
+      4..=6 =>
+        :lorry(rng.below(schedule.size), 10 * rng.between(if is_mistake { 0 } else { -2 }, 3))
+      else => :pass_a_day
+    },
+    undone_after: if is_mistake { rng.between(at, entry_count - 1) } else { none },
+  }
+}
+
+// Returns the transfer's id. For one round the receiver lacks just a gram, which is raised to `kg`.
+fn lend(kg: Int, giver: School, receiver: School) -> Int {
+  filler = receiver.receive(3, receiver.outlook().int_at("gap_grams") - 1).int_at("id")
+  expect ask_for_at_least(kg).int_at("proposed") == 1
+  id = giver.transfers().int_at("items.0.id")
+  expect giver.take_step(id, "send").status() == 204 and receiver.take_back(filler).status() == 204
+  id
+}
+
+// Returns what each delivery is then to bring, and the gap. B is so large that it always has one.
+fn play(entries: [Entry], has_mistakes: Bool) -> List<Int> {
+  var outcome = List<Int>()
+  with_daily_lunch(() => {
+    (a, _) = add_stocked("A", 900_000, due_on: 20)
+    b = add_school("B")
+    ids = schedule.map(((day, kg)) => b.schedule(day, kg * 1_000))
+    _ = (b.schedule(50, 900_000), district().put(b.path, school_details("B", children: 10_000)))
+    move_clock(48h)
+    _ = b.receive(3, 2_000_000)
+
+    var made = List<Int>(), today = 3
+    for at, entry in entries {
+      is_made = has_mistakes or entry.undone_after is none
+      made.push(match entry.event {
+        :borrow(kg) if is_made => lend(kg, a, b)
+        :lorry(which, more) if is_made =>
+          b.receive(3, (schedule[which].1 + more) * 1_000, ids[which]).int_at("id")
+        :pass_a_day => {
+          move_clock(24h)
+          today += 1
+          b.receive(today, 1_000_000).int_at("id")
+        }
+        else => 0
+      })
+
+      for earlier, mistake in entries {
+        if not has_mistakes or mistake.undone_after != at { continue }
+        match mistake.event {
+          :borrow(_) => expect recall_transfer(made[earlier]).status() == 204
+          :lorry(_, _) => expect b.take_back(made[earlier]).status() == 204
+          :pass_a_day => {}
+        }
+      }
+    }
+
+    outcome = ids.map(id => standing(b, id).0 else 0) + [b.outlook().int_at("gap_grams")]
+  })
+
+  outcome
+}
+
+test "once its mistakes are undone, a school stands as if they had never been made" {
+  set_time_limit(10m)
+  var rng = random.new(each(0..120))
+  entries = List.filled_by(entry_count, at => draw_entry(edit rng, at))
+  expect play(entries, has_mistakes: true) == play(entries, has_mistakes: false)
 }

@@ -7,8 +7,17 @@ pub data ByAge is Json { pre_primary: Int, lower_primary: Int, upper_primary: In
 
 fn ByAge.groups(self) -> List<Int> { [@pre_primary, @lower_primary, @upper_primary] }
 
-pub data Receipt { id: Int, grams: Int, delivery: Int? }
-pub data Delivery { id: Int, due_on: Int, planned: Int, is_closed: Bool = false }
+// A field that ends in `_at` is the count of actions when that happened.
+pub data Receipt { id: Int, grams: Int, delivery: Int?, entered_at: Int }
+
+// `missed_day` is the last day that it was due on, and that ended without it being empty.
+pub data Delivery {
+  id: Int,
+  due_on: Int,
+  planned: Int,
+  closed_at: Int? = none,
+  missed_day: Int? = none,
+}
 
 pub data Records {
   km_north: Int,
@@ -22,13 +31,22 @@ pub data Records {
 }
 
 pub type State = proposed | sent | received | declined | withdrawn | recalled
-pub data Transfer { giver: Int, receiver: Int, grams: Int, state: State, changed_on: Int }
+
+pub data Transfer {
+  giver: Int,
+  receiver: Int,
+  grams: Int,
+  state: State,
+  changed_on: Int,
+  sent_at: Int = 0,
+}
 
 // Each stop is a school and the id of its delivery, which may have been canceled since.
 pub data Run { due_on: Int, through: Int, reserve: Int, sack: Int, stops: List<(Int, Int)> = [] }
 
 pub data Model {
   today: Int = 1,
+  actions: Int = 0,
   portions: Map<Int, ByAge>,
   marks: Map<Int, Bool> = Map(),
   schools: List<Records> = [],
@@ -141,7 +159,7 @@ pub fn Model.grams_to_cover(self, school: Int, due_on: Int, through: Int) -> Int
 // What came of a delivery, or none if it's still to come.
 pub fn Records.received(self, delivery: Delivery) -> Int? {
   receipts = @receipts.filter(receipt => receipt.delivery == some(delivery.id))
-  if receipts.is_empty() and not delivery.is_closed { return none }
+  if receipts.is_empty() and delivery.closed_at is none { return none }
   receipts.sum(receipt => receipt.grams)
 }
 
@@ -175,11 +193,53 @@ pub fn Model.loads(self, school: Int) -> List<Load> {
 // The model closes these at once. The service waits until it would make a difference.
 pub fn Model.close_empty_deliveries(edit self) {
   for school in 0..@schools.size {
-    empty = @loads(school).filter(load => load.grams == 0 and load.due_on < @today)
+    past = @loads(school).filter(load => load.due_on < @today)
     for edit delivery in @schools[school].deliveries {
-      if empty.any(load => load.id == delivery.id) { delivery.is_closed = true }
+      load = past.first_where(each => each.id == delivery.id) else continue
+      if load.grams == 0 {
+        delivery.closed_at = @actions
+      } else {
+        delivery.missed_day = load.due_on
+      }
     }
   }
+}
+
+// What a closed delivery would have had to bring after that action, had it been left open, going by
+// the receipts and transfers that still stand.
+fn Model.load_if_open(self, school: Int, closed: Delivery, action: Int) -> Int {
+  var then = Model { ..self, transfers: @transfers.filter(each => each.sent_at <= action) }
+  then.schools[school].receipts.retain(each => each.entered_at <= action)
+  for edit each in then.schools[school].deliveries {
+    if (each.closed_at else 0, each.due_on, each.id)
+        >= (closed.closed_at else 0, closed.due_on, closed.id) {
+      each.closed_at = none
+    }
+  }
+
+  then.loads(school).first_where(load => load.id == closed.id)?.grams else 0
+}
+
+// Call this once a mistake has been undone.
+pub fn Model.reopen_deliveries(edit self, school: Int) {
+  for delivery in @schools[school].deliveries.sorted_by(each => each.due_on) {
+    closed_at = delivery.closed_at else continue
+    var is_due = delivery.missed_day == delivery.due_on
+    for action in closed_at..=@actions {
+      is_due = is_due and @load_if_open(school, delivery, action) > 0
+    }
+
+    if is_due { @wait_again(school, delivery.id) }
+  }
+}
+
+// The delivery has lost its last receipt, which weighed `grams`.
+pub fn Model.wait_again(edit self, school: Int, id: Int, grams: Int = 0) {
+  today = @today
+  edit delivery =
+    @schools[school].deliveries.first_where(each => each.id == id) else panic("it had a receipt")
+  delivery.closed_at = none
+  if grams > 0 and delivery.due_on < today { delivery.missed_day = delivery.due_on }
 }
 
 pub fn Model.next_load(self, school: Int) -> Load? {

@@ -48,6 +48,8 @@ type Action =
   | propose(Km)
   | propose_at_least(Km, Kg)
   | answer(Pick, Step)
+  | send_and_recall(Pick)
+  | deliver_and_take_back(Who, Pick, Rice)
   | pass(Days)
 
 // The fourth school finds the most rice and the first none, so that some can give and some run
@@ -129,6 +131,7 @@ fn unless(is_allowed: Bool, refusal: Str) -> Str? {
 
 fn Walk.act(edit self, action: Action) {
   today = @model.today
+  @model.actions += 1
   match action {
     :cook(who, days, grams) => @cook(who, max(today - days, 1), grams)
     :lose(who, days, grams) => @lose(who, max(today - days, 1), grams)
@@ -179,6 +182,8 @@ fn Walk.act(edit self, action: Action) {
     :propose(within_km) => @propose(within_km)
     :propose_at_least(within_km, kg) => @propose(within_km, kg)
     :answer(pick, step) => @answer(pick, step)
+    :send_and_recall(pick) => @send_and_recall(pick)
+    :deliver_and_take_back(who, pick, grams) => @deliver_and_take_back(who, pick, grams)
     :pass(days) => {
       move_clock(24h * days)
       @model.today += days
@@ -224,17 +229,25 @@ fn Walk.mark(edit self, who: Who?, from: Int, through: Int, mark: Mark) {
 
 fn Walk.receive(edit self, who: Who, grams: Int, delivery: Int? = none) {
   id = @schools[who].receive(@model.today, grams, delivery).int_at("id")
-  @model.schools[who].receipts.push(Receipt { id, grams, delivery })
+  @model.schools[who].receipts.push(Receipt { id, grams, delivery, entered_at: @model.actions })
 }
 
 fn Walk.take_back(edit self, who: Who, pick: Pick) {
   at = picked(@model.schools[who].receipts.size, pick) else return
   receipt = @model.schools[who].receipts[at]
-  reply = @schools[who].cook.delete("{@schools[who].path}/receipts/{receipt.id}")
-  if @is_accepted(reply, unless(receipt.grams <= @model.stock(who), "not_in_stock")) {
-    _ = @model.schools[who].receipts.remove(at)
-    if receipt.delivery is not none { @met.add("a delivery taken back") }
-  }
+  fits = receipt.grams <= @model.stock(who)
+  if not @is_accepted(@schools[who].take_back(receipt.id), unless(fits, "not_in_stock")) { return }
+  _ = @model.schools[who].receipts.remove(at)
+  id = receipt.delivery else return
+  @met.add("a delivery taken back")
+  if @model.loads(who).any(load => load.id == id) { @model.wait_again(who, id, receipt.grams) }
+  @reopen_deliveries(who)
+}
+
+fn Walk.reopen_deliveries(edit self, who: Who) {
+  waiting = @model.loads(who).size
+  @model.reopen_deliveries(who)
+  if @model.loads(who).size > waiting { @met.add("overdue again") }
 }
 
 fn Walk.top_up(edit self, who: Who, due_on: Int, planned: Int) {
@@ -327,7 +340,13 @@ fn Walk.waiting_stops(edit self, run: Run) -> List<(Int, Int)> {
     if @model.schools[who].received(delivery) is none {
       waiting.push((who, at))
     } else {
-      @met.add(if delivery.is_closed { "a run left an empty one" } else { "a run left an arrival" })
+      @met.add(
+        if delivery.closed_at is not none {
+          "a run left an empty one"
+        } else {
+          "a run left an arrival"
+        }
+      )
     }
   }
 
@@ -411,6 +430,11 @@ fn Walk.propose(edit self, within_km: Km, least_kg: Int? = none) {
   }
 }
 
+table state_before(step: Step) -> model.State {
+  :send or :decline   => :proposed
+  :receive or :recall => :sent
+}
+
 table state_after(step: Step) -> model.State {
   :send    => :sent
   :receive => :received
@@ -422,11 +446,13 @@ fn Walk.total_to_send(self) -> Int { @schools.map(school => school.to_send().sum
 
 fn Walk.answer(edit self, pick: Pick, step: Step) {
   // Most picks are among the transfers that are waiting for this step, since few of them are.
-  turn: model.State = if step is :send | :decline { :proposed } else { :sent }
   among = List
     .filled_by(@model.transfers.size, at => at)
-    .filter(at => pick == 5 or @model.transfers[at].state == turn)
-  at = among[picked(among.size, pick) else return]
+    .filter(at => pick == 5 or @model.transfers[at].state == state_before(step))
+  @take_step(among[picked(among.size, pick) else return], step)
+}
+
+fn Walk.take_step(edit self, at: Int, step: Step) {
   (id, transfer) = (at + 1, @model.transfers[at])
   to_send = if step == :send { @total_to_send() } else { none }
   reply = match step {
@@ -439,12 +465,39 @@ fn Walk.answer(edit self, pick: Pick, step: Step) {
   if to_send is some(before) { expect @total_to_send() == before }
 
   is_held = step == :send and @model.is_on_hold(transfer)
-  refusal = unless(transfer.state == turn, "out_of_turn") else unless(not is_held, "on_hold")
+  refusal =
+    unless(transfer.state == state_before(step), "out_of_turn") else unless(not is_held, "on_hold")
   if not @is_accepted(reply, refusal) { return }
   @model.transfers[at].state = state_after(step)
   @model.transfers[at].changed_on = @model.today
+  if step == :send { @model.transfers[at].sent_at = @model.actions }
+  if step == :recall { @reopen_deliveries(transfer.receiver) }
   @met.add(step.name)
   if step == :recall and @model.owed(transfer.giver) < 0 { @met.add("a recall that left a debt") }
+}
+
+// Each school's next delivery, gap and spare rice. Whatever the model says, a mistake that's undone
+// straight away leaves these as they were.
+fn prospects() -> List<(Expected?, Int, Int)> {
+  items<Outlook>(district().get("/outlook"))
+    .map(each => (each.next_delivery, each.gap_grams, each.spare_grams))
+}
+
+fn Walk.send_and_recall(edit self, pick: Pick) {
+  at = picked(@model.transfers.size, pick) else return
+  if @model.transfers[at].state != :proposed { return }
+  before = prospects()
+  @take_step(at, :send)
+  @take_step(at, :recall)
+  expect prospects() == before
+}
+
+fn Walk.deliver_and_take_back(edit self, who: Who, pick: Pick, grams: Int) {
+  at = picked(@model.schools[who].deliveries.size, pick) else return
+  before = prospects()
+  @receive(who, grams, @model.schools[who].deliveries[at].id)
+  @take_back(who, 0)
+  expect prospects() == before
 }
 
 // ## Comparing
@@ -808,6 +861,43 @@ test "the service agrees with a plain model as runs are made, resized, moved and
   }
 
   expect rare_things_in_runs.filter(thing => not met.has(thing)) == []
+}
+
+const rare_things_in_mistakes: List<Str> = ["overdue again"]
+
+// The other walks seldom empty an overdue delivery, and then undo what emptied it.
+test "the service agrees with a plain model as mistakes are undone, at once and later" {
+  set_time_limit(10m)
+  var rng = random.new(each(0..2)), met = Set<Text>()
+  for _ in 0..10 {
+    // The first school has small deliveries that are soon overdue, and the fourth lends to it.
+    var actions: List<Action> = [
+      :find_rice(3, 150_000),
+      :move(3, 0, 12),
+      :top_up(0, 0, 20_000),
+      :make_run(none, 1, 3, 0, 5_000),
+      :pass(rng.below(3)),
+    ]
+    for _ in 0..30 {
+      (who, pick) = (max(rng.between(-4, 1), 0), rng.below(4))
+      actions += match rng.below(20) {
+        0..=1 => [:propose(12), :send_and_recall(pick / 2)]
+        2..=4 => [:deliver_and_take_back(who, pick, rng.below(150_000))]
+        5..=7 => [:propose(12), :answer(pick, :send)]
+        8..=9 => [:answer(pick, :recall)]
+        10..=12 => [:deliver(who, pick, rng.between(-20_000, 40_000))]
+        13..=15 => [:take_back(who, pick / 2)]
+        16 => [:top_up(who, pick / 2, max(rng.between(-15_000, 30_000), 0)), :pass(1)]
+        17 => [:move(who, pick, rng.below(3))]
+        18 => [:move_run(0, pick / 2)]
+        else => [if pick < 2 { :cancel_run(0) } else { :resize_run(0) }]
+      }
+    }
+
+    met.add_all(walk(actions))
+  }
+
+  expect rare_things_in_mistakes.filter(thing => not met.has(thing)) == []
 }
 
 // The second school is owed 30 kg when these begin. Its one delivery brings 60 kg on the 3rd.
