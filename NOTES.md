@@ -17,6 +17,7 @@ None.
 11. After a round, no open proposal is for less than that round's `least_kg`.
 12. All that a round offers a school is under its gap plus `least_kg`.
 13. A round without `least_kg` raises no share, and drops none for being small.
+14. Undoing a send or a receipt straight away leaves each school's next delivery, gap and spare rice as they were.
 
 ## Other rules
 **Days**
@@ -37,7 +38,10 @@ None.
 - A delivery's planned weight is fixed when it's scheduled, and only resizing its run changes it. If portions or rolls change, the district does that, schedules it afresh, or adds a top-up.
 - A delivery has arrived once it has a receipt, and may have several. Rice that belongs to no delivery changes no later one.
 - A cook's weight is trusted. What a delivery is short or over goes on the school's next one, so a giver is made whole by rice that arrived. That includes a receipt for nothing against a far-off delivery, which only a cook can take back.
-- A debt that's more than one delivery runs on into the next. A delivery that's left empty isn't a school's next one, and after its day it's closed with a receipt for nothing. From then on it can't be moved or canceled, and that receipt can't be taken back.
+- A debt that's more than one delivery runs on into the next. A delivery that's left empty isn't a school's next one, and after its day it's closed with a receipt for nothing. While it's closed it can't be moved or canceled, and that receipt can't be taken back.
+- One that was empty when its own day ended stays closed. One that was only emptied once it was overdue loses that receipt when a recall or a take-back leaves it as never empty, going by the receipts and transfers that still stand, in the order that they were entered. If they'd have emptied it at any point it stays closed, and what's owed goes on the next delivery.
+- A delivery whose day ended with rice entered against it wasn't empty then, even if that receipt is taken back.
+- Receipts and sends from before the migration `number_receipts` go by their days. The upgrade doesn't reopen a delivery whose mistake had already been undone.
 - Taking back a cook's own receipt, or one from before the migration `add_is_closing`, reopens an empty delivery even after its day. A make-up then goes on it, and it shows as overdue until the district moves or cancels it.
 - A school whose next delivery is due today or overdue has nothing to spare, even if that delivery brings only a make-up, and its open proposals are on hold. If it's overdue, the school is bridged through three days from today. One with no delivery neither gives nor borrows, and is listed in `without_delivery`.
 
@@ -48,7 +52,7 @@ None.
 - A day's first entry of use isn't a correction. It replaces the planned lunch, so a light day can lower what a run plans.
 - The loading list has the schools in the order given, as they stand now. A canceled delivery leaves it for good.
 - Resizing, moving and canceling a run leave alone deliveries that have arrived, and empty ones whose day has passed. Such an empty one shows 0 to send until it's closed, and 0 received from then on. Resizing keeps each delivery's id and day. Moving takes along those that were moved alone. A canceled run stays listed.
-- A school that borrows all that an overdue delivery would bring leaves that one empty and past its day, so resizing no longer reaches it.
+- A school that borrows all that an overdue delivery would bring leaves that one empty and past its day, so resizing doesn't reach it unless a recall reopens it.
 - `due_on` is checked before anything else, as for any delivery. It's then a 400 if `covers_through` isn't after it or is over 366 days from today, if a number is out of range, or if `school_ids` repeats a school or is empty, as its default is in a district with no schools. An unknown school or run is a 404. Resizing once `covers_through` has passed is a 409, `bad_day`.
 
 **Transfers**

@@ -230,5 +230,41 @@ pub Migrations is db.Schema {
       "delivery",
       "new.planned_grams = old.planned_grams or old.run_id is not null",
     ),
+
+    // Receipts and sends are numbered in the order that they're entered. Those from before have 0.
+    db.step(
+      "number_receipts",
+      """
+        create sequence entry_number;
+        alter table receipt add entry bigint not null default 0, add upheld_entry bigint;
+        alter table receipt alter entry set default nextval('entry_number')
+        """,
+    ),
+    db.step("number_sends", "alter table transfer add sent_entry bigint not null default 0"),
+    db.step(
+      "add_was_overdue",
+      "alter table delivery add was_overdue boolean not null default false",
+    ),
+
+    // A delivery was overdue if a receipt or a send after its day left it open. The records don't
+    // say whether a send came before a closing, so it's taken to have, unless an earlier one could
+    // be to blame.
+    db.step(
+      "fill_was_overdue",
+      """
+        update delivery set was_overdue = true
+        where not exists (select 1 from receipt where delivery_id = delivery.id and not is_closing)
+          and (
+            exists (select 1 from receipt later
+              where later.school_id = delivery.school_id and later.day > delivery.due_on
+                and not exists (select 1 from receipt closing
+                  where closing.delivery_id = delivery.id and closing.id < later.id))
+            or (select case when exists (select 1 from receipt where delivery_id = delivery.id)
+                  then bool_and(state = 'sent' and changed_on > delivery.due_on)
+                  else bool_or(changed_on > delivery.due_on) end
+              from transfer where receiver_id = delivery.school_id
+                and (state = 'sent' or (state = 'recalled' and changed_on > delivery.due_on))))
+        """,
+    ),
   ]
 }

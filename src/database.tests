@@ -4,7 +4,7 @@ import server/db { Db }
 import server/scenarios
 import server/test_db
 import ./main
-import ./scenes { Pair, add_pair, district, march, propose_one, with_portions }
+import ./scenes { Pair, add_pair, district, march, propose_one, recall_transfer, with_portions }
 
 with scenarios, Keys, KeyChecks = scenes.test_keys()
 
@@ -84,5 +84,37 @@ test "a delivery from before there were runs counts toward one, and stays out of
     expect district().post("/runs", run).int_at("grams_to_send") == 132_000
     expect district().post("/runs/1/cancel", "").json_at("schools") == "[]"
     expect district().get("/schools/1/outlook").int_at("next_delivery.id") == 7
+  })
+}
+
+// Each of the last three schools was sent 40 kg, which emptied its delivery of 26 February. The
+// third's has been closed since, and the fourth's was empty by the end of that day.
+const sends_with_no_numbers: List<Sql> = [
+  "insert into portion values ('2027-02-01', 50, 100, 150)",
+  """
+    with joined as (
+      insert into school (id, name, latitude, longitude, pre_primary, lower_primary, upper_primary,
+        joined_on, incoming_grams, owed_grams)
+      select id, 'School', 10, 76.3, 0, 100, 0, '2027-02-01', incoming, owed
+      from (values (1, 0, 120000), (2, 40000, -40000), (3, 40000, 0), (4, 40000, -40000))
+        as books (id, incoming, owed)
+    ), scheduled as (
+      insert into delivery select id, id, '2027-02-26', 40000 from generate_series(2, 4) as id
+    ), received as (
+      insert into receipt
+      values (1, 1, '2027-02-01', 3, 120000, null, false), (2, 3, '2027-02-26', 0, 0, 3, true)
+    )
+    insert into transfer values (1, 1, 2, 40000, 'sent', '2027-02-27'),
+      (2, 1, 3, 40000, 'sent', '2027-02-27'), (3, 1, 4, 40000, 'sent', '2027-02-26')
+    """,
+]
+
+test "a send from before entries were numbered can be undone too" {
+  test_db.run(main.main, Migrations.steps[..27], inserts: sends_with_no_numbers, () => {
+    for id in 1..=3 { expect recall_transfer(id).status() == 204 }
+    for (school, grams) in [(2, "40000"), (3, "40000"), (4, "null")] {
+      expect district().get("/schools/{school}/deliveries").json_at("items.0.grams_to_send")
+        == grams
+    }
   })
 }

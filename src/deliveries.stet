@@ -7,7 +7,7 @@ import server/db { Page, Tx }
 import server/http { Created }
 import server/row
 import server/verbs { Verbs }
-import ./access { District, Paging, Pass, Reader }
+import ./access { DeliveryRows, District, Paging, Pass, Reader, Table }
 import ./calendars
 import ./clock
 import ./kitchens
@@ -17,6 +17,7 @@ import ./receipts
 import ./rules/calendar { days_after, year_in_days }
 import ./rules/kitchen { Kitchen }
 import ./rules/rice { Grams, Weight }
+import ./rules/supply { Expected }
 import ./schools
 
 pub fn add_routes(edit router: http.Router<Text>) {
@@ -66,7 +67,10 @@ fn move(district: District, edit tx: Tx, school: Int, delivery: Int, new: NewDat
   pass = access.open_school(district, edit tx, school)
   prepare_to_change(edit tx, pass, delivery)
   check_due_on(new.due_on)
-  tx.must_change("update {access.deliveries(pass)} set due_on = {new.due_on} where id = {delivery}")
+  tx.must_change("""
+    update {access.deliveries(pass)} set due_on = {new.due_on}, was_overdue = false
+    where id = {delivery}
+    """)
 }
 
 fn cancel(district: District, edit tx: Tx, school: Int, delivery: Int) {
@@ -81,6 +85,14 @@ fn prepare_to_change(edit tx: Tx, school: Pass, delivery: Int) {
   if find(edit tx, school, delivery).received_grams is not none {
     fail error.conflict("That delivery has arrived.", code: "arrived")
   }
+}
+
+// Call this before anything that could empty an overdue delivery, so that it can be told from one
+// that was empty when its day ended.
+pub fn note_overdue(edit tx: Tx, deliveries: Table<DeliveryRows>, overdue: [Expected]) {
+  if overdue.is_empty() { return }
+  ids = overdue.map(each => each.id)
+  tx.execute("update {deliveries} set was_overdue = true where id = any({ids}) and not was_overdue")
 }
 
 // A delivery has arrived once it has a receipt.

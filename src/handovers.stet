@@ -2,6 +2,7 @@
 import error
 import server/db { Tx }
 import server/http
+import server/row
 import server/verbs { Verbs }
 import ./access { Cook, District, Table, TransferRows }
 import ./clock
@@ -64,8 +65,12 @@ fn take_step(edit tx: Tx, transfers: Table<TransferRows>, id: Int, step: Step) {
 
   stock.save(edit tx, giver, exchange.giver)
   stock.save(edit tx, receiver, exchange.receiver)
-  tx.must_change("""
-    update {transfers} set state = {exchange.transfer.state}, changed_on = {clock.today()}
-    where id = {id}
-    """)
+  sent_entry = row.required(tx.execute_one<Int>("""
+    update {transfers} set state = {exchange.transfer.state}, changed_on = {clock.today()},
+      sent_entry = case when {step == :send} then nextval('entry_number') else sent_entry end
+    where id = {id} returning sent_entry
+    """))
+  if step == :recall {
+    receipts.reopen_deliveries(edit tx, receiver, undone_entry: sent_entry)
+  }
 }

@@ -2,6 +2,7 @@
 import json
 import keys { KeyChecks }
 import random { Rng }
+import tasks
 import server/scenarios { move_clock }
 import ./scenes {
   School, add_school, add_stocked, ask_for_at_least, district, propose_one, recall_transfer,
@@ -83,6 +84,78 @@ test "a delivery that was empty when its day ended stays closed after a recall" 
     move_clock(24h * 5)
     expect recall_transfer(mistake).status() == 204
     expect standing(b, emptied) == (none, 0) and b.to_send() == [240_000]
+  })
+}
+
+test "a delivery that a later transfer would have emptied stays closed until that's recalled too" {
+  with_daily_lunch(() => {
+    (a, b, late) = add_two(40_000)
+    (next, _) = (b.schedule(10, 200_000), b.schedule(30, 200_000))
+    move_clock(24h)
+    (first, second) = (send_kg(40, a), send_kg(50, a))
+    _ = b.receive(2, 150_000, next)
+    _ = recall_transfer(first)
+    expect standing(b, late) == (none, 0) and b.to_send() == [240_000]
+
+    // Nor does undoing something else put what's now owed on it.
+    _ = b.take_back(b.receive(2, 90_000, next).int_at("id"))
+    expect standing(b, late) == (none, 0) and b.to_send() == [240_000]
+
+    _ = recall_transfer(second)
+    expect b.to_send() == [90_000, 200_000]
+  })
+}
+
+test "an overdue make-up comes back when the receipt that canceled it out is taken back" {
+  with_daily_lunch(() => {
+    (a, _) = add_stocked("A", 300_000, due_on: 11)
+    _ = add_stocked("B", 0, due_on: 4)
+    (make_up, top_up) = (a.schedule(1, 0), a.schedule(2, 5_000))
+    _ = send_kg(40, a)
+    move_clock(24h)
+    _ = a.take_back(a.receive(2, 50_000, top_up).int_at("id"))
+    expect standing(a, make_up) == (40_000, none)
+  })
+}
+
+test "a delivery that was overdue, and was empty on the day it was moved to, stays closed" {
+  with_daily_lunch(() => {
+    (a, b, late) = add_two(40_000)
+    move_clock(24h)
+    _ = b.move_delivery(late, 5)
+    mistake = send_kg(40, a)
+    move_clock(24h * 4)
+    _ = recall_transfer(mistake)
+    expect standing(b, late) == (none, 0)
+  })
+}
+
+test "a delivery wasn't empty if its day ended with rice wrongly entered against it" {
+  with_daily_lunch(() => {
+    (a, b, late) = add_two(40_000)
+    _ = b.schedule(9, 200_000)
+    receipt = b.receive(1, 40_000, late).int_at("id")
+    move_clock(24h)
+    transfer = send_kg(40, a)
+    _ = (b.take_back(receipt), recall_transfer(transfer))
+    expect b.to_send() == [40_000, 200_000]
+  })
+}
+
+test "two mistakes that are undone at once reopen a delivery once" {
+  set_time_limit(5m)
+  with_daily_lunch(() => {
+    (a, b, late) = add_two(40_000)
+    move_clock(24h)
+    transfer = send_kg(40, a)
+    receipt = b.receive(2, 250_000, b.schedule(2, 25_000)).int_at("id")
+    statuses = simulate(only: [], () => tasks.map_index(2, at => {
+      reply = if at == 0 { recall_transfer(transfer) } else { b.take_back(receipt) }
+      reply.status()
+    }))
+
+    expect statuses == [204, 204] and standing(b, late) == (40_000, none)
+    expect b.outlook().int_at("owed_grams") == 0
   })
 }
 

@@ -8,9 +8,12 @@ import server/http { Created }
 import server/row
 import server/verbs { Verbs }
 import ./access { Cook, Paging, Pass, Reader }
+import ./clock
 import ./deliveries
 import ./kitchens
+import ./rules/closing { Entry }
 import ./rules/rice { Weight }
+import ./rules/supply { Scheduled }
 import ./schools
 import ./stock
 
@@ -49,13 +52,15 @@ fn record(edit tx: Tx, school: Pass, day: Date, sacks: Int, grams: Int, delivery
 // gets a receipt for nothing. Call this before changing what the school is owed or the order of its
 // deliveries, or rice could be put on one that nobody is going to send.
 pub fn close_empty_deliveries(edit tx: Tx, school: Pass) {
-  for delivery in kitchens.load_one(edit tx, school).lapsed_deliveries() {
+  loaded = kitchens.load_one(edit tx, school)
+  deliveries.note_overdue(edit tx, access.deliveries(school), loaded.overdue_deliveries())
+  for delivery in loaded.lapsed_deliveries() {
     id = record(edit tx, school, delivery.due_on, sacks: 0, grams: 0, delivery: delivery.id).id
     tx.must_change("update {access.receipts(school)} set is_closing = true where id = {id}")
   }
 }
 
-data Deleted is Row { grams: Int, delivery_id: Int?, is_closing: Bool }
+data Deleted is Row { grams: Int, delivery_id: Int?, is_closing: Bool, entry: Int }
 
 fn delete_receipt(cook: Cook, edit tx: Tx, receipt: Int) {
   close_empty_deliveries(edit tx, cook.school)
@@ -69,6 +74,58 @@ fn delete_receipt(cook: Cook, edit tx: Tx, receipt: Int) {
   }
 
   enter_in_books(edit tx, cook.school, deleted.grams, deleted.delivery_id, sign: -1)
+  delivery = deleted.delivery_id else return
+  wait_again(edit tx, cook.school, delivery, had_rice: deleted.grams > 0)
+  reopen_deliveries(edit tx, cook.school, undone_entry: deleted.entry)
+}
+
+data Closing is Row { id: Int, delivery_id: Int, day: Date }
+
+// Call this once a receipt, or a send to the school, has been undone. Each overdue delivery that
+// would still be open without that entry loses the receipt that closed it.
+pub fn reopen_deliveries(edit tx: Tx, school: Pass, undone_entry: Int) {
+  // Only an entry from before a closing can be its cause. But one that's upheld now may have any
+  // entry so far as its cause, so it's given a new number to compare with.
+  closings = tx.execute_all<Closing>("""
+    update {access.receipts(school)} set upheld_entry = nextval('entry_number')
+    where is_closing and coalesce(upheld_entry, entry) >= {undone_entry}
+      and delivery_id in (select id from {access.deliveries(school)} where was_overdue)
+    returning *
+    """)
+
+  for each in closings.sorted_by(each => (each.day, each.delivery_id)) {
+    scheduled = tx.all<Scheduled>("select * from {access.deliveries(school)}")
+    if closing.is_empty_anyway(each.delivery_id, scheduled, load_entries(edit tx, school)) {
+      continue
+    }
+
+    tx.must_change("delete from {access.receipts(school)} where id = {each.id}")
+    enter_in_books(edit tx, school, 0, each.delivery_id, sign: -1)
+  }
+}
+
+// Those that have no number go by their days, with a closing at the end of its delivery's.
+fn load_entries(edit tx: Tx, school: Pass) -> List<Entry> {
+  tx.all<Entry>("""
+    select entry, day, id, delivery_id, -grams as owed_grams, is_closing
+    from {access.receipts(school)} where delivery_id is not null
+    union all
+    select sent_entry, changed_on, id, null,
+      case when giver_id = {school.id} then grams else -grams end, false
+    from {access.transfers(school)} where state in ('sent', 'received')
+    order by entry, day, is_closing, id
+    """)
+}
+
+// Call this once one of the delivery's receipts is gone. If its day ended with rice entered against
+// it, it wasn't empty then.
+fn wait_again(edit tx: Tx, school: Pass, delivery: Int, had_rice: Bool) {
+  if deliveries.find(edit tx, school, delivery).received_grams is not none { return }
+  tx.must_change("""
+    update {access.deliveries(school)}
+    set was_overdue = due_on < {clock.today()} and (was_overdue or {had_rice})
+    where id = {delivery}
+    """)
 }
 
 // Call this while the receipt isn't in its table, so that it can tell whether the delivery has any

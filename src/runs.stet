@@ -152,6 +152,7 @@ fn resize(district: District, edit tx: Tx, id: Int) -> LoadingList {
   loaded = kitchens.load_by_id(edit tx, stops.map(stop => stop.school_id))
   settings = portions.load(edit tx)
   open = stops.filter(stop => stop.is_open(loaded[stop.school_id]))
+  note_overdue(district, edit tx, open, loaded)
   ids = open.map(stop => stop.delivery.id)
   weights = open.map(stop => {
     target.grams_for(loaded[stop.school_id], settings, stop.delivery.due_on, stop.delivery.id)
@@ -170,9 +171,10 @@ fn move(district: District, edit tx: Tx, id: Int, new: NewDate) -> LoadingList {
   check_covers(new.due_on, find(district, edit tx, id).covers_through)
   waiting = prepare_to_change(district, edit tx, id)
   tx.must_change("update {access.runs(district)} set due_on = {new.due_on} where id = {id}")
-  tx.execute(
-    "update {access.all_deliveries(district)} set due_on = {new.due_on} where id = any({waiting})"
-  )
+  tx.execute("""
+    update {access.all_deliveries(district)} set due_on = {new.due_on}, was_overdue = false
+    where id = any({waiting})
+    """)
   loading_list(district, edit tx, id)
 }
 
@@ -189,6 +191,7 @@ fn prepare_to_change(district: District, edit tx: Tx, run: Int) -> List<Int> {
   stops = load_stops(district, edit tx, run)
   loaded = kitchens.load_by_id(edit tx, stops.map(stop => stop.school_id))
   open = stops.filter(stop => stop.is_open(loaded[stop.school_id]))
+  note_overdue(district, edit tx, open, loaded)
   for stop in open {
     if loaded[stop.school_id].lapsed_deliveries().any(each => each.due_on >= stop.delivery.due_on) {
       receipts.close_empty_deliveries(
@@ -199,6 +202,11 @@ fn prepare_to_change(district: District, edit tx: Tx, run: Int) -> List<Int> {
   }
 
   open.map(stop => stop.delivery.id)
+}
+
+fn note_overdue(district: District, edit tx: Tx, stops: [Stop], loaded: Map<Int, Kitchen>) {
+  overdue = stops.flat_map(stop => loaded[stop.school_id].overdue_deliveries())
+  deliveries.note_overdue(edit tx, access.all_deliveries(district), overdue)
 }
 
 // A change to a run leaves alone what has arrived, and what's empty and past its day.

@@ -4,7 +4,7 @@ import tasks
 import server/scenarios { Reply, move_clock }
 import ./scenes {
   School, add_school, ask_for_at_least, ask_for_proposals, by_age, district, is_refused, march,
-  propose_one, set_mark, with_daily_lunch,
+  propose_one, recall_transfer, set_mark, with_daily_lunch,
 }
 
 with scenarios, Keys, KeyChecks = scenes.test_keys()
@@ -386,5 +386,19 @@ test "a make-up on today's empty delivery leaves its giver nothing more to spare
     expect round.int_at("proposed") == 0
     expect round.json_at("unbridged") == `[{"school_id":2,"grams":110000}]`
     expect cancel_run(1).status() == 200 and a.to_send() == [240_000]
+  })
+}
+
+test "a recall reopens an overdue delivery that a debt only emptied once it was resized" {
+  with_daily_lunch(() => {
+    (a, b) = (holding("A", 100), holding("B", 0))
+    _ = make_run()
+    mistake = propose_one()
+    expect a.take_step(mistake, "send").status() == 204 and b.to_send() == [150_000]
+    _ = b.receive(1, 150_000)
+
+    move_clock(24h * 5)
+    expect planned(resize_run(1))[1] == 50_000 and b.to_send() == [0]
+    expect recall_transfer(mistake).status() == 204 and b.to_send() == [50_000]
   })
 }

@@ -137,6 +137,10 @@ pub fn Kitchen.lapsed_deliveries(self) -> List<Expected> {
   @deliveries.filter(each => each.grams == 0 and each.due_on < @today)
 }
 
+pub fn Kitchen.overdue_deliveries(self) -> List<Expected> {
+  @deliveries.filter(each => each.grams > 0 and each.due_on < @today)
+}
+
 // This is none for a delivery that has arrived.
 pub fn Kitchen.grams_to_send(self, delivery: Int) -> Grams? {
   @deliveries.first_where(each => each.id == delivery)?.grams
