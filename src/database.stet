@@ -253,17 +253,22 @@ pub Migrations is db.Schema {
       "fill_was_overdue",
       """
         update delivery set was_overdue = true
-        where not exists (select 1 from receipt where delivery_id = delivery.id and not is_closing)
-          and (
-            exists (select 1 from receipt later
-              where later.school_id = delivery.school_id and later.day > delivery.due_on
-                and not exists (select 1 from receipt closing
-                  where closing.delivery_id = delivery.id and closing.id < later.id))
-            or (select case when exists (select 1 from receipt where delivery_id = delivery.id)
-                  then bool_and(state = 'sent' and changed_on > delivery.due_on)
-                  else bool_or(changed_on > delivery.due_on) end
-              from transfer where receiver_id = delivery.school_id
-                and (state = 'sent' or (state = 'recalled' and changed_on > delivery.due_on))))
+        from (
+          select school_id, max(day) as day from receipt group by school_id
+          union all
+          select receiver_id, max(changed_on) from transfer where state = 'sent' group by receiver_id
+        ) as latest
+        where latest.school_id = delivery.school_id and latest.day > delivery.due_on
+          and not exists (select 1 from receipt where delivery_id = delivery.id);
+        update delivery set was_overdue = true where id in (
+          select delivery_id from (
+            select *, max(day) over (partition by school_id order by id) as latest_day from receipt
+          ) as closing
+          where is_closing and (latest_day > day
+            or school_id in (select receiver_id from transfer where state = 'sent') and (
+              select bool_and(state = 'sent' and changed_on > day) from transfer
+              where receiver_id = closing.school_id
+                and (state = 'sent' or state = 'recalled' and changed_on > day))))
         """,
     ),
   ]
