@@ -18,6 +18,7 @@ None.
 12. All that a round offers a school is under its gap plus `least_kg`.
 13. A round without `least_kg` raises no share, and drops none for being small.
 14. Undoing a send or a receipt straight away leaves each school's next delivery, gap and spare rice as they were.
+15. Closed days with 0 meals change no round or run.
 
 ## Other rules
 **Days**

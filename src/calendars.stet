@@ -52,7 +52,7 @@ fn show_calendar(reader: Reader, edit tx: Tx, period: Period) -> LunchDays {
   }
 }
 
-data MarkedDay is Row { school_id: Int?, day: Date, has_lunch: Bool }
+pub data MarkedDay is Row { school_id: Int?, day: Date, has_lunch: Bool }
 
 pub fn load(edit tx: Tx, schools: [Int], period: Period) -> Calendar {
   claim if succeeds {

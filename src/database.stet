@@ -271,5 +271,33 @@ pub Migrations is db.Schema {
                 and (state = 'sent' or state = 'recalled' and changed_on > day))))
         """,
     ),
+
+    // This only matters for a day with no use. It's false once the day is over and is known to have
+    // been off the calendar. Old rows begin as false, so that only the few others have to be
+    // written.
+    db.step(
+      "add_may_have_lunch",
+      """
+        alter table school_day add may_have_lunch boolean not null default false;
+        alter table school_day alter may_have_lunch set default true;
+        update school_day set may_have_lunch = true
+        where used_grams is null and (school_id, day) in (
+          select waiting.school_id, waiting.day from school_day waiting
+            left join calendar_mark own on own.school_id = waiting.school_id and own.day = waiting.day
+            left join calendar_mark district on district.school_id is null and district.day = waiting.day
+          where waiting.used_grams is null
+            and (waiting.day >= (now() at time zone 'Asia/Kolkata')::date
+              or coalesce(own.has_lunch, district.has_lunch, extract(isodow from waiting.day) <= 5)))
+        """,
+    ),
+    db.step(
+      "index_days_to_feed",
+      """
+        create index concurrently if not exists day_to_feed on school_day (school_id)
+          where used_grams is null and (may_have_lunch or allowance_grams > 0)
+        """,
+    ),
+    db.step("drop_waiting_days_index", "drop index concurrently if exists day_waiting_for_use"),
+    db.step("analyze_days_to_feed", "analyze school_day"),
   ]
 }

@@ -118,3 +118,31 @@ test "a send from before entries were numbered can be undone too" {
     }
   })
 }
+
+// Every day from Saturday 20 February has 0 meals, but for the 21st. Only the 28th has use.
+const days_with_no_meals: List<Sql> = [
+  "insert into portion values ('2027-02-01', 50, 100, 150)",
+  "insert into school values (1, 'Aluva', 10, 76.3, 0, 100, 0, '2027-02-20')",
+  "insert into school_day select 1, date '2027-02-20' + n, 0, 0, 0 from generate_series(0, 9) as n",
+  "update school_day set lower_primary = 1, allowance_grams = 100 where day = '2027-02-21'",
+  "update school_day set used_grams = 0 where day = '2027-02-28'",
+  """
+    insert into calendar_mark values (null, '2027-02-22', false), (null, '2027-02-23', false),
+      (1, '2027-02-23', true), (1, '2027-02-24', false), (null, '2027-02-27', true),
+      (null, '2027-03-01', false)
+    """,
+]
+
+test "closed days that were saved already are set aside, and lunches and today aren't" {
+  test_db.run(main.main, Migrations.steps[..27], inserts: days_with_no_meals, () => {
+    expect district().get("/schools/1/outlook").json_at("unrecorded_days")
+      == `["2027-02-21","2027-02-23","2027-02-25","2027-02-26","2027-02-27"]`
+    expect district().get("/schools/1/days?from=2027-02-20&through=2027-03-01").int_at("days.size")
+      == 10
+    set_aside = test_db.rows("""
+      select string_agg(to_char(day, 'DD'), ' ' order by day) from school_day
+      where used_grams is null and not may_have_lunch
+      """)
+    expect set_aside[0][0] == "20 21 22 24"
+  })
+}

@@ -8,9 +8,11 @@ import server/http
 import server/verbs { Verbs }
 import ./access { Cook, District, Paging, Pass, Reader, Teacher }
 import ./calendars
+import ./clock
 import ./kitchens
 import ./periods { Period }
 import ./portions
+import ./rules/plan { Plan }
 import ./rules/rice { Children, Grams, Weight }
 import ./schools
 import ./stock
@@ -48,7 +50,9 @@ fn enter_use(cook: Cook, edit tx: Tx, day: Date, used: Weighed) {
     "select coalesce(used_grams, 0) from {access.days(school)} where day = {day}"
   ) else 0
 
-  add_skipped_days(edit tx, school, day)
+  plan = kitchens.load_plan(edit tx, school)
+  set_aside_closed_days(edit tx, school, plan)
+  add_skipped_days(edit tx, school, plan, day)
   stock.change(edit tx, school, books => books.use_up(used.grams - earlier))
   tx.execute("""
     insert into {access.days(school)} (school_id, day, used_grams)
@@ -57,13 +61,21 @@ fn enter_use(cook: Cook, edit tx: Tx, day: Date, used: Weighed) {
     """)
 }
 
+// A past day that has no use, and that the plan left out, was closed. That can't change any more.
+fn set_aside_closed_days(edit tx: Tx, school: Pass, plan: Plan) {
+  tx.execute("""
+    update {access.days(school)} set may_have_lunch = false
+    where used_grams is null and may_have_lunch
+      and day < {clock.today()} and day <> all({plan.waiting.keys()})
+    """)
+}
+
 data BlankDay is Row { school_id: Int, day: Date }
 
 // Gives a row to each lunch day that an entry for `day` passes over. So a lunch whose rice isn't in
 // the books either has a row with no use, or comes after the last use, and finding those doesn't
 // take the school's whole history.
-fn add_skipped_days(edit tx: Tx, school: Pass, day: Date) {
-  plan = kitchens.load_plan(edit tx, school)
+fn add_skipped_days(edit tx: Tx, school: Pass, plan: Plan, day: Date) {
   calendar = calendars.load(edit tx, [plan.school], Period { from: plan.open_from(), through: day })
   skipped = plan.skipped_by(calendar, day)
   _ = tx.insert_all(

@@ -134,12 +134,9 @@ fn load_plans(edit tx: Tx, schools: [SchoolRow]) -> List<Plan> {
       order by day desc limit {recent_days}
     ) as recent
     """)
-  waiting = tx.all<WaitingDay>(
-    "select * from {rows.days} where school_id = any({ids}) and used_grams is null"
-  )
 
   meals_by_school = recent.group_by(row => row.school_id)
-  waiting_by_school = waiting.group_by(row => row.school_id)
+  waiting_by_school = load_waiting_days(edit tx, ids).group_by(row => row.school_id)
   schools.map(school => Plan {
     school: school.id,
     roll: school.roll,
@@ -151,6 +148,22 @@ fn load_plans(edit tx: Tx, schools: [SchoolRow]) -> List<Plan> {
       row => (row.day, row.allowance_grams),
     ),
   })
+}
+
+// Nobody enters use for a closed day with no meals, so those pile up for years. They're left out
+// here, by the same rule as `Calendar.has_lunch`, and `may_have_lunch` saves even looking at most
+// of them.
+fn load_waiting_days(edit tx: Tx, ids: [Int]) -> List<WaitingDay> {
+  marks: sql.Rows<calendars.MarkedDay> = "select * from {access.marks()}"
+  tx.all<WaitingDay>("""
+    select school_day.* from {access.for_planning().days}
+      left join {marks} own on own.school_id = school_day.school_id and own.day = school_day.day
+      left join {marks} district on district.school_id is null and district.day = school_day.day
+    where school_day.school_id = any({ids})
+      and used_grams is null and (may_have_lunch or allowance_grams > 0)
+      and (allowance_grams > 0
+        or coalesce(own.has_lunch, district.has_lunch, date_part('isodow', school_day.day) <= 5))
+    """)
 }
 
 fn load_deliveries(edit tx: Tx, ids: [Int]) -> Map<Int, List<Scheduled>> {

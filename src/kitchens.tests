@@ -58,3 +58,19 @@ test "a plan loads the days that are still to be fed, and no others, whatever is
     }
   })
 }
+
+test "an entry of use sets aside the closed days that are over, until they're given meals" {
+  with_portions(() => {
+    school = add_school("Aluva")
+    _ = set_mark(1, 2, "closed")
+    move_clock(24h)
+    for day in 1..=2 { _ = school.serve(day, by_age(0, 0, 0)) }
+    move_clock(24h)
+    _ = (set_mark(3, 3, "closed"), school.serve(3, by_age(0, 0, 0)), school.cook_rice(2, 0))
+    expect test_db.rows("select day from school_day where not may_have_lunch").map(row => row[0])
+      == [some("2027-03-01"), some("2027-03-02")]
+
+    _ = (school.serve(1, by_age(0, 1, 0)), set_mark(3, 3, "usual"))
+    expect waiting_days_of(school.id) == [march(1), march(3)]
+  })
+}

@@ -73,10 +73,12 @@ def load_lunches():
     call("PUT", "/calendar", {"from": day(0), "through": day(365), "mark": "open"})
 
 
+# As the routes leave them, which is set aside unless they come after the last entry of use.
 def load_closed_days():
     load("""
-        insert into school_day (school_id, day, pre_primary, lower_primary, upper_primary)
-            select id, day, 0, 0, 0 from past, school where is_weekend or is_vacation
+        insert into school_day (school_id, day, pre_primary, lower_primary, upper_primary, may_have_lunch)
+            select id, day, 0, 0, 0, day > (select max(day) from past where not (is_weekend or is_vacation))
+            from past, school where is_weekend or is_vacation
     """)
 
 

@@ -22,6 +22,7 @@ pub data Plan {
   last_use: Date?,
 
   // Days that the cook has skipped, or that have only meals or a loss, each with its allowance.
+  // Closed days with no meals are left out.
   waiting: Map<Date, Grams>,
 }
 
