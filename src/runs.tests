@@ -402,3 +402,44 @@ test "a recall reopens an overdue delivery that a debt only emptied once it was 
     expect recall_transfer(mistake).status() == 204 and b.to_send() == [50_000]
   })
 }
+
+// A's one delivery is the 200 kg of a run on the 5th. Returns A and that delivery's id.
+fn add_run_for_one() -> (School, Int) {
+  a = holding("A", 150)
+  _ = holding("B", 0).schedule(15, 200_000)
+  list = post_run(5, 35, `,"reserve_lunches":0,"school_ids":[1]`)
+  expect planned(list) == [200_000]
+  (a, list.int_at("schools.0.delivery_id"))
+}
+
+test "a delivery that loses its last receipt follows a run that has been moved" {
+  with_daily_lunch(() => {
+    (a, delivery) = add_run_for_one()
+    mistake = a.receive(1, 20_000, delivery).int_at("id")
+    _ = (move_run(1, 16), a.take_back(mistake), a.receive(1, 20_000))
+    expect a.outlook().text_at("next_delivery.due_on") == march(16) and a.to_send() == [200_000]
+    _ = propose_one()
+    expect a.transfers().int_at("items.0.grams") == 10_000
+  })
+}
+
+test "a delivery that loses its last receipt is canceled if its run has been" {
+  with_daily_lunch(() => {
+    (a, delivery) = add_run_for_one()
+    mistake = a.receive(1, 20_000, delivery).int_at("id")
+    _ = (cancel_run(1), a.take_back(mistake), a.receive(1, 20_000))
+    expect district().get("/runs/1").json_at("schools") == "[]"
+    expect a.cook.get("{a.path}/deliveries").json_at("items") == "[]"
+    expect a.outlook().int_at("owed_grams") == 0
+    expect planned(post_run(5, 35, `,"reserve_lunches":0,"school_ids":[1]`)) == [200_000]
+  })
+}
+
+test "a delivery that loses its last receipt keeps its own day if its run was left alone" {
+  with_daily_lunch(() => {
+    (a, delivery) = add_run_for_one()
+    _ = a.move_delivery(delivery, 7)
+    _ = a.take_back(a.receive(1, 20_000, delivery).int_at("id"))
+    expect a.outlook().text_at("next_delivery.due_on") == march(7)
+  })
+}
