@@ -17,6 +17,7 @@ pub data Delivery {
   planned: Int,
   closed_at: Int? = none,
   missed_day: Int? = none,
+  last_waited_at: Int = 0,
 }
 
 pub data Records {
@@ -42,7 +43,15 @@ pub data Transfer {
 }
 
 // Each stop is a school and the id of its delivery, which may have been canceled since.
-pub data Run { due_on: Int, through: Int, reserve: Int, sack: Int, stops: List<(Int, Int)> = [] }
+pub data Run {
+  due_on: Int,
+  through: Int,
+  reserve: Int,
+  sack: Int,
+  stops: List<(Int, Int)> = [],
+  moved_at: Int = 0,
+  canceled_at: Int = 0,
+}
 
 pub data Model {
   today: Int = 1,
@@ -193,9 +202,11 @@ pub fn Model.loads(self, school: Int) -> List<Load> {
 // The model closes these at once. The service waits until it would make a difference.
 pub fn Model.close_empty_deliveries(edit self) {
   for school in 0..@schools.size {
-    past = @loads(school).filter(load => load.due_on < @today)
+    loads = @loads(school)
     for edit delivery in @schools[school].deliveries {
-      load = past.first_where(each => each.id == delivery.id) else continue
+      load = loads.first_where(each => each.id == delivery.id) else continue
+      delivery.last_waited_at = @actions
+      if load.due_on >= @today { continue }
       if load.grams == 0 {
         delivery.closed_at = @actions
       } else {
@@ -235,11 +246,16 @@ pub fn Model.reopen_deliveries(edit self, school: Int) {
 
 // The delivery has lost its last receipt, which weighed `grams`.
 pub fn Model.wait_again(edit self, school: Int, id: Int, grams: Int = 0) {
-  today = @today
-  edit delivery =
-    @schools[school].deliveries.first_where(each => each.id == id) else panic("it had a receipt")
-  delivery.closed_at = none
-  if grams > 0 and delivery.due_on < today { delivery.missed_day = delivery.due_on }
+  at = @schools[school].deliveries.find_where(each => each.id == id) else panic("it had a receipt")
+  var delivery = @schools[school].deliveries.remove(at)
+  was_due = grams > 0 or delivery.missed_day == delivery.due_on
+  if @runs.first_where(each => each.stops.has((school, id))) is some(run) {
+    if run.canceled_at > delivery.last_waited_at { return }
+    if run.moved_at > delivery.last_waited_at { delivery.due_on = run.due_on }
+  }
+
+  if was_due and delivery.due_on < @today { delivery.missed_day = delivery.due_on }
+  @schools[school].deliveries.insert(at, Delivery { ..delivery, closed_at: none })
 }
 
 pub fn Model.next_load(self, school: Int) -> Load? {

@@ -1,5 +1,6 @@
 import json
 import keys { KeyChecks }
+import random
 import tasks
 import server/scenarios { Reply, move_clock }
 import ./scenes {
@@ -442,4 +443,67 @@ test "a delivery that loses its last receipt keeps its own day if its run was le
     _ = a.take_back(a.receive(1, 20_000, delivery).int_at("id"))
     expect a.outlook().text_at("next_delivery.due_on") == march(7)
   })
+}
+
+test "a delivery that a recall reopens follows its run too, whether or not it had been closed yet" {
+  with_daily_lunch(() => {
+    (a, b) = (holding("A", 300), holding("B", 0))
+    _ = a.schedule(11, 200_000)
+    _ = post_run(1, 4, `,"reserve_lunches":0,"sack_grams":1000,"school_ids":[2]`)
+    move_clock(24h)
+    mistake = propose_one()
+    expect a.take_step(mistake, "send").status() == 204 and b.to_send() == [0]
+    if each(false, true) { _ = b.receive(2, 0) }
+
+    if each(false, true) {
+      _ = (move_run(1, 3), recall_transfer(mistake))
+      expect b.outlook().text_at("next_delivery.due_on") == march(3) and b.to_send() == [40_000]
+    } else {
+      _ = (cancel_run(1), recall_transfer(mistake))
+      expect district().get("/runs/1").json_at("schools") == "[]"
+    }
+
+    expect b.outlook().int_at("owed_grams") == 0
+  })
+}
+
+type Change = move_run | cancel_run | move_alone | pass_a_week
+
+// A wrong receipt stands during each change that's marked, unless the delivery is gone by then or
+// is being moved alone. Returns the loading list and the outlooks.
+fn outcome_of(changes: [(Change, Bool)]) -> List<Text> {
+  var outcome = List<Text>()
+  with_daily_lunch(() => {
+    (a, delivery) = add_run_for_one()
+    var mistake: Int? = none, today = 1
+    for at, (change, is_marked) in changes {
+      if not is_marked or change == :move_alone {
+        if mistake.take() is some(id) { expect a.take_back(id).status() == 204 }
+      } else if not a.to_send().is_empty() {
+        mistake = a.receive(1, 20_000, delivery).int_at("id")
+      }
+
+      match change {
+        :move_run => expect move_run(1, today + at + 1).status() == 200
+        :cancel_run => expect cancel_run(1).status() == 200
+        :move_alone => _ = a.move_delivery(delivery, today + 9)
+        :pass_a_week => {
+          move_clock(24h * 7)
+          today += 7
+        }
+      }
+    }
+
+    if mistake is some(id) { expect a.take_back(id).status() == 204 }
+    outcome = [district().get("/runs/1").body, district().get("/outlook").body]
+  })
+
+  outcome
+}
+
+test "a receipt that's taken back leaves no trace, whatever was done to its run meanwhile" {
+  set_time_limit(10m)
+  var rng = random.new(each(0..60))
+  changes = List.filled_by(4, _ => (Change.all[max(rng.between(-1, 3), 0)], rng.chance(0.7)))
+  expect outcome_of(changes) == outcome_of(changes.map(((change, _)) => (change, false)))
 }

@@ -240,7 +240,14 @@ fn Walk.take_back(edit self, who: Who, pick: Pick) {
   _ = @model.schools[who].receipts.remove(at)
   id = receipt.delivery else return
   @met.add("a delivery taken back")
-  if @model.loads(who).any(load => load.id == id) { @model.wait_again(who, id, receipt.grams) }
+  if @model.loads(who).first_where(load => load.id == id) is some(before) {
+    @model.wait_again(who, id, receipt.grams)
+    due_on = @model.loads(who).first_where(load => load.id == id)?.due_on
+    if due_on != before.due_on {
+      @met.add(if due_on is none { "canceled late" } else { "moved late" })
+    }
+  }
+
   @reopen_deliveries(who)
 }
 
@@ -377,12 +384,14 @@ fn Walk.move_run(edit self, pick: Pick, due_on: Int) {
   expect reply.status() == if due_on < run.through { 200 } else { 400 }
   if due_on >= run.through { return }
   @model.runs[index].due_on = due_on
+  @model.runs[index].moved_at = @model.actions
   for (who, at) in @waiting_stops(run) { @model.schools[who].deliveries[at].due_on = due_on }
 }
 
 fn Walk.cancel_run(edit self, pick: Pick) {
   index = picked(@model.runs.size, pick) else return
   expect district().post("/runs/{index + 1}/cancel", "").status() == 200
+  @model.runs[index].canceled_at = @model.actions
   for (who, at) in @waiting_stops(@model.runs[index]) {
     _ = @model.schools[who].deliveries.remove(at)
   }
@@ -863,7 +872,7 @@ test "the service agrees with a plain model as runs are made, resized, moved and
   expect rare_things_in_runs.filter(thing => not met.has(thing)) == []
 }
 
-const rare_things_in_mistakes: List<Str> = ["overdue again"]
+const rare_things_in_mistakes: List<Str> = ["overdue again", "moved late", "canceled late"]
 
 // The other walks seldom empty an overdue delivery, and then undo what emptied it.
 test "the service agrees with a plain model as mistakes are undone, at once and later" {
