@@ -53,6 +53,7 @@ None.
 - A day's first entry of use isn't a correction. It replaces the planned lunch, so a light day can lower what a run plans.
 - The loading list has the schools in the order given, as they stand now. A canceled delivery leaves it for good.
 - Resizing, moving and canceling a run leave alone deliveries that have arrived, and empty ones whose day has passed. Such an empty one shows 0 to send until it's closed, and 0 received from then on. Resizing keeps each delivery's id and day. Moving takes along those that were moved alone. A canceled run stays listed.
+- When a run's delivery loses its last receipt, it's canceled if the run was canceled while it counted as arrived. Otherwise it takes the run's day, even a past one, if the run was moved in that time, and else keeps its own. Its planned weight stays. The same goes for an emptied one that a recall or a take-back reopens. Changes from before the migration `add_missed_run_changes` aren't followed.
 - A school that borrows all that an overdue delivery would bring leaves that one empty and past its day, so resizing doesn't reach it unless a recall reopens it.
 - `due_on` is checked before anything else, as for any delivery. It's then a 400 if `covers_through` isn't after it or is over 366 days from today, if a number is out of range, or if `school_ids` repeats a school or is empty, as its default is in a district with no schools. An unknown school or run is a 404. Resizing once `covers_through` has passed is a 409, `bad_day`.
 

@@ -5,6 +5,7 @@ import error
 import json { Json }
 import keys
 import sql { Row }
+import time { Date }
 import server/auth
 import server/db { Tx }
 import server/http { SignedIn, Staff }
@@ -183,6 +184,10 @@ RunRows is tables.Shared {
 }
 
 pub fn runs(_: District) -> Table<RunRows> { RunRows.rows() }
+
+pub data RunDay is Row { id: Int, due_on: Date }
+
+pub fn run_days() -> sql.Rows<RunDay> { "select id, due_on from {RunRows.rows()}" }
 
 pub type TransferRows {}
 

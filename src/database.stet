@@ -299,5 +299,15 @@ pub Migrations is db.Schema {
     ),
     db.step("drop_waiting_days_index", "drop index concurrently if exists day_waiting_for_use"),
     db.step("analyze_days_to_feed", "analyze school_day"),
+
+    // What was done to a delivery's run while it counted as arrived.
+    db.step(
+      "add_missed_run_changes",
+      """
+        alter table delivery
+          add missed_move boolean not null default false,
+          add missed_cancel boolean not null default false
+        """,
+    ),
   ]
 }

@@ -95,6 +95,23 @@ pub fn note_overdue(edit tx: Tx, deliveries: Table<DeliveryRows>, overdue: [Expe
   tx.execute("update {deliveries} set was_overdue = true where id = any({ids}) and not was_overdue")
 }
 
+// Call this once one of the delivery's receipts is out of the books. If that was its last, it
+// catches up with its run. One whose day ended with rice entered against it wasn't empty then.
+pub fn wait_again(edit tx: Tx, school: Pass, delivery: Int, had_rice: Bool) {
+  if find(edit tx, school, delivery).received_grams is not none { return }
+  own = access.deliveries(school)
+  tx.execute("delete from {own} where id = {delivery} and missed_cancel")
+  tx.execute("""
+    update {own} set missed_move = false,
+      due_on = (select run.due_on from {access.run_days()} run where run.id = delivery.run_id)
+    where id = {delivery} and missed_move
+    """)
+  tx.execute("""
+    update {own} set was_overdue = due_on < {clock.today()} and (was_overdue or {had_rice})
+    where id = {delivery}
+    """)
+}
+
 // A delivery has arrived once it has a receipt.
 pub data Stored is Row { id: Int, due_on: Date, planned_grams: Grams, received_grams: Int? }
 

@@ -8,7 +8,6 @@ import server/http { Created }
 import server/row
 import server/verbs { Verbs }
 import ./access { Cook, Paging, Pass, Reader }
-import ./clock
 import ./deliveries
 import ./kitchens
 import ./rules/closing { Entry }
@@ -75,7 +74,7 @@ fn delete_receipt(cook: Cook, edit tx: Tx, receipt: Int) {
 
   enter_in_books(edit tx, cook.school, deleted.grams, deleted.delivery_id, sign: -1)
   delivery = deleted.delivery_id else return
-  wait_again(edit tx, cook.school, delivery, had_rice: deleted.grams > 0)
+  deliveries.wait_again(edit tx, cook.school, delivery, had_rice: deleted.grams > 0)
   reopen_deliveries(edit tx, cook.school, undone_entry: deleted.entry)
 }
 
@@ -101,6 +100,7 @@ pub fn reopen_deliveries(edit tx: Tx, school: Pass, undone_entry: Int) {
 
     tx.must_change("delete from {access.receipts(school)} where id = {each.id}")
     enter_in_books(edit tx, school, 0, each.delivery_id, sign: -1)
+    deliveries.wait_again(edit tx, school, each.delivery_id, had_rice: false)
   }
 }
 
@@ -114,17 +114,6 @@ fn load_entries(edit tx: Tx, school: Pass) -> List<Entry> {
       case when giver_id = {school.id} then grams else -grams end, false
     from {access.transfers(school)} where state in ('sent', 'received')
     order by entry, day, is_closing, id
-    """)
-}
-
-// Call this once one of the delivery's receipts is gone. If its day ended with rice entered against
-// it, it wasn't empty then.
-fn wait_again(edit tx: Tx, school: Pass, delivery: Int, had_rice: Bool) {
-  if deliveries.find(edit tx, school, delivery).received_grams is not none { return }
-  tx.must_change("""
-    update {access.deliveries(school)}
-    set was_overdue = due_on < {clock.today()} and (was_overdue or {had_rice})
-    where id = {delivery}
     """)
 }
 

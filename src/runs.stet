@@ -175,12 +175,19 @@ fn move(district: District, edit tx: Tx, id: Int, new: NewDate) -> LoadingList {
     update {access.all_deliveries(district)} set due_on = {new.due_on}, was_overdue = false
     where id = any({waiting})
     """)
+  tx.execute("""
+    update {access.all_deliveries(district)} set missed_move = true
+    where run_id = {id} and id <> all({waiting})
+    """)
   loading_list(district, edit tx, id)
 }
 
 fn cancel(district: District, edit tx: Tx, id: Int) -> LoadingList {
   waiting = prepare_to_change(district, edit tx, id)
   tx.execute("delete from {access.all_deliveries(district)} where id = any({waiting})")
+  tx.execute(
+    "update {access.all_deliveries(district)} set missed_cancel = true where run_id = {id}"
+  )
   loading_list(district, edit tx, id)
 }
 
@@ -209,7 +216,8 @@ fn note_overdue(district: District, edit tx: Tx, stops: [Stop], loaded: Map<Int,
   deliveries.note_overdue(edit tx, access.all_deliveries(district), overdue)
 }
 
-// A change to a run leaves alone what has arrived, and what's empty and past its day.
+// A change to a run leaves alone what has arrived, and what's empty and past its day. A move or a
+// cancel reaches those in `deliveries.wait_again`, if they turn out to be still to come.
 fn Stop.is_open(self, kitchen: Kitchen) -> Bool {
   @delivery.received_grams is none
     and not kitchen.lapsed_deliveries().any(each => each.id == @delivery.id)
