@@ -38,6 +38,8 @@ district GET /outlook | jq -c '.items[].next_delivery.grams'    # 250000 and 150
 ## Routes
 Weights are whole grams, and days are written as 2027-03-01. The age groups are `pre_primary`, `lower_primary` and `upper_primary`. A list has `items`, and a `next` to pass as `?after=` if there are more. Send an `Idempotency-Key` header with a POST that you may retry. A 409 has a `code` that says why.
 
+A POST, PUT, PATCH or DELETE is a 400, and changes nothing, if it has a query parameter that its route doesn't take, or a body where its route takes none. An empty body or `{}` counts as none. Who may call is checked first. A GET ignores what it doesn't take.
+
 | Who | Route | What it does |
 |-|-|-|
 | District | `POST /accounts`, `GET /accounts` | `{name, role, school_id}`. A role is `cook`, `teacher` or `district`, which has no school |

@@ -8,6 +8,7 @@ import server/http { Created }
 import server/row
 import server/verbs { Verbs }
 import ./access { District, Paging, Role }
+import ./inputs { NoBody, NoQuery }
 
 pub fn add_routes(edit router: http.Router<Text>) {
   router.change("POST /accounts", add_account)
@@ -24,7 +25,7 @@ data NewAccount is Json { name: Name, role: Role, school_id: Int? = none }
 data Added is Json, Row { id: Int }
 data Account is Json, Row { id: Int, name: Text, role: Role, school_id: Int?, has_token: Bool }
 
-fn add_account(district: District, edit tx: Tx, new: NewAccount) -> Created<Added> {
+fn add_account(district: District, edit tx: Tx, new: NewAccount, _: NoQuery) -> Created<Added> {
   if (new.role == :district) != (new.school_id is none) {
     fail error.bad_request("A cook or a teacher needs a school_id, and the district has none.")
   }
@@ -46,7 +47,13 @@ fn list_accounts(district: District, edit tx: Tx, paging: Paging) -> Page<Accoun
 }
 
 // The account's last token stops working.
-fn replace_token(district: District, edit tx: Tx, account: Int) -> http.Response {
+fn replace_token(
+  district: District,
+  edit tx: Tx,
+  account: Int,
+  _: NoQuery,
+  _: NoBody,
+) -> http.Response {
   token = auth.new_token()
   tx.must_change(
     "update {access.accounts(district)} set token_hash = {token.hash} where id = {account}"
@@ -54,6 +61,6 @@ fn replace_token(district: District, edit tx: Tx, account: Int) -> http.Response
   http.json_with_token(201, "token", token)
 }
 
-fn revoke_token(district: District, edit tx: Tx, account: Int) {
+fn revoke_token(district: District, edit tx: Tx, account: Int, _: NoQuery, _: NoBody) {
   tx.must_change("update {access.accounts(district)} set token_hash = null where id = {account}")
 }

@@ -8,6 +8,7 @@ import server/http
 import server/verbs { Verbs }
 import ./access { District, Reader }
 import ./clock
+import ./inputs { NoQuery }
 import ./periods { Period }
 import ./rules/calendar { Calendar }
 
@@ -22,7 +23,7 @@ type Mark = open | closed | usual
 // With no school, the mark is the whole district's.
 data Marking is Json { from: Date, through: Date, mark: Mark, school_id: Int? = none }
 
-fn mark_days(district: District, edit tx: Tx, new: Marking) {
+fn mark_days(district: District, edit tx: Tx, new: Marking, _: NoQuery) {
   Period { from: new.from, through: new.through }.check()
   if new.school_id is some(school) { _ = access.open_school(district, edit tx, school) }
   if new.from < clock.today() {

@@ -9,6 +9,7 @@ import server/verbs { Verbs }
 import ./access { Cook, District, Paging, Pass, Reader, Teacher }
 import ./calendars
 import ./clock
+import ./inputs { NoQuery }
 import ./kitchens
 import ./periods { Period }
 import ./portions
@@ -26,7 +27,7 @@ pub fn add_routes(edit router: http.Router<Text>) {
 }
 
 // The allowance can be stored, since a day's portions can't change once it has meals.
-fn enter_meals(teacher: Teacher, edit tx: Tx, day: Date, meals: Children) {
+fn enter_meals(teacher: Teacher, edit tx: Tx, day: Date, meals: Children, _: NoQuery) {
   school = teacher.school
   schools.check_recordable(edit tx, school, day)
   allowance = rice.allowance(meals, portions.load(edit tx).on(day))
@@ -43,7 +44,7 @@ fn enter_meals(teacher: Teacher, edit tx: Tx, day: Date, meals: Children) {
 
 data Weighed is Json { grams: Weight }
 
-fn enter_use(cook: Cook, edit tx: Tx, day: Date, used: Weighed) {
+fn enter_use(cook: Cook, edit tx: Tx, day: Date, used: Weighed, _: NoQuery) {
   school = cook.school
   schools.check_recordable(edit tx, school, day)
   earlier = tx.one<Grams>(
@@ -85,7 +86,7 @@ fn add_skipped_days(edit tx: Tx, school: Pass, plan: Plan, day: Date) {
 }
 
 // This leaves the day's use as it was, so a lunch that hasn't been entered stays in the plan.
-fn enter_loss(cook: Cook, edit tx: Tx, day: Date, lost: Weighed) {
+fn enter_loss(cook: Cook, edit tx: Tx, day: Date, lost: Weighed, _: NoQuery) {
   school = cook.school
   schools.check_recordable(edit tx, school, day)
   earlier = tx.one<Grams>("select lost_grams from {access.days(school)} where day = {day}") else 0

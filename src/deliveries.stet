@@ -10,6 +10,7 @@ import server/verbs { Verbs }
 import ./access { DeliveryRows, District, Paging, Pass, Reader, Table }
 import ./calendars
 import ./clock
+import ./inputs { NoBody, NoQuery }
 import ./kitchens
 import ./periods { Period }
 import ./portions
@@ -31,7 +32,13 @@ pub fn add_routes(edit router: http.Router<Text>) {
 data NewDelivery is Json { due_on: Date, covers_through: Date? = none, grams: Weight? = none }
 data Added is Json, Row { id: Int, planned_grams: Int }
 
-fn schedule(district: District, edit tx: Tx, school: Int, new: NewDelivery) -> Created<Added> {
+fn schedule(
+  district: District,
+  edit tx: Tx,
+  school: Int,
+  new: NewDelivery,
+  _: NoQuery,
+) -> Created<Added> {
   pass = access.open_school(district, edit tx, school)
   check_due_on(new.due_on)
   planned = match (new.covers_through, new.grams) {
@@ -63,7 +70,7 @@ pub fn check_due_on(day: Date) {
 
 pub data NewDate is Json { due_on: Date }
 
-fn move(district: District, edit tx: Tx, school: Int, delivery: Int, new: NewDate) {
+fn move(district: District, edit tx: Tx, school: Int, delivery: Int, new: NewDate, _: NoQuery) {
   pass = access.open_school(district, edit tx, school)
   prepare_to_change(edit tx, pass, delivery)
   check_due_on(new.due_on)
@@ -73,7 +80,7 @@ fn move(district: District, edit tx: Tx, school: Int, delivery: Int, new: NewDat
     """)
 }
 
-fn cancel(district: District, edit tx: Tx, school: Int, delivery: Int) {
+fn cancel(district: District, edit tx: Tx, school: Int, delivery: Int, _: NoQuery, _: NoBody) {
   pass = access.open_school(district, edit tx, school)
   prepare_to_change(edit tx, pass, delivery)
   tx.must_change("delete from {access.deliveries(pass)} where id = {delivery}")

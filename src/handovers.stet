@@ -6,6 +6,7 @@ import server/row
 import server/verbs { Verbs }
 import ./access { Cook, District, Table, TransferRows }
 import ./clock
+import ./inputs { NoBody, NoQuery }
 import ./proposals
 import ./receipts
 import ./rules/books { NotInStock }
@@ -20,25 +21,25 @@ pub fn add_routes(edit router: http.Router<Text>) {
   router.change("POST /transfers/:id/recall", recall)
 }
 
-fn send(cook: Cook, edit tx: Tx, id: Int) {
+fn send(cook: Cook, edit tx: Tx, id: Int, _: NoQuery, _: NoBody) {
   take_step(edit tx, access.transfers_from(cook.school), id, :send)
 }
 
-fn decline(cook: Cook, edit tx: Tx, id: Int) {
+fn decline(cook: Cook, edit tx: Tx, id: Int, _: NoQuery, _: NoBody) {
   take_step(edit tx, access.transfers_from(cook.school), id, :decline)
 }
 
-fn receive(cook: Cook, edit tx: Tx, id: Int) {
+fn receive(cook: Cook, edit tx: Tx, id: Int, _: NoQuery, _: NoBody) {
   take_step(edit tx, access.transfers_to(cook.school), id, :receive)
 }
 
 // This is for a giver who doesn't answer, so that another school can be asked.
-fn decline_for_giver(district: District, edit tx: Tx, id: Int) {
+fn decline_for_giver(district: District, edit tx: Tx, id: Int, _: NoQuery, _: NoBody) {
   take_step(edit tx, access.all_transfers(district), id, :decline)
 }
 
 // This is for rice that was marked as sent, but is at the giver's school.
-fn recall(district: District, edit tx: Tx, id: Int) {
+fn recall(district: District, edit tx: Tx, id: Int, _: NoQuery, _: NoBody) {
   take_step(edit tx, access.all_transfers(district), id, :recall)
 }
 

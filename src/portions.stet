@@ -6,6 +6,7 @@ import server/http { SignedIn }
 import server/verbs { Verbs }
 import ./access { District, Paging }
 import ./clock
+import ./inputs { NoQuery }
 import ./rules/rice { Portions, Setting, Settings }
 
 pub fn add_routes(edit router: http.Router<Text>) {
@@ -17,7 +18,7 @@ fn list_portions(_: SignedIn<Text>, edit tx: Tx, paging: Paging) -> Page<Setting
   tx.page<Setting>(access.portions(), "starts_on desc", paging.page())
 }
 
-fn set_portions(district: District, edit tx: Tx, day: Date, new: Portions) {
+fn set_portions(district: District, edit tx: Tx, day: Date, new: Portions, _: NoQuery) {
   if day < clock.today() or has_meals(district, edit tx, day) {
     fail error.conflict("That day is over, or its meals have been entered.", code: "day_closed")
   }

@@ -7,6 +7,7 @@ import server/http
 import server/verbs { Verbs }
 import ./access { District }
 import ./clock
+import ./inputs { NoBody }
 import ./kitchens
 import ./rules/matching { Candidate, LeastKg, Proposal }
 import ./rules/transfer { Transfer }
@@ -32,7 +33,14 @@ data Outcome is Json {
 
 data NewTransfer is Row { giver_id: Int, receiver_id: Int, grams: Int, changed_on: Date }
 
-fn propose(district: District, edit tx: Tx, round: Round) -> Outcome {
+fn propose(
+  district: District,
+  edit tx: Tx,
+  round: Round,
+  request: http.Request,
+  _: NoBody,
+) -> Outcome {
+  inputs.check_query(request, ["within_km", "least_kg"])
   today = clock.today()
   transfers = access.all_transfers(district)
   open = tx.all<Transfer>("select * from {transfers} where state = 'proposed' order by id")

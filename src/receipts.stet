@@ -9,6 +9,7 @@ import server/row
 import server/verbs { Verbs }
 import ./access { Cook, Paging, Pass, Reader }
 import ./deliveries
+import ./inputs { NoBody, NoQuery }
 import ./kitchens
 import ./rules/closing { Entry }
 import ./rules/rice { Weight }
@@ -31,7 +32,7 @@ data NewReceipt is Json { day: Date, sacks: Sacks, grams: Weight, delivery_id: I
 data Receipt is Row { id: Int, day: Date, sacks: Int, grams: Int, delivery_id: Int? }
 Receipt is Json { writes_null = true }
 
-fn add_receipt(cook: Cook, edit tx: Tx, new: NewReceipt) -> Created<Receipt> {
+fn add_receipt(cook: Cook, edit tx: Tx, new: NewReceipt, _: NoQuery) -> Created<Receipt> {
   delivery = error.check_field("delivery_id", new.delivery_id, "is needed, and may be null")
   schools.check_recordable(edit tx, cook.school, new.day)
   close_empty_deliveries(edit tx, cook.school)
@@ -61,7 +62,7 @@ pub fn close_empty_deliveries(edit tx: Tx, school: Pass) {
 
 data Deleted is Row { grams: Int, delivery_id: Int?, is_closing: Bool, entry: Int }
 
-fn delete_receipt(cook: Cook, edit tx: Tx, receipt: Int) {
+fn delete_receipt(cook: Cook, edit tx: Tx, receipt: Int, _: NoQuery, _: NoBody) {
   close_empty_deliveries(edit tx, cook.school)
   deleted = error.found(
     tx.execute_one<Deleted>(

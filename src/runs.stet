@@ -12,6 +12,7 @@ import server/verbs { Verbs }
 import ./access { District, Paging }
 import ./clock
 import ./deliveries { NewDate }
+import ./inputs { NoBody, NoQuery }
 import ./kitchens
 import ./portions
 import ./receipts
@@ -93,7 +94,7 @@ data NewDelivery is Row {
   run_position: Int,
 }
 
-fn add_run(district: District, edit tx: Tx, new: NewRun) -> Created<LoadingList> {
+fn add_run(district: District, edit tx: Tx, new: NewRun, _: NoQuery) -> Created<LoadingList> {
   deliveries.check_due_on(new.due_on)
   check_covers(new.due_on, new.covers_through)
   target = new.target()
@@ -141,7 +142,7 @@ fn check_covers(due_on: Date, through: Date) {
 
 // ## Changing one
 
-fn resize(district: District, edit tx: Tx, id: Int) -> LoadingList {
+fn resize(district: District, edit tx: Tx, id: Int, _: NoQuery, _: NoBody) -> LoadingList {
   target = find(district, edit tx, id).target()
   if target.covers_through < clock.today() {
     fail error.conflict("The days that this run covers are over.", code: "bad_day")
@@ -166,7 +167,7 @@ fn resize(district: District, edit tx: Tx, id: Int) -> LoadingList {
   loading_list(district, edit tx, id)
 }
 
-fn move(district: District, edit tx: Tx, id: Int, new: NewDate) -> LoadingList {
+fn move(district: District, edit tx: Tx, id: Int, new: NewDate, _: NoQuery) -> LoadingList {
   deliveries.check_due_on(new.due_on)
   check_covers(new.due_on, find(district, edit tx, id).covers_through)
   waiting = prepare_to_change(district, edit tx, id)
@@ -182,7 +183,7 @@ fn move(district: District, edit tx: Tx, id: Int, new: NewDate) -> LoadingList {
   loading_list(district, edit tx, id)
 }
 
-fn cancel(district: District, edit tx: Tx, id: Int) -> LoadingList {
+fn cancel(district: District, edit tx: Tx, id: Int, _: NoQuery, _: NoBody) -> LoadingList {
   waiting = prepare_to_change(district, edit tx, id)
   tx.execute("delete from {access.all_deliveries(district)} where id = any({waiting})")
   tx.execute(

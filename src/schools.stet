@@ -9,6 +9,7 @@ import server/row
 import server/verbs { Verbs }
 import ./access { District, Paging, Pass, Reader }
 import ./clock
+import ./inputs { NoQuery }
 import ./portions
 import ./rules/place { Place }
 import ./rules/rice { Children }
@@ -35,7 +36,7 @@ data School is Json, Row {
 }
 
 // A school's records begin on the day that it joins, so every one of its days has portions.
-fn add_school(district: District, edit tx: Tx, new: Details) -> Created<Added> {
+fn add_school(district: District, edit tx: Tx, new: Details, _: NoQuery) -> Created<Added> {
   today = clock.today()
   if not portions.are_set_by(edit tx, today) {
     fail error.conflict("Set today's portions before adding a school.", code: "no_portions")
@@ -50,7 +51,7 @@ fn add_school(district: District, edit tx: Tx, new: Details) -> Created<Added> {
     """)))
 }
 
-fn change_school(district: District, edit tx: Tx, school: Int, new: Details) {
+fn change_school(district: District, edit tx: Tx, school: Int, new: Details, _: NoQuery) {
   tx.must_change("""
     update {access.all_schools(district)}
     set name = {new.name}, latitude = {new.place.latitude}, longitude = {new.place.longitude},
