@@ -1,7 +1,7 @@
 # Notes
 
 ## Open questions for the owner
-None.
+- Should a gap come from one giver where it can? The ticket on five faults expects 1,000 transfers of 40 kg in its case 8. With every school at one place the same rice goes in 1,091, with or without the closed days, since a giver's 220 kg is five gaps and a half. Rounds are left as they were, and the test places the schools in pairs.
 
 ## Rules that must always hold
 1. A school is asked for rice only if its next delivery is due after today, and it keeps every lunch through that day. Entering a loss never raises its spare rice.

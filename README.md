@@ -79,6 +79,14 @@ A transfer goes from `proposed` to `sent` to `received`, or ends as `declined`, 
 
 **Cooks should enter 0 grams of use for a day without rice.** The records can't say whether a lunch that wasn't entered was cooked, so it counts against the stock. Rice on the way counts only toward lunches from today on, but once it's received, it's stock like any other. So a school that went without is then offered rice again, until those days are entered.
 
+**To correct a receipt's weight, enter the right receipt first,** and then take back the wrong one. A run's delivery that loses its last receipt follows any move or cancellation of the run since it arrived, and once it's canceled nothing can be entered against it.
+
+**To send the rest of a part load, schedule a delivery with `grams` 0.** The first delivery has arrived and can't be moved, but the school is owed what was short, and its next delivery carries that. Scheduling the missing weight itself would send it twice.
+
+**Enter past lunches before lowering a roll.** Those whose use hasn't been entered are weighed at today's roll, unless the meals that were entered show more. So a lower roll makes them lighter, and the school may be asked for rice that it has already cooked.
+
+**An entry of use can be corrected, but not taken back.** Use that was entered under today by mistake, and corrected to 0, leaves today's lunch off the plan. The school may be asked for that lunch's rice until its real use is entered.
+
 ## What's sure
 These rules are **proved,** for whatever rows the database returns. In them, a school's next delivery is the first that brings it rice, and an empty one is never overdue.
 
@@ -129,11 +137,11 @@ These rules are **proved,** for whatever rows the database returns. In them, a s
 - Whatever a delivery weighs, the school ends up with its planned weight in hand or owed. So if a lorry comes without the make-up, the giver is still owed it, and has to wait for another delivery.
 
 **Where the proofs stop.** They can't see what a SQL statement does, and they don't cover most of the code between the rules and the database. So these are only tested:
-- That each query finds the right rows, such as the last use, the five latest days with meals and the open proposals, and that the routes pass those to the rules and save their answers.
+- That each query finds the right rows, such as the last use, the days still to be fed, the five latest days with meals and the open proposals, and that the routes pass those to the rules and save their answers.
 - That a send, a loss or a correction leaves the lunches and the schedule alone, and that an entry of use saves the days that it skips.
 - Putting the schools' ids on a round's proposals, and listing what's `unbridged`.
 - The loading list, and which deliveries a run's resize, move or cancel reaches.
-- Which deliveries are closed as empty. REVIEWS.md has a bug there.
+- Which deliveries are closed as empty, which are reopened when a mistake is undone, and that one which loses its last receipt follows its run.
 - That a delivery with several receipts counts only once, which the database also checks.
 
 The proofs take as given which days have lunch, and the distance between two schools. They're about calls that return, and not those that panic.
@@ -142,10 +150,14 @@ The proofs take as given which days have lunch, and the distance between two sch
 
 **Only tested:**
 - A plain model that shares no code with the rules is compared with the server after each of some thousands of actions. That covers the outlook, the review list, deliveries, runs and their loading lists, who is served first and by whom, which share is raised, and which proposals are on hold, kept or withdrawn. It also follows a make-up through every three of eight events, such as a short, moved or canceled delivery, a receipt that's taken back and a recall. Each run ends by checking that every giver was made whole once.
-- Who may do what, on every route.
+- That undoing a send or a receipt straight away leaves every school's next delivery, gap and spare rice as they were. Drawn histories are also played with and without their mistakes, and have to end the same.
+- That closed days with 0 meals change no round or run, up to five years of them for 2,000 schools.
+- Who may do what, on every route, and that each route that writes refuses a parameter or a body that it doesn't take.
 - That a school's replies are the same whatever records other schools have, if it has no transfer with them. The exceptions are which transfers the district proposes, and their ids. This test lists its routes by hand, and doesn't compare timing.
 - Races and retries, in chosen cases. A send is tried under every single fault that the simulator offers for it.
 
 For 2,000 schools with three years of records, a round took 0.2 s if it changed nothing, and about 2 s if it made over a thousand proposals. While cooks were writing it took up to 3.8 s, and held up one of their writes for 2.6 s. With one day's records, a round that raised a thousand shares to `least_kg` took 0.4 s, and one that replaced them took 0.3 s.
 
 A run for all of those schools took 1.2 s to make, 0.2 s to read, 0.5 s to resize or move, and 0.9 s to cancel. While cooks wrote some 50 times a second, making one took up to 7 s, and one in 20 got a 503, which changes nothing and can be retried. Moving or canceling an overdue run is slower for each school that has an empty, lapsed delivery after it, which has to be closed. With all 2,000 like that it took 10 s, and got a 503 while the cooks were writing.
+
+With five years of records and no earlier deliveries, a round for 2,000 schools took 0.7 s, and 1 s once their 1,620,000 closed days had 0 meals. Making, reading or resizing a run took under 0.4 s either way. Upgrading such a database took 3 s.

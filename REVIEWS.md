@@ -1,4 +1,5 @@
 # Reviews
+Both bugs below are fixed, as are questions 7 to 10. The owner settled the other questions as things stand.
 
 ## 2027-01-08, at 2537b7a
 One bug. In the cases below every day has lunch, a lunch is 10 kg, and the schools are at one place and join on day 1.

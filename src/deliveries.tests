@@ -79,3 +79,12 @@ test "taking back what was over doesn't refill an empty delivery whose day has p
     expect aluva.to_send() == [110_000]
   })
 }
+
+test "a delivery that's scheduled with nothing carries the rest of a part load" {
+  with_portions(() => {
+    aluva = add_school("Aluva")
+    _ = aluva.receive(1, 20_000, aluva.schedule(1, 200_000))
+    _ = aluva.schedule(5, 0)
+    expect aluva.to_send() == [180_000] and aluva.outlook().int_at("gap_grams") == 30_000
+  })
+}
