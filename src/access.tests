@@ -6,8 +6,8 @@
 import keys { KeyChecks }
 import server/scenarios { Reply, move_clock }
 import ./scenes {
-  Pair, School, add_pair, add_school, ask_for_proposals, by_age, district, march, school_details,
-  set_mark, with_portions,
+  Pair, School, add_pair, add_school, ask_for_proposals, by_age, district, march, post_run,
+  school_details, set_mark, with_portions,
 }
 
 with scenarios, Keys, KeyChecks = scenes.test_keys()
@@ -42,12 +42,11 @@ fn look_around(own: School, schools: [School]) -> List<Reply> {
 fn keep_records(school: School) -> List<Reply> {
   delivery = school.schedule(3, 70_000)
   _ = school.cover(20, through: 27)
-  run = `{"due_on":"2027-03-28","covers_through":"2027-04-30","school_ids":[` + "{school.id}]}"
-  expect district().post("/runs", run).status() == 201
+  expect post_run(28, 61, school_ids: [school.id]).status() == 201
   mistake = school.receive(3, 1_000)
   replies = [
     school.receive(3, 69_000, delivery),
-    school.cook.delete("{school.path}/receipts/{mistake.int_at("id")}"),
+    school.take_back(mistake.int_at("id")),
     school.serve(2, by_age(7, 140, 9)),
     school.cook_rice(2, 31_000),
     school.lose_rice(3, 2_000),
@@ -59,7 +58,7 @@ fn keep_records(school: School) -> List<Reply> {
 // Names ids that are in use in only one of the worlds, or in neither.
 fn guess_ids(own: School, other: School) -> List<Reply> {
   ids = List.filled_by(12, n => n).flat_map(n => [n, other.id * 1_000_000_000 + n])
-  ids.flat_map(id => [own.receive(3, 1, id), own.cook.delete("{own.path}/receipts/{id}")])
+  ids.flat_map(id => [own.receive(3, 1, id), own.take_back(id)])
 }
 
 test "a school can't tell what records the others have" {

@@ -4,7 +4,10 @@ import server/db { Db }
 import server/scenarios
 import server/test_db
 import ./main
-import ./scenes { Pair, add_pair, district, march, propose_one, recall_transfer, with_portions }
+import ./scenes {
+  Pair, add_pair, cancel_run, district, march, post_run, propose_one, recall_transfer,
+  with_portions,
+}
 
 with scenarios, Keys, KeyChecks = scenes.test_keys()
 
@@ -48,7 +51,7 @@ test "the database refuses a loss that isn't in the stock, or that makes rice" {
 test "the database refuses to resize a delivery that's in no run, or that has arrived" {
   with_portions(() => {
     Pair { aluva, .. } = add_pair()
-    run = district().post("/runs", `{"due_on":"2027-03-02","covers_through":"2027-03-31"}`)
+    run = post_run(2, 31)
     _ = aluva.receive(1, 1_000, run.int_at("schools.0.delivery_id"))
 
     expect is_accepted("update delivery set planned_grams = 1 where run_position = 1")
@@ -80,9 +83,8 @@ test "a delivery from before there were runs counts toward one, and stays out of
   inserts = rows_from_before_losses + ["insert into delivery values (7, 1, '2027-03-05', 30000)"]
   test_db.run(main.main, Migrations.steps[..18], inserts: inserts, () => {
     // That's 22 lunches and 3 in reserve, less 88 kg in stock and those 30.
-    run = `{"due_on":"2027-03-05","covers_through":"2027-03-31","sack_grams":1000}`
-    expect district().post("/runs", run).int_at("grams_to_send") == 132_000
-    expect district().post("/runs/1/cancel", "").json_at("schools") == "[]"
+    expect post_run(5, 31, sack_grams: 1_000).int_at("grams_to_send") == 132_000
+    expect cancel_run(1).json_at("schools") == "[]"
     expect district().get("/schools/1/outlook").int_at("next_delivery.id") == 7
   })
 }

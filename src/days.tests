@@ -59,7 +59,7 @@ test "the stock can't go below nothing" {
     receipt = aluva.receive(1, 10_000).int_at("id")
     expect is_refused(aluva.cook_rice(1, 10_001), "not_in_stock")
     expect aluva.cook_rice(1, 10_000).status() == 204
-    expect is_refused(aluva.cook.delete("{aluva.path}/receipts/{receipt}"), "not_in_stock")
+    expect is_refused(aluva.take_back(receipt), "not_in_stock")
     expect aluva.cook.get("{aluva.path}/receipts").int_at("items.size") == 1
   })
 }

@@ -30,7 +30,7 @@ test "what a delivery is short or over goes on the next ones" {
     expect aluva.to_send() == [0, 20_000]
     expect aluva.outlook().text_at("next_delivery.due_on") == march(15)
 
-    for id in [one_lorry, another] { _ = aluva.cook.delete("{aluva.path}/receipts/{id}") }
+    for id in [one_lorry, another] { _ = aluva.take_back(id) }
     expect aluva.to_send() == [100_000, 30_000, 30_000]
   })
 }
@@ -75,7 +75,7 @@ test "taking back what was over doesn't refill an empty delivery whose day has p
     expect aluva.to_send() == [0, 100_000]
 
     move_clock(48h)
-    expect aluva.cook.delete("{aluva.path}/receipts/{mistake}").status() == 204
+    expect aluva.take_back(mistake).status() == 204
     expect aluva.to_send() == [110_000]
   })
 }

@@ -4,7 +4,7 @@ import tasks
 import server/scenarios { Reply, move_clock, wait }
 import ./scenes {
   Pair, add_pair, add_school, ask_for_proposals, district, is_refused, march, propose_one,
-  with_portions,
+  recall_transfer, with_portions,
 }
 
 with scenarios, Keys, KeyChecks = scenes.test_keys()
@@ -25,7 +25,7 @@ test "a transfer bridges the gap, and the next deliveries make it up once" {
 
     expect is_refused(kalady.take_step(id, "send"), "out_of_turn")
     expect is_refused(aluva.take_step(id, "receive"), "out_of_turn")
-    expect is_refused(district().post("/transfers/{id}/recall", ""), "out_of_turn")
+    expect is_refused(recall_transfer(id), "out_of_turn")
 
     _ = kalady.receive(1, 230_000, to_kalady)
     _ = aluva.receive(1, 170_000, to_aluva)
@@ -91,11 +91,7 @@ test "of two steps at once only one counts, and the books follow it" {
     expect tasks.map_index(2, _ => kalady.take_step(id, "send").status()).sorted() == [204, 409]
 
     ends = tasks.map_index(2, at => {
-      if at == 0 {
-        aluva.take_step(id, "receive")
-      } else {
-        district().post("/transfers/{id}/recall", "")
-      }
+      if at == 0 { aluva.take_step(id, "receive") } else { recall_transfer(id) }
     })
 
     expect ends.map(reply => reply.status()).sorted() == [204, 409]
@@ -110,7 +106,7 @@ test "a recall puts everything back" {
     Pair { aluva, kalady, .. } = add_pair()
     (before, id) = (district().get("/outlook").body, propose_one())
     _ = kalady.take_step(id, "send")
-    expect district().post("/transfers/{id}/recall", "").status() == 204
+    expect recall_transfer(id).status() == 204
     expect district().get("/outlook").body == before
     expect is_refused(aluva.take_step(id, "receive"), "out_of_turn")
   })
@@ -230,13 +226,13 @@ test "the receipt that closed an empty delivery can't be taken back to put a mak
     _ = kalady.take_step(propose_one(), "send")
 
     closing = kalady.cook.get("{kalady.path}/receipts").int_at("items.0.id")
-    reply = kalady.cook.delete("{kalady.path}/receipts/{closing}")
+    reply = kalady.take_back(closing)
     expect kalady.to_send() == [230_000, 200_000]
     expect is_refused(reply, "closed")
 
     // A cook's own receipt for nothing may still be a mistake.
     mistake = kalady.receive(2, 0, kalady.schedule(9, 1_000)).int_at("id")
-    expect kalady.cook.delete("{kalady.path}/receipts/{mistake}").status() == 204
+    expect kalady.take_back(mistake).status() == 204
   })
 }
 

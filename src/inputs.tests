@@ -3,8 +3,8 @@ import keys { KeyChecks }
 import server/scenarios { TestClient }
 import server/test_db
 import ./scenes {
-  add_stocked, ask_for_proposals, by_age, district, march, propose_one, school_details,
-  with_daily_lunch,
+  add_stocked, ask_for_proposals, by_age, district, march, post_run, propose_one, run_body,
+  school_details, with_daily_lunch,
 }
 
 with scenarios, Keys, KeyChecks = scenes.test_keys()
@@ -17,7 +17,7 @@ test "a parameter in the wrong place is refused, and changes nothing" {
   with_daily_lunch(() => {
     (a, _) = add_stocked("A", 70_000, due_on: 5)
     _ = (add_stocked("B", 10_000, due_on: 5), add_stocked("C", 50_000, due_on: 5))
-    _ = district().post("/runs", `{"due_on":"2027-03-11","covers_through":"2027-04-04"}`)
+    _ = post_run(11, 35)
     send = "{a.path}/transfers/{propose_one()}/send"
     before = district_view()
 
@@ -72,7 +72,7 @@ fn good_writes() -> List<Write> {
     (office, "PUT /calendar", [], `{"from":"2027-03-02","through":"2027-03-02","mark":"closed"}`),
     (office, "POST /schools", [], school_details("F")),
     (office, "PUT /schools/:school", ["1"], school_details("G")),
-    (office, "POST /runs", [], `{"due_on":"2027-03-02","covers_through":"2027-03-30"}`),
+    (office, "POST /runs", [], run_body(2, 30)),
     (office, "POST /runs/:id/resize", ["1"], ""),
     (office, "PATCH /runs/:id", ["1"], later),
     (office, "POST /runs/:id/cancel", ["1"], ""),

@@ -1,9 +1,10 @@
 // Tests the whole service as every kind of caller.
-import json
 import keys { KeyChecks }
 import server/access_test { Customer }
 import server/scenarios
-import ./scenes { add_account, add_school, by_age, district, march, set_mark, with_portions }
+import ./scenes {
+  add_account, add_school, by_age, district, march, post_run, set_mark, with_portions,
+}
 
 with scenarios, Keys, KeyChecks = scenes.test_keys()
 
@@ -26,13 +27,7 @@ fn set_up_schools(name: Str) -> Customer {
     if due_on <= 2 { _ = receiver.take_step(id, "receive") }
   }
 
-  run = json.object()
-    .put("due_on", march(20))
-    .put("covers_through", march(40))
-    .put("school_ids", [giver.id, receiver.id])
-    .put("reserve_lunches", 2)
-    .put("sack_grams", 25_000)
-  _ = district().post("/runs", run.finish())
+  _ = post_run(20, 40, school_ids: [giver.id, receiver.id], reserve_lunches: 2, sack_grams: 25_000)
 
   for part in ["calendar", "days"] {
     _ = giver.cook.get("{giver.path}/{part}?from={march(1)}&through={march(7)}")

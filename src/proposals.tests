@@ -56,7 +56,7 @@ test "a proposal is put on hold once the receiver's rice comes, or the giver's i
     receipt = aluva.receive(1, 300_000, to_aluva).int_at("id")
     expect kalady.transfers().text_at("items.0.state") == "on_hold"
 
-    _ = aluva.cook.delete("{aluva.path}/receipts/{receipt}")
+    _ = aluva.take_back(receipt)
     move_clock(24h * 6)
     expect kalady.transfers().text_at("items.0.state") == "proposed"
     for _ in 0..2 {

@@ -11,8 +11,8 @@ test "sacks add to the stock, and a mistaken receipt can be taken back once" {
     mistake = aluva.receive(1, 500_000).int_at("id")
     expect aluva.stock() == 549_750
 
-    expect aluva.cook.delete("{aluva.path}/receipts/{mistake}").status() == 204
-    expect aluva.cook.delete("{aluva.path}/receipts/{mistake}").status() == 404
+    expect aluva.take_back(mistake).status() == 204
+    expect aluva.take_back(mistake).status() == 404
     expect aluva.stock() == 49_750
     expect aluva.teacher.get("{aluva.path}/receipts").int_at("items.size") == 1
   })
@@ -26,7 +26,7 @@ test "only a school's own cook records sacks, and only for days that it has had"
     }
 
     id = aluva.receive(1, 1_000).int_at("id")
-    expect kalady.cook.delete("{kalady.path}/receipts/{id}").status() == 404
+    expect kalady.take_back(id).status() == 404
     expect is_refused(aluva.receive(0, 1_000), "bad_day")
     expect is_refused(aluva.receive(2, 1_000), "bad_day")
     expect aluva.receive(1, -1).status() == 400

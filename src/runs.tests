@@ -4,8 +4,9 @@ import random
 import tasks
 import server/scenarios { Reply, move_clock }
 import ./scenes {
-  School, add_school, ask_for_at_least, ask_for_proposals, by_age, district, is_refused, march,
-  propose_one, recall_transfer, set_mark, with_daily_lunch,
+  School, add_school, ask_for_at_least, ask_for_proposals, by_age, cancel_run, district, is_refused,
+  get_run, march, move_run, post_run, propose_one, recall_transfer, resize_run, run_body, set_mark,
+  with_daily_lunch,
 }
 
 with scenarios, Keys, KeyChecks = scenes.test_keys()
@@ -16,28 +17,12 @@ fn holding(name: Str, kg: Int) -> School {
   school
 }
 
-// `more` is any other fields, each with a comma before it.
-fn run_body(due_on: Int, through: Int, more: Str = "") -> Text {
-  "\{\"due_on\":\"{march(due_on)}\",\"covers_through\":\"{march(through)}\"{more}}"
-}
-
-fn post_run(due_on: Int, through: Int, more: Str = "") -> Reply {
-  district().post("/runs", run_body(due_on, through, more))
-}
-
 // On the 1st, each school needs 200 kg for this run.
-fn make_run(more: Str = "") -> Reply {
-  reply = post_run(5, 20, `,"reserve_lunches":0` + more)
+fn make_run(school_ids: List<Int>? = none, sack_grams: Int? = none) -> Reply {
+  reply = post_run(5, 20, school_ids, reserve_lunches: 0, sack_grams: sack_grams)
   expect reply.status() == 201
   reply
 }
-
-fn move_run(id: Int, due_on: Int) -> Reply {
-  district().patch("/runs/{id}", json.object().put("due_on", march(due_on)).finish())
-}
-
-fn resize_run(id: Int) -> Reply { district().post("/runs/{id}/resize", "") }
-fn cancel_run(id: Int) -> Reply { district().post("/runs/{id}/cancel", "") }
 
 // That field of each line of a loading list.
 fn column(list: Reply, field: Str) -> List<Int> {
@@ -55,7 +40,7 @@ test "a run plans what each school lacks, counting the runs before it" {
     expect a.to_send() == [150_000, 0] and c.to_send() == [0, 0]
 
     for id in [1, 2] { expect cancel_run(id).json_at("schools") == "[]" }
-    third = post_run(5, 20, `,"school_ids":[2,1]`)
+    third = post_run(5, 20, school_ids: [2, 1])
     expect column(third, "school_id") == [b.id, a.id] and planned(third) == [150_000, 200_000]
     expect c.to_send() == [] and district().get("/runs").int_at("items.size") == 3
   })
@@ -65,7 +50,7 @@ test "a run counts an earlier delivery on its own day, and not a later one" {
   with_daily_lunch(() => {
     a = holding("A", 60)
     _ = (a.schedule(5, 30_000), a.schedule(6, 500_000))
-    list = make_run(`,"sack_grams":25000`)
+    list = make_run(sack_grams: 25_000)
     expect planned(list) == [125_000] and column(list, "sacks") == [5]
   })
 }
@@ -73,25 +58,26 @@ test "a run counts an earlier delivery on its own day, and not a later one" {
 test "a run that's refused adds nothing" {
   with_daily_lunch(() => {
     a = holding("A", 60)
-    bad_fields: List<Str> = [
-      `,"school_ids":[1,1]`,
-      `,"school_ids":[]`,
-      `,"reserve_lunches":-1`,
-      `,"reserve_lunches":21`,
-      `,"sack_grams":999`,
-      `,"sack_grams":100001`,
-    ]
-    for field in bad_fields {
-      expect post_run(5, 20, field).status() == 400
-      expect is_refused(post_run(0, 20, field), "bad_day")
+    for due_on in [5, 0] {
+      replies = [
+        post_run(due_on, 20, school_ids: [1, 1]),
+        post_run(due_on, 20, school_ids: []),
+        post_run(due_on, 20, reserve_lunches: -1),
+        post_run(due_on, 20, reserve_lunches: 21),
+        post_run(due_on, 20, sack_grams: 999),
+        post_run(due_on, 20, sack_grams: 100_001),
+      ]
+      for reply in replies {
+        expect if due_on == 0 { is_refused(reply, "bad_day") } else { reply.status() == 400 }
+      }
     }
 
     expect post_run(5, 5).status() == 400 and post_run(5, 368).status() == 400
-    expect post_run(5, 20, `,"school_ids":[1,2]`).status() == 404
+    expect post_run(5, 20, school_ids: [1, 2]).status() == 404
     expect is_refused(post_run(0, 20), "bad_day") and is_refused(post_run(368, 369), "bad_day")
     expect a.cook.post("/runs", run_body(5, 20)).status() == 403
     expect a.to_send() == [] and district().get("/runs").int_at("items.size") == 0
-    expect district().get("/runs/1").status() == 404
+    expect get_run(1).status() == 404
   })
 }
 
@@ -100,8 +86,8 @@ test "a run can be at each limit, but needs a school" {
     expect post_run(5, 20).status() == 400
     _ = holding("A", 0)
     _ = set_mark(61, 367, "open")
-    expect planned(post_run(366, 367, `,"reserve_lunches":20,"sack_grams":1000`)) == [3_870_000]
-    expect planned(post_run(1, 2, `,"reserve_lunches":0,"sack_grams":100000`)) == [100_000]
+    expect planned(post_run(366, 367, reserve_lunches: 20, sack_grams: 1_000)) == [3_870_000]
+    expect planned(post_run(1, 2, reserve_lunches: 0, sack_grams: 100_000)) == [100_000]
   })
 }
 
@@ -126,7 +112,7 @@ test "a raised share is made up in full on the loading list, and resizing change
     expect a.transfers().int_at("items.0.grams") == 25_000
     expect a.take_step(1, "send").status() == 204
 
-    list = district().get("/runs/1")
+    list = get_run(1)
     expect column(list, "grams_to_send") == [75_000, 175_000] and resize_run(1).body == list.body
   })
 }
@@ -140,7 +126,7 @@ test "a school that a run plans nothing for neither gives nor borrows until the 
     expect round.int_at("proposed") == 0 and round.json_at("without_delivery") == "[1,2]"
     expect a.outlook().int_at("spare_grams") == 0 and b.outlook().int_at("gap_grams") == 0
 
-    expect planned(post_run(20, 40, `,"reserve_lunches":0`)) == [150_000, 250_000]
+    expect planned(post_run(20, 40, reserve_lunches: 0)) == [150_000, 250_000]
     expect a.take_step(propose_one(), "send").status() == 204
     expect b.outlook().int_at("incoming_grams") == 30_000
   })
@@ -151,15 +137,15 @@ test "a run allows for lunches that weren't entered, and for a school's closure"
     (a, _) = (holding("A", 80), holding("B", 20))
     move_clock(24h * 3)
     _ = set_mark(14, 18, "closed", a.id)
-    expect planned(post_run(8, 23, `,"reserve_lunches":0`)) == [100_000, 200_000]
+    expect planned(post_run(8, 23, reserve_lunches: 0)) == [100_000, 200_000]
   })
 }
 
 test "a loading list is in the order given, and shows the deliveries as they stand" {
   with_daily_lunch(() => {
     (a, b, _) = (holding("A", 60), holding("B", 100), holding("C", 250))
-    made = post_run(5, 20, `,"school_ids":[2,1]`)
-    expect district().get("/runs/1").body == made.body
+    made = post_run(5, 20, school_ids: [2, 1])
+    expect get_run(1).body == made.body
     [to_b, to_a] = column(made, "delivery_id") else panic("it has two schools")
 
     _ = b.receive(1, 149_000, to_b)
@@ -172,11 +158,10 @@ test "a loading list is in the order given, and shows the deliveries as they sta
     line_b = `{"school_id":2,"name":"B","delivery_id":2000000002,"due_on":"2027-03-05",`
       + `"planned_grams":150000,"grams_to_send":null,"sacks":null,"loose_grams":null,`
       + `"received_grams":149000}`
-    expect district().get("/runs/1").body
-      == "\{{fields},\"grams_to_send\":200000,\"schools\":[{line_b},{line_a}]}"
+    expect get_run(1).body == "\{{fields},\"grams_to_send\":200000,\"schools\":[{line_b},{line_a}]}"
 
     _ = district().delete("{a.path}/deliveries/{to_a}")
-    expect column(district().get("/runs/1"), "school_id") == [b.id]
+    expect column(get_run(1), "school_id") == [b.id]
 
     _ = make_run()
     newest = district().get("/runs?limit=1")
@@ -198,7 +183,7 @@ test "moving a run takes along a delivery that was moved alone, and a refusal mo
     expect move_run(1, 20).status() == 400
     expect is_refused(move_run(1, 0), "bad_day") and is_refused(move_run(1, 368), "bad_day")
     expect move_run(2, 6).status() == 404 and cancel_run(2).status() == 404
-    expect district().get("/runs/1").body == moved.body
+    expect get_run(1).body == moved.body
   })
 }
 
@@ -211,7 +196,7 @@ test "an empty delivery whose day has passed stays whatever is done to its run" 
 
     move_clock(48h)
     _ = c.lose_rice(7, 250_000)
-    before = district().get("/runs/1")
+    before = get_run(1)
     list = match each(0..3) {
       0 => resize_run(1)
       1 => move_run(1, 9)
@@ -249,7 +234,7 @@ test "a transfer changes what a run sends, and not what it plans" {
     expect planned(resize_run(1)) == [100_000, 200_000]
     expect a.take_step(id, "send").status() == 204
 
-    list = district().get("/runs/1")
+    list = get_run(1)
     expect column(list, "grams_to_send") == [130_000, 170_000]
     expect column(list, "sacks") == [2, 3] and column(list, "loose_grams") == [30_000, 20_000]
     expect list.int_at("grams_to_send") == 300_000
@@ -265,7 +250,7 @@ test "heavy use and a loss only reach a run when it's resized, and stay listed f
     a = holding("A", 100)
     made = make_run()
     _ = (a.serve(1, by_age(0, 100, 0)), a.cook_rice(1, 14_000), a.lose_rice(1, 3_000))
-    expect planned(made) == [100_000] and district().get("/runs/1").body == made.body
+    expect planned(made) == [100_000] and get_run(1).body == made.body
 
     resized = resize_run(1)
     expect planned(resized) == [150_000]
@@ -332,7 +317,8 @@ test "two runs that are made at once plan each school's rice only once" {
   with_daily_lunch(() => {
     (a, b) = (holding("A", 60), holding("B", 100))
     totals = simulate(only: [], () => tasks.map_index(2, at => {
-      make_run(if at == 0 { "" } else { `,"school_ids":[2,1]` }).int_at("grams_to_send")
+      list = if at == 0 { make_run() } else { make_run(school_ids: [2, 1]) }
+      list.int_at("grams_to_send")
     }))
 
     expect totals.sorted() == [0, 250_000]
@@ -369,7 +355,7 @@ test "a giver is made whole once if its run is resized as it sends and as its lo
 
     // If the resize came before the lorry, that was 50 kg short.
     expect statuses == [200, 204, 201] and b.to_send() == [170_000]
-    outcome = (planned(district().get("/runs/1"))[0], a.to_send()[0])
+    outcome = (planned(get_run(1))[0], a.to_send()[0])
     expect outcome == (100_000, 230_000) or outcome == (150_000, 280_000)
   })
 }
@@ -378,9 +364,9 @@ test "a make-up on today's empty delivery leaves its giver nothing more to spare
   with_daily_lunch(() => {
     (a, b) = (holding("A", 250), holding("B", 0))
     _ = (a.schedule(21, 200_000), b.schedule(15, 200_000))
-    expect planned(post_run(1, 20, `,"reserve_lunches":0,"school_ids":[1]`)) == [0]
+    expect planned(post_run(1, 20, school_ids: [1], reserve_lunches: 0)) == [0]
     expect a.take_step(propose_one(), "send").status() == 204
-    expect district().get("/runs/1").int_at("grams_to_send") == 40_000
+    expect get_run(1).int_at("grams_to_send") == 40_000
     expect a.outlook().int_at("spare_grams") == 0
 
     round = ask_for_proposals()
@@ -408,7 +394,7 @@ test "a recall reopens an overdue delivery that a debt only emptied once it was 
 fn add_run_for_one() -> (School, Int) {
   a = holding("A", 150)
   _ = holding("B", 0).schedule(15, 200_000)
-  list = post_run(5, 35, `,"reserve_lunches":0,"school_ids":[1]`)
+  list = post_run(5, 35, school_ids: [1], reserve_lunches: 0)
   expect planned(list) == [200_000]
   (a, list.int_at("schools.0.delivery_id"))
 }
@@ -429,10 +415,10 @@ test "a delivery that loses its last receipt is canceled if its run has been" {
     (a, delivery) = add_run_for_one()
     mistake = a.receive(1, 20_000, delivery).int_at("id")
     _ = (cancel_run(1), a.take_back(mistake), a.receive(1, 20_000))
-    expect district().get("/runs/1").json_at("schools") == "[]"
+    expect get_run(1).json_at("schools") == "[]"
     expect a.cook.get("{a.path}/deliveries").json_at("items") == "[]"
     expect a.outlook().int_at("owed_grams") == 0
-    expect planned(post_run(5, 35, `,"reserve_lunches":0,"school_ids":[1]`)) == [200_000]
+    expect planned(post_run(5, 35, school_ids: [1], reserve_lunches: 0)) == [200_000]
   })
 }
 
@@ -449,7 +435,7 @@ test "a delivery that a recall reopens follows its run too, whether or not it ha
   with_daily_lunch(() => {
     (a, b) = (holding("A", 300), holding("B", 0))
     _ = a.schedule(11, 200_000)
-    _ = post_run(1, 4, `,"reserve_lunches":0,"sack_grams":1000,"school_ids":[2]`)
+    _ = post_run(1, 4, school_ids: [2], reserve_lunches: 0, sack_grams: 1_000)
     move_clock(24h)
     mistake = propose_one()
     expect a.take_step(mistake, "send").status() == 204 and b.to_send() == [0]
@@ -460,7 +446,7 @@ test "a delivery that a recall reopens follows its run too, whether or not it ha
       expect b.outlook().text_at("next_delivery.due_on") == march(3) and b.to_send() == [40_000]
     } else {
       _ = (cancel_run(1), recall_transfer(mistake))
-      expect district().get("/runs/1").json_at("schools") == "[]"
+      expect get_run(1).json_at("schools") == "[]"
     }
 
     expect b.outlook().int_at("owed_grams") == 0
@@ -495,7 +481,7 @@ fn outcome_of(changes: [(Change, Bool)]) -> List<Text> {
     }
 
     if mistake is some(id) { expect a.take_back(id).status() == 204 }
-    outcome = [district().get("/runs/1").body, district().get("/outlook").body]
+    outcome = [get_run(1).body, district().get("/outlook").body]
   })
 
   outcome

@@ -1,6 +1,6 @@
 // Steps for the tests that run the real server beside an empty database. The clock starts on Monday
 // 2027-03-01, at 14:30 in Kerala.
-import json
+import json { Json }
 import keys { FakeKeys }
 import server/db { Schema }
 import server/scenarios { Reply, TestClient, as_user }
@@ -171,3 +171,47 @@ pub fn propose_one() -> Int {
   expect ask_for_proposals().int_at("proposed") == 1
   district().get("/transfers").int_at("items.0.id")
 }
+
+// A field that's none is left out of the request, and so gets the server's default.
+data NewRun is Json {
+  due_on: Text,
+  covers_through: Text,
+  school_ids: List<Int>?,
+  reserve_lunches: Int?,
+  sack_grams: Int?,
+}
+
+pub fn run_body(
+  due_on: Int,
+  through: Int,
+  school_ids: List<Int>? = none,
+  reserve_lunches: Int? = none,
+  sack_grams: Int? = none,
+) -> Text {
+  json.encode(NewRun {
+    due_on: march(due_on),
+    covers_through: march(through),
+    school_ids,
+    reserve_lunches,
+    sack_grams,
+  })
+}
+
+pub fn post_run(
+  due_on: Int,
+  through: Int,
+  school_ids: List<Int>? = none,
+  reserve_lunches: Int? = none,
+  sack_grams: Int? = none,
+) -> Reply {
+  district().post("/runs", run_body(due_on, through, school_ids, reserve_lunches, sack_grams))
+}
+
+pub fn get_run(run: Int) -> Reply { district().get("/runs/{run}") }
+
+pub fn move_run(id: Int, due_on: Int) -> Reply {
+  district().patch("/runs/{id}", json.object().put("due_on", march(due_on)).finish())
+}
+
+pub fn resize_run(id: Int) -> Reply { district().post("/runs/{id}/resize", "") }
+pub fn cancel_run(id: Int) -> Reply { district().post("/runs/{id}/cancel", "") }

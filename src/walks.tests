@@ -4,7 +4,10 @@ import keys { KeyChecks }
 import random { Rng }
 import server/scenarios { Reply, move_clock }
 import ./model { ByAge, Delivery, Model, Receipt, Records, Run }
-import ./scenes { School, add_school, district, is_refused, march, set_mark, with_portions }
+import ./scenes {
+  School, add_school, cancel_run, district, is_refused, get_run, march, move_run, post_run,
+  recall_transfer, resize_run, set_mark, with_portions,
+}
 
 with scenarios, Keys, KeyChecks = scenes.test_keys()
 
@@ -290,16 +293,8 @@ fn Walk.deliver(edit self, who: Who, pick: Pick, error: Int) {
 }
 
 fn Walk.make_run(edit self, chosen: List<Who>?, take new: Run) {
-  var body = json.object()
-    .put("due_on", march(new.due_on))
-    .put("covers_through", march(new.through))
-    .put("reserve_lunches", new.reserve)
-    .put("sack_grams", new.sack)
-  if chosen is some(some_schools) {
-    body = body.put("school_ids", some_schools.map(who => @schools[who].id))
-  }
-
-  reply = district().post("/runs", body.finish())
+  school_ids = chosen.map(some_schools => some_schools.map(who => @schools[who].id))
+  reply = post_run(new.due_on, new.through, school_ids, new.reserve, new.sack)
   order = chosen else [0, 1, 2, 3]
   if order.is_empty() or Set.of(order).size < order.size {
     expect reply.status() == 400
@@ -363,7 +358,7 @@ fn Walk.waiting_stops(edit self, run: Run) -> List<(Int, Int)> {
 fn Walk.resize_run(edit self, pick: Pick) {
   index = picked(@model.runs.size, pick) else return
   run = @model.runs[index]
-  reply = district().post("/runs/{index + 1}/resize", "")
+  reply = resize_run(index + 1)
   if not @is_accepted(reply, unless(@model.today <= run.through, "bad_day")) { return }
   for (who, at) in @waiting_stops(run) {
     (before, grams) = (@model.schools[who].deliveries[at], @model.size_for(run, who, at))
@@ -380,7 +375,7 @@ fn Walk.resize_run(edit self, pick: Pick) {
 fn Walk.move_run(edit self, pick: Pick, due_on: Int) {
   index = picked(@model.runs.size, pick) else return
   run = @model.runs[index]
-  reply = district().patch("/runs/{index + 1}", json.object().put("due_on", march(due_on)).finish())
+  reply = move_run(index + 1, due_on)
   expect reply.status() == if due_on < run.through { 200 } else { 400 }
   if due_on >= run.through { return }
   @model.runs[index].due_on = due_on
@@ -390,7 +385,7 @@ fn Walk.move_run(edit self, pick: Pick, due_on: Int) {
 
 fn Walk.cancel_run(edit self, pick: Pick) {
   index = picked(@model.runs.size, pick) else return
-  expect district().post("/runs/{index + 1}/cancel", "").status() == 200
+  expect cancel_run(index + 1).status() == 200
   @model.runs[index].canceled_at = @model.actions
   for (who, at) in @waiting_stops(@model.runs[index]) {
     _ = @model.schools[who].deliveries.remove(at)
@@ -467,7 +462,7 @@ fn Walk.take_step(edit self, at: Int, step: Step) {
   reply = match step {
     :send | :decline => @schools[transfer.giver].take_step(id, step.name)
     :receive => @schools[transfer.receiver].take_step(id, "receive")
-    :recall => district().post("/transfers/{id}/recall", "")
+    :recall => recall_transfer(id)
   }
 
   // Whatever the model would allow, a send leaves the district with just as much to deliver.
@@ -611,7 +606,7 @@ fn Walk.compare_runs(self) {
   if @model.runs.is_empty() { return }
   listed = @schools.flat_map(school => items<Listed>(school.cook.get("{school.path}/deliveries")))
   for index, run in @model.runs {
-    reply = district().get("/runs/{index + 1}")
+    reply = get_run(index + 1)
     lines = run.stops.filter_map(((who, id)) => {
       listed.first_where(each => each.id == id).map(each => Line {
         school_id: @schools[who].id,
