@@ -5,9 +5,10 @@
 // add any new route of a school's to `look_around` or `keep_records`.
 import keys { KeyChecks }
 import server/scenarios { Reply, move_clock }
+import ./rules/examples { march }
 import ./scenes {
-  Pair, School, add_pair, add_school, ask_for_proposals, by_age, district, march, post_run,
-  school_details, set_mark, with_portions,
+  Pair, School, add_pair, add_school, ask_for_proposals, by_age, district, post_run, school_details,
+  set_mark, with_portions,
 }
 
 with scenarios, Keys, KeyChecks = scenes.test_keys()

@@ -1,7 +1,8 @@
 import json
 import keys { KeyChecks }
 import server/scenarios
-import ./scenes { School, add_school, is_refused, march, set_mark, with_portions }
+import ./rules/examples { march }
+import ./scenes { School, add_school, is_refused, set_mark, with_portions }
 
 with scenarios, Keys, KeyChecks = scenes.test_keys()
 

@@ -4,9 +4,9 @@ import server/db { Db }
 import server/scenarios
 import server/test_db
 import ./main
+import ./rules/examples { march }
 import ./scenes {
-  Pair, add_pair, cancel_run, district, march, post_run, propose_one, recall_transfer,
-  with_portions,
+  Pair, add_pair, cancel_run, district, post_run, propose_one, recall_transfer, with_portions,
 }
 
 with scenarios, Keys, KeyChecks = scenes.test_keys()

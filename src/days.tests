@@ -1,8 +1,9 @@
 import keys { KeyChecks }
 import tasks
 import server/scenarios { Reply, move_clock }
+import ./rules/examples { march }
 import ./scenes {
-  School, add_school, add_stocked, with_daily_lunch, by_age, district, is_refused, march,
+  School, add_school, add_stocked, by_age, date_at, district, is_refused, with_daily_lunch,
   with_portions,
 }
 
@@ -82,7 +83,7 @@ test "rice that spoils in the morning isn't taken for today's lunch" {
     expect aluva.lose_rice(1, 2_000).status() == 204
     expect aluva.stock() == 88_000
     expect aluva.outlook().int_at("spare_grams") == 38_000
-    expect aluva.outlook().text_at("next_lunch.day") == march(1)
+    expect date_at(aluva.outlook(), "next_lunch.day") == march(1)
 
     _ = aluva.lose_rice(1, 3_000)
     _ = aluva.serve(1, by_age(0, 100, 0))

@@ -1,6 +1,7 @@
 import keys { KeyChecks }
 import server/scenarios { move_clock }
-import ./scenes { School, add_school, district, is_refused, march, set_mark, with_portions }
+import ./rules/examples { march }
+import ./scenes { School, add_school, date_at, district, is_refused, set_mark, with_portions }
 
 with scenarios, Keys, KeyChecks = scenes.test_keys()
 
@@ -28,7 +29,7 @@ test "what a delivery is short or over goes on the next ones" {
 
     another = aluva.receive(1, 40_001, first).int_at("id")
     expect aluva.to_send() == [0, 20_000]
-    expect aluva.outlook().text_at("next_delivery.due_on") == march(15)
+    expect date_at(aluva.outlook(), "next_delivery.due_on") == march(15)
 
     for id in [one_lorry, another] { _ = aluva.take_back(id) }
     expect aluva.to_send() == [100_000, 30_000, 30_000]

@@ -2,8 +2,9 @@ import keys { KeyChecks }
 import sim
 import tasks
 import server/scenarios { Reply, move_clock, wait }
+import ./rules/examples { march }
 import ./scenes {
-  Pair, add_pair, add_school, ask_for_proposals, district, is_refused, march, propose_one,
+  Pair, add_pair, add_school, ask_for_proposals, date_at, district, is_refused, propose_one,
   recall_transfer, with_portions,
 }
 
@@ -20,7 +21,7 @@ test "a transfer bridges the gap, and the next deliveries make it up once" {
     expect ask_for_proposals().int_at("proposed") == 0
 
     expect aluva.take_step(id, "receive").status() == 204
-    expect aluva.stock() == 50_000 and aluva.outlook().text_at("last_covered_day") == march(5)
+    expect aluva.stock() == 50_000 and date_at(aluva.outlook(), "last_covered_day") == march(5)
     expect kalady.to_send() == [230_000, 200_000] and aluva.to_send() == [170_000, 200_000]
 
     expect is_refused(kalady.take_step(id, "send"), "out_of_turn")
@@ -53,7 +54,7 @@ test "rice that the giver has come to need can't be sent" {
     expect is_refused(kalady.take_step(id, "send"), "on_hold")
     _ = kalady.cook_rice(1, 20_000)
     expect kalady.take_step(id, "send").status() == 204
-    expect kalady.outlook().text_at("last_covered_day") == march(8)
+    expect date_at(kalady.outlook(), "last_covered_day") == march(8)
   })
 }
 

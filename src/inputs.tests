@@ -2,9 +2,10 @@ import json
 import keys { KeyChecks }
 import server/scenarios { TestClient }
 import server/test_db
+import ./rules/examples { march }
 import ./scenes {
-  add_stocked, ask_for_proposals, by_age, district, march, post_run, propose_one, run_body,
-  school_details, with_daily_lunch,
+  add_stocked, ask_for_proposals, by_age, district, post_run, propose_one, run_body, school_details,
+  with_daily_lunch,
 }
 
 with scenarios, Keys, KeyChecks = scenes.test_keys()
@@ -59,7 +60,7 @@ fn good_writes() -> List<Write> {
   _ = (ask_for_proposals(), a.take_step(4, "send"))
   receipt = a.receive(1, 1_000).int_at("id")
 
-  (office, today) = (district(), march(1))
+  (office, today) = (district(), "{march(1)}")
   (weight, later) = (`{"grams":1000}`, `{"due_on":"2027-03-09"}`)
   rows: List<(TestClient, Str, List<Text>, Text)> = [
     (a.cook, "POST /schools/:school/transfers/:id/send", ["1", "1"], ""),

@@ -2,9 +2,8 @@
 import keys { KeyChecks }
 import server/access_test { Customer }
 import server/scenarios
-import ./scenes {
-  add_account, add_school, by_age, district, march, post_run, set_mark, with_portions,
-}
+import ./rules/examples { march }
+import ./scenes { add_account, add_school, by_age, district, post_run, set_mark, with_portions }
 
 with scenarios, Keys, KeyChecks = scenes.test_keys()
 

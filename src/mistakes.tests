@@ -1,5 +1,4 @@
 // What becomes of an overdue delivery when a send is recalled, or a receipt is taken back.
-import json
 import keys { KeyChecks }
 import random { Rng }
 import tasks
@@ -10,18 +9,6 @@ import ./scenes {
 }
 
 with scenarios, Keys, KeyChecks = scenes.test_keys()
-
-// Returns the delivery's `grams_to_send` and `received_grams`.
-fn standing(school: School, delivery: Int) -> (Int?, Int?) {
-  listed = json.parse(school.cook.get("{school.path}/deliveries").body)
-  for item in listed.at("items").items() {
-    if item.at("id").int() == delivery {
-      return (item.at("grams_to_send").opt_int(), item.at("received_grams").opt_int())
-    }
-  }
-
-  panic("the delivery is listed")
-}
 
 // A has plenty. B cooks its last rice on the 1st, when its delivery is due.
 fn add_two(grams_due: Int) -> (School, School, Int) {
@@ -51,7 +38,7 @@ test "an overdue delivery that a send emptied is overdue again once that's recal
     move_clock(each(0h, 24h))
     expect recall_transfer(mistake).status() == 204
 
-    expect standing(b, late) == (40_000, none)
+    expect b.standing(late) == (40_000, none)
     expect b.outlook().int_at("owed_grams") == 0 and b.outlook().int_at("gap_grams") == 40_000
     _ = propose_kg(40, a)
     expect b.move_delivery(late, 4).status() == 204
@@ -69,7 +56,7 @@ test "an overdue delivery that a receipt emptied is overdue again once that's ta
     expect b.take_back(mistake).status() == 204
     if not is_corrected_first { _ = b.receive(2, 25_000, top_up) }
 
-    expect b.stock() == 25_000 and standing(b, late) == (200_000, none)
+    expect b.stock() == 25_000 and b.standing(late) == (200_000, none)
     expect b.outlook().int_at("owed_grams") == 0 and b.outlook().int_at("gap_grams") == 15_000
     _ = propose_kg(15, a)
   })
@@ -83,7 +70,7 @@ test "a delivery that was empty when its day ended stays closed after a recall" 
     mistake = send_kg(40, a)
     move_clock(24h * 5)
     expect recall_transfer(mistake).status() == 204
-    expect standing(b, emptied) == (none, 0) and b.to_send() == [240_000]
+    expect b.standing(emptied) == (none, 0) and b.to_send() == [240_000]
   })
 }
 
@@ -95,11 +82,11 @@ test "a delivery that a later transfer would have emptied stays closed until tha
     (first, second) = (send_kg(40, a), send_kg(50, a))
     _ = b.receive(2, 150_000, next)
     _ = recall_transfer(first)
-    expect standing(b, late) == (none, 0) and b.to_send() == [240_000]
+    expect b.standing(late) == (none, 0) and b.to_send() == [240_000]
 
     // Nor does undoing something else put what's now owed on it.
     _ = b.take_back(b.receive(2, 90_000, next).int_at("id"))
-    expect standing(b, late) == (none, 0) and b.to_send() == [240_000]
+    expect b.standing(late) == (none, 0) and b.to_send() == [240_000]
 
     _ = recall_transfer(second)
     expect b.to_send() == [90_000, 200_000]
@@ -114,7 +101,7 @@ test "an overdue make-up comes back when the receipt that canceled it out is tak
     _ = send_kg(40, a)
     move_clock(24h)
     _ = a.take_back(a.receive(2, 50_000, top_up).int_at("id"))
-    expect standing(a, make_up) == (40_000, none)
+    expect a.standing(make_up) == (40_000, none)
   })
 }
 
@@ -126,7 +113,7 @@ test "a delivery that was overdue, and was empty on the day it was moved to, sta
     mistake = send_kg(40, a)
     move_clock(24h * 4)
     _ = recall_transfer(mistake)
-    expect standing(b, late) == (none, 0)
+    expect b.standing(late) == (none, 0)
   })
 }
 
@@ -154,7 +141,7 @@ test "two mistakes that are undone at once reopen a delivery once" {
       reply.status()
     }))
 
-    expect statuses == [204, 204] and standing(b, late) == (40_000, none)
+    expect statuses == [204, 204] and b.standing(late) == (40_000, none)
     expect b.outlook().int_at("owed_grams") == 0
   })
 }
@@ -231,7 +218,7 @@ fn play(entries: [Entry], has_mistakes: Bool) -> List<Int> {
       }
     }
 
-    outcome = ids.map(id => standing(b, id).0 else 0) + [b.outlook().int_at("gap_grams")]
+    outcome = ids.map(id => b.standing(id).0 else 0) + [b.outlook().int_at("gap_grams")]
   })
 
   outcome

@@ -1,15 +1,16 @@
 import json
 import keys { KeyChecks }
 import server/scenarios { move_clock }
+import ./rules/examples { march }
 import ./scenes {
-  School, add_school, add_stocked, with_daily_lunch, by_age, district, march, set_mark,
+  School, add_school, add_stocked, by_age, date_at, district, set_mark, with_daily_lunch,
   with_portions,
 }
 
 with scenarios, Keys, KeyChecks = scenes.test_keys()
 
 fn is_covered_through(school: School, day: Int) -> Bool {
-  school.outlook().text_at("last_covered_day") == march(day)
+  date_at(school.outlook(), "last_covered_day") == march(day)
 }
 
 test "the last covered day follows the calendar and the portions, to the gram" {
@@ -19,7 +20,7 @@ test "the last covered day follows the calendar and the portions, to the gram" {
 
     _ = aluva.receive(1, 59_999)
     expect is_covered_through(aluva, 5)
-    expect aluva.outlook().text_at("first_short_day") == march(8)
+    expect date_at(aluva.outlook(), "first_short_day") == march(8)
 
     _ = aluva.receive(1, 1)
     expect is_covered_through(aluva, 8)
@@ -65,7 +66,7 @@ test "heavy use and absences leave the planned lunch alone, and extra children r
     _ = aluva.serve(1, by_age(0, 60, 0))
     _ = aluva.cook_rice(1, 45_000)
     expect aluva.outlook().int_at("next_lunch.grams") == 10_000
-    expect aluva.outlook().text_at("first_short_day") == march(2)
+    expect date_at(aluva.outlook(), "first_short_day") == march(2)
 
     _ = aluva.serve(1, by_age(4, 60, 0))
     expect aluva.outlook().int_at("next_lunch.grams") == 10_200

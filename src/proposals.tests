@@ -1,10 +1,10 @@
-import json
 import keys { KeyChecks }
 import tasks
 import server/scenarios { Reply, move_clock }
+import ./rules/examples { march }
 import ./scenes {
-  Pair, add_pair, add_school, add_stocked, with_daily_lunch, ask_for_at_least, ask_for_proposals,
-  by_age, district, is_refused, march, propose_one, with_portions,
+  Pair, add_pair, add_school, add_stocked, ask_for_at_least, ask_for_proposals, by_age, date_at,
+  district, is_refused, open_proposals, propose_one, with_daily_lunch, with_portions,
 }
 
 with scenarios, Keys, KeyChecks = scenes.test_keys()
@@ -126,22 +126,6 @@ test "rice that a school no longer lacks is freed for one that does" {
 // Returns how many a round proposed, and how many it withdrew.
 fn counts(round: Reply) -> (Int, Int) { (round.int_at("proposed"), round.int_at("withdrawn")) }
 
-// Returns each one's id, giver, receiver and grams, oldest first.
-fn open_proposals() -> List<(Int, Int, Int, Int)> {
-  listed = json.parse(district().get("/transfers?state=proposed").body)
-  listed.at("items")
-    .items()
-    .map(
-      item => (
-        item.at("id").int(),
-        item.at("giver").at("id").int(),
-        item.at("receiver").at("id").int(),
-        item.at("grams").int(),
-      )
-    )
-    .reversed()
-}
-
 test "an urgent gap takes rice that was proposed for a distant one, unless it has been sent" {
   with_daily_lunch(() => {
     (a, _) = add_stocked("A", 80_000, due_on: 5)
@@ -243,7 +227,7 @@ test "a school with rice on the way waits behind one that runs out sooner" {
     _ = c.move_delivery(to_c, 3)
     expect ask_for_proposals().json_at("unbridged") == `[{"school_id":2,"grams":20000}]`
     expect open_proposals() == [(2, a.id, c.id, 20_000), (3, a.id, b.id, 10_000)]
-    expect b.outlook().text_at("first_short_day") == march(1)
+    expect date_at(b.outlook(), "first_short_day") == march(1)
   })
 }
 

@@ -1,12 +1,13 @@
-import json
 import keys { KeyChecks }
 import random
 import tasks
 import server/scenarios { Reply, move_clock }
+import ./listings { planned, stops }
+import ./rules/examples { march }
 import ./scenes {
-  School, add_school, ask_for_at_least, ask_for_proposals, by_age, cancel_run, district, is_refused,
-  get_run, march, move_run, post_run, propose_one, recall_transfer, resize_run, run_body, set_mark,
-  with_daily_lunch,
+  School, add_school, ask_for_at_least, ask_for_proposals, by_age, cancel_run, date_at, district,
+  get_run, is_refused, move_run, post_run, propose_one, recall_transfer, resize_run, run_body,
+  set_mark, with_daily_lunch,
 }
 
 with scenarios, Keys, KeyChecks = scenes.test_keys()
@@ -24,13 +25,6 @@ fn make_run(school_ids: List<Int>? = none, sack_grams: Int? = none) -> Reply {
   reply
 }
 
-// That field of each line of a loading list.
-fn column(list: Reply, field: Str) -> List<Int> {
-  json.parse(list.body).at("schools").items().map(line => line.at(field).int())
-}
-
-fn planned(list: Reply) -> List<Int> { column(list, "planned_grams") }
-
 test "a run plans what each school lacks, counting the runs before it" {
   with_daily_lunch(() => {
     (a, b, c) = (holding("A", 60), holding("B", 100), holding("C", 250))
@@ -41,7 +35,8 @@ test "a run plans what each school lacks, counting the runs before it" {
 
     for id in [1, 2] { expect cancel_run(id).json_at("schools") == "[]" }
     third = post_run(5, 20, school_ids: [2, 1])
-    expect column(third, "school_id") == [b.id, a.id] and planned(third) == [150_000, 200_000]
+    expect stops(third).map(stop => stop.school_id) == [b.id, a.id]
+      and planned(third) == [150_000, 200_000]
     expect c.to_send() == [] and district().get("/runs").int_at("items.size") == 3
   })
 }
@@ -51,7 +46,7 @@ test "a run counts an earlier delivery on its own day, and not a later one" {
     a = holding("A", 60)
     _ = (a.schedule(5, 30_000), a.schedule(6, 500_000))
     list = make_run(sack_grams: 25_000)
-    expect planned(list) == [125_000] and column(list, "sacks") == [5]
+    expect planned(list) == [125_000] and stops(list).map(stop => stop.sacks) == [5]
   })
 }
 
@@ -99,7 +94,8 @@ test "a make-up goes on a run that comes before the delivery that had it" {
     expect a.to_send() == [250_000]
 
     list = make_run()
-    expect planned(list) == [0, 200_000] and column(list, "grams_to_send") == [50_000, 150_000]
+    expect planned(list) == [0, 200_000]
+      and stops(list).map(stop => stop.grams_to_send) == [50_000, 150_000]
     expect a.to_send() == [200_000, 50_000] and b.to_send() == [200_000, 150_000]
   })
 }
@@ -113,7 +109,8 @@ test "a raised share is made up in full on the loading list, and resizing change
     expect a.take_step(1, "send").status() == 204
 
     list = get_run(1)
-    expect column(list, "grams_to_send") == [75_000, 175_000] and resize_run(1).body == list.body
+    expect stops(list).map(stop => stop.grams_to_send) == [75_000, 175_000]
+      and resize_run(1).body == list.body
   })
 }
 
@@ -146,7 +143,7 @@ test "a loading list is in the order given, and shows the deliveries as they sta
     (a, b, _) = (holding("A", 60), holding("B", 100), holding("C", 250))
     made = post_run(5, 20, school_ids: [2, 1])
     expect get_run(1).body == made.body
-    [to_b, to_a] = column(made, "delivery_id") else panic("it has two schools")
+    [to_b, to_a] = stops(made).map(stop => stop.delivery_id) else panic("it has two schools")
 
     _ = b.receive(1, 149_000, to_b)
     _ = a.move_delivery(to_a, 6)
@@ -161,7 +158,7 @@ test "a loading list is in the order given, and shows the deliveries as they sta
     expect get_run(1).body == "\{{fields},\"grams_to_send\":200000,\"schools\":[{line_b},{line_a}]}"
 
     _ = district().delete("{a.path}/deliveries/{to_a}")
-    expect column(get_run(1), "school_id") == [b.id]
+    expect stops(get_run(1)).map(stop => stop.school_id) == [b.id]
 
     _ = make_run()
     newest = district().get("/runs?limit=1")
@@ -177,7 +174,7 @@ test "moving a run takes along a delivery that was moved alone, and a refusal mo
     _ = a.move_delivery(make_run().int_at("schools.0.delivery_id"), 30)
     moved = move_run(1, 19)
     for field in ["due_on", "schools.0.due_on", "schools.1.due_on"] {
-      expect moved.text_at(field) == march(19)
+      expect date_at(moved, field) == march(19)
     }
 
     expect move_run(1, 20).status() == 400
@@ -204,7 +201,7 @@ test "an empty delivery whose day has passed stays whatever is done to its run" 
     }
 
     expect list.json_at("schools") == before.json_at("schools")
-    expect list.text_at("schools.0.due_on") == march(6) and planned(list) == [0]
+    expect date_at(list, "schools.0.due_on") == march(6) and planned(list) == [0]
   })
 }
 
@@ -235,8 +232,9 @@ test "a transfer changes what a run sends, and not what it plans" {
     expect a.take_step(id, "send").status() == 204
 
     list = get_run(1)
-    expect column(list, "grams_to_send") == [130_000, 170_000]
-    expect column(list, "sacks") == [2, 3] and column(list, "loose_grams") == [30_000, 20_000]
+    expect stops(list).map(stop => stop.grams_to_send) == [130_000, 170_000]
+    expect stops(list).map(stop => stop.sacks) == [2, 3]
+      and stops(list).map(stop => stop.loose_grams) == [30_000, 20_000]
     expect list.int_at("grams_to_send") == 300_000
 
     expect resize_run(1).body == list.body
@@ -254,7 +252,7 @@ test "heavy use and a loss only reach a run when it's resized, and stay listed f
 
     resized = resize_run(1)
     expect planned(resized) == [150_000]
-    expect column(resized, "delivery_id") == column(made, "delivery_id")
+    expect stops(resized).map(stop => stop.delivery_id) == stops(made).map(stop => stop.delivery_id)
     review = district().get("/review")
     expect review.int_at("items.0.above_allowance_grams") == 4_000
     expect review.int_at("items.0.lost_grams") == 3_000
@@ -269,19 +267,20 @@ test "a delivery that has arrived stays as it was when its run is moved, resized
     _ = move_run(1, 9)
     list = resize_run(1)
     expect planned(list) == [150_000, 100_000]
-    expect list.text_at("schools.0.due_on") == march(5)
+    expect date_at(list, "schools.0.due_on") == march(5)
     expect list.int_at("schools.0.received_grams") == 150_000
     for field in ["grams_to_send", "sacks", "loose_grams"] {
       expect list.json_at("schools.0.{field}") == "null"
     }
 
-    expect list.text_at("schools.1.due_on") == march(9)
-    expect b.outlook().text_at("next_delivery.due_on") == march(9)
+    expect date_at(list, "schools.1.due_on") == march(9)
+    expect date_at(b.outlook(), "next_delivery.due_on") == march(9)
     expect b.outlook().int_at("next_delivery.grams") == 100_000
     expect move_run(1, 20).status() == 400
 
     canceled = cancel_run(1)
-    expect column(canceled, "school_id") == [a.id] and canceled.int_at("grams_to_send") == 0
+    expect stops(canceled).map(stop => stop.school_id) == [a.id]
+      and canceled.int_at("grams_to_send") == 0
     expect b.outlook().json_at("next_delivery") == "null"
     expect resize_run(1).body == canceled.body
   })
@@ -295,7 +294,7 @@ test "a delivery that was moved alone is resized for its own day" {
     for (day, grams) in [(7, 200_000), (8, 150_000)] {
       _ = a.move_delivery(id, day)
       list = resize_run(1)
-      expect planned(list) == [grams] and list.text_at("schools.0.due_on") == march(day)
+      expect planned(list) == [grams] and date_at(list, "schools.0.due_on") == march(day)
     }
   })
 }
@@ -404,7 +403,7 @@ test "a delivery that loses its last receipt follows a run that has been moved" 
     (a, delivery) = add_run_for_one()
     mistake = a.receive(1, 20_000, delivery).int_at("id")
     _ = (move_run(1, 16), a.take_back(mistake), a.receive(1, 20_000))
-    expect a.outlook().text_at("next_delivery.due_on") == march(16) and a.to_send() == [200_000]
+    expect date_at(a.outlook(), "next_delivery.due_on") == march(16) and a.to_send() == [200_000]
     _ = propose_one()
     expect a.transfers().int_at("items.0.grams") == 10_000
   })
@@ -427,7 +426,7 @@ test "a delivery that loses its last receipt keeps its own day if its run was le
     (a, delivery) = add_run_for_one()
     _ = a.move_delivery(delivery, 7)
     _ = a.take_back(a.receive(1, 20_000, delivery).int_at("id"))
-    expect a.outlook().text_at("next_delivery.due_on") == march(7)
+    expect date_at(a.outlook(), "next_delivery.due_on") == march(7)
   })
 }
 
@@ -443,7 +442,7 @@ test "a delivery that a recall reopens follows its run too, whether or not it ha
 
     if each(false, true) {
       _ = (move_run(1, 3), recall_transfer(mistake))
-      expect b.outlook().text_at("next_delivery.due_on") == march(3) and b.to_send() == [40_000]
+      expect date_at(b.outlook(), "next_delivery.due_on") == march(3) and b.to_send() == [40_000]
     } else {
       _ = (cancel_run(1), recall_transfer(mistake))
       expect get_run(1).json_at("schools") == "[]"

@@ -2,12 +2,14 @@
 // 2027-03-01, at 14:30 in Kerala.
 import json { Json }
 import keys { FakeKeys }
+import time { Date }
 import server/db { Schema }
 import server/scenarios { Reply, TestClient, as_user }
 import server/test_db
 import ./database
+import ./listings { ListedDelivery, ListedTransfer, items }
 import ./main
-import ./rules/examples
+import ./rules/examples { march }
 
 const admin_token: Str = "the admin's token for tests"
 
@@ -27,6 +29,8 @@ pub fn district() -> TestClient { with_token("district", admin_token) }
 pub fn is_refused(reply: Reply, code: Str) -> Bool {
   reply.status() == 409 and reply.text_at("code") == code
 }
+
+pub fn date_at(reply: Reply, path: Str) -> Date { json.decode<Date>(reply.json_at(path)) }
 
 pub fn by_age(pre_primary: Int, lower_primary: Int, upper_primary: Int) -> Text {
   json.object()
@@ -68,9 +72,6 @@ pub fn add_school(name: Str, km_north: Int = 0) -> School {
     teacher: add_account("{name}-teacher", "teacher", id),
   }
 }
-
-// Day 1 is the first of March, and day 32 the first of April.
-pub fn march(day: Int) -> Text { "{examples.march(day)}" }
 
 pub fn set_mark(from: Int, through: Int, mark: Str, school: Int? = none) -> Reply {
   var body = json.object().put("from", march(from)).put("through", march(through)).put("mark", mark)
@@ -117,10 +118,21 @@ pub fn School.move_delivery(self, delivery: Int, due_on: Int) -> Reply {
   district().patch("{@path}/deliveries/{delivery}", body.finish())
 }
 
+// The newest comes first.
+pub fn School.deliveries(self) -> List<ListedDelivery> {
+  items<ListedDelivery>(@cook.get("{@path}/deliveries"))
+}
+
 // The weights of the deliveries that haven't arrived, in the order that they were scheduled.
 pub fn School.to_send(self) -> List<Int> {
-  listed = json.parse(@cook.get("{@path}/deliveries").body)
-  listed.at("items").items().filter_map(item => item.at("grams_to_send").opt_int()).reversed()
+  @deliveries().filter_map(each => each.grams_to_send).reversed()
+}
+
+// Returns the delivery's `grams_to_send` and `received_grams`.
+pub fn School.standing(self, delivery: Int) -> (Int?, Int?) {
+  listed = @deliveries()
+  found = listed.first_where(each => each.id == delivery) else panic("the delivery is listed")
+  (found.grams_to_send, found.received_grams)
 }
 
 // Weekends have lunch too, so each day takes 10 kg.
@@ -166,6 +178,13 @@ pub fn School.take_step(self, transfer: Int, step: Str) -> Reply {
 
 pub fn recall_transfer(id: Int) -> Reply { district().post("/transfers/{id}/recall", "") }
 
+// Returns each one's id, giver, receiver and grams, oldest first.
+pub fn open_proposals() -> List<(Int, Int, Int, Int)> {
+  items<ListedTransfer>(district().get("/transfers?state=proposed"))
+    .map(each => (each.id, each.giver.id, each.receiver.id, each.grams))
+    .reversed()
+}
+
 // Returns the id of the newest transfer.
 pub fn propose_one() -> Int {
   expect ask_for_proposals().int_at("proposed") == 1
@@ -174,8 +193,8 @@ pub fn propose_one() -> Int {
 
 // A field that's none is left out of the request, and so gets the server's default.
 data NewRun is Json {
-  due_on: Text,
-  covers_through: Text,
+  due_on: Date,
+  covers_through: Date,
   school_ids: List<Int>?,
   reserve_lunches: Int?,
   sack_grams: Int?,

@@ -2,10 +2,13 @@
 import json { Json }
 import keys { KeyChecks }
 import random { Rng }
+import time { Date }
 import server/scenarios { Reply, move_clock }
+import ./listings { ListedDelivery, ListedStop, ListedTransfer, Party, items, stops }
 import ./model { ByAge, Delivery, Model, Receipt, Records, Run }
+import ./rules/examples { march }
 import ./scenes {
-  School, add_school, cancel_run, district, is_refused, get_run, march, move_run, post_run,
+  School, add_school, cancel_run, date_at, district, get_run, is_refused, move_run, post_run,
   recall_transfer, resize_run, set_mark, with_portions,
 }
 
@@ -318,7 +321,7 @@ fn Walk.make_run(edit self, chosen: List<Who>?, take new: Run) {
 fn Walk.expect_enough(self, run: Run, who: Who, at: Int) {
   school = @schools[who]
   sized = @model.schools[who].deliveries[at]
-  listed = items<Listed>(school.cook.get("{school.path}/deliveries"))
+  listed = school.deliveries()
   var left = @model.stock(who)
   for day in 1..@model.today { left = max(left - (@model.lunch(who, day) else 0), 0) }
   left += @model.grams_to(who, [:sent])
@@ -423,7 +426,7 @@ fn Walk.propose(edit self, within_km: Km, least_kg: Int? = none) {
 
   // Whatever the model would keep, every trip that a round leaves is worth making, and is needed.
   least = (least_kg else 1) * 1_000
-  open = items<Offer>(district().get("/transfers?state=proposed&limit=200"))
+  open = items<ListedTransfer>(district().get("/transfers?state=proposed&limit=200"))
   expect open.all(each => each.grams >= least and each.state == "proposed")
   for outlook in items<Outlook>(district().get("/outlook")) {
     offered = open.filter(each => each.receiver.id == outlook.school_id).sum(each => each.grams)
@@ -506,27 +509,25 @@ fn Walk.deliver_and_take_back(edit self, who: Who, pick: Pick, grams: Int) {
 
 // ## Comparing
 
-fn items<T: Json + Owned>(reply: Reply) -> List<T> { json.decode<List<T>>(reply.json_at("items")) }
-
-data Lunch { day: Text, grams: Int }
-data Expected { id: Int, due_on: Text, grams: Int }
+data Lunch { day: Date, grams: Int }
+data Expected { id: Int, due_on: Date, grams: Int }
 
 data Outlook is Json {
   school_id: Int,
   stock_grams: Int,
   incoming_grams: Int,
   owed_grams: Int,
-  unrecorded_days: List<Text>,
+  unrecorded_days: List<Date>,
   next_lunch: Lunch?,
-  last_covered_day: Text?,
-  first_short_day: Text?,
+  last_covered_day: Date?,
+  first_short_day: Date?,
   next_delivery: Expected?,
   gap_grams: Int,
   spare_grams: Int,
 }
 
 fn Walk.outlook(self, who: Who) -> Outlook {
-  var unrecorded_days = List<Text>(), next_lunch: Lunch? = none
+  var unrecorded_days = List<Date>(), next_lunch: Lunch? = none
   for day in 1..=@model.today + 366 {
     grams = @model.lunch(who, day) else continue
     if day >= @model.today {
@@ -554,17 +555,9 @@ fn Walk.outlook(self, who: Who) -> Outlook {
   }
 }
 
-data Listed is Json {
-  id: Int,
-  due_on: Text,
-  planned_grams: Int,
-  grams_to_send: Int?,
-  received_grams: Int?,
-}
-
-fn Walk.deliveries(self, who: Who) -> List<Listed> {
+fn Walk.deliveries(self, who: Who) -> List<ListedDelivery> {
   (records, loads) = (@model.schools[who], @model.loads(who))
-  records.deliveries.reversed().map(each => Listed {
+  records.deliveries.reversed().map(each => ListedDelivery {
     id: each.id,
     due_on: march(each.due_on),
     planned_grams: each.planned,
@@ -575,12 +568,12 @@ fn Walk.deliveries(self, who: Who) -> List<Listed> {
 
 fn Walk.compare_school(edit self, who: Who, take outlook: Outlook) {
   school = @schools[who]
-  var deliveries = items<Listed>(school.cook.get("{school.path}/deliveries")), shown = outlook
+  var deliveries = school.deliveries(), shown = outlook
 
   // The service hasn't closed these yet, and the model has.
   for edit each in deliveries {
     if each.grams_to_send == 0 and each.due_on < march(@model.today) {
-      each = Listed { ..each, grams_to_send: none, received_grams: 0 }
+      each = ListedDelivery { ..each, grams_to_send: none, received_grams: 0 }
       shown.owed_grams += each.planned_grams
       if each.planned_grams > 0 { @met.add("a debt that outran a delivery") }
     }
@@ -590,25 +583,14 @@ fn Walk.compare_school(edit self, who: Who, take outlook: Outlook) {
   expect shown == @outlook(who)
 }
 
-data Line is Json {
-  school_id: Int,
-  delivery_id: Int,
-  due_on: Text,
-  planned_grams: Int,
-  grams_to_send: Int?,
-  sacks: Int?,
-  loose_grams: Int?,
-  received_grams: Int?,
-}
-
 // The schools' own lists have been compared with the model already, so this compares with those.
 fn Walk.compare_runs(self) {
   if @model.runs.is_empty() { return }
-  listed = @schools.flat_map(school => items<Listed>(school.cook.get("{school.path}/deliveries")))
+  listed = @schools.flat_map(school => school.deliveries())
   for index, run in @model.runs {
     reply = get_run(index + 1)
     lines = run.stops.filter_map(((who, id)) => {
-      listed.first_where(each => each.id == id).map(each => Line {
+      listed.first_where(each => each.id == id).map(each => ListedStop {
         school_id: @schools[who].id,
         delivery_id: id,
         due_on: each.due_on,
@@ -620,26 +602,29 @@ fn Walk.compare_runs(self) {
       })
     })
 
-    expect json.decode<List<Line>>(reply.json_at("schools")) == lines
+    expect stops(reply) == lines
     expect reply.int_at("grams_to_send") == lines.sum(line => line.grams_to_send else 0)
-    expect reply.text_at("due_on") == march(run.due_on)
+    expect date_at(reply, "due_on") == march(run.due_on)
   }
 }
 
-data Reviewed is Json { day: Text, school_id: Int, above_allowance_grams: Int, lost_grams: Int }
+data Reviewed is Json { day: Date, school_id: Int, above_allowance_grams: Int, lost_grams: Int }
 
-data Party { id: Int }
-data Offer is Json { giver: Party, receiver: Party, grams: Int, state: Text, changed_on: Text }
-
-fn Walk.compare_transfers(self) {
-  listed = items<Offer>(district().get("/transfers?limit=200"))
-  expect listed == @model.transfers.reversed().map(each => Offer {
+fn Walk.transfer(self, at: Int) -> ListedTransfer {
+  each = @model.transfers[at]
+  ListedTransfer {
+    id: at + 1,
     giver: Party { id: @schools[each.giver].id },
     receiver: Party { id: @schools[each.receiver].id },
     grams: each.grams,
     state: if @model.is_on_hold(each) { "on_hold" } else { each.state.name },
     changed_on: march(each.changed_on),
-  })
+  }
+}
+
+fn Walk.compare_transfers(self) {
+  listed = items<ListedTransfer>(district().get("/transfers?limit=200"))
+  expect listed == List.filled_by(@model.transfers.size, at => @transfer(at)).reversed()
 
   // Whatever the model would have proposed, nobody is being asked for rice that they need.
   for who, school in @schools {
@@ -665,7 +650,7 @@ fn Walk.compare_transfers(self) {
 fn Walk.settle(edit self, who: Who) {
   school = @schools[who]
   @top_up(who, @model.today + 20, 10_000_000)
-  for each in items<Listed>(school.cook.get("{school.path}/deliveries")) {
+  for each in school.deliveries() {
     if each.grams_to_send is some(grams) and grams > 0 { @receive(who, grams, each.id) }
   }
 
