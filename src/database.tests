@@ -60,6 +60,12 @@ test "the database refuses to resize a delivery that's in no run, or that has ar
   })
 }
 
+// ## Upgrading
+
+// Earlier versions of the tables, each as the number of steps that it had run.
+const before_losses_and_runs = 18  // Its last step is `add_is_closing`.
+const before_entry_numbers = 27  // Its last is `only_runs_are_resized`. It has no `may_have_lunch`.
+
 const rows_from_before_losses: List<Sql> = [
   "insert into portion values ('2027-03-01', 50, 100, 150)",
   """
@@ -71,17 +77,22 @@ const rows_from_before_losses: List<Sql> = [
 ]
 
 test "what was entered as use before losses had an entry stays use" {
-  test_db.run(main.main, Migrations.steps[..18], inserts: rows_from_before_losses, () => {
-    days = district().get("/schools/1/days?from={march(1)}&through={march(1)}")
-    expect days.int_at("used_grams") == 2_000 and days.int_at("lost_grams") == 0
-    expect district().get("/review").json_at("items") == days.json_at("days")
-    expect district().get("/totals").int_at("total_grams") == 88_000
-  })
+  test_db.run(
+    main.main,
+    Migrations.steps[..before_losses_and_runs],
+    inserts: rows_from_before_losses,
+    () => {
+      days = district().get("/schools/1/days?from={march(1)}&through={march(1)}")
+      expect days.int_at("used_grams") == 2_000 and days.int_at("lost_grams") == 0
+      expect district().get("/review").json_at("items") == days.json_at("days")
+      expect district().get("/totals").int_at("total_grams") == 88_000
+    },
+  )
 }
 
 test "a delivery from before there were runs counts toward one, and stays out of it" {
   inserts = rows_from_before_losses + ["insert into delivery values (7, 1, '2027-03-05', 30000)"]
-  test_db.run(main.main, Migrations.steps[..18], inserts: inserts, () => {
+  test_db.run(main.main, Migrations.steps[..before_losses_and_runs], inserts: inserts, () => {
     // That's 22 lunches and 3 in reserve, less 88 kg in stock and those 30.
     expect post_run(5, 31, sack_grams: 1_000).int_at("grams_to_send") == 132_000
     expect cancel_run(1).json_at("schools") == "[]"
@@ -112,13 +123,18 @@ const sends_with_no_numbers: List<Sql> = [
 ]
 
 test "a send from before entries were numbered can be undone too" {
-  test_db.run(main.main, Migrations.steps[..27], inserts: sends_with_no_numbers, () => {
-    for id in 1..=3 { expect recall_transfer(id).status() == 204 }
-    for (school, grams) in [(2, "40000"), (3, "40000"), (4, "null")] {
-      expect district().get("/schools/{school}/deliveries").json_at("items.0.grams_to_send")
-        == grams
-    }
-  })
+  test_db.run(
+    main.main,
+    Migrations.steps[..before_entry_numbers],
+    inserts: sends_with_no_numbers,
+    () => {
+      for id in 1..=3 { expect recall_transfer(id).status() == 204 }
+      for (school, grams) in [(2, "40000"), (3, "40000"), (4, "null")] {
+        expect district().get("/schools/{school}/deliveries").json_at("items.0.grams_to_send")
+          == grams
+      }
+    },
+  )
 }
 
 // Every day from Saturday 20 February has 0 meals, but for the 21st. Only the 28th has use.
@@ -136,15 +152,22 @@ const days_with_no_meals: List<Sql> = [
 ]
 
 test "closed days that were saved already are set aside, and lunches and today aren't" {
-  test_db.run(main.main, Migrations.steps[..27], inserts: days_with_no_meals, () => {
-    expect district().get("/schools/1/outlook").json_at("unrecorded_days")
-      == `["2027-02-21","2027-02-23","2027-02-25","2027-02-26","2027-02-27"]`
-    expect district().get("/schools/1/days?from=2027-02-20&through=2027-03-01").int_at("days.size")
-      == 10
-    set_aside = test_db.rows("""
-      select string_agg(to_char(day, 'DD'), ' ' order by day) from school_day
-      where used_grams is null and not may_have_lunch
-      """)
-    expect set_aside[0][0] == "20 21 22 24"
-  })
+  test_db.run(
+    main.main,
+    Migrations.steps[..before_entry_numbers],
+    inserts: days_with_no_meals,
+    () => {
+      expect district().get("/schools/1/outlook").json_at("unrecorded_days")
+        == `["2027-02-21","2027-02-23","2027-02-25","2027-02-26","2027-02-27"]`
+      expect district()
+          .get("/schools/1/days?from=2027-02-20&through=2027-03-01")
+          .int_at("days.size")
+        == 10
+      set_aside = test_db.rows("""
+        select string_agg(to_char(day, 'DD'), ' ' order by day) from school_day
+        where used_grams is null and not may_have_lunch
+        """)
+      expect set_aside[0][0] == "20 21 22 24"
+    },
+  )
 }

@@ -1,11 +1,14 @@
-// What becomes of an overdue delivery when a send is recalled, or a receipt is taken back.
+// What becomes of a delivery when a send is recalled, or a receipt is taken back.
 import keys { KeyChecks }
 import random { Rng }
 import tasks
 import server/scenarios { move_clock }
+import ./listings { planned }
+import ./rules/examples { march }
 import ./scenes {
-  School, add_school, add_stocked, ask_for_at_least, district, propose_one, recall_transfer,
-  school_details, with_daily_lunch,
+  School, add_school, add_stocked, ask_for_at_least, cancel_run, date_at, district, get_run,
+  holding, move_run, post_run, propose_one, recall_transfer, resize_run, school_details,
+  with_daily_lunch,
 }
 
 with scenarios, Keys, KeyChecks = scenes.test_keys()
@@ -229,4 +232,124 @@ test "once its mistakes are undone, a school stands as if they had never been ma
   var rng = random.new(each(0..120))
   entries = List.filled_by(entry_count, at => draw_entry(edit rng, at))
   expect play(entries, has_mistakes: true) == play(entries, has_mistakes: false)
+}
+
+// ## A run's deliveries
+
+test "a recall reopens an overdue delivery that a debt only emptied once it was resized" {
+  with_daily_lunch(() => {
+    (a, b) = (holding("A", 100), holding("B", 0))
+    expect post_run(5, 20, reserve_lunches: 0).status() == 201
+    mistake = propose_one()
+    expect a.take_step(mistake, "send").status() == 204 and b.to_send() == [150_000]
+    _ = b.receive(1, 150_000)
+
+    move_clock(24h * 5)
+    expect planned(resize_run(1))[1] == 50_000 and b.to_send() == [0]
+    expect recall_transfer(mistake).status() == 204 and b.to_send() == [50_000]
+  })
+}
+
+// A's one delivery is the 200 kg of a run on the 5th. Returns A and that delivery's id.
+fn add_run_for_one() -> (School, Int) {
+  a = holding("A", 150)
+  _ = holding("B", 0).schedule(15, 200_000)
+  list = post_run(5, 35, school_ids: [1], reserve_lunches: 0)
+  expect planned(list) == [200_000]
+  (a, list.int_at("schools.0.delivery_id"))
+}
+
+test "a delivery that loses its last receipt follows a run that has been moved" {
+  with_daily_lunch(() => {
+    (a, delivery) = add_run_for_one()
+    mistake = a.receive(1, 20_000, delivery).int_at("id")
+    _ = (move_run(1, 16), a.take_back(mistake), a.receive(1, 20_000))
+    expect date_at(a.outlook(), "next_delivery.due_on") == march(16) and a.to_send() == [200_000]
+    _ = propose_one()
+    expect a.transfers().int_at("items.0.grams") == 10_000
+  })
+}
+
+test "a delivery that loses its last receipt is canceled if its run has been" {
+  with_daily_lunch(() => {
+    (a, delivery) = add_run_for_one()
+    mistake = a.receive(1, 20_000, delivery).int_at("id")
+    _ = (cancel_run(1), a.take_back(mistake), a.receive(1, 20_000))
+    expect get_run(1).json_at("schools") == "[]"
+    expect a.cook.get("{a.path}/deliveries").json_at("items") == "[]"
+    expect a.outlook().int_at("owed_grams") == 0
+    expect planned(post_run(5, 35, school_ids: [1], reserve_lunches: 0)) == [200_000]
+  })
+}
+
+test "a delivery that loses its last receipt keeps its own day if its run was left alone" {
+  with_daily_lunch(() => {
+    (a, delivery) = add_run_for_one()
+    _ = a.move_delivery(delivery, 7)
+    _ = a.take_back(a.receive(1, 20_000, delivery).int_at("id"))
+    expect date_at(a.outlook(), "next_delivery.due_on") == march(7)
+  })
+}
+
+test "a delivery that a recall reopens follows its run too, whether or not it had been closed yet" {
+  with_daily_lunch(() => {
+    (a, b) = (holding("A", 300), holding("B", 0))
+    _ = a.schedule(11, 200_000)
+    _ = post_run(1, 4, school_ids: [2], reserve_lunches: 0, sack_grams: 1_000)
+    move_clock(24h)
+    mistake = propose_one()
+    expect a.take_step(mistake, "send").status() == 204 and b.to_send() == [0]
+    if each(false, true) { _ = b.receive(2, 0) }
+
+    if each(false, true) {
+      _ = (move_run(1, 3), recall_transfer(mistake))
+      expect date_at(b.outlook(), "next_delivery.due_on") == march(3) and b.to_send() == [40_000]
+    } else {
+      _ = (cancel_run(1), recall_transfer(mistake))
+      expect get_run(1).json_at("schools") == "[]"
+    }
+
+    expect b.outlook().int_at("owed_grams") == 0
+  })
+}
+
+type Change = move_run | cancel_run | move_alone | pass_a_week
+
+// A wrong receipt stands during each change that's marked, unless the delivery is gone by then or
+// is being moved alone. Returns the loading list and the outlooks.
+fn outcome_of(changes: [(Change, Bool)]) -> List<Text> {
+  var outcome = List<Text>()
+  with_daily_lunch(() => {
+    (a, delivery) = add_run_for_one()
+    var mistake: Int? = none, today = 1
+    for at, (change, is_marked) in changes {
+      if not is_marked or change == :move_alone {
+        if mistake.take() is some(id) { expect a.take_back(id).status() == 204 }
+      } else if not a.to_send().is_empty() {
+        mistake = a.receive(1, 20_000, delivery).int_at("id")
+      }
+
+      match change {
+        :move_run => expect move_run(1, today + at + 1).status() == 200
+        :cancel_run => expect cancel_run(1).status() == 200
+        :move_alone => _ = a.move_delivery(delivery, today + 9)
+        :pass_a_week => {
+          move_clock(24h * 7)
+          today += 7
+        }
+      }
+    }
+
+    if mistake is some(id) { expect a.take_back(id).status() == 204 }
+    outcome = [get_run(1).body, district().get("/outlook").body]
+  })
+
+  outcome
+}
+
+test "a receipt that's taken back leaves no trace, whatever was done to its run meanwhile" {
+  set_time_limit(10m)
+  var rng = random.new(each(0..60))
+  changes = List.filled_by(4, _ => (Change.all[max(rng.between(-1, 3), 0)], rng.chance(0.7)))
+  expect outcome_of(changes) == outcome_of(changes.map(((change, _)) => (change, false)))
 }

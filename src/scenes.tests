@@ -143,6 +143,13 @@ pub fn with_daily_lunch(scene: fn()) {
   })
 }
 
+// The school joins on the 1st with this much rice, and has no delivery.
+pub fn holding(name: Str, kg: Int) -> School {
+  school = add_school(name)
+  expect school.receive(1, kg * 1_000).status() == 201
+  school
+}
+
 // The school joins on the 1st with this much rice, and has one delivery of 200 kg to come. Returns
 // the school and that delivery's id.
 pub fn add_stocked(name: Str, grams: Int, due_on: Int) -> (School, Int) {
