@@ -43,3 +43,22 @@ pub fn stops(loading_list: Reply) -> List<ListedStop> { items<ListedStop>(loadin
 pub fn planned(loading_list: Reply) -> List<Int> {
   stops(loading_list).map(stop => stop.planned_grams)
 }
+
+pub data Lunch { day: Date, grams: Int }
+pub data Expected { id: Int, due_on: Date, grams: Int }
+
+pub data Outlook is Json {
+  school_id: Int,
+  stock_grams: Int,
+  incoming_grams: Int,
+  owed_grams: Int,
+  unrecorded_days: List<Date>,
+  next_lunch: Lunch?,
+  last_covered_day: Date?,
+  first_short_day: Date?,
+  next_delivery: Expected?,
+  gap_grams: Int,
+  spare_grams: Int,
+}
+
+pub data Reviewed is Json { day: Date, school_id: Int, above_allowance_grams: Int, lost_grams: Int }
