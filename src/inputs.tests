@@ -4,8 +4,8 @@ import server/scenarios { TestClient }
 import server/test_db
 import ./rules/examples { march }
 import ./scenes {
-  add_stocked, ask_for_proposals, by_age, district, post_run, propose_one, run_body, school_details,
-  with_daily_lunch,
+  add_stocked, ask_for_proposals, by_age, district, holding, post_run, propose_one, run_body,
+  school_details, with_daily_lunch,
 }
 
 with scenarios, Keys, KeyChecks = scenes.test_keys()
@@ -33,6 +33,21 @@ test "a parameter in the wrong place is refused, and changes nothing" {
     expect replies.map(reply => reply.status()) == [400, 400, 400, 400, 400]
     expect district_view() == before
     expect a.cook.post(send, `{}`).status() == 204 and a.stock() == 50_000
+  })
+}
+
+test "a caller who may not write is told that, and not about a stray parameter" {
+  with_daily_lunch(() => {
+    (a, b) = (holding("A", 100), holding("B", 100))
+    path = "{a.path}/days/{march(1)}/use?x=1"
+    for (caller, status) in [(district(), 403), (b.cook, 404), (a.cook, 400)] {
+      expect caller.put(path, `{"grams":1000}`).status() == status
+    }
+
+    expect a.stock() == 100_000
+    for (caller, status) in [(a.cook, 403), (district(), 400)] {
+      expect caller.post("/proposals?x=1", "").status() == status
+    }
   })
 }
 

@@ -3,7 +3,7 @@ import keys { KeyChecks }
 import random { Rng }
 import tasks
 import server/scenarios { move_clock }
-import ./listings { planned }
+import ./listings { planned, stops }
 import ./rules/examples { march }
 import ./scenes {
   School, add_school, add_stocked, ask_for_at_least, cancel_run, date_at, district, get_run,
@@ -62,6 +62,22 @@ test "an overdue delivery that a receipt emptied is overdue again once that's ta
     expect b.stock() == 25_000 and b.standing(late) == (200_000, none)
     expect b.outlook().int_at("owed_grams") == 0 and b.outlook().int_at("gap_grams") == 15_000
     _ = propose_kg(15, a)
+  })
+}
+
+test "one take-back reopens every overdue delivery that the receipt emptied" {
+  with_daily_lunch(() => {
+    a = add_school("A")
+    (first, second, third) = (a.schedule(1, 40_000), a.schedule(1, 30_000), a.schedule(2, 25_000))
+    move_clock(24h)
+    mistake = a.receive(2, 250_000, third).int_at("id")
+    _ = a.receive(2, 25_000, third)
+    expect a.standing(first) == (none, 0) and a.standing(second) == (none, 0)
+
+    expect a.take_back(mistake).status() == 204
+    expect a.to_send() == [40_000, 30_000] and a.outlook().int_at("owed_grams") == 0
+    receipts = a.cook.get("{a.path}/receipts")
+    expect receipts.int_at("items.size") == 1 and receipts.int_at("items.0.grams") == 25_000
   })
 }
 
@@ -279,6 +295,41 @@ test "a delivery that loses its last receipt is canceled if its run has been" {
     expect a.cook.get("{a.path}/deliveries").json_at("items") == "[]"
     expect a.outlook().int_at("owed_grams") == 0
     expect planned(post_run(5, 35, school_ids: [1], reserve_lunches: 0)) == [200_000]
+  })
+}
+
+test "a canceled run's delivery can be corrected only if the right receipt is entered first" {
+  with_daily_lunch(() => {
+    (a, delivery) = add_run_for_one()
+    mistake = a.receive(1, 20_000, delivery).int_at("id")
+    _ = cancel_run(1)
+    if each(true, false) {
+      expect a.receive(1, 200_000, delivery).status() == 201
+        and a.take_back(mistake).status() == 204
+      expect stops(get_run(1)).map(stop => stop.received_grams) == [200_000]
+      expect a.stock() == 350_000 and a.outlook().int_at("owed_grams") == 0
+    } else {
+      expect a.take_back(mistake).status() == 204
+        and a.receive(1, 200_000, delivery).status() == 404
+      expect a.stock() == 150_000
+    }
+  })
+}
+
+test "a delivery that follows its run to a day that has passed is overdue" {
+  with_daily_lunch(() => {
+    (a, delivery) = add_run_for_one()
+    mistake = a.receive(1, 20_000, delivery).int_at("id")
+    _ = move_run(1, 2)
+    move_clock(48h)
+    expect a.take_back(mistake).status() == 204
+    outlook = a.outlook()
+    expect outlook.int_at("next_delivery.grams") == 200_000
+    expect date_at(outlook, "next_delivery.due_on") == march(2)
+    expect outlook.int_at("spare_grams") == 0 and outlook.int_at("gap_grams") == 0
+
+    _ = move_run(1, 5)
+    expect a.outlook().int_at("spare_grams") == 100_000
   })
 }
 

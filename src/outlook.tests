@@ -3,8 +3,8 @@ import keys { KeyChecks }
 import server/scenarios { move_clock }
 import ./rules/examples { march }
 import ./scenes {
-  School, add_school, add_stocked, by_age, date_at, district, set_mark, with_daily_lunch,
-  with_portions,
+  School, add_school, add_stocked, by_age, date_at, district, school_details, set_mark,
+  with_daily_lunch, with_portions,
 }
 
 with scenarios, Keys, KeyChecks = scenes.test_keys()
@@ -146,5 +146,50 @@ test "each age group is planned for its most in the five latest days that had me
     // A day that's corrected to no meals gives its place back to an earlier one.
     _ = aluva.serve(2, by_age(0, 0, 0))
     expect aluva.outlook().int_at("next_lunch.grams") == 14_000
+  })
+}
+
+fn gap_and_spare(school: School) -> (Int, Int) {
+  outlook = school.outlook()
+  (outlook.int_at("gap_grams"), outlook.int_at("spare_grams"))
+}
+
+test "past lunches are weighed at today's roll until their use is entered" {
+  with_daily_lunch(() => {
+    (a, _) = add_stocked("A", 74_000, due_on: 8)
+    move_clock(24h * 5)
+    expect gap_and_spare(a) == (6_000, 0)
+    _ = district().put(a.path, school_details("A", children: 80))
+    expect gap_and_spare(a) == (0, 10_000)
+    for day in 1..=5 { _ = a.cook_rice(day, 10_000) }
+    expect gap_and_spare(a) == (0, 0)
+  })
+}
+
+test "use that's corrected to nothing still takes its day off the plan" {
+  with_daily_lunch(() => {
+    (a, _) = add_stocked("A", 50_000, due_on: 5)
+    move_clock(24h)
+    _ = (a.cook_rice(2, 10_000), a.cook_rice(2, 0), a.cook_rice(1, 10_000))
+    expect date_at(a.outlook(), "next_lunch.day") == march(3) and gap_and_spare(a) == (0, 10_000)
+    _ = a.cook_rice(2, 10_000)
+    expect gap_and_spare(a) == (0, 0)
+  })
+}
+
+test "a closed day that was set aside is a lunch for as long as it has meals" {
+  with_daily_lunch(() => {
+    (a, _) = add_stocked("A", 100_000, due_on: 5)
+    _ = (set_mark(1, 1, "closed"), a.serve(1, by_age(0, 0, 0)))
+    move_clock(24h)
+    _ = a.cook_rice(2, 10_000)
+    expect gap_and_spare(a) == (0, 60_000)
+
+    _ = a.serve(1, by_age(0, 60, 0))
+    expect a.outlook().json_at("unrecorded_days") == `["2027-03-01"]`
+    expect gap_and_spare(a) == (0, 50_000)
+
+    _ = a.serve(1, by_age(0, 0, 0))
+    expect a.outlook().json_at("unrecorded_days") == "[]" and gap_and_spare(a) == (0, 60_000)
   })
 }

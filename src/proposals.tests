@@ -336,3 +336,15 @@ test "a school whose delivery is due today gives nothing until it has come" {
     expect open_proposals() == [(2, a.id, b.id, 90_000)]
   })
 }
+
+test "a gap is split among givers when the first runs out of spare rice" {
+  with_daily_lunch(() => {
+    (a, _) = add_stocked("A", 100_000, due_on: 5)
+    (b, _) = add_stocked("B", 100_000, due_on: 5)
+    (c, _) = add_stocked("C", 10_000, due_on: 5)
+    (d, _) = add_stocked("D", 10_000, due_on: 5)
+    expect ask_for_proposals().json_at("unbridged") == "[]"
+    expect open_proposals()
+      == [(1, a.id, c.id, 40_000), (2, a.id, d.id, 10_000), (3, b.id, d.id, 30_000)]
+  })
+}
