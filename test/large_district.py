@@ -5,36 +5,13 @@ They're all near each other, the deliveries are as far off as is allowed, and ma
 """
 import collections
 import datetime
-import json
-import os
-import subprocess
 import time
-import urllib.error
-import urllib.request
 from concurrent.futures import ThreadPoolExecutor
+
+from service import call, day, every_item, running_server
 
 SCHOOLS = 2000
 LOSS = 3_000_000  # most of what a giver can spare
-ADMIN = "the-admin-token-for-this-script"
-KERALA = datetime.timezone(datetime.timedelta(minutes=330))
-
-
-def day(ahead):
-    return str(datetime.datetime.now(KERALA).date() + datetime.timedelta(days=ahead))
-
-
-def call(method, path, body=None, token=ADMIN):
-    request = urllib.request.Request(
-        os.environ["URL"] + path,
-        method=method,
-        data=None if body is None else json.dumps(body).encode(),
-        headers={"authorization": f"Bearer {token}", "content-type": "application/json"},
-    )
-    try:
-        with urllib.request.urlopen(request, timeout=60) as reply:
-            return json.loads(reply.read() or "null")
-    except urllib.error.HTTPError as error:
-        raise AssertionError(f"{method} {path}: {error.code} {error.read()}") from None
 
 
 def timed(method, path, body=None):
@@ -42,15 +19,6 @@ def timed(method, path, body=None):
     reply = call(method, path, body)
     print(f"{method} {path}: {time.monotonic() - start:.2f} s")
     return reply
-
-
-def every_item(path):
-    items, after = [], ""
-    while after is not None:
-        page = call("GET", f"{path}?after={after}")
-        items += page["items"]
-        after = page.get("next")
-    return items
 
 
 def by_age(*counts):
@@ -178,20 +146,5 @@ def plan_a_run(pool, cooks):
     assert timed("POST", f"{path}/cancel")["schools"] == []
 
 
-def wait_until_up():
-    for _ in range(300):
-        try:
-            return urllib.request.urlopen(os.environ["URL"] + "/healthz", timeout=5).close()
-        except OSError:
-            time.sleep(0.1)
-    raise AssertionError("the server didn't start")
-
-
-server = subprocess.Popen([os.environ["PROGRAM"]], env={**os.environ, "ADMIN_TOKEN": ADMIN})
-try:
-    wait_until_up()
-    with ThreadPoolExecutor(4) as pool:
-        exercise(pool)
-finally:
-    server.terminate()
-    server.wait()
+with running_server(), ThreadPoolExecutor(4) as pool:
+    exercise(pool)

@@ -3,34 +3,11 @@
 
 Rounds and runs have to answer the same, and about as fast, once every closed day has 0 meals.
 """
-import datetime
-import json
 import os
 import subprocess
 import time
-import urllib.error
-import urllib.request
 
-ADMIN = "the-admin-token-for-this-script"
-KERALA = datetime.timezone(datetime.timedelta(minutes=330))
-
-
-def day(ahead):
-    return str(datetime.datetime.now(KERALA).date() + datetime.timedelta(days=ahead))
-
-
-def call(method, path, body=None):
-    request = urllib.request.Request(
-        os.environ["URL"] + path,
-        method=method,
-        data=None if body is None else json.dumps(body).encode(),
-        headers={"authorization": f"Bearer {ADMIN}", "content-type": "application/json"},
-    )
-    try:
-        with urllib.request.urlopen(request, timeout=60) as reply:
-            return json.loads(reply.read() or "null")
-    except urllib.error.HTTPError as error:
-        raise AssertionError(f"{method} {path}: {error.code} {error.read()}") from None
+from service import call, day, every_item, running_server
 
 
 def sql(*statements):
@@ -94,11 +71,7 @@ def exercise():
 
     outcome = timed("round", "POST", "/proposals")
     assert outcome == {"proposed": 1000, "withdrawn": 0, "unbridged": [], "without_delivery": []}, outcome
-    after = ""
-    while after is not None:
-        page = call("GET", f"/transfers?after={after}")
-        assert {(each["grams"], each["state"]) for each in page["items"]} == {(40_000, "proposed")}
-        after = page.get("next")
+    assert {(each["grams"], each["state"]) for each in every_item("/transfers")} == {(40_000, "proposed")}
 
     run = timed("make", "POST", "/runs", {"due_on": day(4), "covers_through": day(19), "reserve_lunches": 0})
     path = f"/runs/{run['id']}"
@@ -118,19 +91,5 @@ def compare():
     assert sum(exercise().values()) < 3 * sum(without.values())
 
 
-def wait_until_up():
-    for _ in range(300):
-        try:
-            return urllib.request.urlopen(os.environ["URL"] + "/healthz", timeout=5).close()
-        except OSError:
-            time.sleep(0.1)
-    raise AssertionError("the server didn't start")
-
-
-server = subprocess.Popen([os.environ["PROGRAM"]], env={**os.environ, "ADMIN_TOKEN": ADMIN})
-try:
-    wait_until_up()
+with running_server():
     compare()
-finally:
-    server.terminate()
-    server.wait()
