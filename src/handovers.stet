@@ -6,9 +6,9 @@ import server/row
 import server/verbs { Verbs }
 import ./access { Cook, District, Table, TransferRows }
 import ./clock
+import ./delivery_life
 import ./inputs { NoBody, NoQuery }
 import ./proposals
-import ./receipts
 import ./rules/books { NotInStock }
 import ./rules/transfer { Exchange, OutOfTurn, Step, Transfer }
 import ./stock
@@ -50,7 +50,14 @@ fn take_step(edit tx: Tx, transfers: Table<TransferRows>, id: Int, step: Step) {
   }
 
   (giver, receiver) = access.parties_to(found)
-  for school in [giver, receiver] { receipts.close_empty_deliveries(edit tx, school) }
+  delivery_life.around_step(edit tx, giver, receiver, step, same => {
+    save_step(edit same, transfers, found, step)
+  })
+}
+
+// Returns the number that the transfer was given when it was sent.
+fn save_step(edit tx: Tx, transfers: Table<TransferRows>, found: Transfer, step: Step) -> Int {
+  (giver, receiver) = access.parties_to(found)
   var exchange = Exchange {
     transfer: found,
     giver: stock.load(edit tx, giver),
@@ -66,12 +73,9 @@ fn take_step(edit tx: Tx, transfers: Table<TransferRows>, id: Int, step: Step) {
 
   stock.save(edit tx, giver, exchange.giver)
   stock.save(edit tx, receiver, exchange.receiver)
-  sent_entry = row.required(tx.execute_one<Int>("""
+  row.required(tx.execute_one<Int>("""
     update {transfers} set state = {exchange.transfer.state}, changed_on = {clock.today()},
       sent_entry = case when {step == :send} then nextval('entry_number') else sent_entry end
-    where id = {id} returning sent_entry
+    where id = {found.id} returning sent_entry
     """))
-  if step == :recall {
-    receipts.reopen_deliveries(edit tx, receiver, undone_entry: sent_entry)
-  }
 }

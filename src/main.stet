@@ -14,6 +14,7 @@ import ./calendars
 import ./database
 import ./days
 import ./deliveries
+import ./delivery_life
 import ./handovers
 import ./outlook
 import ./portions
@@ -33,10 +34,8 @@ claim before transfer.Exchange.advance(exchange, step) inside db.change {
 
 // Nor does one move a transfer before it has closed both schools' empty deliveries.
 claim before transfer.Exchange.advance(exchange, _) inside db.change {
-  (any receipts.close_empty_deliveries(_, school) returned _ {
-    school.id == exchange.transfer.giver_id
-  })
-    and (any receipts.close_empty_deliveries(_, school) returned _ {
+  (any delivery_life.catch_up(_, school) returned _ { school.id == exchange.transfer.giver_id })
+    and (any delivery_life.catch_up(_, school) returned _ {
       school.id == exchange.transfer.receiver_id
     })
 }

@@ -12,10 +12,10 @@ import server/verbs { Verbs }
 import ./access { District, Paging }
 import ./clock
 import ./deliveries { NewDate }
+import ./delivery_life
 import ./inputs { NoBody, NoQuery }
 import ./kitchens
 import ./portions
-import ./receipts
 import ./rules/calendar { year_in_days }
 import ./rules/kitchen { Kitchen }
 import ./rules/sizing { ReserveLunches, SackGrams, Target }
@@ -95,7 +95,7 @@ data NewDelivery is Row {
 }
 
 fn add_run(district: District, edit tx: Tx, new: NewRun, _: NoQuery) -> Created<LoadingList> {
-  deliveries.check_due_on(new.due_on)
+  delivery_life.check_due_on(new.due_on)
   check_covers(new.due_on, new.covers_through)
   target = new.target()
   school_ids =
@@ -148,94 +148,37 @@ fn resize(district: District, edit tx: Tx, id: Int, _: NoQuery, _: NoBody) -> Lo
     fail error.conflict("The days that this run covers are over.", code: "bad_day")
   }
 
-  // Nothing has to be closed first, since a new weight can't put rice on another that's empty.
-  stops = load_stops(district, edit tx, id)
-  loaded = kitchens.load_by_id(edit tx, stops.map(stop => stop.school_id))
   settings = portions.load(edit tx)
-  open = stops.filter(stop => stop.is_open(loaded[stop.school_id]))
-  note_overdue(district, edit tx, open, loaded)
-  ids = open.map(stop => stop.delivery.id)
-  weights = open.map(stop => {
-    target.grams_for(loaded[stop.school_id], settings, stop.delivery.due_on, stop.delivery.id)
+  delivery_life.resize_run(district, edit tx, id, (loaded, delivery) => {
+    target.grams_for(loaded, settings, delivery.due_on, delivery.id)
   })
 
-  tx.execute("""
-    update {access.all_deliveries(district)}
-    set planned_grams = ({weights}::bigint[])[array_position({ids}::bigint[], id)]
-    where id = any({ids})
-    """)
   loading_list(district, edit tx, id)
 }
 
 fn move(district: District, edit tx: Tx, id: Int, new: NewDate, _: NoQuery) -> LoadingList {
-  deliveries.check_due_on(new.due_on)
+  delivery_life.check_due_on(new.due_on)
   check_covers(new.due_on, find(district, edit tx, id).covers_through)
-  waiting = prepare_to_change(district, edit tx, id)
+  delivery_life.move_run(district, edit tx, id, new.due_on)
   tx.must_change("update {access.runs(district)} set due_on = {new.due_on} where id = {id}")
-  tx.execute("""
-    update {access.all_deliveries(district)} set due_on = {new.due_on}, was_overdue = false
-    where id = any({waiting})
-    """)
-  tx.execute("""
-    update {access.all_deliveries(district)} set missed_move = true
-    where run_id = {id} and id <> all({waiting})
-    """)
   loading_list(district, edit tx, id)
 }
 
 fn cancel(district: District, edit tx: Tx, id: Int, _: NoQuery, _: NoBody) -> LoadingList {
-  waiting = prepare_to_change(district, edit tx, id)
-  tx.execute("delete from {access.all_deliveries(district)} where id = any({waiting})")
-  tx.execute(
-    "update {access.all_deliveries(district)} set missed_cancel = true where run_id = {id}"
-  )
+  delivery_life.cancel_run(district, edit tx, id)
   loading_list(district, edit tx, id)
-}
-
-// Returns the ids of the deliveries to move or cancel. A make-up that leaves one goes on the next,
-// which mustn't be one that nobody will send. Each closing has the database add up all of that
-// school's records, so the other schools' are left for later.
-fn prepare_to_change(district: District, edit tx: Tx, run: Int) -> List<Int> {
-  stops = load_stops(district, edit tx, run)
-  loaded = kitchens.load_by_id(edit tx, stops.map(stop => stop.school_id))
-  open = stops.filter(stop => stop.is_open(loaded[stop.school_id]))
-  note_overdue(district, edit tx, open, loaded)
-  for stop in open {
-    if loaded[stop.school_id].lapsed_deliveries().any(each => each.due_on >= stop.delivery.due_on) {
-      receipts.close_empty_deliveries(
-        edit tx,
-        access.open_school(district, edit tx, stop.school_id),
-      )
-    }
-  }
-
-  open.map(stop => stop.delivery.id)
-}
-
-fn note_overdue(district: District, edit tx: Tx, stops: [Stop], loaded: Map<Int, Kitchen>) {
-  overdue = stops.flat_map(stop => loaded[stop.school_id].overdue_deliveries())
-  deliveries.note_overdue(edit tx, access.all_deliveries(district), overdue)
-}
-
-// A change to a run leaves alone what has arrived, and what's empty and past its day. A move or a
-// cancel reaches those in `deliveries.wait_again`, if they turn out to be still to come.
-fn Stop.is_open(self, kitchen: Kitchen) -> Bool {
-  @delivery.received_grams is none
-    and not kitchen.lapsed_deliveries().any(each => each.id == @delivery.id)
 }
 
 // ## The loading list
 
-// One of a run's deliveries.
-data Stop is Row { school_id: Int, name: Text, delivery: deliveries.Stored }
+// One of a run's deliveries, with its school's name.
+data Stop is Row { name: Text, delivery: delivery_life.Stored }
 
 fn load_stops(district: District, edit tx: Tx, run: Int) -> List<Stop> {
   tx.all<Stop>("""
-    select delivery.*,
-      (select name from {access.all_schools(district)} where school.id = delivery.school_id) as name,
-      (select sum(grams)::bigint from {access.all_receipts(district)}
-       where delivery_id = delivery.id) as received_grams
-    from {access.all_deliveries(district)} where run_id = {run} order by run_position
+    select stored.*,
+      (select name from {access.all_schools(district)} where school.id = stored.school_id) as name
+    from {delivery_life.of_run(district, run)} stored order by run_position
     """)
 }
 
@@ -261,7 +204,7 @@ data LoadingList is Json { run: format.Flat<Run>, grams_to_send: Int, schools: L
 fn Stop.line(self, kitchen: Kitchen, sack_grams: SackGrams) -> Line {
   to_send = kitchen.grams_to_send(@delivery.id)
   Line {
-    school_id: @school_id,
+    school_id: @delivery.school_id,
     name: @name,
     delivery_id: @delivery.id,
     due_on: @delivery.due_on,
@@ -276,8 +219,8 @@ fn Stop.line(self, kitchen: Kitchen, sack_grams: SackGrams) -> Line {
 fn loading_list(district: District, edit tx: Tx, id: Int) -> LoadingList {
   run = find(district, edit tx, id)
   stops = load_stops(district, edit tx, id)
-  loaded = kitchens.load_by_id(edit tx, stops.map(stop => stop.school_id))
-  lines = stops.map(stop => stop.line(loaded[stop.school_id], run.sack_grams))
+  loaded = kitchens.load_by_id(edit tx, stops.map(stop => stop.delivery.school_id))
+  lines = stops.map(stop => stop.line(loaded[stop.delivery.school_id], run.sack_grams))
   LoadingList {
     run: format.Flat(run),
     grams_to_send: lines.sum(line => line.grams_to_send else 0),
