@@ -9,12 +9,14 @@ import ./clock
 import ./periods { Period }
 import ./portions
 import ./rules/books { Books }
+import ./rules/holds { Party }
 import ./rules/kitchen { Kitchen }
-import ./rules/matching { Candidate, Party }
+import ./rules/matching { Candidate }
 import ./rules/place { Place }
 import ./rules/plan { Plan, recent_days }
 import ./rules/rice { Children, Grams }
 import ./rules/supply { Scheduled }
+import ./rules/tallies
 import ./rules/transfer { Transfer }
 
 data SchoolRow is Row { id: Int, roll: Children, books: Books, joined_on: Date, last_use: Date? }
@@ -75,13 +77,13 @@ pub fn load_parties(edit tx: Tx, ids: [Int]) -> List<Party> {
   claim if succeeds {
     any load_proposals(_, _) returned open {
       every party in result {
-        party.asked_grams == matching.open_from(party.kitchen.school, open)
-          and party.offered_grams == matching.open_to(party.kitchen.school, open)
+        party.asked_grams == tallies.open_from(party.kitchen.school, open)
+          and party.offered_grams == tallies.open_to(party.kitchen.school, open)
       }
     }
   }
 
-  tally = matching.tally(load_proposals(edit tx, ids))
+  tally = tallies.tally(load_proposals(edit tx, ids))
 
   var parties = List<Party>()
   for loaded in take load(edit tx, ids) {

@@ -9,7 +9,9 @@ import ./access { District }
 import ./clock
 import ./inputs { NoBody }
 import ./kitchens
+import ./rules/holds
 import ./rules/matching { Candidate, LeastKg, Proposal }
+import ./rules/revisions
 import ./rules/transfer { Transfer }
 
 pub fn add_routes(edit router: http.Router<Text>) {
@@ -46,7 +48,7 @@ fn propose(
   open = tx.all<Transfer>("select * from {transfers} where state = 'proposed' order by id")
   schools = kitchens.load_candidates(edit tx)
   proposals = matching.propose(schools, open, F64(round.within_km), round.least_kg)
-  revision = matching.revise(open, proposals.map(each => each.terms(schools)))
+  revision = revisions.revise(open, proposals.map(each => each.terms(schools)))
 
   tx.execute("""
     update {transfers} set state = 'withdrawn', changed_on = {today}
@@ -80,7 +82,7 @@ pub fn find_stale(edit tx: Tx, transfers: [Transfer]) -> List<Int> {
   // The answer is the rule's, about every one that's proposed, and on schools that were just
   // loaded.
   claim if succeeds {
-    any matching.stale(parties, checked) returned ids {
+    any holds.stale(parties, checked) returned ids {
       ids == result
         and (every each in transfers { each.state != :proposed or checked.has(each) })
         and (any kitchens.load_parties(_, _) returned loaded { identical(loaded, parties) })
@@ -89,5 +91,5 @@ pub fn find_stale(edit tx: Tx, transfers: [Transfer]) -> List<Int> {
 
   open = transfers.filter(each => each.state == :proposed)
   schools = open.map(each => each.giver_id) + open.map(each => each.receiver_id)
-  matching.stale(kitchens.load_parties(edit tx, schools), open)
+  holds.stale(kitchens.load_parties(edit tx, schools), open)
 }

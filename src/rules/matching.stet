@@ -1,124 +1,25 @@
-// Which schools to ask for rice, and for how much.
+// How a round shares out the spare rice: which schools to ask, and for how much.
 import time { Date }
 import ./kitchen { Kitchen }
 import ./place { Place, km_between }
+import ./revisions { Terms }
 import ./rice { Grams }
+import ./tallies { open_to, tally }
 import ./transfer { Transfer }
-
-// ## Between rounds
-
-// A kitchen, and its part in the proposals that are already open.
-pub data Party { kitchen: Kitchen, asked_grams: Grams, offered_grams: Grams }
-
-// The rice in open proposals, by the id of the school.
-pub data Tally { asked: Map<Int, Grams> = Map(), offered: Map<Int, Grams> = Map() }
-
-pub spec fn open_from(giver: Int, transfers: [Transfer]) -> Int {
-  transfers.sum(each => if each.state == :proposed and each.giver_id == giver {
-    each.grams
-  } else {
-    0
-  })
-}
-
-pub spec fn open_to(receiver: Int, transfers: [Transfer]) -> Int {
-  transfers.sum(each => if each.state == :proposed and each.receiver_id == receiver {
-    each.grams
-  } else {
-    0
-  })
-}
-
-pub fn tally(transfers: [Transfer]) -> Tally {
-  claim every school: Int {
-    (result.asked.get(school) else 0) == open_from(school, transfers)
-      and (result.offered.get(school) else 0) == open_to(school, transfers)
-  }
-
-  var open = Tally {}
-  for done, each in transfers {
-    invariant every school: Int {
-      (open.asked.get(school) else 0) == open_from(school, transfers[..done])
-        and (open.offered.get(school) else 0) == open_to(school, transfers[..done])
-    }
-
-    if each.state != :proposed { continue }
-    open.asked.get_or_insert(each.giver_id, 0) += each.grams
-    open.offered.get_or_insert(each.receiver_id, 0) += each.grams
-  }
-
-  open
-}
-
-// What its deliveries would still bring, after repaying all that it has been offered.
-fn Party.credit(self) -> Int { @kitchen.deliveries.sum(each => each.grams) - @offered_grams }
-
-// A proposal can go stale, as when the giver's own delivery slips or the receiver's arrives.
-fn still_stands(giver: Party, receiver: Party) -> Bool {
-  claim if result and giver.asked_grams > 0 { giver.kitchen.lasts_without(giver.asked_grams) }
-
-  giver.asked_grams <= giver.kitchen.spare()
-    and receiver.kitchen.gap() > 0
-    and receiver.credit() >= 0
-}
-
-spec fn Party.objects_to(self, proposal: Transfer) -> Bool {
-  (@kitchen.school == proposal.giver_id and not @kitchen.lasts_without(@asked_grams))
-    or (@kitchen.school == proposal.receiver_id
-      and (@kitchen.gap() == 0 or not @kitchen.can_repay(@offered_grams)))
-}
-
-// Returns the ids of the proposals that no longer stand. `parties` has to have all of their
-// schools.
-pub fn stale(parties: [Party], proposals: [Transfer]) -> List<Int> {
-  // Any other is from a giver that can spare all it has been asked for, to a school that has a gap
-  // and can repay all it has been offered.
-  claim every each in proposals {
-    result.has(each.id)
-      or ((any giver in parties {
-        giver.kitchen.school == each.giver_id
-          and (giver.asked_grams == 0 or giver.kitchen.lasts_without(giver.asked_grams))
-      })
-        and (any receiver in parties {
-          receiver.kitchen.school == each.receiver_id
-            and receiver.kitchen.gap() > 0
-            and receiver.kitchen.can_repay(receiver.offered_grams)
-        }))
-  }
-
-  // And none is held without one of those reasons.
-  claim every id in result {
-    any each in proposals {
-      each.id == id and any party in parties { party.objects_to(each) }
-    }
-  }
-
-  var position = Map<Int, Size>()
-  for at, party in parties {
-    invariant every school, found in position {
-      found < parties.size and parties[found].kitchen.school == school
-    }
-
-    position[party.kitchen.school] = at
-  }
-
-  var ids = List<Int>()
-  for each in proposals {
-    if not still_stands(parties[position[each.giver_id]], parties[position[each.receiver_id]]) {
-      ids.push(each.id)
-    }
-  }
-
-  ids
-}
-
-// ## A round
 
 // A school as a round sees it, which is as if no proposal were open.
 pub data Candidate { kitchen: Kitchen, place: Place, has_declined_today: Bool = false }
 
 // The giver and the receiver are positions in the list of schools.
 pub data Proposal { giver: Size, receiver: Size, grams: Grams }
+
+pub fn Proposal.terms(self, schools: [Candidate]) -> Terms {
+  Terms {
+    giver_id: schools[@giver].kitchen.school,
+    receiver_id: schools[@receiver].kitchen.school,
+    grams: @grams,
+  }
+}
 
 // Proposals are in whole kilograms, so that nobody is sent across town for a handful.
 const kilogram = 1_000
@@ -147,7 +48,7 @@ fn Candidate.caps(self, open: [Transfer]) -> Caps? {
   tally(open.filter(each => each.giver_id == @kitchen.school)).offered
 }
 
-spec fn Candidate.open_to(self, receiver: Candidate, open: [Transfer]) -> Int {
+spec fn Candidate.had_open_for(self, receiver: Candidate, open: [Transfer]) -> Int {
   open_to(receiver.kitchen.school, open.filter(each => each.giver_id == @kitchen.school))
 }
 
@@ -206,7 +107,7 @@ pub fn propose(
   claim has_no_pair_twice(result)
   claim every each in result {
     if schools[each.giver].has_declined_today {
-      each.grams <= schools[each.giver].open_to(schools[each.receiver], open)
+      each.grams <= schools[each.giver].had_open_for(schools[each.receiver], open)
     }
   }
 
@@ -230,7 +131,7 @@ pub fn propose(
         and schools[each.receiver].kitchen.can_repay(offered_to(each.receiver, result) + 1_000) {
       schools[each.giver].kitchen.spare() - asked_of(each.giver, result) < 1_000
         or (schools[each.giver].has_declined_today
-          and schools[each.giver].open_to(schools[each.receiver], open) - each.grams < 1_000)
+          and schools[each.giver].had_open_for(schools[each.receiver], open) - each.grams < 1_000)
     }
   }
 
@@ -243,7 +144,8 @@ pub fn propose(
           and are_near(schools, giver, receiver, within_km) {
         schools[giver].kitchen.spare() - asked_of(giver, result) < least
           or (schools[giver].has_declined_today
-            and schools[giver].open_to(schools[receiver], open) - between(giver, receiver, result)
+            and schools[giver].had_open_for(schools[receiver], open)
+                - between(giver, receiver, result)
               < least)
       }
     }
@@ -491,56 +393,4 @@ fn nearest_givers(schools: [Candidate], left: [Grams], to: Place, within_km: F64
   }
 
   near.sorted_by(((km, _)) => km).map(((_, at)) => at)
-}
-
-// ## Replacing the open proposals
-
-// Who is asked to give how much to whom, by the ids of the schools.
-pub data Terms { giver_id: Int, receiver_id: Int, grams: Grams }
-
-pub fn Proposal.terms(self, schools: [Candidate]) -> Terms {
-  Terms {
-    giver_id: schools[@giver].kitchen.school,
-    receiver_id: schools[@receiver].kitchen.school,
-    grams: @grams,
-  }
-}
-
-fn terms_of(transfer: Transfer) -> Terms {
-  Terms { giver_id: transfer.giver_id, receiver_id: transfer.receiver_id, grams: transfer.grams }
-}
-
-pub data Revision { withdrawn_ids: List<Int>, added: List<Terms> }
-
-spec fn is_first_match(open: [Transfer], at: Int, shares: [Terms]) -> Bool {
-  0 <= at < open.size
-    and shares.has(terms_of(open[at]))
-    and every earlier in 0..at { terms_of(open[earlier]) != terms_of(open[at]) }
-}
-
-// Returns the changes that leave just `shares` open. `open` has the oldest first.
-pub fn revise(open: [Transfer], shares: [Terms]) -> Revision {
-  // The oldest proposal that matches a share keeps its id, and every other is withdrawn.
-  claim every at, each in open {
-    is_first_match(open, at, shares) or result.withdrawn_ids.has(each.id)
-  }
-
-  claim every id in result.withdrawn_ids {
-    any at in 0..open.size { open[at].id == id and not is_first_match(open, at, shares) }
-  }
-
-  // The shares that had no match are added, in the order that they were served.
-  claim result.added == shares.filter(share => not open.any(each => terms_of(each) == share))
-
-  var unmatched = Set.of(shares), withdrawn_ids = List<Int>()
-  for done, each in open {
-    invariant every terms: Terms {
-      unmatched.has(terms)
-        == (shares.has(terms) and every earlier in 0..done { terms_of(open[earlier]) != terms })
-    }
-
-    if not unmatched.swap_remove(terms_of(each)) { withdrawn_ids.push(each.id) }
-  }
-
-  Revision { withdrawn_ids, added: shares.filter(share => unmatched.has(share)) }
 }

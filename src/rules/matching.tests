@@ -1,5 +1,5 @@
 import ./books { Books }
-import ./examples { march }
+import ./examples { march, proposed }
 import ./plan { Lunch }
 import ./rice { Children }
 import ./supply { Scheduled }
@@ -69,10 +69,6 @@ test "an overdue delivery is bridged for three more days, and a missing one isn'
   expect moves([party(0, 0, none), party(1, 900_000, 11)]).is_empty()
 }
 
-fn proposed(id: Int, giver_id: Int, receiver_id: Int, grams: Grams) -> Transfer {
-  Transfer { id, giver_id, receiver_id, grams, state: :proposed }
-}
-
 test "open proposals only count for a school that declined, and then all of them to that receiver" {
   var parties = [party(0, 0, 14), party(1, 900_000, 11)]
   parties[1].kitchen.school = 1
@@ -116,15 +112,6 @@ test "a share from a school that declined is raised no further than it had open"
   expect moves(parties, open, least_kg: 10) == [(1, 0, 10_000)]
   expect moves(parties, open, least_kg: 12) == [(1, 0, 12_000)]
   expect moves(parties, open, least_kg: 13).is_empty()
-}
-
-test "the oldest of two proposals that match keeps its id, and two that only add up don't" {
-  open = [proposed(4, 1, 2, 10_000), proposed(9, 1, 2, 10_000)]
-  one = Terms { giver_id: 1, receiver_id: 2, grams: 10_000 }
-  expect revise(open, [one]) == Revision { withdrawn_ids: [9], added: [] }
-
-  both = Terms { ..one, grams: 20_000 }
-  expect revise(open, [both]) == Revision { withdrawn_ids: [4, 9], added: [both] }
 }
 
 type Km = Int where 0 <= it <= 25
