@@ -48,6 +48,13 @@ fn Candidate.caps(self, open: [Transfer]) -> Caps? {
   tally(open.filter(each => each.giver_id == @kitchen.school)).offered
 }
 
+// What one school may give and be offered in a round. Each field is from the method of that name.
+data Limits { can_give: Grams, caps: Caps?, wants: Grams, can_borrow: Grams }
+
+fn Candidate.limits(self, open: [Transfer]) -> Limits {
+  Limits { can_give: @can_give(), caps: @caps(open), wants: @wants(), can_borrow: @can_borrow() }
+}
+
 spec fn Candidate.had_open_for(self, receiver: Candidate, open: [Transfer]) -> Int {
   open_to(receiver.kitchen.school, open.filter(each => each.giver_id == @kitchen.school))
 }
@@ -151,11 +158,18 @@ pub fn propose(
     }
   }
 
-  limits = schools.map(school => school.can_give())
-  caps = schools.map(school => school.caps(open))
-  wants = schools.map(school => school.wants())
-  credits = schools.map(school => school.can_borrow())
-  share_out(schools, limits, caps, wants, credits, within_km, least_kg * kilogram)
+  limits = schools.map(school => school.limits(open))
+  proposals = share_out(schools, limits, within_km, least_kg * kilogram)
+
+  // This saves the prover a long search for why a share stops short.
+  prove every each in proposals {
+    if offered_to(each.receiver, proposals) < schools[each.receiver].kitchen.gap()
+        and schools[each.receiver].kitchen.can_repay(offered_to(each.receiver, proposals) + 1_000) {
+      offered_to(each.receiver, proposals) < limits[each.receiver].wants
+    }
+  }
+
+  proposals
 }
 
 // Unless a school declined, no gap has to wait for rice that an earlier round set aside.
@@ -182,84 +196,135 @@ spec fn has_no_pair_twice(proposals: [Proposal]) -> Bool {
 }
 
 // The school that will run out first is served first, from the nearest school outward. A share
-// that's raised to `least` can take a school past what it wants, but not past its credit.
+// that's raised to `least` can take a school past what it wants, but not past what it can borrow.
+// The claims are numbered, and each invariant says which it serves.
 fn share_out(
   schools: [Candidate],
-  limits: [Grams],
-  caps: [Caps?],
-  wants: [Grams],
-  credits: [Grams],
+  limits: [Limits],
   within_km: F64,
   least: Grams,
 ) -> List<Proposal> {
   proved require limits.size == schools.size
-    and caps.size == schools.size
-    and wants.size == schools.size
-    and credits.size == schools.size
-  proved require every at, limit in limits { limit % kilogram == 0 and wants[at] % kilogram == 0 }
-  proved require every at, credit in credits { credit % kilogram == 0 and wants[at] <= credit }
+  proved require every own in limits { own.can_give % kilogram == 0 and own.wants % kilogram == 0 }
+  proved require every own in limits {
+    own.can_borrow % kilogram == 0 and own.wants <= own.can_borrow
+  }
+
   proved require least > 0 and least % kilogram == 0
-  claim every at, limit in limits { asked_of(at, result) <= limit }
-  claim every at, credit in credits { offered_to(at, result) <= credit }
-  claim every at, want in wants { offered_to(at, result) <= want + least - kilogram }
-  claim every at, want in wants {
-    offered_to(at, result) <= want or has_share_of(least, at, result)
+
+  // 1. No school is asked for too much, or offered too much.
+  claim every at, own in limits { asked_of(at, result) <= own.can_give }
+  claim every at, own in limits { offered_to(at, result) <= own.can_borrow }
+  claim every at, own in limits { offered_to(at, result) <= own.wants + least - kilogram }
+
+  // 2. Only a raised share takes a school past what it wants.
+  claim every at, own in limits {
+    offered_to(at, result) <= own.wants or has_share_of(least, at, result)
   }
 
-  claim every each in result { each.suits(schools, limits, caps, wants, within_km, least) }
+  // 3. Each share is one that its two schools may have.
+  claim every each in result { each.suits(schools, limits, within_km, least) }
+
+  // 4. A giver is asked once for each receiver.
   claim has_no_pair_twice(result)
+
+  // 5. A share that leaves its receiver wanting is as large as it can be.
   claim every each in result {
-    offered_to(each.receiver, result) >= wants[each.receiver]
-      or asked_of(each.giver, result) == limits[each.giver]
-      or is_within(kilogram, caps[each.giver], schools[each.receiver], each.grams)
+    offered_to(each.receiver, result) >= limits[each.receiver].wants
+      or asked_of(each.giver, result) == limits[each.giver].can_give
+      or is_within(kilogram, limits[each.giver].caps, schools[each.receiver], each.grams)
   }
 
-  claim every receiver, want in wants {
-    every giver, limit in limits {
+  // 6. No further share could be made between two nearby schools.
+  claim every receiver, to in limits {
+    every giver, from in limits {
       if are_near(schools, giver, receiver, within_km) {
-        offered_to(receiver, result) >= want
-          or credits[receiver] - offered_to(receiver, result) <= least - kilogram
-          or limit - asked_of(giver, result) <= least - kilogram
-          or is_within(least, caps[giver], schools[receiver], between(giver, receiver, result))
+        offered_to(receiver, result) >= to.wants
+          or to.can_borrow - offered_to(receiver, result) <= least - kilogram
+          or from.can_give - asked_of(giver, result) <= least - kilogram
+          or is_within(least, from.caps, schools[receiver], between(giver, receiver, result))
       }
     }
   }
 
-  var left = copy limits, offered = List.filled(schools.size, 0), proposals = List<Proposal>()
-  receivers = by_urgency(schools, wants)
+  var left = limits.map(own => own.can_give), offered = List.filled(schools.size, 0)
+  var proposals = List<Proposal>()
+  receivers = by_urgency(schools, limits)
   for served, receiver in receivers {
+    // For 4: this receiver has no share yet.
+    invariant every each in proposals { receivers[..served].has(each.receiver) }
+
+    // For 6: it holds of the receivers that have been served.
     invariant every earlier in receivers[..served] {
       every giver in 0..schools.size {
         if are_near(schools, giver, earlier, within_km) {
-          offered[earlier] >= wants[earlier]
-            or credits[earlier] - offered[earlier] < least
+          offered[earlier] >= limits[earlier].wants
+            or limits[earlier].can_borrow - offered[earlier] < least
             or left[giver] < least
-            or is_within(least, caps[giver], schools[earlier], between(giver, earlier, proposals))
+            or is_within(
+              least,
+              limits[giver].caps,
+              schools[earlier],
+              between(giver, earlier, proposals),
+            )
         }
       }
     }
-
-    invariant every each in proposals { receivers[..served].has(each.receiver) }
 
     spec left_before = left
     spec offered_before = offered
     spec proposals_before = proposals
     givers = nearest_givers(schools, left, schools[receiver].place, within_km)
     for tried, giver in givers {
-      invariant every at in 0..schools.size {
-        left[at] <= left_before[at] and offered[at] >= offered_before[at]
+      // For all but 3 and 4: `left` and `offered` keep count of the proposals.
+      invariant every at, own in limits { asked_of(at, proposals) + left[at] == own.can_give }
+      invariant every at, grams in offered { offered_to(at, proposals) == grams }
+
+      // For 1, and for 3's whole kilograms.
+      invariant every at, own in limits { left[at] <= own.can_give and left[at] % kilogram == 0 }
+      invariant every at, own in limits {
+        offered[at] <= min(own.wants + least - kilogram, own.can_borrow)
+          and offered[at] % kilogram == 0
       }
 
+      // For 2.
+      invariant every at, own in limits {
+        offered[at] <= own.wants or has_share_of(least, at, proposals)
+      }
+
+      // For 3.
+      invariant every each in proposals { each.suits(schools, limits, within_km, least) }
+
+      // For 4: it holds so far, and this pair has no share yet.
+      invariant has_no_pair_twice(proposals)
+      invariant every each in proposals {
+        receivers[..served].has(each.receiver)
+          or (each.receiver == receiver and givers[..tried].has(each.giver))
+      }
+
+      // For 5.
+      invariant every each in proposals {
+        offered[each.receiver] >= limits[each.receiver].wants
+          or left[each.giver] == 0
+          or is_within(kilogram, limits[each.giver].caps, schools[each.receiver], each.grams)
+      }
+
+      // For 6: it holds of this receiver and the givers that have been tried.
       invariant every earlier in givers[..tried] {
-        offered[receiver] >= wants[receiver]
-          or credits[receiver] - offered[receiver] < least
+        offered[receiver] >= limits[receiver].wants
+          or limits[receiver].can_borrow - offered[receiver] < least
           or (left.get(earlier) else 0) < least
           or is_within(
             least,
-            caps[earlier],
+            limits[earlier].caps,
             schools[receiver],
             between(earlier, receiver, proposals),
           )
+      }
+
+      // For 6: shares are only added, so it goes on holding of the earlier receivers.
+      invariant every at in 0..schools.size {
+        left[at] <= left_before[at] and offered[at] >= offered_before[at]
       }
 
       invariant every from in 0..schools.size {
@@ -268,37 +333,11 @@ fn share_out(
         }
       }
 
-      invariant every at, limit in limits { asked_of(at, proposals) + left[at] == limit }
-      invariant every at, grams in offered { offered_to(at, proposals) == grams }
-      invariant every at, limit in limits { left[at] <= limit and left[at] % kilogram == 0 }
-      invariant every at, want in wants {
-        offered[at] <= min(want + least - kilogram, credits[at]) and offered[at] % kilogram == 0
-      }
-
-      invariant every at, want in wants {
-        offered[at] <= want or has_share_of(least, at, proposals)
-      }
-
-      invariant every each in proposals {
-        each.suits(schools, limits, caps, wants, within_km, least)
-      }
-
-      invariant every each in proposals {
-        offered[each.receiver] >= wants[each.receiver]
-          or left[each.giver] == 0
-          or is_within(kilogram, caps[each.giver], schools[each.receiver], each.grams)
-      }
-
-      invariant has_no_pair_twice(proposals)
-      invariant every each in proposals {
-        receivers[..served].has(each.receiver)
-          or (each.receiver == receiver and givers[..tried].has(each.giver))
-      }
-
-      wanted = wants[receiver] - offered[receiver]
+      wanted = limits[receiver].wants - offered[receiver]
       if wanted <= 0 { continue }
-      var grams = min(max(wanted, least), min(left[giver], credits[receiver] - offered[receiver]))
-      if caps[giver] is some(most) {
+      repayable = limits[receiver].can_borrow - offered[receiver]
+      var grams = min(max(wanted, least), min(left[giver], repayable))
+      if limits[giver].caps is some(most) {
         grams = min(grams, round_down(most.get(schools[receiver].kitchen.school) else 0))
       }
 
@@ -319,41 +358,42 @@ spec fn is_within(margin: Int, caps: Caps?, receiver: Candidate, grams: Int) -> 
 spec fn Proposal.suits(
   self,
   schools: [Candidate],
-  limits: [Grams],
-  caps: [Caps?],
-  wants: [Grams],
+  limits: [Limits],
   within_km: F64,
   least: Grams,
 ) -> Bool {
-  (limits.get(@giver) else 0) > 0
-    and (wants.get(@receiver) else 0) > 0
+  @giver < limits.size
+    and @receiver < limits.size
+    and limits[@giver].can_give > 0
+    and limits[@receiver].wants > 0
     and are_near(schools, @giver, @receiver, within_km)
     and @grams >= least
     and @grams % kilogram == 0
-    and if caps.get(@giver) is some(some(most)) {
+    and if limits[@giver].caps is some(most) {
       @grams <= (most.get(schools[@receiver].kitchen.school) else 0)
     } else {
       true
     }
 }
 
-fn by_urgency(schools: [Candidate], wants: [Grams]) -> List<Size> {
-  proved require wants.size == schools.size
+fn by_urgency(schools: [Candidate], limits: [Limits]) -> List<Size> {
+  proved require limits.size == schools.size
   claim every at in 0..schools.size {
-    if wants[at] > 0 { result.has(at) }
+    if limits[at].wants > 0 { result.has(at) }
   }
 
   claim result.all_distinct(at => at)
 
   var short = List<(Date, Size)>()
   for at, school in schools {
+    // One for each claim, in the same order.
     invariant every earlier in 0..at {
-      if wants[earlier] > 0 { short.any(each => each.1 == earlier) }
+      if limits[earlier].wants > 0 { short.any(each => each.1 == earlier) }
     }
 
     invariant short.all_distinct(each => each.1) and every each in short { each.1 < at }
 
-    if wants[at] > 0 {
+    if limits[at].wants > 0 {
       short.push((school.kitchen.runs_out_on() else panic("a gap means that it runs out"), at))
     }
   }
@@ -375,6 +415,7 @@ fn nearest_givers(schools: [Candidate], left: [Grams], to: Place, within_km: F64
 
   var near = List<(F64, Size)>()
   for at, school in schools {
+    // One for each claim, in the same order.
     invariant every each in near {
       each.1 < schools.size and km_between(schools[each.1].place, to) <= within_km
     }
