@@ -231,7 +231,7 @@ pub Migrations is db.Schema {
       "new.planned_grams = old.planned_grams or old.run_id is not null",
     ),
 
-    // Receipts and sends are numbered in the order that they're entered. Those from before have 0.
+    // delivery_life.stet says what these columns of receipts, transfers and deliveries mean.
     db.step(
       "number_receipts",
       """
@@ -272,9 +272,8 @@ pub Migrations is db.Schema {
         """,
     ),
 
-    // This only matters for a day with no use. It's false once the day is over and is known to have
-    // been off the calendar. Old rows begin as false, so that only the few others have to be
-    // written.
+    // pending_days.stet says what this column means. Old rows begin as false, so that only the few
+    // others have to be written.
     db.step(
       "add_may_have_lunch",
       """

@@ -6,14 +6,12 @@ import time { Date }
 import server/db { Page, Tx }
 import server/http
 import server/verbs { Verbs }
-import ./access { Cook, District, Paging, Pass, Reader, Teacher }
-import ./calendars
-import ./clock
+import ./access { Cook, District, Paging, Reader, Teacher }
 import ./inputs { NoQuery }
 import ./kitchens
+import ./pending_days
 import ./periods { Period }
 import ./portions
-import ./rules/plan { Plan }
 import ./rules/rice { Children, Grams, Weight }
 import ./schools
 import ./stock
@@ -52,37 +50,8 @@ fn enter_use(cook: Cook, edit tx: Tx, day: Date, used: Weighed, _: NoQuery) {
   ) else 0
 
   plan = kitchens.load_plan(edit tx, school)
-  set_aside_closed_days(edit tx, school, plan)
-  add_skipped_days(edit tx, school, plan, day)
+  pending_days.save_use(edit tx, school, plan, day, used.grams)
   stock.change(edit tx, school, books => books.use_up(used.grams - earlier))
-  tx.execute("""
-    insert into {access.days(school)} (school_id, day, used_grams)
-    values ({school.id}, {day}, {used.grams})
-    on conflict (school_id, day) do update set used_grams = excluded.used_grams
-    """)
-}
-
-// A past day that has no use, and that the plan left out, was closed. That can't change any more.
-fn set_aside_closed_days(edit tx: Tx, school: Pass, plan: Plan) {
-  tx.execute("""
-    update {access.days(school)} set may_have_lunch = false
-    where used_grams is null and may_have_lunch
-      and day < {clock.today()} and day <> all({plan.waiting.keys()})
-    """)
-}
-
-data BlankDay is Row { school_id: Int, day: Date }
-
-// Gives a row to each lunch day that an entry for `day` passes over. So a lunch whose rice isn't in
-// the books either has a row with no use, or comes after the last use, and finding those doesn't
-// take the school's whole history.
-fn add_skipped_days(edit tx: Tx, school: Pass, plan: Plan, day: Date) {
-  calendar = calendars.load(edit tx, [plan.school], Period { from: plan.open_from(), through: day })
-  skipped = plan.skipped_by(calendar, day)
-  _ = tx.insert_all(
-    access.days(school),
-    skipped.map(each => BlankDay { school_id: school.id, day: each }),
-  )
 }
 
 // This leaves the day's use as it was, so a lunch that hasn't been entered stays in the plan.

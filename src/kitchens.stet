@@ -6,6 +6,7 @@ import server/db { Tx }
 import ./access
 import ./calendars
 import ./clock
+import ./pending_days
 import ./periods { Period }
 import ./portions
 import ./rules/books { Books }
@@ -14,14 +15,13 @@ import ./rules/kitchen { Kitchen }
 import ./rules/matching { Candidate }
 import ./rules/place { Place }
 import ./rules/plan { Plan, recent_days }
-import ./rules/rice { Children, Grams }
+import ./rules/rice { Children }
 import ./rules/supply { Scheduled }
 import ./rules/tallies
 import ./rules/transfer { Transfer }
 
 data SchoolRow is Row { id: Int, roll: Children, books: Books, joined_on: Date, last_use: Date? }
 data RecentMeals is Row { school_id: Int, meals: Children }
-data WaitingDay is Row { school_id: Int, day: Date, allowance_grams: Grams }
 data WaitingDelivery is Row { school_id: Int, delivery: Scheduled }
 
 // The kitchens are in order of their schools' ids.
@@ -138,34 +138,18 @@ fn load_plans(edit tx: Tx, schools: [SchoolRow]) -> List<Plan> {
     """)
 
   meals_by_school = recent.group_by(row => row.school_id)
-  waiting_by_school = load_waiting_days(edit tx, ids).group_by(row => row.school_id)
+  pending_by_school = pending_days.load(edit tx, rows.days, ids).group_by(row => row.school_id)
   schools.map(school => Plan {
     school: school.id,
     roll: school.roll,
     recent_meals: (meals_by_school.get(school.id) else []).map(row => row.meals),
     joined_on: school.joined_on,
     last_use: school.last_use,
-    waiting: Map.of(
-      waiting_by_school.get(school.id) else [],
+    pending_days: Map.of(
+      pending_by_school.get(school.id) else [],
       row => (row.day, row.allowance_grams),
     ),
   })
-}
-
-// Nobody enters use for a closed day with no meals, so those pile up for years. They're left out
-// here, by the same rule as `Calendar.has_lunch`, and `may_have_lunch` saves even looking at most
-// of them.
-fn load_waiting_days(edit tx: Tx, ids: [Int]) -> List<WaitingDay> {
-  marks: sql.Rows<calendars.MarkedDay> = "select * from {access.marks()}"
-  tx.all<WaitingDay>("""
-    select school_day.* from {access.for_planning().days}
-      left join {marks} own on own.school_id = school_day.school_id and own.day = school_day.day
-      left join {marks} district on district.school_id is null and district.day = school_day.day
-    where school_day.school_id = any({ids})
-      and used_grams is null and (may_have_lunch or allowance_grams > 0)
-      and (allowance_grams > 0
-        or coalesce(own.has_lunch, district.has_lunch, date_part('isodow', school_day.day) <= 5))
-    """)
 }
 
 fn load_deliveries(edit tx: Tx, ids: [Int]) -> Map<Int, List<Scheduled>> {

@@ -8,10 +8,10 @@ import ./scenes { add_school, by_age, set_mark, with_portions }
 
 with scenarios, Keys, KeyChecks = scenes.test_keys()
 
-fn waiting_days_of(school: Int) -> List<Date> {
+fn pending_days_of(school: Int) -> List<Date> {
   with db.Pool = db.new_pool(), Db = test_db.of_scene() {
     return db.snapshot(
-      tx => load_plans(edit tx, load_schools(edit tx, [school]))[0].waiting.keys().sorted()
+      tx => load_plans(edit tx, load_schools(edit tx, [school]))[0].pending_days.keys().sorted()
     )
   }
 }
@@ -48,7 +48,7 @@ test "a plan loads the days that are still to be fed, and no others, whatever is
           and (calendar.body.contains("{march(day)}") or (meals.get(day) else 0) > 0)
       })
 
-      loaded = waiting_days_of(school.id)
+      loaded = pending_days_of(school.id)
       expect loaded.filter(each => not to_feed.any(day => march(day) == each)) == []
       for day in to_feed {
         if meals.has(day) or cooked.any(later => later > day) { expect loaded.has(march(day)) }
@@ -71,6 +71,6 @@ test "an entry of use sets aside the closed days that are over, until they're gi
       == [some("2027-03-01"), some("2027-03-02")]
 
     _ = (school.serve(1, by_age(0, 1, 0)), set_mark(3, 3, "usual"))
-    expect waiting_days_of(school.id) == [march(1), march(3)]
+    expect pending_days_of(school.id) == [march(1), march(3)]
   })
 }

@@ -21,9 +21,9 @@ pub data Plan {
   // The latest day whose rice use has been entered.
   last_use: Date?,
 
-  // Days that the cook has skipped, or that have only meals or a loss, each with its allowance.
-  // Closed days with no meals are left out.
-  waiting: Map<Date, Grams>,
+  // The days still to be fed that have a row, each with its allowance. The cook has skipped them,
+  // or they have only meals or a loss. src/pending_days.stet says how they're kept.
+  pending_days: Map<Date, Grams>,
 }
 
 // Absences never take the plan below the roll, but more children than the roll raise it.
@@ -103,8 +103,8 @@ pub proof fn use_never_cuts_a_delivery(
 // entered, since its rice is no longer there. A day that's off the calendar needs to have had
 // meals.
 pub spec fn Plan.has_to_feed(self, calendar: Calendar, day: Date) -> Bool {
-  (@waiting.get(day) else 0) > 0
-    or ((@waiting.has(day) or @is_open(day)) and calendar.has_lunch(@school, day))
+  (@pending_days.get(day) else 0) > 0
+    or ((@pending_days.has(day) or @is_open(day)) and calendar.has_lunch(@school, day))
 }
 
 spec fn Plan.is_open(self, day: Date) -> Bool {
@@ -121,22 +121,23 @@ pub fn Plan.open_from(self) -> Date {
 // No earlier day can have a lunch that's still to be fed.
 pub fn Plan.first_day(self) -> Date {
   claim every day: Date {
-    if @waiting.has(day) or @is_open(day) { result <= day }
+    if @pending_days.has(day) or @is_open(day) { result <= day }
   }
 
   from = @open_from()
-  @waiting.keys().filter(day => day < from).min() else from
+  @pending_days.keys().filter(day => day < from).min() else from
 }
 
-// Returns the lunches that an entry of use for `day` passes over, which have to be kept as waiting.
+// Returns the lunches that an entry of use for `day` passes over, which have to be kept as pending.
 pub fn Plan.skipped_by(self, calendar: Calendar, day: Date) -> List<Date> {
   proved require calendar.knows(@school, @open_from(), day)
   claim every each: Date {
-    result.has(each) == (each < day and @has_to_feed(calendar, each) and not @waiting.has(each))
+    result.has(each)
+      == (each < day and @has_to_feed(calendar, each) and not @pending_days.has(each))
   }
 
   calendar.lunch_days(@school, @open_from(), day)
-    .filter(each => each < day and not @waiting.has(each))
+    .filter(each => each < day and not @pending_days.has(each))
 }
 
 // Entering one day's use takes that day off the plan, and no other, however many days it passes
@@ -151,12 +152,13 @@ pub proof fn an_entry_hides_no_other_lunch(
   require after.school == before.school
   require after.last_use == if before.last_use is some(last) and last > day { last } else { day }
   require every each: Date {
-    after.waiting.has(each)
-      == (each != day and (before.waiting.has(each) or before.skipped_by(calendar, day).has(each)))
+    after.pending_days.has(each)
+      == (each != day
+        and (before.pending_days.has(each) or before.skipped_by(calendar, day).has(each)))
   }
 
   require every each: Date {
-    each == day or (after.waiting.get(each) else 0) == (before.waiting.get(each) else 0)
+    each == day or (after.pending_days.get(each) else 0) == (before.pending_days.get(each) else 0)
   }
 
   claim every each: Date {
@@ -165,7 +167,7 @@ pub proof fn an_entry_hides_no_other_lunch(
 }
 
 fn Plan.takes_rice(self, calendar: Calendar, day: Date) -> Bool {
-  (@waiting.get(day) else 0) > 0 or calendar.has_lunch(@school, day)
+  (@pending_days.get(day) else 0) > 0 or calendar.has_lunch(@school, day)
 }
 
 fn Plan.days_to_feed(self, calendar: Calendar, through: Date) -> List<Date> {
@@ -178,7 +180,7 @@ fn Plan.days_to_feed(self, calendar: Calendar, through: Date) -> List<Date> {
   claim every at in 1..result.size { result[at - 1] < result[at] }
 
   from = @open_from()
-  skipped = @waiting.keys().filter(day => day < from and @takes_rice(calendar, day)).sorted()
+  skipped = @pending_days.keys().filter(day => day < from and @takes_rice(calendar, day)).sorted()
   days = from.through(through)
   open = days.filter(day => @takes_rice(calendar, day))
   prove every j in 0..days.size {
@@ -213,9 +215,11 @@ pub fn Plan.lunches(self, calendar: Calendar, portions: Settings, through: Date)
 
   claim every lunch in result { lunch.grams >= rice.allowance(@roll, portions.on(lunch.day)) }
   claim every lunch in result {
-    lunch.grams == max(@full_lunch(portions.on(lunch.day)), @waiting.get(lunch.day) else 0)
+    lunch.grams == max(@full_lunch(portions.on(lunch.day)), @pending_days.get(lunch.day) else 0)
   }
 
-  @days_to_feed(calendar, through)
-    .map(day => Lunch { day, grams: max(@planned_grams(portions, day), @waiting.get(day) else 0) })
+  @days_to_feed(calendar, through).map(day => Lunch {
+    day,
+    grams: max(@planned_grams(portions, day), @pending_days.get(day) else 0),
+  })
 }

@@ -24,7 +24,7 @@ fn School.planned(self, reserve_lunches: ReserveLunches = 0, sack_grams: SackGra
     joined_on: march(@joined_on),
     recent_meals: [],
     last_use: none,
-    waiting: Map(),
+    pending_days: Map(),
   }
 
   weekdays = Calendar { schools: [1], from: march(1), through: march(400) }
