@@ -7,7 +7,7 @@ import server/http
 import server/verbs { Verbs }
 import ./access { District }
 import ./clock
-import ./inputs { NoBody }
+import ./inputs { NoBody, NoQueryBut }
 import ./kitchens
 import ./rules/holds
 import ./rules/matching { Candidate, LeastKg, Proposal }
@@ -39,10 +39,9 @@ fn propose(
   district: District,
   edit tx: Tx,
   round: Round,
-  request: http.Request,
   _: NoBody,
+  _: NoQueryBut<Round>,
 ) -> Outcome {
-  inputs.check_query(request, ["within_km", "least_kg"])
   today = clock.today()
   transfers = access.all_transfers(district)
   open = tx.all<Transfer>("select * from {transfers} where state = 'proposed' order by id")

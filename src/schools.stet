@@ -79,18 +79,19 @@ pub fn check_recordable(edit tx: Tx, school: Pass, day: Date) {
 
 const ids_per_school = 1_000_000_000
 
-// Returns an id for one of the school's receipts or deliveries. Each school has a range of its own,
-// since the gaps in a shared sequence would count the other schools' records.
-pub fn new_id(edit tx: Tx, school: Pass) -> Int {
-  used = row.required(
-    tx.execute_one<Int>(
-      "update {access.school(school)} set ids_used = ids_used + 1 returning ids_used"
-    )
-  )
-  school.id * ids_per_school + used
-}
-
 data IdsUsed is Row { id: Int, ids_used: Int }
+
+// Each school has a range of its own, since the gaps in a shared sequence would count the other
+// schools' records.
+fn IdsUsed.latest(self) -> Int { @id * ids_per_school + @ids_used }
+
+// Returns an id for one of the school's receipts or deliveries.
+pub fn new_id(edit tx: Tx, school: Pass) -> Int {
+  count = tx.execute_one<IdsUsed>(
+    "update {access.school(school)} set ids_used = ids_used + 1 returning id, ids_used"
+  )
+  row.required(count).latest()
+}
 
 // Like `new_id`, for several different schools in one statement. The result is by the school's id.
 pub fn new_ids(district: District, edit tx: Tx, schools: [Int]) -> Map<Int, Int> {
@@ -99,5 +100,5 @@ pub fn new_ids(district: District, edit tx: Tx, schools: [Int]) -> Map<Int, Int>
     returning id, ids_used
     """)
   if counts.size < schools.size { fail error.not_found() }
-  Map.of(counts, school => (school.id, school.id * ids_per_school + school.ids_used))
+  Map.of(counts, school => (school.id, school.latest()))
 }
