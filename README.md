@@ -1,39 +1,85 @@
 # Rice for School Lunches
 
-An HTTP service on Postgres that compares school kitchens' rice use with the meals that they served. It works out each school's last covered day, proposes transfers from nearby schools when a delivery will come too late, and adjusts the next deliveries so that the givers are made whole. It also plans a lorry's whole run, by what each school lacks. NOTES.md has the open questions and the finer rules.
+This is an HTTP service for a district whose schools cook rice for lunch. Teachers enter the meals that they served, and cooks enter the rice that they received and used. The service compares the two, and lists any use above the allowance for the district to review.
 
-## Running it
+It also works out how long each school's rice will last. When a delivery will come too late, it proposes transfers from nearby schools, and adjusts the next deliveries so that the givers are made whole. It can plan a lorry's whole run by what each school lacks.
 
-    stet build
-    export ADMIN_TOKEN=$(openssl rand -hex 16)
-    DATABASE_URL=postgres://… tmp/main
+## Trying it
+You need Stet, Postgres 14 or later, bash, curl 7.82 or later, jq and GNU date. Run these blocks in one shell, from the project's folder. They expect a new database. The comments that begin with `#>` show what you'll see.
 
-It needs Postgres 14 or later, makes its own tables, and listens on 127.0.0.1:8080, unless HOST or PORT is set. For a development database, run `kit/bin/with-database tmp/main` in place of the last line.
-
-This walks through one transfer on a new database. It needs curl, jq and GNU date.
+First build the server, and start it on a development database, with its log in tmp/server.log.
 
 ```sh
-call() { curl -s -X "$2" "127.0.0.1:8080$3" -H "Authorization: Bearer $1" ${4:+--json "$4"}; }
+stet build
+export ADMIN_TOKEN=$(openssl rand -hex 16)
+kit/bin/with-database tmp/main > tmp/server.log 2>&1 &
+server=$!
+curl -s -o /dev/null --retry 30 --retry-delay 1 --retry-connrefused 127.0.0.1:8080/healthz
+
+call() { curl -s -X "$2" "127.0.0.1:8080$3" -H "Authorization: Bearer $1" ${4:+--json "$4"} | jq -c .; }
 district() { call "$ADMIN_TOKEN" "$@"; }
 day() { TZ=Asia/Kolkata date -d "+$1 days" +%F; }
+sign_up() {
+  id=$(district POST /accounts '{"name":"A '$1'","role":"'$1'","school_id":'$2'}' | jq .id)
+  district POST /accounts/$id/token | jq -r .token
+}
+```
 
+The district sets the portions and the calendar, and adds two schools. Each feeds 100 children at 100 g, so a lunch takes 10 kg. Each has a delivery due in six days, with rice for the twenty days after that.
+
+```sh
 district PUT /portions/$(day 0) '{"pre_primary":50,"lower_primary":100,"upper_primary":150}'
+district PUT /calendar '{"from":"'$(day 0)'","through":"'$(day 26)'","mark":"open"}'
 for n in 1 2; do
   district POST /schools '{"name":"School '$n'","place":{"latitude":10.0'$n',"longitude":76.3},
     "roll":{"pre_primary":0,"lower_primary":100,"upper_primary":0}}'
-  district POST /accounts '{"name":"Cook '$n'","role":"cook","school_id":'$n'}'
-  district POST /schools/$n/deliveries '{"due_on":"'$(day 6)'","covers_through":"'$(day 34)'"}'
+  district POST /schools/$n/deliveries '{"due_on":"'$(day 6)'","covers_through":"'$(day 26)'"}'
 done
-cook1=$(district POST /accounts/1/token | jq -r .token)
-cook2=$(district POST /accounts/2/token | jq -r .token)
+#> {"id":1}
+#> {"id":1000000001,"planned_grams":200000}
+#> {"id":2}
+#> {"id":2000000001,"planned_grams":200000}
+teacher1=$(sign_up teacher 1) cook1=$(sign_up cook 1) cook2=$(sign_up cook 2)
+```
 
-# Each school needs 50 kg until its delivery. The first has 150 kg, and the second has none.
-call $cook1 POST /schools/1/receipts '{"day":"'$(day 0)'","sacks":3,"grams":150000,"delivery_id":null}'
+The first school has 150 kg in its store. Today it serves 100 meals and cooks 12 kg, so the district's review shows it 2 kg above its allowance.
+
+```sh
+call $cook1 POST /schools/1/receipts '{"day":"'$(day 0)'","sacks":3,"grams":150000,"delivery_id":null}' | jq -c '{sacks, grams}'
+#> {"sacks":3,"grams":150000}
+call $teacher1 PUT /schools/1/days/$(day 0)/meals '{"pre_primary":0,"lower_primary":100,"upper_primary":0}'
+call $cook1 PUT /schools/1/days/$(day 0)/use '{"grams":12000}'
+district GET /review | jq -c '.items[] | {school_id, allowance_grams, used_grams, above_allowance_grams}'
+#> {"school_id":1,"allowance_grams":10000,"used_grams":12000,"above_allowance_grams":2000}
+```
+
+The second school has no rice, and needs 70 kg for its lunches through the day of its delivery. That's its *gap*. The district asks for a *round* of proposals, and the first school is asked for those 70 kg, which it can spare.
+
+```sh
+district GET /outlook | jq -c '.items[] | {school_id, stock_grams, gap_grams, spare_grams}'
+#> {"school_id":1,"stock_grams":138000,"gap_grams":0,"spare_grams":78000}
+#> {"school_id":2,"stock_grams":0,"gap_grams":70000,"spare_grams":0}
 district POST /proposals
+#> {"proposed":1,"withdrawn":0,"unbridged":[],"without_delivery":[]}
+call $cook1 GET /schools/1/transfers | jq -c '.items[] | {id, to: .receiver.name, grams, state}'
+#> {"id":1,"to":"School 2","grams":70000,"state":"proposed"}
+```
+
+One cook sends the rice, and the other receives it. The giver's next delivery grows by 70 kg, which is its *make-up*, and the receiver's shrinks by as much. The last line stops the server.
+
+```sh
 call $cook1 POST /schools/1/transfers/1/send
 call $cook2 POST /schools/2/transfers/1/receive
-district GET /outlook | jq -c '.items[].next_delivery.grams'    # 250000 and 150000
+district GET /outlook | jq -c '.items[] | {school_id, stock_grams, next_delivery: .next_delivery.grams}'
+#> {"school_id":1,"stock_grams":68000,"next_delivery":270000}
+#> {"school_id":2,"stock_grams":70000,"next_delivery":130000}
+kill $server
 ```
+
+## Running it for a district
+Set ADMIN_TOKEN to a secret of at least 16 bytes and DATABASE_URL to a Postgres database, and start the program. It makes and upgrades its own tables, and listens on 127.0.0.1:8080 unless HOST or PORT is set.
+
+For 2,000 schools with years of records, a round or a run takes up to about 2 s. While many cooks are writing, one can take up to 7 s, hold up their writes for a few seconds, or get a 503, which changes nothing and can be retried. Moving or canceling an overdue run can take 10 s if every school has an empty delivery to be closed, so do that when the cooks aren't writing.
 
 ## Routes
 Weights are whole grams, and days are written as 2027-03-01. The age groups are `pre_primary`, `lower_primary` and `upper_primary`. A list has `items`, and a `next` to pass as `?after=` if there are more. Send an `Idempotency-Key` header with a POST that you may retry. A 409 has a `code` that says why.
@@ -69,26 +115,22 @@ A POST, PUT, PATCH or DELETE is a 400, and changes nothing, if it has a query pa
 | | `GET /schools/:id`, and its `/receipts`, `/transfers` and `/calendar?from=&through=` | |
 | Anyone signed in | `GET /portions` | |
 
-A transfer goes from `proposed` to `sent` to `received`, or ends as `declined`, `withdrawn` or `recalled`. A proposal that no longer stands is shown as `on_hold`, and is listed under `?state=proposed`.
+A transfer goes from `proposed` to `sent` to `received`, or ends as `declined`, `withdrawn` or `recalled`. A proposal that no longer stands is shown as `on_hold`, and is listed under `?state=proposed`. NOTES.md has the finer rules.
 
-**Send `least_kg` with every round that should have it.** It isn't remembered, so a round without it withdraws the raised proposals and makes small ones again. A high one can leave a gap `unbridged` that a lower one would bridge, since the giver has to spare that much and the receiver has to repay it.
+## Advice for the district
+- **Send `least_kg` with every round that should have it.** It isn't remembered, so a round without it withdraws the raised proposals and makes small ones again. A high one can leave a gap `unbridged` that a lower one would bridge, since the giver has to spare that much and the receiver has to repay it.
+- **Resize a run before loading it.** Nothing else changes a planned weight, so until then the list doesn't allow for rice that has been used or lost since it was sized. If a school is in several runs, resize the earliest first, since each counts those before it.
+- **Keep a delivery scheduled for every school.** One that has none neither gives nor borrows, and nor does one that a run plans nothing for, since an empty delivery isn't a next one. A round lists it in `without_delivery`, however much rice it holds, and it shows no gap if it loses that rice. It can give and borrow again once it has any delivery that brings rice, such as one in the following run.
+- **To send the rest of a part load, schedule a delivery with `grams` 0.** The first delivery has arrived and can't be moved, but the school is owed what was short, and its next delivery carries that. Scheduling the missing weight itself would send it twice.
+- **Have the cook enter past lunches before you lower a roll.** Those whose use hasn't been entered are weighed at today's roll, unless the meals that were entered show more. So a lower roll makes them lighter, and the school may be asked for rice that it has already cooked.
 
-**Resize a run before loading it.** Nothing else changes a planned weight, so until then the list doesn't allow for rice that has been used or lost since it was sized. If a school is in several runs, resize the earliest first, since each counts those before it.
+## Advice for a cook
+- **Enter 0 grams of use for a day without rice.** The records can't say whether a lunch that wasn't entered was cooked, so it counts against the stock. Rice on the way counts only toward lunches from today on, but once it's received, it's stock like any other. So a school that went without is then offered rice again, until those days are entered.
+- **Check the day before you enter its use.** An entry can be corrected, but not taken back. Use that was entered under today by mistake, and corrected to 0, leaves today's lunch off the plan. The school may be asked for that lunch's rice until its real use is entered.
+- **To correct a receipt's weight, enter the right receipt first,** and then take back the wrong one. A run's delivery that loses its last receipt follows any move or cancellation of the run since it arrived, and once it's canceled nothing can be entered against it.
 
-**A school that a run plans nothing for neither gives nor borrows,** since an empty delivery isn't a next one. A round lists it in `without_delivery`, however much rice it holds, and it shows no gap if it loses that rice. It can give and borrow again once it has any delivery that brings rice, such as one in the following run.
-
-**Cooks should enter 0 grams of use for a day without rice.** The records can't say whether a lunch that wasn't entered was cooked, so it counts against the stock. Rice on the way counts only toward lunches from today on, but once it's received, it's stock like any other. So a school that went without is then offered rice again, until those days are entered.
-
-**To correct a receipt's weight, enter the right receipt first,** and then take back the wrong one. A run's delivery that loses its last receipt follows any move or cancellation of the run since it arrived, and once it's canceled nothing can be entered against it.
-
-**To send the rest of a part load, schedule a delivery with `grams` 0.** The first delivery has arrived and can't be moved, but the school is owed what was short, and its next delivery carries that. Scheduling the missing weight itself would send it twice.
-
-**Enter past lunches before lowering a roll.** Those whose use hasn't been entered are weighed at today's roll, unless the meals that were entered show more. So a lower roll makes them lighter, and the school may be asked for rice that it has already cooked.
-
-**An entry of use can be corrected, but not taken back.** Use that was entered under today by mistake, and corrected to 0, leaves today's lunch off the plan. The school may be asked for that lunch's rice until its real use is entered.
-
-## What's sure
-These rules are **proved,** for whatever rows the database returns. In them, a school's next delivery is the first that brings it rice, and an empty one is never overdue.
+## What is proved
+The compiler proves these rules, for whatever rows the database returns. In them, a school's next delivery is the first that brings it rice, and an empty one is never overdue.
 
 **Givers**
 - A school that gives all that a round asks of it still has every planned lunch through the day of its next delivery.
@@ -136,28 +178,23 @@ These rules are **proved,** for whatever rows the database returns. In them, a s
 - When a delivery comes with the weight that was to be sent, or an empty one is closed, no other changes.
 - Whatever a delivery weighs, the school ends up with its planned weight in hand or owed. So if a lorry comes without the make-up, the giver is still owed it, and has to wait for another delivery.
 
-**Where the proofs stop.** They can't see what a SQL statement does, and they don't cover most of the code between the rules and the database. So these are only tested:
-- That each query finds the right rows, such as the last use, the days still to be fed, the five latest days with meals and the open proposals, and that the routes pass those to the rules and save their answers.
-- That a send, a loss or a correction leaves the lunches and the schedule alone, and that an entry of use saves the days that it skips.
-- Putting the schools' ids on a round's proposals, and listing what's `unbridged`.
-- The loading list, and which deliveries a run's resize, move or cancel reaches.
-- Which deliveries are closed as empty, which are reopened when a mistake is undone, and that one which loses its last receipt follows its run.
-- That a delivery with several receipts counts only once, which the database also checks.
-
 The proofs take as given which days have lunch, and the distance between two schools. They're about calls that return, and not those that panic.
 
-**Checked by the database at every commit:** each school's stock, its rice in transit and what it's owed equal what its records add up to, losses included, no stock is negative, a transfer only moves forward, and only a run's delivery is resized.
+## What the database checks
+At every commit, it checks that each school's stock, its rice in transit and what it's owed equal what its records add up to, losses included. It also checks that no stock is negative, that a transfer only moves forward, and that only a run's delivery is resized.
 
-**Only tested:**
-- A plain model that shares no code with the rules is compared with the server after each of some thousands of actions. That covers the outlook, the review list, deliveries, runs and their loading lists, who is served first and by whom, which share is raised, and which proposals are on hold, kept or withdrawn. It also follows a make-up through every three of eight events, such as a short, moved or canceled delivery, a receipt that's taken back and a recall. Each run ends by checking that every giver was made whole once.
-- That undoing a send or a receipt straight away leaves every school's next delivery, gap and spare rice as they were. Drawn histories are also played with and without their mistakes, and have to end the same.
-- That closed days with 0 meals change no round or run, up to five years of them for 2,000 schools.
-- Who may do what, on every route, and that each route that writes refuses a parameter or a body that it doesn't take.
-- That a school's replies are the same whatever records other schools have, if it has no transfer with them. The exceptions are which transfers the district proposes, and their ids. This test lists its routes by hand, and doesn't compare timing.
-- Races and retries, in chosen cases. A send is tried under every single fault that the simulator offers for it.
+## What is only tested
+The proofs can't see what a SQL statement does, and they don't cover most of the code between the rules and the database. So these are only tested:
+- Each query finds the right rows, such as the last use, the days still to be fed, the five latest days with meals and the open proposals. The routes pass those to the rules, and save their answers.
+- A send, a loss or a correction leaves the lunches and the schedule alone, and an entry of use saves the days that it skips.
+- A round puts the right schools' ids on its proposals, and lists what's `unbridged`.
+- A loading list is right, and a run's resize, move or cancel reaches the right deliveries.
+- The right deliveries are closed as empty, and reopened when a mistake is undone. One that loses its last receipt follows its run.
+- A delivery with several receipts counts only once, which the database also checks.
+- Undoing a send or a receipt straight away leaves every school's next delivery, gap and spare rice as they were. Drawn histories are also played with and without their mistakes, and have to end the same.
+- Closed days with 0 meals change no round or run, with up to five years of them for 2,000 schools.
+- Each route lets in only the callers that it should, and each that writes refuses a parameter or a body that it doesn't take.
+- A school's replies are the same whatever records other schools have, if it has no transfer with them. The exceptions are which transfers the district proposes, and their ids. This test lists its routes by hand, and doesn't compare timing.
+- Races and retries do no harm, in chosen cases. A send is tried under every single fault that the simulator offers for it.
 
-For 2,000 schools with three years of records, a round took 0.2 s if it changed nothing, and about 2 s if it made over a thousand proposals. While cooks were writing it took up to 3.8 s, and held up one of their writes for 2.6 s. With one day's records, a round that raised a thousand shares to `least_kg` took 0.4 s, and one that replaced them took 0.3 s.
-
-A run for all of those schools took 1.2 s to make, 0.2 s to read, 0.5 s to resize or move, and 0.9 s to cancel. While cooks wrote some 50 times a second, making one took up to 7 s, and one in 20 got a 503, which changes nothing and can be retried. Moving or canceling an overdue run is slower for each school that has an empty, lapsed delivery after it, which has to be closed. With all 2,000 like that it took 10 s, and got a 503 while the cooks were writing.
-
-With five years of records and no earlier deliveries, a round for 2,000 schools took 0.7 s, and 1 s once their 1,620,000 closed days had 0 meals. Making, reading or resizing a run took under 0.4 s either way. Upgrading such a database took 3 s.
+A plain model that shares no code with the rules is also compared with the server, after each of some thousands of actions. That covers the outlook, the review list, deliveries, runs and their loading lists, who is served first and by whom, which share is raised, and which proposals are on hold, kept or withdrawn. It follows a make-up through every three of eight events, such as a short, moved or canceled delivery, a receipt that's taken back and a recall. Each series of actions ends by checking that every giver was made whole once.
