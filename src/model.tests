@@ -1,6 +1,7 @@
-// A plain model of the service, written from the spec and NOTES.md. It calls none of the service's
-// rules, keeps no running totals, and works everything out from the whole history each time.
-// Schools are positions in a list, and days count from the first of March, when they all joined.
+// A plain model of the service, written from SPEC.md, README.md and NOTES.md. It calls none of the
+// service's rules, keeps no running totals, and works everything out from the whole history each
+// time. Schools are positions in a list, and days count from the first of March, when they all
+// joined.
 import json { Json }
 
 pub data ByAge is Json { pre_primary: Int, lower_primary: Int, upper_primary: Int }
