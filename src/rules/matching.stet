@@ -161,11 +161,12 @@ pub fn propose(
   limits = schools.map(school => school.limits(open))
   proposals = share_out(schools, limits, within_km, least_kg * kilogram)
 
-  // This saves the prover a long search for why a share stops short.
-  prove every each in proposals {
-    if offered_to(each.receiver, proposals) < schools[each.receiver].kitchen.gap()
-        and schools[each.receiver].kitchen.can_repay(offered_to(each.receiver, proposals) + 1_000) {
-      offered_to(each.receiver, proposals) < limits[each.receiver].wants
+  // A school that's left short, and could repay more, didn't get what it wants. This saves the
+  // prover a long search for the last two claims.
+  prove every at, school in schools {
+    if offered_to(at, proposals) < school.kitchen.gap()
+        and school.kitchen.can_repay(offered_to(at, proposals) + 1_000) {
+      offered_to(at, proposals) < limits[at].wants
     }
   }
 
