@@ -1,6 +1,6 @@
 import keys { KeyChecks }
 import tasks
-import server/scenarios { Reply, move_clock }
+import server/scenarios { Reply, move_clock, wait }
 import ./rules/examples { march }
 import ./scenes {
   Pair, add_pair, add_school, add_stocked, ask_for_at_least, ask_for_proposals, by_age, date_at,
@@ -180,8 +180,13 @@ test "rice that's sent during a round isn't also proposed for a more urgent gap"
     _ = add_stocked("B", 180_000, due_on: 21)
     id = propose_one()
     _ = add_stocked("C", 10_000, due_on: 3)
+
+    // The few orders that are tried may all have the round win, so the send also gets a head start.
+    head_start = each(0ms, 100ms)
     replies = simulate(only: [], () => tasks.map_index(2, at => {
-      if at == 0 { a.take_step(id, "send") } else { ask_for_proposals() }
+      if at == 0 { return a.take_step(id, "send") }
+      if head_start > 0ms { wait(head_start) }
+      ask_for_proposals()
     }))
 
     if replies[0].status() == 204 {
